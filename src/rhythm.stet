@@ -1,0 +1,39 @@
+// The part of a layout that says how the stream repeats. A frame has one subframe for each marker,
+// and each subframe begins with its marker.
+import bytes { Bytes }
+
+pub const max_word_bits = 32
+pub const max_subframe_words = 8_192
+pub const max_markers = 64
+
+pub type WordBits = Int where 8 <= it <= max_word_bits
+pub type SubframeWords = Int where 2 <= it <= max_subframe_words
+pub type BitRate = Int where 1 <= it <= 1_000_000_000
+
+pub data Rhythm {
+  word_bits: WordBits,
+  subframe_words: SubframeWords,  // This counts the marker.
+  bits_per_second: BitRate,
+  markers: List<Int>,
+} where 2 <= markers.size <= max_markers
+
+pub Rhythm is Bytes
+
+// Returns whether a slip of up to half a word could leave this marker looking unmoved, as a slip of
+// two bits does to 10101010 if the next two are 10.
+pub fn hides_small_slips(marker: Int, word_bits: WordBits) -> Bool {
+  for shift in 1..=word_bits / 2 {
+    if marker >> shift == marker % (1 << (word_bits - shift)) { return true }
+  }
+
+  false
+}
+
+test hides_small_slips {
+  0x00, 8   => true
+  0xaa, 8   => true
+  0xb7, 8   => false
+  0xbb, 8   => true
+  0x247, 12 => false
+  0xdb8, 12 => false
+}
