@@ -19,6 +19,18 @@ pub data Rhythm {
 
 pub Rhythm is Bytes
 
+pub fn Rhythm.subframe_bits(self) -> Int { @word_bits * @subframe_words }
+
+// How many markers in a row confirm a lock. They hold 64 bits between them, so noise won't do it.
+pub fn Rhythm.markers_to_lock(self) -> Int {
+  claim 4 <= result <= 8 and result * @word_bits >= 64
+
+  max(4, 64.ceil_div(@word_bits))
+}
+
+// How many bits those markers span.
+pub fn Rhythm.bits_to_lock(self) -> Int { (@markers_to_lock() - 1) * @subframe_bits() + @word_bits }
+
 // Returns whether a slip of up to half a word could leave this marker looking unmoved, as a slip of
 // two bits does to 10101010 if the next two are 10.
 pub fn hides_small_slips(marker: Int, word_bits: WordBits) -> Bool {

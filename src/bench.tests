@@ -1,0 +1,41 @@
+// A simulated bench for the tests. It makes a stream as a list of bits, and calls nothing of the
+// collector's.
+import ./rhythm { Rhythm }
+import ./window { Window }
+
+// A subframe has 96 bits and lasts a second, and six markers make a lock.
+pub const rig: Rhythm = Rhythm {
+  word_bits: 12,
+  subframe_words: 8,
+  bits_per_second: 96,
+  markers: [0x247, 0x5b8, 0xa47, 0xdb8],
+}
+
+pub fn bits_of(number: Int, width: Int) -> List<Bool> {
+  List.filled_by(width, i => (number >> (width - 1 - i)) % 2 == 1)
+}
+
+// `data` is given a subframe's number from 0, and a word's number from 2, since 1 is the marker.
+pub fn stream(rhythm: Rhythm, subframes: Int, data: fn(Int, Int) -> Int) -> List<Bool> {
+  var bits = List<Bool>()
+  for subframe in 0..subframes {
+    bits += bits_of(rhythm.markers[subframe % rhythm.markers.size], rhythm.word_bits)
+    for word in 2..=rhythm.subframe_words {
+      bits += bits_of(data(subframe, word), rhythm.word_bits)
+    }
+  }
+
+  bits
+}
+
+// Fills the last byte with zeros.
+pub fn pack(bits: [Bool]) -> List<u8> {
+  var bytes = List.filled(bits.size.ceil_div(8), u8(0))
+  for at, bit in bits {
+    if bit { bytes[at / 8] |= u8(128) >> (at % 8) }
+  }
+
+  bytes
+}
+
+pub fn window_of(bits: [Bool]) -> Window { Window { first_byte: 0, bytes: pack(bits) } }

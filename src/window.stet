@@ -1,0 +1,35 @@
+// A stretch of a recording's bits. Positions count from the recording's first bit, and each byte's
+// highest bit comes first.
+import cursor/bits
+import ./rhythm
+
+pub const max_recording_bytes = 1 << 40
+
+pub type ByteCount = Int where 0 <= it <= max_recording_bytes
+pub type Width = Int where 1 <= it <= rhythm.max_word_bits
+
+pub data Window { first_byte: ByteCount, bytes: List<u8> }
+  where first_byte + bytes.size <= max_recording_bytes
+
+pub fn Window.start(self) -> Int { 8 * @first_byte }
+
+pub fn Window.end(self) -> Int { 8 * (@first_byte + @bytes.size) }
+
+// Returns the number in the `width` bits from `at`, or none if they aren't all here.
+pub fn Window.get(self, at: Int, width: Width) -> Int? {
+  if at < @start() or at > @end() - width { return none }
+  Int(bits.peek_at(@bytes, at - @start()) >> (64 - width))
+}
+
+test "a window reads the same as taking one bit at a time" (bytes: List<u8>, width: Width) {
+  window = Window { first_byte: 3, bytes }
+  expect window.get(23, width) is none and window.get(window.end() - width + 1, width) is none
+  for at in 0..=8 * bytes.size - width {
+    var number = 0
+    for bit in at..at + width {
+      number = 2 * number + Int(bytes[bit / 8] >> (7 - bit % 8)) % 2
+    }
+
+    expect window.get(24 + at, width) == number
+  }
+}
