@@ -1,5 +1,6 @@
 // A simulated bench for the tests. It makes a stream as a list of bits, and calls nothing of the
 // collector's.
+import random
 import ./rhythm { Rhythm }
 import ./window { Window }
 
@@ -39,3 +40,9 @@ pub fn pack(bits: [Bool]) -> List<u8> {
 }
 
 pub fn window_of(bits: [Bool]) -> Window { Window { first_byte: 0, bytes: pack(bits) } }
+
+// Drops bits from `at` if `count` is negative, and otherwise adds that many random ones there.
+pub fn slip(edit bits: List<Bool>, at: Int, count: Int, edit rng: random.Rng) {
+  if count < 0 { bits.remove_range(at, at - count) }
+  for _ in 0..count { bits.insert(at, rng.chance(0.5)) }
+}

@@ -1,0 +1,157 @@
+// Follows one stream: it searches for the rhythm, confirms it, and regains it after a slip. Bits
+// are settled in order, each as framed or skipped, and that is never taken back.
+import bytes { Bytes }
+import ./rhythm { Rhythm }
+import ./runs { Run }
+import ./search { Phase, in_rhythm }
+import ./window { ByteCount, Window }
+
+pub type Mode = searching | locked | closed
+
+pub type Tracker {
+  pub readonly rhythm: Rhythm,
+  pub readonly mode: Mode = :searching,
+  pub readonly received_bytes: ByteCount = 0,
+  pub readonly framed: Size = 0,
+  pub readonly skipped: Size = 0,
+  pub readonly pending: Size = 0,
+  pub readonly last_run: Run? = none,
+}
+  // **Every bit is counted.**
+  claim @framed + @skipped + @pending == 8 * @received_bytes
+  claim if @last_run is some(run) { end_of(@rhythm, run) <= @framed + @skipped }
+  claim if @mode is :locked {
+    @last_run is some(run) and end_of(@rhythm, run) == @framed + @skipped
+  }
+
+spec fn end_of(rhythm: Rhythm, run: Run) -> Int {
+  run.start + run.subframes * (rhythm.word_bits * rhythm.subframe_words)
+}
+
+pub Tracker is Bytes
+
+pub fn Tracker.new(rhythm: Rhythm) -> Tracker { Tracker { rhythm } }
+
+// The position of the first pending bit.
+pub fn Tracker.settled(self) -> Size { @framed + @skipped }
+
+// The first byte that the next window has to hold.
+pub fn Tracker.first_needed_byte(self) -> ByteCount {
+  max(@settled() - @rhythm.subframe_bits(), 0) / 8
+}
+
+// A slip in a subframe moves the marker after it. Data might pass for that one, and so might data
+// for the subframe's own, when looking back from the far side of the slip. So it takes four markers
+// to trust a subframe: the one before its own, its own, and the next two.
+const markers_to_trust = 4
+
+spec fn is_trusted(rhythm: Rhythm, window: Window, at: Int, phase: Int) -> Bool {
+  in_rhythm(rhythm, window, at - rhythm.subframe_bits(), phase - 1, 4)
+}
+
+// Takes in the bits at the end of `window`, and returns the runs that began or grew.
+pub fn Tracker.receive(edit self, window: Window) -> List<Run> {
+  require @mode is not :closed
+  require window.first_byte <= @first_needed_byte(), window.end() >= 8 * @received_bytes
+  claim 8 * @received_bytes == window.end()
+  claim @framed >= old @framed and @skipped >= old @skipped
+
+  // Bits don't stay pending for longer than it takes to confirm a lock.
+  claim @pending < @rhythm.bits_to_lock()
+
+  @pending += window.end() - 8 * @received_bytes
+  @received_bytes = window.first_byte + window.bytes.size
+
+  var changed = List<Run>()
+  while @frame_next(window) is some(run) {
+    if changed.last()?.start == run.start { _ = changed.pop() }
+    changed.push(run)
+  }
+
+  changed
+}
+
+// Frames one more subframe if it can, and returns the run that now ends with it.
+fn Tracker.frame_next(edit self, window: Window) -> Run? {
+  require @mode is not :closed
+  spec size = (old @rhythm).subframe_bits()
+
+  claim @framed == old @framed + if result is none { 0 } else { size }
+  claim @skipped >= old @skipped and @mode is not :closed
+  claim if result is none { @pending < @rhythm.bits_to_lock() }
+
+  // **Only trusted subframes are framed.**
+  claim if result is some(run) {
+    run.subframes >= 1
+      and run.end(@rhythm) == @settled()
+      and @last_run == run
+      and is_trusted(@rhythm, window, @settled() - size, run.phase + run.subframes - 1)
+  }
+
+  // Each begins a run just after a lock, or else extends the last run, with no bit between them.
+  claim if result is some(run) {
+    (run.subframes == 1 and search.judge(@rhythm, window, run.start - size) is :lock(_))
+      or (old @last_run == Run { ..run, subframes: run.subframes - 1 } and @skipped == old @skipped)
+  }
+
+  if @mode is :locked {
+    if @pending < 2 * @rhythm.subframe_bits() + @rhythm.word_bits { return none }
+    if @extend_run(window) is some(run) { return run }
+    @mode = :searching
+  }
+
+  while @pending >= @rhythm.bits_to_lock() {
+    if search.judge(@rhythm, window, @settled()) is :lock(phase) { return @begin_run(phase) }
+    @skip(1)
+  }
+
+  none
+}
+
+fn Tracker.extend_run(edit self, window: Window) -> Run? {
+  require @mode is :locked, @pending >= @rhythm.subframe_bits()
+
+  run = @last_run else panic("a lock has a run")
+  before = @settled() - @rhythm.subframe_bits()
+  phase = run.phase + run.subframes - 1
+  if not search.is_in_rhythm(@rhythm, window, before, phase, markers_to_trust) { return none }
+  @frame(Run { ..run, subframes: run.subframes + 1 })
+}
+
+// The subframe at the lock's first marker has no marker before it, so the run begins with the next.
+fn Tracker.begin_run(edit self, lock_phase: Phase) -> Run {
+  require @mode is :searching, @pending >= 2 * @rhythm.subframe_bits()
+
+  @skip(@rhythm.subframe_bits())
+  phase = (lock_phase + 1) % @rhythm.markers.size
+  tick = runs.tick_after(@rhythm, @last_run, @settled(), phase)
+  @frame(Run { start: @settled(), tick, phase, subframes: 1 })
+}
+
+// Frames the next subframe, which is the last of `run`.
+fn Tracker.frame(edit self, run: Run) -> Run {
+  require @pending >= @rhythm.subframe_bits()
+  require run.end(@rhythm) == @settled() + @rhythm.subframe_bits()
+
+  @pending -= @rhythm.subframe_bits()
+  @framed += @rhythm.subframe_bits()
+  @last_run = run
+  @mode = :locked
+  run
+}
+
+fn Tracker.skip(edit self, bits: Size) {
+  require @mode is not :locked, bits <= @pending
+
+  @pending -= bits
+  @skipped += bits
+}
+
+// No marker will come to vouch for the pending bits now, so they're skipped.
+pub fn Tracker.close(edit self) {
+  claim @mode is :closed and @pending == 0
+  claim @framed == old @framed and @received_bytes == old @received_bytes
+
+  @mode = :closed
+  @skip(@pending)
+}

@@ -1,0 +1,98 @@
+import random
+import ./bench { bits_of, pack, rig, slip, stream }
+
+data Outcome { tracker: Tracker, runs: List<Run> }
+
+// Feeds the bits in chunks, with no more of the earlier ones than the tracker asks for.
+fn track(rhythm: Rhythm, bits: [Bool], chunk_size: Int = 1 << 20) -> Outcome {
+  bytes = pack(bits)
+  var tracker = Tracker(rhythm), found = Map<Int, Run>()
+  for from in 0..bytes.size by chunk_size {
+    (first_byte, end) = (tracker.first_needed_byte(), min(from + chunk_size, bytes.size))
+    for run in tracker.receive(Window { first_byte, bytes: bytes[first_byte..end] }) {
+      found[run.start] = run
+    }
+
+    expect tracker.framed + tracker.skipped + tracker.pending == 8 * end
+    expect tracker.framed == found.values().sum(run => run.bits(rhythm))
+  }
+
+  Outcome { tracker, runs: found.values() }
+}
+
+// Whether each run holds just what the bench sent at that time, in the phase that it was sent in.
+fn is_faithful(found: [Run], received: [Bool], sent: [Bool]) -> Bool {
+  found.all(run => {
+    received[run.start..run.end(rig)] == sent[run.tick..run.end_tick(rig)]
+      and run.tick % 384 == 96 * run.phase
+  })
+}
+
+test "a clean stream is framed, apart from its first subframe and its last two" {
+  var outcome = track(rig, stream(rig, 10, (_, _) => 0))
+  expect outcome.runs == [Run { start: 96, tick: 96, phase: 1, subframes: 7 }]
+  expect (outcome.tracker.mode, outcome.tracker.skipped, outcome.tracker.pending)
+    == (:locked, 96, 192)
+
+  outcome.tracker.close()
+  expect (outcome.tracker.framed, outcome.tracker.skipped, outcome.tracker.pending) == (672, 288, 0)
+}
+
+test "a slip costs its own subframe and the one on each side, and time carries on" {
+  var bits = stream(rig, 20, (_, _) => 0)
+  bits.remove_range(9 * 96 + 40, 9 * 96 + 43)
+  expect track(rig, bits).runs == [
+    Run { start: 96, tick: 96, phase: 1, subframes: 7 },
+    Run { start: 11 * 96 - 3, tick: 11 * 96, phase: 3, subframes: 7 },
+  ]
+}
+
+test "data that takes a marker's place after a slip doesn't hide the slip" {
+  // Subframe 9 gains a word, so its last word lands where subframe 10's marker was due.
+  sent = stream(rig, 20, (subframe, word) => if (subframe, word) == (9, 8) { 0xa47 } else { word })
+  found = track(rig, sent[..9 * 96 + 36] + bits_of(0, 12) + sent[9 * 96 + 36..]).runs
+  expect found.map(run => (run.tick / 96, run.subframes)) == [(1, 8), (11, 7)]
+}
+
+test "data that looks like the first marker of the new rhythm doesn't hide the slip" {
+  // Subframe 9 gains a word, so its second word lies one subframe before subframe 10's marker.
+  sent = stream(rig, 20, (subframe, word) => if (subframe, word) == (9, 2) { 0x5b8 } else { word })
+  found = track(rig, sent[..9 * 96 + 36] + bits_of(0, 12) + sent[9 * 96 + 36..]).runs
+  expect found.map(run => (run.tick / 96, run.subframes)) == [(1, 7), (10, 8)]
+}
+
+test "a slip at any bit of a subframe is noticed, and recovered from" {
+  var rng = random.new(1)
+  sent = stream(rig, 16, (_, _) => rng.below(4096))
+  for at in 7 * 96..8 * 96 {
+    for count in [-96, -12, -1, 1, 12, 96] {
+      var received = copy sent
+      slip(edit received, at, count, edit rng)
+      found = track(rig, received).runs
+      expect found.size == 2 and is_faithful(found, received, sent)
+    }
+  }
+}
+
+test "with many slips, no run holds one, however the bytes arrive" (seed: u32) {
+  var rng = random.new(seed)
+  sent = stream(rig, 60, (_, _) => rng.below(4096))
+  var received = copy sent
+  for pair in reverse 4..25 {
+    // No two slips fall between the same markers, where they could cancel out.
+    if rng.chance(0.25) {
+      slip(edit received, 192 * pair + rng.below(96), rng.between(-8, 8), edit rng)
+    }
+  }
+
+  whole = track(rig, received)
+  expect is_faithful(whole.runs, received, sent)
+  expect whole.tracker.mode is :locked
+  expect track(rig, received, 1 + rng.below(40)) == whole
+}
+
+test "noise is all skipped, even with the shortest markers" (seed: u32) {
+  var rng = random.new(seed)
+  rhythm = Rhythm { word_bits: 8, subframe_words: 2, bits_per_second: 1, markers: [0xb8, 0x47] }
+  expect track(rhythm, List.filled_by(4_000, _ => rng.chance(0.5)), 100).tracker.framed == 0
+}
