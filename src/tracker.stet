@@ -49,12 +49,22 @@ spec fn is_trusted(rhythm: Rhythm, window: Window, at: Int, phase: Int) -> Bool 
   in_rhythm(rhythm, window, at - rhythm.subframe_bits(), phase - 1, 4)
 }
 
+// Each of the run's subframes is trusted, apart from any that begin before `from`.
+spec fn is_trusted_from(rhythm: Rhythm, window: Window, run: Run, from: Int) -> Bool {
+  every index in 0..run.subframes {
+    spec at = run.start + index * rhythm.subframe_bits()
+    at < from or is_trusted(rhythm, window, at, run.phase + index)
+  }
+}
+
 // Takes in the bits at the end of `window`, and returns the runs that began or grew.
 pub fn Tracker.receive(edit self, window: Window) -> List<Run> {
   require @mode is not :closed
   require window.first_byte <= @first_needed_byte(), window.end() >= 8 * @received_bytes
   claim 8 * @received_bytes == window.end()
   claim @framed >= old @framed and @skipped >= old @skipped
+
+  claim every run in result { is_trusted_from(@rhythm, window, run, old @settled()) }
 
   // Bits don't stay pending for longer than it takes to confirm a lock.
   claim @pending < @rhythm.bits_to_lock()
@@ -64,6 +74,10 @@ pub fn Tracker.receive(edit self, window: Window) -> List<Run> {
 
   var changed = List<Run>()
   while @frame_next(window) is some(run) {
+    invariant @framed >= old @framed and @skipped >= old @skipped
+    invariant every each in changed { is_trusted_from(@rhythm, window, each, old @settled()) }
+    invariant if @last_run is some(last) { is_trusted_from(@rhythm, window, last, old @settled()) }
+
     if changed.last()?.start == run.start { _ = changed.pop() }
     changed.push(run)
   }
