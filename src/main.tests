@@ -1,5 +1,7 @@
 // These tests run the real main on a simulated network, disk and clock.
-import server/scenarios { power_loss, start, write_bytes }
+import tasks
+import server/scenarios { close, power_loss, send_sigterm, set_disk_fault, start, write_bytes }
+import ./bench { pack, rig, stream }
 
 with scenarios
 
@@ -45,5 +47,110 @@ test "a line that isn't a command closes the connection, and the lines after it 
     expect reply.bytes() == "ERR unknown\n"
     expect reply.is_closed()
     expect send("rambler", "x".repeat(5_000)) == "ERR long"
+  })
+}
+
+// Starts the server with the recording "flight" open.
+fn with_flight(scenario: fn()) {
+  with_server(() => {
+    expect send("engineer", "LAYOUT rig\n{layout_text}\nEND\nOPEN flight rig") == "OK\nOK"
+    scenario()
+  })
+}
+
+// Returns what the server says within a second, which is nothing if all is well.
+fn pour(connection: Str, bytes: [u8]) -> Text {
+  write_bytes(connection, bytes, 1s).bytes().utf8_lossy().trim_end()
+}
+
+fn feed(connection: Str, offset: Int, bytes: [u8]) -> Text {
+  pour(connection, concat(["FEED flight {offset}\n", bytes]))
+}
+
+// Each subframe takes 12 bytes.
+fn clean_bytes(subframes: Int) -> List<u8> {
+  pack(stream(rig, subframes, (subframe, _) => subframe))
+}
+
+const ten_subframes = "OK locked layout=rig bytes=120 framed=672 skipped=96 pending=192"
+
+test "a recording searches, locks and closes, and its counts add up" {
+  with_flight(() => {
+    bytes = clean_bytes(10)
+    expect feed("bench", 0, bytes[..61]) == ""
+    expect send("reader", "STATUS flight")
+      == "OK searching layout=rig bytes=61 framed=0 skipped=0 pending=488"
+    expect pour("bench", bytes[61..]) == ""
+    expect send("reader", "STATUS flight") == ten_subframes
+    expect send("engineer", "CLOSE flight")
+      == "OK closed layout=rig bytes=120 framed=672 skipped=288 pending=0"
+    expect pour("bench", [0]) == "ERR closed"
+  })
+}
+
+test "a request about a recording is told what's wrong with it" {
+  with_flight(() => {
+    for (request, reply) in [
+      ("OPEN flight rig", "OK"),
+      ("OPEN flight other", "ERR exists"),
+      ("OPEN second other", "ERR missing layout"),
+      ("OPEN second", "ERR args"),
+      ("STATUS second", "ERR missing recording"),
+      ("CLOSE second", "ERR missing recording"),
+    ] {
+      expect send("engineer", request) == reply
+    }
+  })
+}
+
+test "the bits after a refused FEED aren't run as commands" {
+  with_flight(() => {
+    for (request, reply) in [
+      ("FEED flight", "ERR args"),
+      ("FEED flight -1", "ERR args"),
+      ("FEED flight 1", "ERR offset 0"),
+      ("FEED second 0", "ERR missing recording"),
+    ] {
+      expect send(request, "{request}\nCLOSE flight") == reply
+    }
+
+    expect send("reader", "STATUS flight").starts_with("OK searching")
+  })
+}
+
+test "a bench carries on where it left off, after a lost connection, a shutdown or a power failure" {
+  with_flight(() => {
+    bytes = clean_bytes(10)
+    expect feed("first", 0, bytes[..30]) == ""
+    close("first")
+    expect feed("second", 30, bytes[30..70]) == ""
+    send_sigterm()
+    start([])
+    expect feed("third", 70, bytes[70..101]) == ""
+    power_loss()
+    start([])
+    expect feed("repeat", 70, bytes[70..]) == "ERR offset 101"
+    expect feed("fourth", 101, bytes[101..]) == ""
+    expect send("reader", "STATUS flight") == ten_subframes
+  })
+}
+
+test "of several benches that feed one recording at once, only one is recorded" {
+  with_flight(() => {
+    replies =
+      simulate(only: [], () => tasks.map_index(3, i => feed("bench-{i}", 0, clean_bytes(10))))
+    expect replies.sorted() == ["", "ERR offset 120", "ERR offset 120"]
+    expect send("reader", "STATUS flight") == ten_subframes
+  })
+}
+
+test "bits that can't be saved aren't counted, and the bench is told" {
+  with_flight(() => {
+    set_disk_fault(:full)
+    expect feed("bench", 0, clean_bytes(10)) == "ERR full"
+    expect send("reader", "STATUS flight").contains(" bytes=0 ")
+    set_disk_fault(:ok)
+    expect feed("again", 0, clean_bytes(10)) == ""
+    expect send("reader", "STATUS flight") == ten_subframes
   })
 }

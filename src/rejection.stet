@@ -6,6 +6,10 @@ pub type Rejection =
   | args             // An argument is missing, extra or malformed.
   | layout(Mistake)  // The layout's text has a mistake.
   | exists           // That name is already in use for something different.
+  | missing(Text)    // There's nothing of this kind by that name.
+  | closed           // The recording takes no more bits.
+  | offset(Int)      // The bench isn't continuing from here, where the recording's bytes end.
+  | full             // The recording has reached its largest size.
 
 pub fn Rejection.describe(self) -> Text {
   match self {
@@ -13,5 +17,9 @@ pub fn Rejection.describe(self) -> Text {
     :args => "args"
     :layout(mistake) => "layout line {mistake.line}: {mistake.reason}"
     :exists => "exists"
+    :missing(kind) => "missing {kind}"
+    :closed => "closed"
+    :offset(bytes) => "offset {bytes}"
+    :full => "full"
   }
 }

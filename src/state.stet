@@ -1,15 +1,28 @@
 // The stored data, and the rules that every change to it has to follow.
 import server/saved_state
 import server/store
-import ./layout { Name }
+import ./layout { Layout, Name }
 import ./rejection { Rejection }
+import ./runs { Run }
+import ./tracker { Tracker }
+import ./window { ByteCount, Window }
 
 const max_layouts = 10_000
+const max_recordings = 100_000
+const page_size = 4_096
 
 data LayoutText { text: Text }
 
+pub data Recording { layout: Name, tracker: Tracker }
+
+// A recording's bytes are kept as they arrived. Each page but its last is full.
+data Page { bytes: List<u8> }
+
 pub type State {
   layouts: store.Table<Text, LayoutText, store.OnDisk> = store.Table(max_rows: max_layouts),
+  recordings: store.Table<Text, Recording> = store.Table(max_rows: max_recordings),
+  pages: store.Table<(Text, Int), Page, store.OnDisk> = store.Table(),  // by their number
+  runs: store.Table<(Text, Int), Run, store.OnDisk> = store.Table(),    // by their tick
 }
 
 pub State is store.Tables
@@ -20,8 +33,42 @@ pub State is saved_state.Stored {
   // This runs after every change, and nothing is saved if a rule is broken.
   fn rules(before: State, after: State, edit tx: saved_state.Tx) {
     tx.guard_rule("a layout never changes", after.layouts.all_old_rows(before.layouts, _ => false))
+
+    pages_only_grow = after.pages.all_changes(before.pages, (_, was, now) => {
+      now is some(page)
+        and (was is none or (was is some(earlier) and page.bytes.starts_with(earlier.bytes)))
+    })
+
+    tx.guard_rule("a saved bit never changes", pages_only_grow)
+
+    runs_only_grow = after.runs.all_changes(before.runs, (_, was, now) => match (was, now) {
+      (_, none) => false
+      (none, some(_)) => true
+      (some(earlier), some(run)) => run.subframes >= earlier.subframes
+        and earlier == Run { ..run, subframes: earlier.subframes }
+    })
+
+    tx.guard_rule("a framed subframe stays framed", runs_only_grow)
+
+    // A change edits one recording, so totals over all of them will do.
+    saved_bytes = after.pages.total_change(before.pages, page => page.bytes.size)
+    counted_bytes =
+      after.recordings.total_change(before.recordings, each => each.tracker.received_bytes)
+    tx.guard_rule(
+      "the bits that are counted are those that are saved",
+      saved_bytes == counted_bytes,
+    )
+
+    saved_subframes = after.runs.total_change(before.runs, run => run.subframes)
+    counted_subframes = after.recordings.total_change(
+      before.recordings,
+      each => each.tracker.framed / each.tracker.rhythm.subframe_bits(),
+    )
+    tx.guard_rule("the framed bits are those in the runs", saved_subframes == counted_subframes)
   }
 }
+
+// ## Layouts
 
 // Adding the same layout again does nothing, so a client may retry.
 pub fn State.add_layout(edit self, name: Name, text: Str) fails Rejection {
@@ -30,4 +77,87 @@ pub fn State.add_layout(edit self, name: Name, text: Str) fails Rejection {
     none => @layouts.insert(name, LayoutText { text })
     some(saved) => if saved.text != text { fail Rejection.exists }
   }
+}
+
+pub fn State.layout(self, name: Name) -> Layout fails Rejection {
+  saved = @layouts.get(name) else fail Rejection.missing("layout")
+  layout.parse(saved.text) catch _ { panic("a layout is checked before it's saved") }
+}
+
+// ## Recordings
+
+pub fn State.recording(self, name: Name) -> Recording fails Rejection {
+  @recordings.get(name) else fail Rejection.missing("recording")
+}
+
+// Opening a recording again with the same layout does nothing, so a client may retry.
+pub fn State.open(edit self, name: Name, layout_name: Name) fails Rejection {
+  match @recordings.get(name) {
+    none => {
+      tracker = Tracker(@layout(layout_name).rhythm)
+      @recordings.insert(name, Recording { layout: layout_name, tracker })
+    }
+    some(recording) => if recording.layout != layout_name { fail Rejection.exists }
+  }
+}
+
+pub fn State.close(edit self, name: Name) fails Rejection {
+  var recording = @recording(name)
+  recording.tracker.close()
+  @recordings.put(name, recording)
+}
+
+// Bytes are only ever added at the offset that their sender expects. So none is recorded twice, and
+// if two benches feed one recording, the one that falls behind is refused from then on.
+pub fn Recording.check_can_append(self, offset: Int) fails Rejection {
+  claim succeeds == (@tracker.mode is not :closed and offset == @tracker.received_bytes)
+
+  if @tracker.mode is :closed { fail Rejection.closed }
+  if offset != @tracker.received_bytes { fail Rejection.offset(@tracker.received_bytes) }
+}
+
+pub fn State.append(edit self, name: Name, offset: Int, bytes: [u8]) fails Rejection {
+  var recording = @recording(name)
+  recording.check_can_append(offset)
+  if bytes.size > window.max_recording_bytes - offset { fail Rejection.full }
+
+  var latest = @window(name, recording.tracker.first_needed_byte(), offset)
+  latest.bytes.extend(bytes)
+  for run in recording.tracker.receive(latest) { @runs.put((name, run.tick), run) }
+
+  @add_to_pages(name, offset, bytes)
+  @recordings.put(name, recording)
+}
+
+fn State.add_to_pages(edit self, name: Name, offset: ByteCount, bytes: [u8]) {
+  var done = 0
+  while done < bytes.size {
+    number = (offset + done) / page_size
+    var page = if (offset + done) % page_size == 0 {
+      Page { bytes: [] }
+    } else {
+      @page(name, number)
+    }
+
+    part = bytes[done..].first_items(page_size - page.bytes.size)
+    page.bytes.extend(part)
+    @pages.put((name, number), page)
+    done += part.size
+  }
+}
+
+fn State.page(self, name: Name, number: Int) -> Page {
+  @pages.get((name, number)) else panic("every byte that's counted is saved")
+}
+
+// Returns a recording's bytes from `first_byte` up to `end_byte`.
+pub fn State.window(self, name: Name, first_byte: ByteCount, end_byte: ByteCount) -> Window {
+  var bytes = List<u8>()
+  while first_byte + bytes.size < end_byte {
+    at = first_byte + bytes.size
+    page = @page(name, at / page_size)
+    bytes.extend(page.bytes[at % page_size..min(page_size, at % page_size + end_byte - at)])
+  }
+
+  Window { first_byte, bytes }
 }

@@ -5,9 +5,10 @@ import server/listener { Connection, EndReason }
 import server/rules
 import ./layout { Name }
 import ./rejection { Rejection }
-import ./state { database }
+import ./state { database, Recording }
 
 const max_line_size = 4_096
+const max_chunk_size = 64 << 10  // Other writers wait while a chunk is searched.
 
 pub const options: listener.Options = listener.Options {
   idle_timeout: 5m,
@@ -20,7 +21,8 @@ pub fn handle_connection(edit connection: Connection) {
   loop {
     connection.mark_idle()  // A shutdown doesn't wait for a connection that is between requests.
     line = connection.read_line(max_line_size).utf8_lossy()
-    respond(edit connection, line.words().list()) catch e {
+    words = line.words().list()
+    respond(edit connection, words) catch e {
       match e {
         EndReason(reason) => fail reason
         // The client may be speaking another protocol, so its later lines mustn't run as commands.
@@ -32,17 +34,27 @@ pub fn handle_connection(edit connection: Connection) {
         }
       }
     }
+
+    // What follows a FEED is raw bits, even if it was refused.
+    if words[..] is ["FEED", ..] { return }
   }
 }
 
 fn respond(edit connection: Connection, words: [Str]) {
   match words {
     ["LAYOUT", ..] => add_layout(edit connection, words[1..])
+    ["OPEN", name, layout_name] => open(edit connection, parse_name(name), parse_name(layout_name))
+    ["FEED", name, offset] => feed(edit connection, parse_name(name), parse_offset(offset))
+    ["CLOSE", name] => close(edit connection, parse_name(name))
+    ["STATUS", name] => send_status(edit connection, parse_name(name))
+    ["OPEN" | "FEED" | "CLOSE" | "STATUS", ..] => fail Rejection.args
     else => fail Rejection.unknown
   }
 }
 
 fn parse_name(word: Str) -> Name { Name.of(word) else fail Rejection.args }
+
+fn parse_offset(word: Str) -> Int { word.parse_digits(10) else fail Rejection.args }
 
 fn add_layout(edit connection: Connection, args: [Str]) {
   // The text is read before the arguments are checked, so that its lines can't run as commands.
@@ -58,6 +70,42 @@ fn add_layout(edit connection: Connection, args: [Str]) {
   name = parse_name(word)
   database.change(rules.no_caller(), (state, _) => state.add_layout(name, text))
   connection.send("OK\n")
+}
+
+fn open(edit connection: Connection, name: Name, layout_name: Name) {
+  database.change(rules.no_caller(), (state, _) => state.open(name, layout_name))
+  connection.send("OK\n")
+}
+
+fn close(edit connection: Connection, name: Name) {
+  database.change(rules.no_caller(), (state, _) => state.close(name))
+  send_status(edit connection, name)
+}
+
+// Records the rest of the connection. Nothing is sent until the bench has finished, since one that
+// never reads would reset the connection as it closed, and lose its last bytes.
+fn feed(edit connection: Connection, name: Name, first_offset: Int) {
+  database.state().recording(name).check_can_append(first_offset)
+
+  var offset = first_offset
+  loop {
+    connection.mark_idle()
+    chunk = connection.read_some(max_chunk_size) catch :closed { break }
+    database.change(rules.no_caller(), (state, _) => state.append(name, offset, chunk))
+    offset += chunk.size
+  }
+
+  connection.send("OK {offset}\n")
+}
+
+fn send_status(edit connection: Connection, name: Name) {
+  connection.send("OK {status(database.state().recording(name))}\n")
+}
+
+fn status(recording: Recording) -> Text {
+  tracker = recording.tracker
+  "{tracker.mode.name} layout={recording.layout} bytes={tracker.received_bytes} "
+    + "framed={tracker.framed} skipped={tracker.skipped} pending={tracker.pending}"
 }
 
 // The listener calls this whenever a connection ends, unless handle_connection returned normally.
