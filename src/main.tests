@@ -154,3 +154,47 @@ test "bits that can't be saved aren't counted, and the bench is told" {
     expect send("reader", "STATUS flight") == ten_subframes
   })
 }
+
+test "the map has the start, each slip with its size, and what's left at the end" {
+  with_flight(() => {
+    expect send("reader", "GAPS flight") == "OK 0"
+
+    var bits = stream(rig, 30, (_, _) => 0)
+    bits.insert(19 * 96 + 50, true)
+    bits.remove_range(9 * 96 + 40, 9 * 96 + 49)
+    expect feed("bench", 0, pack(bits)) == ""
+    settled = "0 1 0 96 start\n8 11 768 1047 slip=-9\n18 21 1719 2008 slip=1\n"
+    expect send("reader", "GAPS flight") == "{settled}28 30 2680 2872 pending\nOK 4"
+
+    expect pour("bench", List.filled(72, u8(0))) == ""
+    expect send("reader", "GAPS flight")
+      == "{settled}28 30.885416666 2680 2957 end\n30.885416666 36 2957 3448 pending\nOK 5"
+
+    _ = send("engineer", "CLOSE flight")
+    expect send("reader", "GAPS flight") == "{settled}28 36 2680 3448 end\nOK 4"
+  })
+}
+
+test "the map says when data that imitates the markers is what prevents a lock" {
+  with_flight(() => {
+    bytes = pack(stream(rig, 20, (subframe, word) => {
+      if word == 4 and subframe < 10 { rig.markers[subframe % 4] } else { 0 }
+    }))
+
+    expect feed("bench", 0, bytes[..120]) == ""
+    expect send("reader", "GAPS flight").starts_with("0 4.885416666 0 469 start ambiguous\n")
+    expect pour("bench", bytes[120..]) == ""
+    expect send("reader", "GAPS flight")
+      == "0 7 0 672 start ambiguous\n18 20 1728 1920 pending\nOK 2"
+  })
+}
+
+test "a map that takes several batches has every gap once" {
+  with_flight(() => {
+    // Each stretch of eight subframes is followed by a byte too many.
+    stretch = clean_bytes(8) + [0]
+    expect feed("bench", 0, List.filled(600, stretch).flat_map(bytes => bytes)) == ""
+    map = send("reader", "GAPS flight")
+    expect map.count(" slip=8\n") == 599 and map.ends_with("pending\nOK 601")
+  })
+}

@@ -12,6 +12,7 @@ pub data Run {
   tick: Size,    // when that bit was sent
   phase: Phase,  // of its first subframe
   subframes: Size,
+  follows_ambiguity: Bool = false,  // whether two rhythms fitted in the gap before it
 }
 
 pub Run is Bytes

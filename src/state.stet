@@ -161,3 +161,12 @@ pub fn State.window(self, name: Name, first_byte: ByteCount, end_byte: ByteCount
 
   Window { first_byte, bytes }
 }
+
+// Returns up to `limit` of the runs that begin at or after a tick, as they were when the recording
+// had this tracker.
+pub fn State.runs_from(self, name: Name, tracker: Tracker, tick: Int, limit: Int) -> List<Run> {
+  last = tracker.last_run else return []
+  var found = @runs.all().from((name, tick)).before((name, last.tick)).limit(limit).values()
+  if found.size < limit and last.tick >= tick { found.push(last) }
+  found
+}

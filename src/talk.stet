@@ -5,6 +5,7 @@ import server/listener { Connection, EndReason }
 import server/rules
 import ./layout { Name }
 import ./rejection { Rejection }
+import ./reports
 import ./state { database, Recording }
 
 const max_line_size = 4_096
@@ -47,7 +48,8 @@ fn respond(edit connection: Connection, words: [Str]) {
     ["FEED", name, offset] => feed(edit connection, parse_name(name), parse_offset(offset))
     ["CLOSE", name] => close(edit connection, parse_name(name))
     ["STATUS", name] => send_status(edit connection, parse_name(name))
-    ["OPEN" | "FEED" | "CLOSE" | "STATUS", ..] => fail Rejection.args
+    ["GAPS", name] => reports.send_gaps(edit connection, parse_name(name))
+    ["OPEN" | "FEED" | "CLOSE" | "STATUS" | "GAPS", ..] => fail Rejection.args
     else => fail Rejection.unknown
   }
 }

@@ -16,6 +16,7 @@ pub type Tracker {
   pub readonly skipped: Size = 0,
   pub readonly pending: Size = 0,
   pub readonly last_run: Run? = none,
+  pub readonly has_seen_ambiguity: Bool = false,  // since the last run
 }
   // **Every bit is counted.**
   claim @framed + @skipped + @pending == 8 * @received_bytes
@@ -115,7 +116,12 @@ fn Tracker.frame_next(edit self, window: Window) -> Run? {
   }
 
   while @pending >= @rhythm.bits_to_lock() {
-    if search.judge(@rhythm, window, @settled()) is :lock(phase) { return @begin_run(phase) }
+    match search.judge(@rhythm, window, @settled()) {
+      :lock(phase) => return @begin_run(phase)
+      :ambiguous => @has_seen_ambiguity = true
+      :nothing => {}
+    }
+
     @skip(1)
   }
 
@@ -139,7 +145,8 @@ fn Tracker.begin_run(edit self, lock_phase: Phase) -> Run {
   @skip(@rhythm.subframe_bits())
   phase = (lock_phase + 1) % @rhythm.markers.size
   tick = runs.tick_after(@rhythm, @last_run, @settled(), phase)
-  @frame(Run { start: @settled(), tick, phase, subframes: 1 })
+  follows_ambiguity = replace(edit @has_seen_ambiguity, false)
+  @frame(Run { start: @settled(), tick, phase, subframes: 1, follows_ambiguity })
 }
 
 // Frames the next subframe, which is the last of `run`.
