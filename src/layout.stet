@@ -1,7 +1,12 @@
 // Reads the text of a layout. README.md describes the format.
+import ./amounts
+import ./measurements { Measurement, Piece, Sample, Scale }
 import ./rhythm { BitRate, Rhythm, SubframeWords, WordBits }
+import ./search { Phase }
+import ./window { Width }
 
 pub const max_layout_size = 1 << 20
+const max_pieces = 100_000  // in a frame
 
 // The name of a layout, a recording or a measurement.
 pub type Name = Text where is_name(it)
@@ -10,7 +15,7 @@ fn is_name(text: Str) -> Bool {
   1 <= text.size <= 64 and text.bytes.all(c => c is 'a'..='z' | 'A'..='Z' | '0'..='9' | '_' | '-')
 }
 
-pub data Layout { rhythm: Rhythm }
+pub data Layout { rhythm: Rhythm, measurements: Map<Text, Measurement> }
 
 // What's wrong with a layout. Lines count from 1.
 pub data Mistake { line: Int, reason: Text }
@@ -36,8 +41,8 @@ pub fn parse(text: Str) -> Layout fails Mistake {
   markers = parse_markers(fourth, word_bits)
   if not 2 <= markers.size <= rhythm.max_markers { fail fourth.mistake("give 2 to 64 markers") }
 
-  if lines.get(4) is some(extra) { fail extra.mistake("expected the end of the layout") }
-  Layout { rhythm: Rhythm { word_bits, subframe_words, bits_per_second, markers } }
+  frame = Rhythm { word_bits, subframe_words, bits_per_second, markers }
+  Layout { rhythm: frame, measurements: parse_measurements(frame, lines[4..]) }
 }
 
 fn split_lines(text: Str) -> List<Line> {
@@ -80,4 +85,156 @@ fn parse_markers(line: Line, word_bits: WordBits) -> List<Int> {
   }
 
   markers.keys()
+}
+
+// ## Measurements
+
+// Each measurement is a `measure` line, and the `sample` lines after it.
+fn parse_measurements(frame: Rhythm, lines: [Line]) -> Map<Text, Measurement> {
+  var found = Map<Text, Measurement>(), at = 0, piece_count = 0
+  while at < lines.size {
+    heading = lines[at]
+    if heading.words[0] != "measure" { fail heading.mistake("expected measure") }
+    at += 1
+
+    var samples = List<Sample>()
+    while lines.get(at) is some(line) and line.words[0] == "sample" {
+      more = parse_samples(frame, line)
+      piece_count += more.sum(sample => sample.pieces.size)
+      if piece_count > max_pieces { fail line.mistake("a frame has at most 100000 pieces") }
+      samples += more
+      at += 1
+    }
+
+    if reuses_a_bit(frame, samples) { fail heading.mistake("its samples use a bit twice") }
+    measurement = parse_measurement(heading, samples)
+    if found.has(measurement.name) { fail heading.mistake("that name is taken") }
+    found[measurement.name] = measurement
+  }
+
+  found
+}
+
+// measure NAME UNIT [signed] [scale NUMBER] [offset NUMBER]
+fn parse_measurement(line: Line, take samples: List<Sample>) -> Measurement {
+  [_, word, unit, ..] = line.words[..] else fail line.mistake("expected a name and a unit")
+  name = Name.of(word) else fail line.mistake("a name is 1 to 64 letters, digits, _ and -")
+  if unit.size > 64 or unit.char_list().any(c => c.is_unsafe_to_print()) {
+    fail line.mistake("a unit is at most 64 bytes that can be printed")
+  }
+
+  var rest = line.words[3..], scale = amounts.one, offset: i128 = 0
+  is_signed = rest is ["signed", ..]
+  if is_signed { rest = rest[1..] }
+  if rest is ["scale", number, ..] {
+    scale = amounts.parse(number) else fail line.mistake("the scale has to be a decimal number")
+    rest = rest[2..]
+  }
+
+  if rest is ["offset", number, ..] {
+    offset = amounts.parse(number) else fail line.mistake("the offset has to be a decimal number")
+    rest = rest[2..]
+  }
+
+  if not rest.is_empty() {
+    fail line.mistake("expected signed, scale and offset, in that order")
+  }
+
+  Measurement {
+    name,
+    unit,
+    is_signed,
+    scale: Scale.of(scale) else fail line.mistake("the scale is at most 1000000000"),
+    offset,
+    width: common_width(line, samples),
+    samples,
+  }
+}
+
+fn common_width(line: Line, samples: [Sample]) -> Width {
+  widths = samples.map(sample => sample.pieces.sum(piece => piece.width))
+  width = widths.first() else fail line.mistake("a sample line has to follow")
+  if widths.any(other => other != width) { fail line.mistake("its samples differ in width") }
+  Width.of(width) else fail line.mistake("a sample has at most 32 bits")
+}
+
+// Ruling this out also gives each of a measurement's samples a time of its own.
+fn reuses_a_bit(frame: Rhythm, samples: [Sample]) -> Bool {
+  size = frame.subframe_bits()
+  spans = samples
+    .flat_map(sample => sample.pieces.map(piece => {
+      ((sample.phase * size + piece.start) % (frame.markers.size * size), piece.width)
+    }))
+    .sorted()
+
+  for i in 1..spans.size {
+    (start, width) = spans[i - 1]
+    if start + width > spans[i].0 { return true }
+  }
+
+  false
+}
+
+// sample SUBFRAMES from PIECE...
+fn parse_samples(frame: Rhythm, line: Line) -> List<Sample> {
+  [_, subframes, "from", _, ..] =
+    line.words[..] else fail line.mistake("expected sample SUBFRAMES from PIECES")
+  phases = parse_phases(frame, subframes) else fail line.mistake(
+    "the subframes are * or a list such as 1,3, each at most {frame.markers.size}"
+  )
+
+  var pieces = List<Piece>()
+  for word in line.words[3..] {
+    pieces.push(
+      parse_piece(frame, word)
+        else fail line.mistake("piece {pieces.size + 1} isn't some bits of a data word")
+    )
+  }
+
+  if pieces.all(piece => piece.start >= frame.subframe_bits()) {
+    fail line.mistake("a sample needs a piece in its own subframe")
+  }
+
+  phases.map(phase => Sample { phase, pieces })
+}
+
+fn parse_phases(frame: Rhythm, text: Str) -> List<Phase>? {
+  if text == "*" {
+    return List.filled_by(frame.markers.size, phase => Phase(phase))
+  }
+
+  var phases = List<Phase>()
+  for word in text.split(',') {
+    number = try word.parse_digits(10)
+    if not 1 <= number <= frame.markers.size or phases.has(number - 1) { return none }
+    phases.push(number - 1)
+  }
+
+  phases
+}
+
+// [+LATER:]WORD[[HIGH[:LOW]]], as in 4, 4[0], 4[11:8] or +1:4[11:8]
+fn parse_piece(frame: Rhythm, text: Str) -> Piece? {
+  (place, bit_range) = text.cut('[')
+  var later = 0, word_text = place
+  if place.strip_prefix("+") is some(rest) {
+    (later_text, after) = rest.cut(':')
+    later = try later_text.parse_digits(10)
+    word_text = try after
+  }
+
+  word = try word_text.parse_digits(10)
+  var high = frame.word_bits - 1, low = 0
+  if bit_range is some(range) {
+    (high_text, low_text) = (try range.strip_suffix("]")).cut(':')
+    high = try high_text.parse_digits(10)
+    low = try (low_text else high_text).parse_digits(10)
+  }
+
+  if later >= frame.markers.size or not 2 <= word <= frame.subframe_words { return none }
+  if not low <= high < frame.word_bits { return none }
+  Piece {
+    start: later * frame.subframe_bits() + word * frame.word_bits - 1 - high,
+    width: high - low + 1,
+  }
 }

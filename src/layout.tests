@@ -37,3 +37,72 @@ test "markers that couldn't keep a lock honest are refused" {
     expect mistake_in("{header}markers {markers}") == "4: {reason}"
   }
 }
+
+const frame = "{header}markers 0x247 0x5b8 0xa47 0xdb8\n"
+
+fn measurement_in(text: Str) -> Measurement { parse("{frame}{text}").measurements.values()[0] }
+
+test "a sample's pieces can lie in any order, and in later subframes" {
+  measurement = measurement_in("measure height ft\n sample 2,4 from +1:2[3:0] 8 3[11]")
+  pieces: List<Piece> = [
+    Piece { start: 116, width: 4 },
+    Piece { start: 84, width: 12 },
+    Piece { start: 24, width: 1 },
+  ]
+  expect measurement.samples == [Sample { phase: 1, pieces }, Sample { phase: 3, pieces }]
+  expect measurement.width == 17 and measurement.samples[0].first_bit() == 24
+}
+
+test "a count is converted to real units exactly" {
+  for (options, raw, value) in [
+    ("", 4095, "4095"),
+    ("signed", 4095, "-1"),
+    ("signed", 2048, "-2048"),
+    ("signed", 2047, "2047"),
+    ("scale 0.1", 3, "0.3"),
+    ("signed scale -0.25 offset -1000", 4094, "-999.5"),
+  ] {
+    measurement = measurement_in("measure a °C {options}\n sample * from 2")
+    expect amounts.format(measurement.value_of(raw)) == value
+  }
+}
+
+test "the largest count, scale and offset fit together" {
+  measurement = measurement_in(
+    "measure a m scale 1000000000 offset 999999999999999999\n sample 1 from 2 3 4[7:0]"
+  )
+  expect amounts.format(measurement.value_of(0xffff_ffff)) == "5294967294999999999"
+}
+
+test "a mistake in a measurement is reported with its line" {
+  for (text, mistake) in [
+    ("sample 1 from 2", "5: expected measure"),
+    ("measure a", "5: expected a name and a unit"),
+    ("measure a,b m", "5: a name is 1 to 64 letters, digits, _ and -"),
+    ("measure a m\u{1b}", "5: a unit is at most 64 bytes that can be printed"),
+    ("measure a m", "5: a sample line has to follow"),
+    ("measure a m scale 1e3", "5: the scale has to be a decimal number"),
+    ("measure a m scale 1000000001", "5: the scale is at most 1000000000"),
+    ("measure a m offset x", "5: the offset has to be a decimal number"),
+    ("measure a m offset 1 scale 2", "5: expected signed, scale and offset, in that order"),
+    ("measure a m\nsample 1 2", "6: expected sample SUBFRAMES from PIECES"),
+    (
+      "measure a m\nsample 5 from 2",
+      "6: the subframes are * or a list such as 1,3, each at most 4",
+    ),
+    ("measure a m\nsample 1 from +1:2", "6: a sample needs a piece in its own subframe"),
+    ("measure a m\nsample 1 from 2 3 4", "5: a sample has at most 32 bits"),
+    ("measure a m\nsample 1 from 2\nsample 2 from 2[0]", "5: its samples differ in width"),
+    ("measure a m\nsample 1 from 2[5:0] 2[11:5]", "5: its samples use a bit twice"),
+    ("measure a m\nsample 1,4 from 2 +1:2", "5: its samples use a bit twice"),
+    ("measure a m\nsample 1 from 2\nmeasure a m\nsample 1 from 3", "7: that name is taken"),
+  ] {
+    expect mistake_in("{frame}{text}") == mistake
+  }
+}
+
+test "a piece has to lie in a data word, less than a frame on" {
+  piece = each("1", "9", "2[12]", "2[0:1]", "2[3", "2[]", "+4:2", "+1", "-1:2", "x")
+  expect mistake_in("{frame}measure a m\nsample 1 from 3 {piece}")
+    == "6: piece 2 isn't some bits of a data word"
+}

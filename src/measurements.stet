@@ -1,0 +1,39 @@
+// The part of a layout that says where a measurement's bits are, and what they mean.
+import ./amounts { Amount }
+import ./layout { Name }
+import ./search { Phase }
+import ./window { Width }
+
+pub const max_scale = 1_000_000_000 * amounts.one
+
+pub type Scale = Amount where -max_scale <= it <= max_scale
+
+// Some bits of one word. They may lie in a later subframe than the one that `start` counts from.
+pub data Piece { start: Size, width: Width }
+
+// One value in each frame, which begins in the subframe with this phase. Its most significant piece
+// is listed first, wherever that lies in the stream.
+pub data Sample { phase: Phase, pieces: List<Piece> }
+
+pub data Measurement {
+  name: Name,
+  unit: Text,
+  is_signed: Bool,
+  scale: Scale,
+  offset: Amount,
+  width: Width,  // of each sample
+  samples: List<Sample>,
+}
+
+// A value was sampled no later than its first bit was sent, so that's the time that it's given.
+pub fn Sample.first_bit(self) -> Size {
+  @pieces.map(piece => piece.start).min() else panic("a sample has a piece")
+}
+
+// Converts a sample's bits to the measurement's unit.
+pub fn Measurement.value_of(self, raw: Int) -> Amount {
+  require 0 <= raw < 1 << @width
+
+  count = if @is_signed and raw >= 1 << (@width - 1) { raw - (1 << @width) } else { raw }
+  i128(count) * @scale + @offset
+}
