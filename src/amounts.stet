@@ -6,6 +6,9 @@ const places = 18
 const billion = 1_000_000_000
 pub const one: i128 = 1_000_000_000_000_000_000
 
+// No recording gets this far.
+pub const max_tick = 1 << 56
+
 // A count of 10^-18.
 pub type Amount = i128
 
@@ -40,6 +43,15 @@ pub fn seconds_at(tick: Size, rate: BitRate) -> Amount {
   claim result * rate <= tick * one < (result + billion) * rate
 
   i128(tick) * billion / rate * billion
+}
+
+// Returns the first tick whose time is at least this one, or `max_tick` if none is.
+pub fn first_tick_from(time: Amount, rate: BitRate) -> Size {
+  require 0 <= time <= one * one
+  claim every tick in 0..max_tick { (tick >= result) == (seconds_at(tick, rate) >= time) }
+
+  nanoseconds = (time + billion - 1) / billion
+  Int(min((nanoseconds * rate + billion - 1) / billion, max_tick))
 }
 
 // **Each tick has its own time,** even at the highest rate.

@@ -12,3 +12,9 @@ test "a time is rounded down to a nanosecond" {
   expect format(seconds_at(108, 96)) == "1.125"
   expect format(seconds_at(2, 3)) == "0.666666666"
 }
+
+test "a printed time leads back to its tick" (tick: u32, rate: BitRate) {
+  expect first_tick_from(seconds_at(tick, rate), rate) == tick
+  expect first_tick_from(seconds_at(tick, rate) + 1, rate) == Int(tick) + 1
+  expect first_tick_from(one * one, rate) == max_tick
+}

@@ -10,6 +10,12 @@ const layout_text = """
   subframe_words 8
   bits_per_second 96
   markers 0x247 0x5b8 0xa47 0xdb8
+  measure height ft scale 0.5 offset -10
+    sample 2,4 from 8[3:0] +1:2[3:0]
+  measure pitch deg signed
+    sample * from 3[3:0]
+  measure gear flag
+    sample 3 from 5[0]
   """
 
 fn with_server(scenario: fn()) {
@@ -196,5 +202,43 @@ test "a map that takes several batches has every gap once" {
     expect feed("bench", 0, List.filled(600, stretch).flat_map(bytes => bytes)) == ""
     map = send("reader", "GAPS flight")
     expect map.count(" slip=8\n") == 599 and map.ends_with("pending\nOK 601")
+  })
+}
+
+test "a reader chooses measurements and times" {
+  with_flight(() => {
+    expect send("reader", "READ flight *") == "OK 0"
+    expect feed("bench", 0, clean_bytes(12)) == ""
+    expect send("reader", "READ flight * 6 8.4") == """
+      6.333333333 pitch 6 deg
+      6.614583333 gear 0 flag
+      7.333333333 pitch 7 deg
+      7.958333333 height 50 ft
+      8.333333333 pitch -8 deg
+      OK 5
+      """
+    expect send("reader", "READ flight gear,height,gear 5.958333333 7.958333333")
+      == "5.958333333 height 33 ft\n6.614583333 gear 0 flag\nOK 2"
+
+    for (request, reply) in [
+      ("flight * 8 6", "OK 0"),
+      ("flight * 999999999999999999", "OK 0"),
+      ("flight * -1", "ERR args"),
+      ("flight * 1 2 3", "ERR args"),
+      ("flight gear,yaw", "ERR missing measurement"),
+      ("second *", "ERR missing recording"),
+    ] {
+      expect send("reader", "READ {request}") == reply
+    }
+  })
+}
+
+test "a value whose pieces lie on both sides of a slip is left out" {
+  with_flight(() => {
+    var bits = stream(rig, 18, (subframe, _) => subframe % 16)
+    bits.remove_range(9 * 96 + 40, 9 * 96 + 43)
+    expect feed("bench", 0, pack(bits)) == ""
+    expect send("reader", "READ flight height 5 14")
+      == "5.958333333 height 33 ft\n11.958333333 height 84 ft\n13.958333333 height 101 ft\nOK 3"
   })
 }

@@ -4,13 +4,19 @@
 import tasks
 import server/listener { Connection, EndReason }
 import server/store
+import ./amounts { Amount }
 import ./gaps
-import ./layout { Name }
+import ./layout { Layout, Name }
+import ./measurements { Measurement }
+import ./readout { Plan }
+import ./rejection { Rejection }
 import ./runs { Run }
-import ./state { database }
+import ./state { database, Recording }
 import ./tracker { Tracker }
 
 const runs_per_batch = 256
+const bits_per_batch = 2 << 20
+const values_per_batch = 4_096
 
 pub fn send_gaps(edit connection: Connection, name: Name) {
   tracker = database.state().recording(name).tracker
@@ -32,6 +38,85 @@ pub fn send_gaps(edit connection: Connection, name: Name) {
   last_gaps = gaps.after_last_run(tracker)
   for gap in last_gaps { connection.send(gap.line(tracker.rhythm)) }
   connection.send("OK {count + last_gaps.size}\n")
+}
+
+// Sends the values that were sampled from `from` up to `to`. `selection` is * or a list of names.
+pub fn send_values(
+  edit connection: Connection,
+  name: Name,
+  selection: Str,
+  from: Amount,
+  to: Amount?,
+) {
+  Recording { layout: layout_name, tracker } = database.state().recording(name)
+  layout = store.read_state(database.state(), state => state.layout(layout_name))
+  plan = Plan(layout.rhythm, select(layout, selection))
+
+  rate = plan.rhythm.bits_per_second
+  from_tick = amounts.first_tick_from(from, rate)
+  var to_tick = to.map(time => amounts.first_tick_from(time, rate)) else amounts.max_tick
+  if tracker.mode is :locked
+      and tracker.last_run is some(run)
+      and plan.first_unfinished_tick(run) is some(tick) {
+    to_tick = min(to_tick, tick)
+  }
+
+  var next_tick = store.read_state(database.state(), state => state.run_tick_at(name, from_tick))
+  var count = 0
+  while next_tick < to_tick {
+    batch = read_runs(name, tracker, next_tick)
+    last = batch.last() else break
+    for run in batch {
+      count += send_run(edit connection, name, plan, run, from_tick, to_tick)
+    }
+
+    next_tick = last.end_tick(plan.rhythm)
+  }
+
+  connection.send("OK {count}\n")
+}
+
+// Values with the same time are sent in the layout's order.
+fn select(layout: Layout, selection: Str) -> List<Measurement> fails Rejection {
+  if selection == "*" { return layout.measurements.values() }
+
+  names = Set.of(selection.split(',').map(name => copy name))
+  if not names.all(name => layout.measurements.has(name)) { fail Rejection.missing("measurement") }
+  layout.measurements.values().filter(measurement => names.has(measurement.name))
+}
+
+// Returns how many values it sent.
+fn send_run(
+  edit connection: Connection,
+  name: Name,
+  plan: Plan,
+  run: Run,
+  from_tick: Int,
+  to_tick: Int,
+) -> Int {
+  size = plan.rhythm.subframe_bits()
+  step =
+    max(min(bits_per_batch / size, values_per_batch / max(plan.most_values_per_subframe(), 1)), 1)
+  var first = max((from_tick - run.tick) / size, 0), count = 0
+  last_end = min((to_tick - run.tick).ceil_div(size), run.subframes)
+  while first < last_end {
+    end = min(first + step, last_end)
+    first_byte = (run.start + first * size) / 8
+    end_byte = (run.start + min(end + plan.reach, run.subframes) * size).ceil_div(8)
+    window = store.read_state(database.state(), state => state.window(name, first_byte, end_byte))
+
+    var lines = ""
+    for value in plan.values(run, window, first, end) {
+      if not from_tick <= value.tick < to_tick { continue }
+      lines.add(plan.line(value))
+      count += 1
+    }
+
+    send_batch(edit connection, lines)
+    first = end
+  }
+
+  count
 }
 
 fn read_runs(name: Name, tracker: Tracker, from_tick: Int) -> List<Run> {

@@ -170,3 +170,10 @@ pub fn State.runs_from(self, name: Name, tracker: Tracker, tick: Int, limit: Int
   if found.size < limit and last.tick >= tick { found.push(last) }
   found
 }
+
+// Returns the tick of the last run that begins at or before this one, or 0 if there's none.
+pub fn State.run_tick_at(self, name: Name, tick: Int) -> Int {
+  var earlier = @runs.all().under(name).through((name, tick)).reversed()
+  latest = earlier.next() else return 0
+  latest.value().tick
+}

@@ -3,6 +3,7 @@ import error
 import net
 import server/listener { Connection, EndReason }
 import server/rules
+import ./amounts { Amount }
 import ./layout { Name }
 import ./rejection { Rejection }
 import ./reports
@@ -49,7 +50,17 @@ fn respond(edit connection: Connection, words: [Str]) {
     ["CLOSE", name] => close(edit connection, parse_name(name))
     ["STATUS", name] => send_status(edit connection, parse_name(name))
     ["GAPS", name] => reports.send_gaps(edit connection, parse_name(name))
-    ["OPEN" | "FEED" | "CLOSE" | "STATUS" | "GAPS", ..] => fail Rejection.args
+    ["READ", name, selection, ..] if words.size <= 5 => {
+      times = words[3..].map(word => parse_time(word))
+      reports.send_values(
+        edit connection,
+        parse_name(name),
+        selection,
+        times.get(0) else 0,
+        times.get(1),
+      )
+    }
+    ["OPEN" | "FEED" | "CLOSE" | "STATUS" | "GAPS" | "READ", ..] => fail Rejection.args
     else => fail Rejection.unknown
   }
 }
@@ -57,6 +68,12 @@ fn respond(edit connection: Connection, words: [Str]) {
 fn parse_name(word: Str) -> Name { Name.of(word) else fail Rejection.args }
 
 fn parse_offset(word: Str) -> Int { word.parse_digits(10) else fail Rejection.args }
+
+fn parse_time(word: Str) -> Amount {
+  time = amounts.parse(word) else fail Rejection.args
+  if time < 0 { fail Rejection.args }
+  time
+}
 
 fn add_layout(edit connection: Connection, args: [Str]) {
   // The text is read before the arguments are checked, so that its lines can't run as commands.
