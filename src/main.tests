@@ -1,7 +1,9 @@
 // These tests run the real main on a simulated network, disk and clock.
+import random
 import tasks
 import server/scenarios { close, power_loss, send_sigterm, set_disk_fault, start, write_bytes }
-import ./bench { pack, rig, stream }
+import ./bench { pack, rig, slip, stream }
+import ./model
 
 with scenarios
 
@@ -241,4 +243,102 @@ test "a value whose pieces lie on both sides of a slip is left out" {
     expect send("reader", "READ flight height 5 14")
       == "5.958333333 height 33 ft\n11.958333333 height 84 ft\n13.958333333 height 101 ft\nOK 3"
   })
+}
+
+test "the server agrees with a plain model, and a reader who polls sees values only added" (
+  seed: u32,
+) {
+  var rng = random.new(seed)
+  design = model.random_design(edit rng)
+  markers = design.rhythm.markers
+  var bits = stream(design.rhythm, 50, (_, _) => {
+    if rng.chance(0.3) {
+      markers[rng.below(markers.size)]
+    } else {
+      rng.below(1 << design.rhythm.word_bits)
+    }
+  })
+
+  for _ in 0..rng.below(5) {
+    most = [3, 40, 3 * design.size()][rng.below(3)]
+    slip(edit bits, rng.below(bits.size - most), rng.between(-most, most), edit rng)
+  }
+
+  bits.truncate(bits.size / 8 * 8)
+  with_server(() => {
+    expect send("engineer", "LAYOUT own\n{design.text()}END\nOPEN flight own") == "OK\nOK"
+    expect feed("bench", 0, []) == ""
+    values = design.values(bits)
+    for chunk in pack(bits).chunks(bits.size / 50 + rng.below(20)) {
+      expect pour("bench", chunk) == ""
+      (so_far, _) = send("reader", "READ flight *").cut_text("OK")
+      expect values.starts_with(so_far)
+    }
+
+    framed = design.framed_bits(bits)
+    expect send("engineer", "CLOSE flight")
+      .ends_with("framed={framed} skipped={bits.size - framed} pending=0")
+    expect send("reader", "READ flight *") == values
+
+    map = send("reader", "GAPS flight").lines()
+    expect map[..map.size - 1].map(line => line.words().list()[2..4].join(" ")) == design.gaps(bits)
+  })
+}
+
+test "readers during a feed each get the start of what's read in the end" {
+  with_flight(() => {
+    bytes = clean_bytes(16)
+    expect feed("bench", 0, bytes[..100]) == ""
+    replies = simulate(only: [], () => tasks.map_index(3, i => {
+      if i == 0 { pour("bench", bytes[100..]) } else { send("reader-{i}", "READ flight *") }
+    }))
+
+    everything = send("reader", "READ flight *")
+    for reply in replies[1..] {
+      expect reply.ends_with("OK 11") or reply == everything
+      expect everything.starts_with(reply.cut_text("OK").0)
+    }
+  })
+}
+
+// This runs many times, each with a different fault inside `simulate`.
+test "whatever fails during a feed, a bench that resumes loses no bit and repeats none" {
+  with_flight(() => {
+    var bits = stream(rig, 18, (subframe, _) => subframe % 16)
+    bits.remove_range(9 * 96 + 40, 9 * 96 + 48)
+    bytes = pack(bits)
+    expect feed("before", 0, bytes[..90]) == ""
+    expect saved_bytes() == 90
+    simulate(() => { _ = feed("during", 90, bytes[90..190]) })
+
+    offset = saved_bytes()
+    expect 90 <= offset <= 190  // The bytes may have arrived in several parts.
+    resume(offset, bytes)
+    power_loss()
+    start([])
+    expect send("reader", "GAPS flight")
+      == "0 1 0 96 start\n8 11 768 1048 slip=-8\n16 18 1528 1720 pending\nOK 3"
+    expect send("reader", "READ flight height 5 12")
+      == "5.958333333 height 33 ft\n11.958333333 height 84 ft\nOK 2"
+  })
+}
+
+// A lost connection's last bytes may be saved after the bench has asked where to resume. The server
+// then refuses the repeat, and gives the new offset.
+fn resume(first_offset: Int, bytes: [u8]) {
+  var offset = first_offset
+  loop {
+    reply = feed("from-{offset}", offset, bytes[offset..])
+    if reply == "" { return }
+    expect reply.starts_with("ERR offset ")
+    later = reply.trim_prefix("ERR offset ").to_int() else panic("no offset in {reply}")
+    expect later > offset
+    offset = later
+  }
+}
+
+fn saved_bytes() -> Int {
+  status = send("asker", "STATUS flight")
+  close("asker")
+  status.words().get(3)?.trim_prefix("bytes=").to_int() else panic("no count in {status}")
 }
