@@ -1,0 +1,146 @@
+#!/usr/bin/env python3
+"""Runs the built server over real sockets, with the largest layouts, long streams and many clients."""
+import concurrent.futures
+import os
+import random
+import socket
+import subprocess
+import time
+
+ADDRESS = ("127.0.0.1", int(os.environ["PORT"]))
+MEGABYTES = int(os.environ.get("MEGABYTES", 16))
+ARINC_MARKERS = [0x247, 0x5B8, 0xA47, 0xDB8]
+MANY_MARKERS = [0x8000_0000 + 2 * i for i in range(64)]
+
+
+def start():
+    command = [os.environ["PROGRAM"], "--listen", "%s:%d" % ADDRESS, "--data", "bits"]
+    server = subprocess.Popen(command, stdout=subprocess.PIPE)
+    assert server.stdout.readline().startswith(b"listening")
+    return server
+
+
+def ask(line, body=b""):
+    with socket.create_connection(ADDRESS, timeout=300) as connection:
+        connection.sendall(line.encode() + b"\n" + body)
+        connection.shutdown(socket.SHUT_WR)
+        return connection.makefile().read().splitlines()
+
+
+def expect(got, wanted):
+    assert got == wanted, f"{str(got)[:300]} isn't {str(wanted)[:300]}"
+
+
+def header(word_bits, words, markers, rate=1):
+    return (f"word_bits {word_bits}\nsubframe_words {words}\nbits_per_second {rate}\n"
+            f"markers {' '.join(map(str, markers))}\n")
+
+
+def record(name, layout, data):
+    expect(ask(f"LAYOUT {name}", f"{layout}END\nOPEN {name} {name}\n".encode()), ["OK", "OK"])
+    expect(ask(f"FEED {name} 0", data), [f"OK {len(data)}"])
+
+
+def counts(name):
+    fields = dict(word.split("=") for word in ask(f"STATUS {name}")[0].split()[3:])
+    size, framed, skipped, pending = map(int, fields.values())
+    expect(framed + skipped + pending, 8 * size)
+    return size, framed
+
+
+def arinc_subframes(count):
+    """Subframes of 64 words and 96 bytes, which hold their number in words 2 and 3."""
+    rng = random.Random(1)
+    return [(ARINC_MARKERS[i % 4] << 756 | i << 732 | rng.getrandbits(732)).to_bytes(96, "big")
+            for i in range(count)]
+
+
+ARINC = header(12, 64, ARINC_MARKERS, 768) + "measure count n\nsample * from 2 3\n"
+
+
+def long_stream():
+    total = (MEGABYTES << 20) // 96
+    slips = set(range(500, total - 500, 1000))
+    data = b"".join(each[:-1] if i in slips else each for i, each in enumerate(arinc_subframes(total)))
+    record("long", ARINC, data)
+    kept = [i for i in range(1, total - 2) if slips.isdisjoint((i - 1, i, i + 1))]
+    expect(counts("long"), (len(data), 768 * len(kept)))
+    expect(ask("READ long *"), [f"{i}.015625 count {i} n" for i in kept] + [f"OK {len(kept)}"])
+    expect([line.split()[4] for line in ask("GAPS long")[1:-2]], ["slip=-8"] * len(slips))
+
+
+def noise():
+    record("noise", header(32, 8192, MANY_MARKERS), random.Random(2).randbytes(MEGABYTES << 18))
+    expect(counts("noise")[1], 0)
+
+
+def largest_layout():
+    """The largest frame, with the most pieces, of which half reach as far as they can."""
+    layout = header(32, 8192, MANY_MARKERS)
+    for word in range(2, 783):
+        layout += f"measure m{word} unit\nsample * from {word}[15:0] +63:{word}[31:16]\n"
+    layout += "#" * 4000 + "\n"
+    layout += ("#" * 99 + "\n") * (((1 << 20) - len(layout)) // 100)
+    data = b"".join(MANY_MARKERS[i % 64].to_bytes(4, "big") + bytes([0, 2, 0, 1]) * 8191 for i in range(200))
+    record("wide", layout, data)
+    values = ask("READ wide *")
+    expect(values[0], f"{262144 + 48} m2 65538 unit")
+    expect(values[-1], f"OK {781 * (197 - 63)}")
+
+    too_many = layout[:layout.index("#")] + "measure last unit\nsample * from 900\nEND\n"
+    expect(ask("LAYOUT wider", too_many.encode()), ["ERR layout line 1568: a frame has at most 100000 pieces"])
+    expect(ask("LAYOUT wider", (layout + "#" * 200 + "\nEND\n").encode()), ["ERR long"])
+
+
+def shortest_runs():
+    stretches = MEGABYTES << 11
+    layout = header(8, 2, [0xB8, 0x47]) + "measure a unit\nsample * from 2\n"
+    record("choppy", layout, (bytes([0xB8, 0, 0x47, 0]) * 4 + b"\0") * stretches)
+    expect(ask("GAPS choppy")[-1], f"OK {stretches + 1}")  # one before each run, and the pending bits
+    expect(ask("READ choppy a")[-1], f"OK {5 * stretches}")
+
+
+def many_clients():
+    data = b"".join(arinc_subframes(1000))
+
+    def bench(number):
+        record(f"bench{number}", ARINC, data)
+        return ask(f"READ bench{number} count")
+
+    with concurrent.futures.ThreadPoolExecutor(100) as pool:
+        for values in pool.map(bench, range(100)):
+            expect(values, [f"{i}.015625 count {i} n" for i in range(1, 998)] + ["OK 997"])
+
+
+def bench_that_never_reads():
+    data = b"".join(arinc_subframes(20_000))
+    expect(ask("OPEN deaf long"), ["OK"])
+    with socket.create_connection(ADDRESS) as connection:
+        connection.sendall(b"FEED deaf 0\n" + data)
+    deadline = time.monotonic() + 120
+    while counts("deaf")[0] < len(data):
+        assert time.monotonic() < deadline, "the last bytes were lost"
+        time.sleep(0.05)
+
+
+def main():
+    server = start()
+    try:
+        for check in (long_stream, noise, largest_layout, shortest_runs, many_clients, bench_that_never_reads):
+            began = time.monotonic()
+            check()
+            print(f"{check.__name__}: {time.monotonic() - began:.1f} s")
+
+        before = ask("READ long *"), ask("GAPS long")
+        server.kill()
+        server.wait()
+        server = start()
+        expect((ask("READ long *"), ask("GAPS long")), before)
+        server.terminate()
+        expect(server.wait(30), 0)
+    finally:
+        server.kill()
+
+
+if __name__ == "__main__":
+    main()
