@@ -49,3 +49,18 @@ test hides_small_slips {
   0x247, 12 => false
   0xdb8, 12 => false
 }
+
+test "no data can make an accepted marker look unmoved after a slip of up to half a word" {
+  for marker in 0..256 {
+    var can_hide = false
+    for slip in 1..=4 {
+      for data in 0..1 << slip {
+        after_drop = ((marker << slip) | data) % 256
+        after_addition = ((data << 8) | marker) >> slip
+        if after_drop == marker or after_addition == marker { can_hide = true }
+      }
+    }
+
+    expect hides_small_slips(marker, 8) == can_hide
+  }
+}
