@@ -13,3 +13,16 @@
 4. Each value has its own sampling time, and a slip doesn't shift the times after it.
 5. What I read depends only on the bits, and not on how the network cut them up or when I asked.
 6. Bits that the server has confirmed survive a crash, and none is recorded twice.
+
+## Other rules
+- A layout is refused if a marker repeats itself within half a word, as 0xaaa does, since it could hide a small slip. Markers must all differ.
+- A flipped bit in a marker breaks the lock as a slip does, and is mapped as `slip=0`. A flipped bit in the data can't be seen.
+- While data imitates the whole cycle of markers, no new lock is made, however long that lasts. A lock that's already held is kept.
+- A gap that gains or loses half a frame or more may shift later times by whole frames. Slips before the first lock, and after the last run, count as time.
+- A measurement's samples all have the same width and share no bit, and their pieces lie less than a frame on. Two measurements may share bits.
+- Values with the same time are listed in the layout's order. While a value waits for a piece, later ones are held back, so a reader who polls only ever sees values added at the end.
+- A listing describes the recording as it was when the request arrived.
+- A layout can't be replaced. Repeating a `LAYOUT`, `OPEN` or `CLOSE` exactly is harmless.
+- A recording stays open when its bench disconnects. If two benches feed it at once, the one that falls behind gets `ERR offset`.
+- The connection is closed after any `FEED`, after a line that isn't a command, and after five minutes of silence. It's also closed after `ERR long` (a line over 4,096 bytes or a layout over 1 MiB), `ERR busy` (too many connections), `ERR full` (no room) and `ERR down` (the disk failed, and a write may or may not have been saved).
+- The server holds up to 10,000 layouts of 100,000 pieces a frame, and 100,000 recordings of 1 TiB. A scale is at most 1,000,000,000, and numbers have up to 18 digits on each side of the point.
