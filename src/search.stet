@@ -35,8 +35,6 @@ pub fn is_in_rhythm(rhythm: Rhythm, window: Window, at: Int, phase: Int, count: 
   claim result == in_rhythm(rhythm, window, at, phase, count)
 
   for i in 0..count {
-    invariant in_rhythm(rhythm, window, at, phase, i)
-
     word = window.get(at + i * rhythm.subframe_bits(), rhythm.word_bits)
     if word != rhythm.markers[(phase + i).floor_mod(rhythm.markers.size)] { return false }
   }
@@ -87,11 +85,8 @@ pub proof fn never_locks_on_data(rhythm: Rhythm, window: Window, real: Int, phas
   require real < at < real + rhythm.subframe_bits()
   claim judge(rhythm, window, at) is not :lock(_)
 
-  // The rival is the rest of the real markers.
-  spec next = real + rhythm.subframe_bits()
+  // The rest of the real markers are a rival.
   skip_markers(rhythm, window, real, phase, rhythm.markers_to_lock(), 1)
-  prove has_rhythm(rhythm, window, next, rhythm.markers_to_lock() - 1)
-  prove has_rival(rhythm, window, at)
 }
 
 pub proof fn skip_markers(
@@ -111,12 +106,6 @@ pub proof fn skip_markers(
   prove every i in 0..count - skipped {
     has_marker(rhythm, window, later + i * rhythm.subframe_bits(), later_phase + i)
   } by {
-    prove has_marker(
-      rhythm,
-      window,
-      at + (skipped + i) * rhythm.subframe_bits(),
-      phase + (skipped + i),
-    )
     prove (later_phase + i).floor_mod(rhythm.markers.size)
       == (phase + skipped + i).floor_mod(rhythm.markers.size)
   }

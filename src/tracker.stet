@@ -75,8 +75,6 @@ pub fn Tracker.receive(edit self, window: Window) -> List<Run> {
 
   var changed = List<Run>()
   while @frame_next(window) is some(run) {
-    invariant @framed >= old @framed and @skipped >= old @skipped
-    invariant every each in changed { is_trusted_from(@rhythm, window, each, old @settled()) }
     invariant if @last_run is some(last) { is_trusted_from(@rhythm, window, last, old @settled()) }
 
     if changed.last()?.start == run.start { _ = changed.pop() }
