@@ -1,7 +1,7 @@
 # Notes
 
 ## Open questions about the spec
-- **What about a slip that leaves every marker in its place?** Three bits dropped and three added within one subframe, or the loss of exactly whole frames, can't be seen from markers, which are all that the spec's layouts have. Rule 2 can't hold there. A check word in each subframe would catch the first, and a frame counter the second, but the benches would have to send them.
+- **What about a slip that leaves every marker in its place?** Three bits dropped and three added within one subframe, or the loss of exactly whole frames, can't be seen from markers, which are all that the spec's layouts have. Nor can a slip after which data happens to imitate the next two markers, just where they were due. Rule 2 can't hold there. A check word in each subframe and a frame counter would catch these, but the benches would have to send them.
 - **How much good data may be given up to be sure?** One marker after a subframe could be there by chance, so a subframe is trusted only if two markers lead into it and two follow it. A slip then costs about three subframes, and every recording loses its first subframe and its last two.
 - **Whose clock gives the sampling time?** A bench may send faster or slower than it records, so arrival time isn't used. Times are seconds since a recording's first bit, at the layout's bit rate.
 - **Who may do what, and for how long is data kept?** The spec names no accounts and no removal, so anyone who can connect may do everything, and nothing is ever deleted.

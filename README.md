@@ -61,7 +61,7 @@ Markers can't show a slip that leaves them all in place, such as three bits drop
 - A run begins only at a lock, as described above. While the bench's own markers run unbroken for as long as a lock takes, no data of any kind gets a lock between the first two of them.
 - Each framed subframe has its four markers in place, and a run has no skipped bit inside it. A value is built only from bits of one run.
 - Framed, skipped and pending bits always add up to the bits received. The first two counts never fall, and fewer bits are pending than a lock takes.
-- A run never begins earlier in time than the last one ended. The count of subframes missed in a gap is exact if it gained or lost less than half a frame.
+- A run never begins earlier in time than the last one ended. It begins at its true time, measured from that one, if the gap between them gained or lost less than half a frame.
 - Bits that are sent at different moments get different times, even when rounded to nanoseconds.
 
 The store checks on every change that saved bits, runs and layouts are never rewritten, and that the counts of received and framed bits match what's saved.

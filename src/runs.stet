@@ -34,8 +34,28 @@ pub fn tick_after(rhythm: Rhythm, previous: Run?, start: Size, phase: Phase) -> 
   // Time never goes back.
   claim if previous is some(run) { result >= run.end_tick(rhythm) } else { result == start }
 
+  // The time is the true one, however many subframes the bench really sent in the gap.
+  claim if previous is some(run) {
+    every sent: Size {
+      spec frame_bits = rhythm.markers.size * rhythm.subframe_bits()
+      spec slip = start - run.end(rhythm) - sent * rhythm.subframe_bits()
+      if (run.phase + run.subframes + sent) % rhythm.markers.size == phase
+          and -frame_bits < 2 * slip < frame_bits {
+        result == run.end_tick(rhythm) + sent * rhythm.subframe_bits()
+      }
+    }
+  }
+
   run = previous else return start
   turn = (phase - run.phase_at(rhythm, run.subframes)).floor_mod(rhythm.markers.size)
+  prove every sent: Size {
+    if (run.phase + run.subframes + sent) % rhythm.markers.size == phase {
+      sent % rhythm.markers.size == turn
+    }
+  } by {
+    turn_is_remainder(run.phase + run.subframes, sent, rhythm.markers.size)
+  }
+
   missed =
     missed_subframes(start - run.end(rhythm), turn, rhythm.subframe_bits(), rhythm.markers.size)
   run.end_tick(rhythm) + missed * rhythm.subframe_bits()
@@ -49,10 +69,13 @@ fn missed_subframes(gap_bits: Int, turn: Size, subframe_bits: Size, phases: Size
 
   // **Slips don't shift time.** The answer is the true one, if the gap lost or gained less than
   // half a frame.
-  claim every frames: Size {
-    spec sent = frames * phases + turn
+  claim every sent: Size {
     spec slip = gap_bits - sent * subframe_bits
-    if -phases * subframe_bits < 2 * slip < phases * subframe_bits { result == sent }
+    if sent % phases == turn and -phases * subframe_bits < 2 * slip < phases * subframe_bits {
+      result == sent
+    }
+  } by {
+    prove sent == sent / phases * phases + sent % phases
   }
 
   frame_bits = phases * subframe_bits
@@ -60,4 +83,9 @@ fn missed_subframes(gap_bits: Int, turn: Size, subframe_bits: Size, phases: Size
 
   // If more than that was lost, the nearest may lie in the past, so take the first that doesn't.
   max(nearest, 0) * phases + turn
+}
+
+proof fn turn_is_remainder(before: Int, sent: Int, phases: Int) {
+  require before >= 0, sent >= 0, phases >= 1
+  claim ((before + sent) % phases - before % phases).floor_mod(phases) == sent % phases
 }

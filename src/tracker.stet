@@ -103,7 +103,9 @@ fn Tracker.frame_next(edit self, window: Window) -> Run? {
 
   // Each begins a run just after a lock, or else extends the last run, with no bit between them.
   claim if result is some(run) {
-    (run.subframes == 1 and search.judge(@rhythm, window, run.start - size) is :lock(_))
+    (run.subframes == 1
+        and search.judge(@rhythm, window, run.start - size) is :lock(_)
+        and run.tick == runs.tick_after(@rhythm, old @last_run, run.start, run.phase))
       or (old @last_run == Run { ..run, subframes: run.subframes - 1 } and @skipped == old @skipped)
   }
 
