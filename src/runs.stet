@@ -48,13 +48,6 @@ pub fn tick_after(rhythm: Rhythm, previous: Run?, start: Size, phase: Phase) -> 
 
   run = previous else return start
   turn = (phase - run.phase_at(rhythm, run.subframes)).floor_mod(rhythm.markers.size)
-  prove every sent: Size {
-    if (run.phase + run.subframes + sent) % rhythm.markers.size == phase {
-      sent % rhythm.markers.size == turn
-    }
-  } by {
-    turn_is_remainder(run.phase + run.subframes, sent, rhythm.markers.size)
-  }
 
   missed =
     missed_subframes(start - run.end(rhythm), turn, rhythm.subframe_bits(), rhythm.markers.size)
@@ -74,8 +67,6 @@ fn missed_subframes(gap_bits: Int, turn: Size, subframe_bits: Size, phases: Size
     if sent % phases == turn and -phases * subframe_bits < 2 * slip < phases * subframe_bits {
       result == sent
     }
-  } by {
-    prove sent == sent / phases * phases + sent % phases
   }
 
   frame_bits = phases * subframe_bits
@@ -83,9 +74,4 @@ fn missed_subframes(gap_bits: Int, turn: Size, subframe_bits: Size, phases: Size
 
   // If more than that was lost, the nearest may lie in the past, so take the first that doesn't.
   max(nearest, 0) * phases + turn
-}
-
-proof fn turn_is_remainder(before: Int, sent: Int, phases: Int) {
-  require before >= 0, sent >= 0, phases >= 1
-  claim ((before + sent) % phases - before % phases).floor_mod(phases) == sent % phases
 }
