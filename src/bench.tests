@@ -46,3 +46,5 @@ pub fn slip(edit bits: List<Bool>, at: Int, count: Int, edit rng: random.Rng) {
   if count < 0 { bits.remove_range(at, at - count) }
   for _ in 0..count { bits.insert(at, rng.chance(0.5)) }
 }
+
+pub fn flip(edit bits: List<Bool>, at: Int) { bits[at] = not bits[at] }

@@ -2,7 +2,7 @@
 import random
 import tasks
 import server/scenarios { close, power_loss, send_sigterm, set_disk_fault, start, write_bytes }
-import ./bench { pack, rig, slip, stream }
+import ./bench { flip, pack, rig, slip, stream }
 import ./model
 
 with scenarios
@@ -180,6 +180,18 @@ test "the map has the start, each slip with its size, and what's left at the end
 
     _ = send("engineer", "CLOSE flight")
     expect send("reader", "GAPS flight") == "{settled}28 36 2680 3448 end\nOK 4"
+  })
+}
+
+test "a damaged marker is mapped as a slip of no bits, and nothing is read around it" {
+  with_flight(() => {
+    var bits = stream(rig, 20, (subframe, _) => subframe % 8)
+    flip(edit bits, 963)
+    expect feed("bench", 0, pack(bits)) == ""
+    expect send("reader", "GAPS flight")
+      == "0 1 0 96 start\n8 12 768 1152 slip=0\n18 20 1728 1920 pending\nOK 3"
+    expect send("reader", "READ flight pitch 7 13")
+      == "7.333333333 pitch 7 deg\n12.333333333 pitch 4 deg\nOK 2"
   })
 }
 

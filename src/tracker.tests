@@ -1,5 +1,5 @@
 import random
-import ./bench { bits_of, pack, rig, slip, stream }
+import ./bench { bits_of, flip, pack, rig, slip, stream }
 
 data Outcome { tracker: Tracker, runs: List<Run> }
 
@@ -45,6 +45,21 @@ test "a slip costs its own subframe and the one on each side, and time carries o
     Run { start: 96, tick: 96, phase: 1, subframes: 7 },
     Run { start: 11 * 96 - 3, tick: 11 * 96, phase: 3, subframes: 7 },
   ]
+}
+
+test "a flipped bit breaks the lock if it's in a marker, and only then" {
+  var rng = random.new(1)
+  sent = stream(rig, 24, (_, _) => rng.below(4096))
+  for at in 8 * 96..12 * 96 {
+    var received = copy sent
+    flip(edit received, at)
+    found = track(rig, received).runs
+    expect found.all(run => run.tick == run.start)
+
+    damaged = at / 96
+    spans = found.map(run => (run.start / 96, run.end(rig) / 96))
+    expect spans == if at % 96 < 12 { [(1, damaged - 2), (damaged + 2, 22)] } else { [(1, 22)] }
+  }
 }
 
 test "data that takes a marker's place after a slip doesn't hide the slip" {
