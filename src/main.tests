@@ -291,6 +291,10 @@ test "the server agrees with a plain model, and a reader who polls sees values o
     expect send("engineer", "CLOSE flight")
       .ends_with("framed={framed} skipped={bits.size - framed} pending=0")
     expect send("reader", "READ flight *") == values
+    for _ in 0..8 {
+      query = design.random_query(bits, edit rng)
+      expect send("reader", "READ flight {query.text()}") == design.values(bits, query)
+    }
 
     map = send("reader", "GAPS flight").lines()
     expect map[..map.size - 1].map(line => line.words().list()[2..4].join(" ")) == design.gaps(bits)
