@@ -2,7 +2,7 @@
 import random
 import tasks
 import server/scenarios { close, power_loss, send_sigterm, set_disk_fault, start, write_bytes }
-import ./bench { flip, pack, rig, slip, stream }
+import ./bench { flip, pack, rig, stream }
 import ./model
 
 with scenarios
@@ -262,43 +262,33 @@ test "the server agrees with a plain model, and a reader who polls sees values o
 ) {
   var rng = random.new(seed)
   design = model.random_design(edit rng)
-  markers = design.rhythm.markers
-  var bits = stream(design.rhythm, 50, (_, _) => {
-    if rng.chance(0.3) {
-      markers[rng.below(markers.size)]
-    } else {
-      rng.below(1 << design.rhythm.word_bits)
-    }
-  })
-
-  for _ in 0..rng.below(5) {
-    most = [3, 40, 3 * design.size()][rng.below(3)]
-    slip(edit bits, rng.below(bits.size - most), rng.between(-most, most), edit rng)
-  }
-
-  bits.truncate(bits.size / 8 * 8)
+  bits = design.random_stream(edit rng)
+  whole = design.analyze(bits).closed()
   with_server(() => {
     expect send("engineer", "LAYOUT own\n{design.text()}END\nOPEN flight own") == "OK\nOK"
     expect feed("bench", 0, []) == ""
-    values = design.values(bits)
+    var fed = 0
     for chunk in pack(bits).chunks(bits.size / 50 + rng.below(20)) {
       expect pour("bench", chunk) == ""
-      (so_far, _) = send("reader", "READ flight *").cut_text("OK")
-      expect values.starts_with(so_far)
+      fed += 8 * chunk.size
+      so_far = design.analyze(bits[..fed])
+      expect_agreement(so_far, edit rng)
+      expect whole.values().starts_with(so_far.values().cut_text("OK").0)
     }
 
-    framed = design.framed_bits(bits)
-    expect send("engineer", "CLOSE flight")
-      .ends_with("framed={framed} skipped={bits.size - framed} pending=0")
-    expect send("reader", "READ flight *") == values
-    for _ in 0..8 {
-      query = design.random_query(bits, edit rng)
-      expect send("reader", "READ flight {query.text()}") == design.values(bits, query)
-    }
-
-    map = send("reader", "GAPS flight").lines()
-    expect map[..map.size - 1].map(line => line.words().list()[2..4].join(" ")) == design.gaps(bits)
+    expect send("engineer", "CLOSE flight") == whole.status("own")
+    expect_agreement(whole, edit rng)
   })
+}
+
+fn expect_agreement(analysis: model.Analysis, edit rng: random.Rng) {
+  expect send("reader", "STATUS flight") == analysis.status("own")
+  expect send("reader", "GAPS flight") == analysis.map()
+  expect send("reader", "READ flight *") == analysis.values()
+  for _ in 0..3 {
+    query = analysis.random_query(edit rng)
+    expect send("reader", "READ flight {query.text()}") == analysis.values(query)
+  }
 }
 
 test "readers during a feed each get the start of what's read in the end" {

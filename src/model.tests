@@ -1,6 +1,7 @@
-// A slow, plain collector, written from README.md, which sees a whole closed recording at once. It
-// calls nothing of the real one's.
+// A slow, plain collector, written from README.md and NOTES.md, which sees all of a recording's
+// bits so far at once. It calls nothing of the real one's.
 import random
+import ./bench { flip, slip, stream }
 import ./rhythm { Rhythm }
 
 // Scales, offsets, values and seconds are all counts of 10^-18.
@@ -14,12 +15,22 @@ pub data Design { rhythm: Rhythm, signals: List<Signal> }
 // A framed subframe. Those with the same `run` have no gap between them.
 data Framed { at: Int, tick: Int, phase: Int, run: Int }
 
+// What's known of a recording's bits. Those from `settled` on are pending.
+pub type Analysis {
+  design: Design,
+  bits: List<Bool>,
+  mode: Text = "searching",
+  framed: List<Framed> = [],
+  ambiguous: List<Int> = [],  // where two rhythms fitted
+  settled: Int = 0,
+}
+
 data Reading { tick: Int, name: Text, value: i128 }
 
 // What a reader asks for. No names means all of them.
 pub data Query { names: List<Text> = [], times: List<i128> = [] }
 
-// ## Random layouts and queries
+// ## Random layouts, queries and streams
 
 pub fn random_design(edit rng: random.Rng) -> Design {
   word_bits = [8, 9, 12, 14, 16, 31, 32][rng.below(7)]
@@ -76,17 +87,49 @@ fn random_decimal(edit rng: random.Rng) -> i128 {
 }
 
 // Its times are mostly at a value's own, or just to one side of it.
-pub fn Design.random_query(self, bits: [Bool], edit rng: random.Rng) -> Query {
-  readings = @readings(bits)
+pub fn Analysis.random_query(self, edit rng: random.Rng) -> Query {
+  readings = @readings()
   var times = List<i128>()
   for _ in 0..rng.below(3) {
-    var tick = rng.below(2 * bits.size)
+    var tick = rng.below(2 * @bits.size)
     if rng.chance(0.8) and rng.choice(readings) is some(reading) { tick = reading.tick }
-    times.push(max(@seconds(tick) + [0, 0, -1, 1, -1_000_000_000, 1_000_000_000][rng.below(6)], 0))
+    nudge = [0, 0, -1, 1, -1_000_000_000, 1_000_000_000][rng.below(6)]
+    times.push(max(@design.seconds(tick) + nudge, 0))
   }
 
   if rng.chance(0.9) { times.sort() }
-  Query { names: List.filled_by(rng.below(4), _ => @signals[rng.below(3)].name), times }
+  Query { names: List.filled_by(rng.below(4), _ => @design.signals[rng.below(3)].name), times }
+}
+
+// Fifty subframes or so, in whole bytes, with slips, flipped bits and data that looks like markers.
+pub fn Design.random_stream(self, edit rng: random.Rng) -> List<Bool> {
+  markers = @rhythm.markers
+  decoy_chance = [0.0, 0.05, 0.3][rng.below(3)]
+
+  // For a while, word 3 may imitate the whole cycle.
+  imitation_start = rng.below(40)
+  imitation_end = imitation_start + [0, 0, 4, 12][rng.below(4)]
+  var bits = stream(@rhythm, 50, (subframe, word) => {
+    if word == 3 and imitation_start <= subframe < imitation_end {
+      markers[subframe % markers.size]
+    } else if rng.chance(decoy_chance) {
+      markers[rng.below(markers.size)]
+    } else {
+      rng.below(1 << @rhythm.word_bits)
+    }
+  })
+
+  for _ in 0..rng.below(3) {
+    flip(edit bits, rng.below(50) * @size() + rng.below(2 * @rhythm.word_bits))
+  }
+
+  for _ in 0..rng.below(5) {
+    most = [3, 40, 3 * @size()][rng.below(3)]
+    slip(edit bits, rng.below(bits.size - most), rng.between(-most, most), edit rng)
+  }
+
+  bits.truncate(bits.size / 8 * 8)
+  bits
 }
 
 pub fn Query.text(self) -> Text {
@@ -149,13 +192,16 @@ fn Design.phase_at(self, bits: [Bool], at: Int, count: Int) -> Int? {
   phase
 }
 
-fn Design.is_lock(self, bits: [Bool], at: Int) -> Bool {
+fn Design.markers_to_lock(self) -> Int {
   var count = 4
   while count * @rhythm.word_bits < 64 { count += 1 }
-  @phase_at(bits, at, count) is not none
-    and List
-      .filled_by(@size() - 1, i => at + 1 + i)
-      .all(other => @phase_at(bits, other, count - 1) is none)
+  count
+}
+
+fn Design.has_rival(self, bits: [Bool], at: Int) -> Bool {
+  List
+    .filled_by(@size() - 1, i => at + 1 + i)
+    .any(other => @phase_at(bits, other, @markers_to_lock() - 1) is not none)
 }
 
 // Of the times at which the subframe could have been sent, picks the nearest to where it was found.
@@ -169,10 +215,16 @@ fn Design.tick_of(self, previous: Framed?, at: Int, phase: Int) -> Int {
   last.tick + step * @size()
 }
 
-fn Design.framed(self, bits: [Bool]) -> List<Framed> {
-  var found = List<Framed>(), at = 0
-  while at < bits.size {
-    if not @is_lock(bits, at) {
+pub fn Design.analyze(self, bits: [Bool]) -> Analysis {
+  var found = Analysis { design: self, bits }, at = 0
+  while at + (@markers_to_lock() - 1) * @size() + @rhythm.word_bits <= bits.size {
+    if @phase_at(bits, at, @markers_to_lock()) is none {
+      at += 1
+      continue
+    }
+
+    if @has_rival(bits, at) {
+      found.ambiguous.push(at)
       at += 1
       continue
     }
@@ -181,84 +233,110 @@ fn Design.framed(self, bits: [Bool]) -> List<Framed> {
     at += @size()
     while @phase_at(bits, at - @size(), 4) is some(before) {
       phase = (before + 1) % @rhythm.markers.size
-      found.push(Framed { at, tick: @tick_of(found.last(), at, phase), phase, run })
+      found.framed.push(Framed { at, tick: @tick_of(found.framed.last(), at, phase), phase, run })
       at += @size()
     }
+
+    if at + 2 * @size() + @rhythm.word_bits > bits.size { found.mode = "locked" }
   }
 
+  found.settled = at
   found
+}
+
+pub fn Analysis.closed(self) -> Analysis {
+  Analysis { ..self, mode: "closed", settled: @bits.size }
 }
 
 // ## Replies
 
 // The value that this line takes from the framed subframe at `index`, if its pieces are in one run.
-fn Design.reading(
-  self,
-  bits: [Bool],
-  framed: [Framed],
-  index: Int,
-  signal: Signal,
-  line: SampleLine,
-) -> Reading? {
-  var value_bits = List<Bool>(), ticks = List<Int>()
+fn Analysis.value(self, index: Int, signal: Signal, line: SampleLine) -> i128? {
+  var value_bits = List<Bool>()
   for part in line.parts {
-    source = try framed.get(index + part.later)
-    if source.run != framed[index].run { return none }
-    word_end = part.word * @rhythm.word_bits
-    value_bits.extend(bits[source.at + word_end - 1 - part.high..source.at + word_end - part.low])
-    ticks.push(source.tick + word_end - 1 - part.high)
+    source = try @framed.get(index + part.later)
+    if source.run != @framed[index].run { return none }
+    word_end = source.at + part.word * @design.rhythm.word_bits
+    value_bits.extend(@bits[word_end - 1 - part.high..word_end - part.low])
   }
 
   var count = number_at(value_bits, 0, value_bits.size)
   if signal.is_signed and value_bits[0] { count -= 2.pow(value_bits.size) }
-  Reading {
-    tick: ticks.sorted()[0],
-    name: signal.name,
-    value: count * signal.scale + signal.offset,
-  }
+  count * signal.scale + signal.offset
 }
 
-fn Design.readings(self, bits: [Bool]) -> List<Reading> {
-  framed = @framed(bits)
-  var found = List<Reading>()
-  for signal in @signals {
+fn Analysis.readings(self, names: [Text] = []) -> List<Reading> {
+  var found = List<Reading>(), waiting = List<Int>()
+  for signal in @design.signals {
+    if not names.is_empty() and not names.has(signal.name) { continue }
     for line in signal.lines {
-      for index, subframe in framed {
-        if line.subframes.has(subframe.phase + 1)
-            and @reading(bits, framed, index, signal, line) is some(reading) {
-          found.push(reading)
+      starts = line.parts.map(part => {
+        part.later * @design.size() + part.word * @design.rhythm.word_bits - 1 - part.high
+      })
+
+      for index, subframe in @framed {
+        if not line.subframes.has(subframe.phase + 1) { continue }
+        tick = subframe.tick + starts.sorted()[0]
+        if @value(index, signal, line) is some(value) {
+          found.push(Reading { tick, name: signal.name, value })
+        } else if @mode == "locked" and subframe.run == @framed.last()?.run {
+          waiting.push(tick)
         }
       }
     }
   }
 
-  found.sorted_by(reading => reading.tick)
+  found.filter(each => waiting.all(tick => each.tick < tick)).sorted_by(each => each.tick)
 }
 
 // The reply to READ.
-pub fn Design.values(self, bits: [Bool], query: Query = Query {}) -> Text {
+pub fn Analysis.values(self, query: Query = Query {}) -> Text {
   var lines = List<Text>()
-  for reading in @readings(bits) {
-    time = @seconds(reading.tick)
+  for reading in @readings(query.names) {
+    time = @design.seconds(reading.tick)
     if query.times.get(0) is some(from) and time < from { continue }
     if query.times.get(1) is some(to) and time >= to { continue }
-    if query.names.is_empty() or query.names.has(reading.name) {
-      lines.push("{decimal(time)} {reading.name} {decimal(reading.value)} u\n")
+    lines.push("{decimal(time)} {reading.name} {decimal(reading.value)} u\n")
+  }
+
+  listing(lines)
+}
+
+// The reply to GAPS.
+pub fn Analysis.map(self) -> Text {
+  var lines = List<Text>(), at = 0, tick = 0
+  for index, subframe in @framed {
+    slip = (subframe.at - at) - (subframe.tick - tick)
+    cause: Text = if index == 0 { "start" } else { "slip={slip}" }
+    if subframe.at > at {
+      lines.push(@map_line(tick, subframe.tick, at, subframe.at, cause))
+    }
+
+    at = subframe.at + @design.size()
+    tick = subframe.tick + @design.size()
+  }
+
+  last_cause = if @framed.is_empty() { "start" } else { "end" }
+  for (from, to, cause) in [(at, @settled, last_cause), (@settled, @bits.size, "pending")] {
+    if from < to {
+      lines.push(@map_line(tick + from - at, tick + to - at, from, to, cause))
     }
   }
 
-  "{lines.join("")}OK {lines.size}"
+  listing(lines)
 }
 
-// The ranges of bits that aren't framed.
-pub fn Design.gaps(self, bits: [Bool]) -> List<Text> {
-  var ranges = List<Text>(), from = 0
-  for subframe in @framed(bits) {
-    if subframe.at > from { ranges.push("{from} {subframe.at}") }
-    from = subframe.at + @size()
-  }
-
-  ranges + ["{from} {bits.size}"]
+fn Analysis.map_line(self, from_tick: Int, to_tick: Int, from: Int, to: Int, cause: Str) -> Text {
+  times = [from_tick, to_tick].map(tick => decimal(@design.seconds(tick))).join(" ")
+  note = if @ambiguous.any(at => from <= at < to) { " ambiguous" } else { "" }
+  "{times} {from} {to} {cause}{note}\n"
 }
 
-pub fn Design.framed_bits(self, bits: [Bool]) -> Int { @framed(bits).size * @size() }
+fn listing(lines: [Text]) -> Text { "{lines.join("")}OK {lines.size}" }
+
+// The reply to STATUS.
+pub fn Analysis.status(self, layout: Str) -> Text {
+  framed = @framed.size * @design.size()
+  "OK {@mode} layout={layout} bytes={@bits.size / 8} "
+    + "framed={framed} skipped={@settled - framed} pending={@bits.size - @settled}"
+}
