@@ -16,8 +16,9 @@ pub spec fn in_rhythm(rhythm: Rhythm, window: Window, at: Int, phase: Int, count
 }
 
 pub spec fn has_marker(rhythm: Rhythm, window: Window, at: Int, phase: Int) -> Bool {
-  window.start() <= at <= window.end()
-    and window.get(at, rhythm.word_bits) == rhythm.markers[phase.floor_mod(rhythm.markers.size)]
+  window.holds(at, rhythm.word_bits)
+    and window.number_at(at, rhythm.word_bits)
+      == rhythm.markers[phase.floor_mod(rhythm.markers.size)]
 }
 
 spec fn has_rhythm(rhythm: Rhythm, window: Window, at: Int, count: Int) -> Bool {

@@ -15,10 +15,24 @@ pub fn Window.start(self) -> Int { 8 * @first_byte }
 
 pub fn Window.end(self) -> Int { 8 * (@first_byte + @bytes.size) }
 
+pub spec fn Window.holds(self, at: Int, width: Int) -> Bool { @start() <= at <= @end() - width }
+
+// The `width` bits from `at` as a number, with the first of them highest.
+pub spec fn Window.number_at(self, at: Int, width: Int) -> Int {
+  opaque
+  bits.number_at(@bytes, at - @start(), width)
+}
+
 // Returns the number in the `width` bits from `at`, or none if they aren't all here.
 pub fn Window.get(self, at: Int, width: Width) -> Int? {
+  claim (result is not none) == @holds(at, width)
+  claim if result is some(number) { number == @number_at(at, width) and 0 <= number < 1 << width }
+
   if at < @start() or at > @end() - width { return none }
-  Int(bits.peek_at(@bytes, at - @start()) >> (64 - width))
+  word = bits.peek_at(@bytes, at - @start())
+  proof bits.top_bits_are_number(word, @bytes, at - @start(), width)
+  prove (word >> 1) >> (63 - width) == word >> (64 - width) by bits
+  Int(word >> (64 - width))
 }
 
 test "a window reads the same as taking one bit at a time" (bytes: List<u8>, width: Width) {
