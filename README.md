@@ -51,7 +51,7 @@ demo/climb.layout is a whole one. The first four lines come in this order, and `
 `signed` (two's complement), `scale` and `offset` are optional. A value is exactly `count × scale + offset`. Each `sample` line gives one value in each listed subframe, or in all for `*`, so more lines or subframes make a higher rate. Its pieces are listed most significant first, and add up to at most 32 bits. `8[3:0]` is the lowest four bits of word 8, `5[0]` is one bit, and `+1:4` is all of word 4 in the next subframe.
 
 ## How it decides
-- **A lock** takes markers in the layout's order, exactly one subframe apart: at least four, and at least 64 bits of them. It's refused while a second rhythm runs between them, since one of the two must be data.
+- **A lock** takes markers in the layout's order, exactly one subframe apart: at least four, and at least 64 bits of them. It's refused if a second rhythm has a marker between them, since one of the two must be data. A second rhythm takes two markers fewer than a lock, and may begin before the lock or end after it. If one seems to be beginning, the bits stay pending until that's known.
 - **A subframe is framed** if the marker before its own, its own and the next two are all in place. Otherwise the search starts again. Framed subframes with no gap between them make a *run*, and a value's pieces all come from one run.
 - **Across a gap,** time moves on by whole subframes: the number that fits the markers' order and is nearest to the gap's length.
 
@@ -60,7 +60,7 @@ Markers can't show a slip that leaves them all in place, such as three bits drop
 ## What's proved
 - A run begins only at a lock, as described above. While the bench's own markers run unbroken for as long as a lock takes, no data of any kind gets a lock between the first two of them.
 - Each framed subframe has its four markers in place, and a run has no skipped bit inside it. A value is built only from bits of one run.
-- Framed, skipped and pending bits always add up to the bits received. The first two counts never fall, and fewer bits are pending than a lock takes.
+- Framed, skipped and pending bits always add up to the bits received. The first two counts never fall, and fewer bits are pending than it takes to decide on a lock.
 - A run never begins earlier in time than the last one ended. It begins at its true time, measured from that one, if the gap between them gained or lost less than half a frame.
 - Bits that are sent at different moments get different times, even when rounded to nanoseconds.
 

@@ -205,7 +205,29 @@ test "the map says when data that imitates the markers is what prevents a lock" 
     expect send("reader", "GAPS flight").starts_with("0 4.885416666 0 469 start ambiguous\n")
     expect pour("bench", bytes[120..]) == ""
     expect send("reader", "GAPS flight")
-      == "0 7 0 672 start ambiguous\n18 20 1728 1920 pending\nOK 2"
+      == "0 11 0 1056 start ambiguous\n18 20 1728 1920 pending\nOK 2"
+  })
+}
+
+test "a damaged marker or a slip doesn't hand the lock to data that imitates the markers" {
+  var bits = stream(rig, 40, (subframe, word) => match word {
+    2 => subframe
+    4 => rig.markers[subframe % 4]
+    5 => 999
+    else => 0
+  })
+
+  if each(true, false) {
+    flip(edit bits, 963)
+  } else {
+    bits = bits[..1055] + List.filled(36, false) + bits[1055..]
+  }
+
+  with_flight(() => {
+    expect feed("bench", 0, pack(bits)) == ""
+    expect send("engineer", "CLOSE flight").contains(" framed=0 ")
+    expect send("reader", "READ flight *") == "OK 0"
+    expect send("reader", "GAPS flight").ends_with(" start ambiguous\nOK 1")
   })
 }
 

@@ -25,6 +25,8 @@ pub type Analysis {
   settled: Int = 0,
 }
 
+type Rival = absent | possible | present
+
 data Reading { tick: Int, name: Text, value: i128 }
 
 // What a reader asks for. No names means all of them.
@@ -198,10 +200,20 @@ fn Design.markers_to_lock(self) -> Int {
   count
 }
 
-fn Design.has_rival(self, bits: [Bool], at: Int) -> Bool {
-  List
-    .filled_by(@size() - 1, i => at + 1 + i)
-    .any(other => @phase_at(bits, other, @markers_to_lock() - 1) is not none)
+// What the bits show of a second rhythm, with a marker between those of a lock at `at`.
+fn Design.rival(self, bits: [Bool], at: Int) -> Rival {
+  length = @markers_to_lock() - 2
+  last_marker = at + (@markers_to_lock() - 1) * @size()
+  var rival: Rival = :absent
+  for first in 0..last_marker {
+    if first + (length - 1) * @size() < at or (first - at) % @size() == 0 { continue }
+    arrived = min((bits.size - first - @rhythm.word_bits) / @size() + 1, length)
+    if @phase_at(bits, first, arrived) is none { continue }
+    if arrived == length { return :present }
+    rival = :possible
+  }
+
+  rival
 }
 
 // Of the times at which the subframe could have been sent, picks the nearest to where it was found.
@@ -223,7 +235,9 @@ pub fn Design.analyze(self, bits: [Bool]) -> Analysis {
       continue
     }
 
-    if @has_rival(bits, at) {
+    rival = @rival(bits, at)
+    if rival is :possible { break }
+    if rival is :present {
       found.ambiguous.push(at)
       at += 1
       continue

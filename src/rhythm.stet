@@ -31,6 +31,16 @@ pub fn Rhythm.markers_to_lock(self) -> Int {
 // How many bits those markers span.
 pub fn Rhythm.bits_to_lock(self) -> Int { (@markers_to_lock() - 1) * @subframe_bits() + @word_bits }
 
+// How many markers in a row make a second rhythm, which stops a lock. There's room for one more
+// than this between a lock's markers, so that a damaged marker or a slip still leaves enough.
+pub fn Rhythm.markers_to_rival(self) -> Int { @markers_to_lock() - 2 }
+
+// How many bits it can take to rule out a second rhythm, which may begin just before a lock's last
+// marker.
+pub fn Rhythm.bits_to_decide(self) -> Int {
+  @bits_to_lock() + (@markers_to_rival() - 1) * @subframe_bits()
+}
+
 // Returns whether a slip of up to half a word could leave this marker looking unmoved, as a slip of
 // two bits does to 10101010 if the next two are 10.
 pub fn hides_small_slips(marker: Int, word_bits: WordBits) -> Bool {

@@ -3,10 +3,17 @@
 import ./rhythm { Rhythm }
 import ./window { Window }
 
+part proofs/search
+
 pub type Phase = Int where 0 <= it < rhythm.max_markers
 
-// `ambiguous` means that the markers are there, but so is a second rhythm between them.
-pub type Verdict = lock(Phase) | ambiguous | nothing
+pub type Verdict =
+  | lock(Phase)
+  | ambiguous  // The markers are there, but so is a second rhythm between them.
+  | undecided  // The markers are there, and only later bits can show whether a second rhythm is.
+  | nothing
+
+type Rival = absent | possible | present
 
 // There are `count` markers from `at`, one subframe apart and in the layout's order.
 pub spec fn in_rhythm(rhythm: Rhythm, window: Window, at: Int, phase: Int, count: Int) -> Bool {
@@ -25,10 +32,32 @@ spec fn has_rhythm(rhythm: Rhythm, window: Window, at: Int, count: Int) -> Bool 
   any phase in 0..rhythm.markers.size { in_rhythm(rhythm, window, at, phase, count) }
 }
 
-// A second rhythm runs between the markers from `at`.
-spec fn has_rival(rhythm: Rhythm, window: Window, at: Int) -> Bool {
-  any other in at + 1..at + rhythm.subframe_bits() {
-    has_rhythm(rhythm, window, other, rhythm.markers_to_lock() - 1)
+// The word at this position hasn't all arrived.
+spec fn is_still_due(rhythm: Rhythm, window: Window, at: Int) -> Bool {
+  at + rhythm.word_bits > window.end()
+}
+
+// A *rival* is a second rhythm with a marker between those of a lock. Its other markers may lie
+// before the lock's or after them. This one is in step with `other`, in the lock's first subframe.
+spec fn has_rival(rhythm: Rhythm, window: Window, other: Int) -> Bool {
+  opaque
+  any turn in 1 - rhythm.markers_to_rival()..rhythm.markers_to_lock() - 1 {
+    has_rhythm(rhythm, window, other + turn * rhythm.subframe_bits(), rhythm.markers_to_rival())
+  }
+}
+
+// The same, but the window ends before the rival has all of its markers.
+spec fn may_get_rival(rhythm: Rhythm, window: Window, other: Int) -> Bool {
+  opaque
+  any turn in 1 - rhythm.markers_to_rival()..rhythm.markers_to_lock() - 1 {
+    is_unfinished_rival(rhythm, window, other + turn * rhythm.subframe_bits())
+  }
+}
+
+spec fn is_unfinished_rival(rhythm: Rhythm, window: Window, at: Int) -> Bool {
+  any count in 1..rhythm.markers_to_rival() {
+    has_rhythm(rhythm, window, at, count)
+      and is_still_due(rhythm, window, at + count * rhythm.subframe_bits())
   }
 }
 
@@ -59,55 +88,104 @@ fn find_phase(rhythm: Rhythm, window: Window, at: Int, count: Int) -> Phase? {
   none
 }
 
+// Returns how many markers there are in a row from `at`, up to as many as make a rival.
+fn count_markers(rhythm: Rhythm, window: Window, at: Int) -> Int {
+  claim 0 <= result <= rhythm.markers_to_rival()
+  claim every count in 1..=rhythm.markers_to_rival() {
+    has_rhythm(rhythm, window, at, count) == (count <= result)
+  }
+
+  for count in 0..rhythm.markers_to_rival() {
+    if find_phase(rhythm, window, at, count + 1) is none { return count }
+  }
+
+  rhythm.markers_to_rival()
+}
+
+fn is_marker(rhythm: Rhythm, window: Window, at: Int) -> Bool {
+  claim result == has_rhythm(rhythm, window, at, 1)
+
+  find_phase(rhythm, window, at, 1) is not none
+}
+
+// Looks for a rival that's in step with `other`, a position in a lock's first subframe.
+fn find_rival(rhythm: Rhythm, window: Window, other: Int) -> Rival {
+  spec last_word = other + (rhythm.markers_to_lock() - 2) * rhythm.subframe_bits()
+  proved require not is_still_due(rhythm, window, last_word)
+  claim (result is :present) == has_rival(rhythm, window, other)
+  claim if result is not :present {
+    (result is :possible) == may_get_rival(rhythm, window, other)
+  }
+
+  claim if result is :possible {
+    is_still_due(
+      rhythm,
+      window,
+      last_word + (rhythm.markers_to_rival() - 1) * rhythm.subframe_bits(),
+    )
+  }
+
+  size = rhythm.subframe_bits()
+  last_turn = rhythm.markers_to_lock() - 2
+  if not is_marker(rhythm, window, other)
+      and not is_marker(rhythm, window, other + last_turn * size) {
+    proof rival_touches_an_end(rhythm, window, other)
+    return :absent
+  }
+
+  var rival: Rival = :absent
+  for turn in 1 - rhythm.markers_to_rival()..last_turn + 1 {
+    invariant rival is not :present
+    invariant (rival is :possible) == any earlier in 1 - rhythm.markers_to_rival()..turn {
+      is_unfinished_rival(rhythm, window, other + earlier * size)
+    }
+
+    first = other + turn * size
+    count = count_markers(rhythm, window, first)
+    if count == rhythm.markers_to_rival() { return :present }
+    if count > 0 and first + count * size + rhythm.word_bits > window.end() { rival = :possible }
+  }
+
+  rival
+}
+
 // Steady data can imitate the markers for as long as it likes, so no count of them is enough by
 // itself. But the real markers then lie between the false ones, and give them away.
 pub fn judge(rhythm: Rhythm, window: Window, at: Int) -> Verdict {
+  spec end = at + rhythm.subframe_bits()
   claim if result is :lock(phase) {
     phase < rhythm.markers.size and in_rhythm(rhythm, window, at, phase, rhythm.markers_to_lock())
   }
 
-  claim (result is :lock(_))
-    == (has_rhythm(rhythm, window, at, rhythm.markers_to_lock())
-      and not has_rival(rhythm, window, at))
+  claim (result is :nothing) == not has_rhythm(rhythm, window, at, rhythm.markers_to_lock())
+  claim if result is not :nothing {
+    (result is :ambiguous) == any other in at + 1..end { has_rival(rhythm, window, other) }
+  }
 
-  count = rhythm.markers_to_lock()
-  phase = find_phase(rhythm, window, at, count) else return :nothing
+  claim if result is :lock(_) | :undecided {
+    (result is :undecided) == any other in at + 1..end { may_get_rival(rhythm, window, other) }
+  }
+
+  claim if result is :undecided { window.end() < at + rhythm.bits_to_decide() }
+
+  phase = find_phase(rhythm, window, at, rhythm.markers_to_lock()) else return :nothing
+  prove has_marker(
+    rhythm,
+    window,
+    at + (rhythm.markers_to_lock() - 1) * rhythm.subframe_bits(),
+    phase + (rhythm.markers_to_lock() - 1),
+  )
+  var must_wait = false
   for other in at + 1..at + rhythm.subframe_bits() {
-    if find_phase(rhythm, window, other, count - 1) is not none { return :ambiguous }
+    invariant must_wait == any earlier in at + 1..other { may_get_rival(rhythm, window, earlier) }
+    invariant if must_wait { window.end() < at + rhythm.bits_to_decide() }
+
+    match find_rival(rhythm, window, other) {
+      :present => return :ambiguous
+      :possible => must_wait = true
+      :absent => {}
+    }
   }
 
-  :lock(phase)
-}
-
-// **No lock by chance.** Say that the bench's real markers run from `real` without a slip, for as
-// long as a lock takes. Then whatever its data is, there's no lock between the first two of them.
-pub proof fn never_locks_on_data(rhythm: Rhythm, window: Window, real: Int, phase: Phase, at: Int) {
-  require in_rhythm(rhythm, window, real, phase, rhythm.markers_to_lock())
-  require real < at < real + rhythm.subframe_bits()
-  claim judge(rhythm, window, at) is not :lock(_)
-
-  // The rest of the real markers are a rival.
-  skip_markers(rhythm, window, real, phase, rhythm.markers_to_lock(), 1)
-}
-
-pub proof fn skip_markers(
-  rhythm: Rhythm,
-  window: Window,
-  at: Int,
-  phase: Int,
-  count: Int,
-  skipped: Int,
-) {
-  require in_rhythm(rhythm, window, at, phase, count), skipped >= 0
-
-  spec later = at + skipped * rhythm.subframe_bits()
-  spec later_phase = (phase + skipped).floor_mod(rhythm.markers.size)
-  claim in_rhythm(rhythm, window, later, later_phase, count - skipped)
-
-  prove every i in 0..count - skipped {
-    has_marker(rhythm, window, later + i * rhythm.subframe_bits(), later_phase + i)
-  } by {
-    prove (later_phase + i).floor_mod(rhythm.markers.size)
-      == (phase + skipped + i).floor_mod(rhythm.markers.size)
-  }
+  if must_wait { :undecided } else { :lock(phase) }
 }

@@ -42,3 +42,28 @@ test "data made of markers is never locked onto" (seed: u32) {
 
   expect locks_in(bits).all(((at, phase)) => at % 96 == 0 and phase == at / 96 % 4)
 }
+
+// Word 4 repeats the marker in the subframes from `first` up to `end`.
+fn imitated(first: Int, end: Int) -> List<Bool> {
+  stream(rig, 20, (subframe, word) => {
+    if word == 4 and first <= subframe < end { rig.markers[subframe % 4] } else { 0 }
+  })
+}
+
+test "four markers in a row stop every lock that they overlap, and three stop none" {
+  locks = locks_in(imitated(8, 12)).map(((at, _)) => at / 96)
+  expect locks == [0, 1, 2, 3, 12, 13, 14]
+  expect locks_in(imitated(8, 11)).size == 15
+}
+
+test "a lock waits for a second rhythm that may be beginning" {
+  for (end, subframes, verdict) in [
+    (7, 6, Verdict.undecided),
+    (7, 7, :undecided),
+    (7, 8, :lock(0)),
+    (8, 7, :undecided),
+    (8, 8, :ambiguous),
+  ] {
+    expect judge(rig, window_of(imitated(4, end)[..96 * subframes]), 0) == verdict
+  }
+}

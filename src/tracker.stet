@@ -36,9 +36,9 @@ pub fn Tracker.new(rhythm: Rhythm) -> Tracker { Tracker { rhythm } }
 // The position of the first pending bit.
 pub fn Tracker.settled(self) -> Size { @framed + @skipped }
 
-// The first byte that the next window has to hold.
+// The first byte that the next window has to hold. A lock's rival may begin that far back.
 pub fn Tracker.first_needed_byte(self) -> ByteCount {
-  max(@settled() - @rhythm.subframe_bits(), 0) / 8
+  max(@settled() - (@rhythm.markers_to_rival() - 1) * @rhythm.subframe_bits(), 0) / 8
 }
 
 // A slip in a subframe moves the marker after it. Data might pass for that one, and so might data
@@ -58,6 +58,13 @@ spec fn is_trusted_from(rhythm: Rhythm, window: Window, run: Run, from: Int) -> 
   }
 }
 
+// Bits don't stay pending for longer than it takes to confirm a lock, and to rule out its rivals.
+spec fn Tracker.is_up_to_date(self, window: Window) -> Bool {
+  @pending < @rhythm.bits_to_lock()
+    or (@pending < @rhythm.bits_to_decide()
+      and search.judge(@rhythm, window, @settled()) is :undecided)
+}
+
 // Takes in the bits at the end of `window`, and returns the runs that began or grew.
 pub fn Tracker.receive(edit self, window: Window) -> List<Run> {
   require @mode is not :closed
@@ -67,8 +74,7 @@ pub fn Tracker.receive(edit self, window: Window) -> List<Run> {
 
   claim every run in result { is_trusted_from(@rhythm, window, run, old @settled()) }
 
-  // Bits don't stay pending for longer than it takes to confirm a lock.
-  claim @pending < @rhythm.bits_to_lock()
+  claim @is_up_to_date(window)
 
   @pending += window.end() - 8 * @received_bytes
   @received_bytes = window.first_byte + window.bytes.size
@@ -86,12 +92,12 @@ pub fn Tracker.receive(edit self, window: Window) -> List<Run> {
 
 // Frames one more subframe if it can, and returns the run that now ends with it.
 fn Tracker.frame_next(edit self, window: Window) -> Run? {
-  require @mode is not :closed
+  require @mode is not :closed, window.end() == 8 * @received_bytes
   spec size = (old @rhythm).subframe_bits()
 
   claim @framed == old @framed + if result is none { 0 } else { size }
   claim @skipped >= old @skipped and @mode is not :closed
-  claim if result is none { @pending < @rhythm.bits_to_lock() }
+  claim if result is none { @is_up_to_date(window) }
 
   // **Only trusted subframes are framed.**
   claim if result is some(run) {
@@ -119,6 +125,7 @@ fn Tracker.frame_next(edit self, window: Window) -> Run? {
     match search.judge(@rhythm, window, @settled()) {
       :lock(phase) => return @begin_run(phase)
       :ambiguous => @has_seen_ambiguity = true
+      :undecided => return none
       :nothing => {}
     }
 

@@ -106,6 +106,68 @@ test "with many slips, no run holds one, however the bytes arrive" (seed: u32) {
   expect track(rig, received, 1 + rng.below(40)) == whole
 }
 
+// Word 2 is the subframe's number, word 4 repeats its marker, and word 5 is where a lock on word 4
+// would look for word 2.
+fn imitated(rhythm: Rhythm, subframes: Int) -> List<Bool> {
+  stream(rhythm, subframes, (subframe, word) => match word {
+    2 => subframe
+    4 => rhythm.markers[subframe % rhythm.markers.size]
+    5 => 99
+    else => 0
+  })
+}
+
+// Their locks take eight, six, five and four markers.
+const rigs: List<Rhythm> = [
+  Rhythm { ..rig, word_bits: 8, markers: [0xb8, 0x47, 0xd8] },
+  rig,
+  Rhythm { ..rig, word_bits: 14 },
+  Rhythm { ..rig, word_bits: 16, markers: [0xeb90, 0x146f] },
+]
+
+test "while data imitates the markers, no one damaged marker lets either have the lock" {
+  for rhythm in rigs {
+    for damaged in 0..24 {
+      for word in [0, 3] {
+        var bits = imitated(rhythm, 24)
+        flip(edit bits, damaged * rhythm.subframe_bits() + word * rhythm.word_bits + 3)
+
+        // The recording may begin with a real marker, or with a false one.
+        for start in [0, 8] { expect track(rhythm, bits[start..], 5).runs == [] }
+      }
+    }
+  }
+}
+
+test "nor does a slip, even one that puts the real markers in step with the false ones" {
+  for rhythm in rigs {
+    for subframe in 0..22 {
+      for (word, words) in [(7, 3), (7, -3), (2, 5), (5, -5), (1, 1), (6, -1)] {
+        var bits = imitated(rhythm, 24)
+        at = subframe * rhythm.subframe_bits() + word * rhythm.word_bits
+        count = words * rhythm.word_bits
+        bits = bits[..at] + List.filled(max(count, 0), false) + bits[at + max(-count, 0)..]
+        for start in [0, 8] { expect track(rhythm, bits[start..], 5).runs == [] }
+      }
+    }
+  }
+}
+
+// From subframe 10 up to `end`, word 4 repeats the marker.
+fn imitated_until(end: Int, subframes: Int) -> List<Bool> {
+  stream(rig, subframes, (subframe, word) => {
+    if word == 4 and 10 <= subframe < end { rig.markers[subframe % 4] } else { 0 }
+  })
+}
+
+test "a lock is kept when data begins to imitate the markers, but once lost it isn't made again" {
+  var bits = imitated_until(40, 40)
+  expect track(rig, bits).runs == [Run { start: 96, tick: 96, phase: 1, subframes: 37 }]
+
+  flip(edit bits, 20 * 96)
+  expect track(rig, bits, 5).runs == [Run { start: 96, tick: 96, phase: 1, subframes: 17 }]
+}
+
 test "noise is all skipped, even with the shortest markers" (seed: u32) {
   var rng = random.new(seed)
   rhythm = Rhythm { word_bits: 8, subframe_words: 2, bits_per_second: 1, markers: [0xb8, 0x47] }

@@ -1,0 +1,207 @@
+part of search
+
+// **No lock by chance.** Say that the bench's real markers run from `real` without a slip, for as
+// long as a lock takes. Then whatever its data is, there's no lock between the first two of them.
+pub proof fn never_locks_on_data(rhythm: Rhythm, window: Window, real: Int, phase: Phase, at: Int) {
+  require in_rhythm(rhythm, window, real, phase, rhythm.markers_to_lock())
+  require real < at < real + rhythm.subframe_bits()
+  claim judge(rhythm, window, at) is not :lock(_)
+
+  // The rest of the real markers are a rival.
+  skip_markers(rhythm, window, real, phase, rhythm.markers_to_lock(), 1)
+  never_locks_beside(
+    rhythm,
+    window,
+    at,
+    0,
+    real + rhythm.subframe_bits() - at,
+    (phase + 1).floor_mod(rhythm.markers.size),
+  )
+}
+
+// **Nor when a marker is damaged.** Say that the first real marker after `at` is at `real`. Any one
+// of those from there on may be damaged, and nothing is assumed about the bits before it.
+pub proof fn never_locks_on_data_at_a_damaged_marker(
+  rhythm: Rhythm,
+  window: Window,
+  real: Int,
+  phase: Phase,
+  damaged: Size,
+  at: Int,
+) {
+  require at < real < at + rhythm.subframe_bits()
+  require every i in 0..2 * rhythm.markers_to_rival() {
+    i == damaged or has_marker_or_will(rhythm, window, real + i * rhythm.subframe_bits(), phase + i)
+  }
+
+  claim judge(rhythm, window, at) is not :lock(_)
+
+  // The markers on one side of the damage are a rival.
+  spec first = if damaged < rhythm.markers_to_rival() { damaged + 1 } else { 0 }
+  spec start = real + first * rhythm.subframe_bits()
+  prove every i in 0..rhythm.markers_to_rival() {
+    has_marker_or_will(rhythm, window, start + i * rhythm.subframe_bits(), phase + first + i)
+  } by {
+    prove has_marker_or_will(
+      rhythm,
+      window,
+      real + (first + i) * rhythm.subframe_bits(),
+      phase + (first + i),
+    )
+  }
+
+  never_locks_beside(rhythm, window, at, first, real - at, phase + first)
+}
+
+// **Nor at a slip.** Say that enough real markers for a rival run from `first`, and after a slip
+// they resume at `resumed`. Then a lock among them is in step with those on its own side.
+pub proof fn never_locks_on_data_at_a_slip(
+  rhythm: Rhythm,
+  window: Window,
+  first: Size,
+  phase: Phase,
+  resumed: Size,
+  resumed_phase: Phase,
+  at: Size,
+) {
+  spec size = rhythm.subframe_bits()
+  spec last = first + (rhythm.markers_to_rival() - 1) * size
+
+  require runs_on(rhythm, window, first, phase), runs_on(rhythm, window, resumed, resumed_phase)
+  require last < resumed <= last + (rhythm.markers_to_lock() - 1) * size
+  require first <= at < resumed + size
+
+  claim if judge(rhythm, window, at) is :lock(_) {
+    (at - if at <= last { first } else { resumed }).floor_mod(size) == 0
+  }
+
+  spec distance = (if at <= last { first } else { resumed }) - at
+  spec turn = distance.floor_div(size)
+  spec offset = distance.floor_mod(size)
+  if offset != 0 {
+    never_locks_beside(
+      rhythm,
+      window,
+      at,
+      turn,
+      offset,
+      if at <= last { phase } else { resumed_phase },
+    )
+  }
+}
+
+spec fn has_marker_or_will(rhythm: Rhythm, window: Window, at: Int, phase: Int) -> Bool {
+  has_marker(rhythm, window, at, phase) or is_still_due(rhythm, window, at)
+}
+
+// There are enough markers from `at` for a rival, as far as the window goes.
+spec fn runs_on(rhythm: Rhythm, window: Window, at: Int, phase: Int) -> Bool {
+  every i in 0..rhythm.markers_to_rival() {
+    has_marker_or_will(rhythm, window, at + i * rhythm.subframe_bits(), phase + i)
+  }
+}
+
+proof fn never_locks_beside(
+  rhythm: Rhythm,
+  window: Window,
+  at: Int,
+  turn: Int,
+  offset: Int,
+  phase: Int,
+) {
+  spec other = at + turn * rhythm.subframe_bits() + offset
+
+  require 1 <= offset < rhythm.subframe_bits()
+  require 1 - rhythm.markers_to_rival() <= turn < rhythm.markers_to_lock() - 1
+  require runs_on(rhythm, window, other, phase)
+
+  claim judge(rhythm, window, at) is not :lock(_)
+
+  if has_rhythm(rhythm, window, at, rhythm.markers_to_lock()) {
+    prove not is_still_due(
+      rhythm,
+      window,
+      at + (rhythm.markers_to_lock() - 1) * rhythm.subframe_bits(),
+    )
+    prove has_marker(rhythm, window, other + 0 * rhythm.subframe_bits(), phase + 0)
+    is_rival_so_far(rhythm, window, other, phase, 1)
+    prove has_rival(rhythm, window, at + offset) or may_get_rival(rhythm, window, at + offset) by {
+      prove other == (at + offset) + turn * rhythm.subframe_bits()
+    }
+  }
+}
+
+proof fn is_rival_so_far(rhythm: Rhythm, window: Window, at: Int, phase: Int, count: Int) {
+  require runs_on(rhythm, window, at, phase), in_rhythm(rhythm, window, at, phase, count)
+  require 1 <= count <= rhythm.markers_to_rival()
+  decreases rhythm.markers_to_rival() - count
+  claim has_rhythm(rhythm, window, at, rhythm.markers_to_rival())
+    or is_unfinished_rival(rhythm, window, at)
+
+  skip_markers(rhythm, window, at, phase, count, 0)
+  prove has_rhythm(rhythm, window, at, count)
+  if count < rhythm.markers_to_rival()
+      and not is_still_due(rhythm, window, at + count * rhythm.subframe_bits()) {
+    is_rival_so_far(rhythm, window, at, phase, count + 1)
+  }
+}
+
+// A rival is too long to miss both a lock's first subframe and its last.
+proof fn rival_touches_an_end(rhythm: Rhythm, window: Window, other: Int) {
+  spec size = rhythm.subframe_bits()
+  spec last_turn = rhythm.markers_to_lock() - 2
+
+  require not is_still_due(rhythm, window, other + last_turn * size)
+  require not has_rhythm(rhythm, window, other, 1),
+    not has_rhythm(rhythm, window, other + last_turn * size, 1)
+
+  claim not has_rival(rhythm, window, other) and not may_get_rival(rhythm, window, other)
+
+  prove every turn in 1 - rhythm.markers_to_rival()..last_turn + 1 {
+    not has_rhythm(rhythm, window, other + turn * size, rhythm.markers_to_rival())
+      and not is_unfinished_rival(rhythm, window, other + turn * size)
+  } by {
+    spec skipped = if turn <= 0 { -turn } else { last_turn - turn }
+    stops_before(rhythm, window, other + turn * size, skipped)
+  }
+}
+
+proof fn stops_before(rhythm: Rhythm, window: Window, at: Int, skipped: Int) {
+  spec missing = at + skipped * rhythm.subframe_bits()
+
+  require 0 <= skipped < rhythm.markers_to_rival()
+  require not has_rhythm(rhythm, window, missing, 1), not is_still_due(rhythm, window, missing)
+
+  claim not has_rhythm(rhythm, window, at, rhythm.markers_to_rival())
+  claim not is_unfinished_rival(rhythm, window, at)
+
+  prove every count in skipped + 1..=rhythm.markers_to_rival() {
+    every phase in 0..rhythm.markers.size { not in_rhythm(rhythm, window, at, phase, count) }
+  } by {
+    if in_rhythm(rhythm, window, at, phase, count) {
+      skip_markers(rhythm, window, at, phase, skipped + 1, skipped)
+    }
+  }
+}
+
+pub proof fn skip_markers(
+  rhythm: Rhythm,
+  window: Window,
+  at: Int,
+  phase: Int,
+  count: Int,
+  skipped: Int,
+) {
+  require in_rhythm(rhythm, window, at, phase, count), skipped >= 0
+
+  spec later = at + skipped * rhythm.subframe_bits()
+  spec later_phase = (phase + skipped).floor_mod(rhythm.markers.size)
+  claim in_rhythm(rhythm, window, later, later_phase, count - skipped)
+
+  prove every i in 0..count - skipped {
+    has_marker(rhythm, window, later + i * rhythm.subframe_bits(), later_phase + i)
+  } by {
+    prove (later_phase + i).floor_mod(rhythm.markers.size)
+      == (phase + skipped + i).floor_mod(rhythm.markers.size)
+  }
+}
