@@ -2,6 +2,7 @@
 
 ## Open questions about the spec
 - **What about a slip that leaves every marker in its place?** Three bits dropped and three added within one subframe, or the loss of exactly whole frames, can't be seen from markers, which are all that the spec's layouts have. Nor can a slip after which data happens to imitate the next two markers, just where they were due. Rule 2 can't hold there. A check word in each subframe and a frame counter would catch these, but the benches would have to send them.
+- **When one of two rhythms stops, is the other one real?** If data imitates the markers and the real ones are then ruined for a long time, the bits are the same as when an imitation ends. Never locking again would lose the rest of a good recording, so the lock goes to a rhythm that has run alone for 16 subframes. Data can also get it if the real markers are broken twice or more just as a recording or an imitation begins, before enough of them in a row have been seen beside it. Rule 1 can't hold there without a check word.
 - **How much good data may be given up to be sure?** One marker after a subframe could be there by chance, so a subframe is trusted only if two markers lead into it and two follow it. A slip then costs about three subframes, and every recording loses its first subframe and its last two.
 - **Whose clock gives the sampling time?** A bench may send faster or slower than it records, so arrival time isn't used. Times are seconds since a recording's first bit, at the layout's bit rate.
 - **Who may do what, and for how long is data kept?** The spec names no accounts and no removal, so anyone who can connect may do everything, and nothing is ever deleted.
@@ -17,7 +18,9 @@
 ## Other rules
 - A layout is refused if a marker repeats itself within half a word, as 0xaaa does, since it could hide a small slip. Markers must all differ.
 - A flipped bit in a marker breaks the lock as a slip does, and is mapped as `slip=0`. A flipped bit in the data can't be seen.
-- While data imitates the whole cycle of markers, no new lock is made, however long that lasts. A lock that's already held is kept.
+- While data imitates the whole cycle of markers, no new lock is made, however long that lasts, and even across a slip or 16 damaged markers in a row. The open questions say where that has to stop. A lock that's already held is kept.
+- Data that imitates only part of the cycle stops a lock too, if it has as many markers in a row as README.md gives for a second rhythm.
+- A lock that's still waiting on a possible second rhythm when its recording is closed isn't taken.
 - A gap that gains or loses half a frame or more may shift later times by whole frames. Slips before the first lock, and after the last run, count as time.
 - A measurement's samples all have the same width and share no bit, and their pieces lie less than a frame on. Two measurements may share bits.
 - Values with the same time are listed in the layout's order. While a value waits for a piece, later ones are held back, so a reader who polls only ever sees values added at the end.

@@ -51,7 +51,7 @@ demo/climb.layout is a whole one. The first four lines come in this order, and `
 `signed` (two's complement), `scale` and `offset` are optional. A value is exactly `count × scale + offset`. Each `sample` line gives one value in each listed subframe, or in all for `*`, so more lines or subframes make a higher rate. Its pieces are listed most significant first, and add up to at most 32 bits. `8[3:0]` is the lowest four bits of word 8, `5[0]` is one bit, and `+1:4` is all of word 4 in the next subframe.
 
 ## How it decides
-- **A lock** takes markers in the layout's order, exactly one subframe apart: at least four, and at least 64 bits of them. It's refused if a second rhythm has a marker between them, since one of the two must be data. A second rhythm takes two markers fewer than a lock, and may begin before the lock or end after it. If one seems to be beginning, the bits stay pending until that's known.
+- **A lock** takes markers in the layout's order, exactly one subframe apart: at least four, and at least 64 bits of them. It's refused if a second rhythm has a marker between them, since one of the two must be data. A second rhythm takes two markers fewer than a lock, and may begin before the lock or end after it. If one seems to be beginning, the bits stay pending until that's known. After a refusal there's no lock for 16 subframes, in case it's the real markers that have stopped.
 - **A subframe is framed** if the marker before its own, its own and the next two are all in place. Otherwise the search starts again. Framed subframes with no gap between them make a *run*, and a value's pieces all come from one run.
 - **Across a gap,** time moves on by whole subframes: the number that fits the markers' order and is nearest to the gap's length.
 

@@ -197,15 +197,20 @@ test "a damaged marker is mapped as a slip of no bits, and nothing is read aroun
 
 test "the map says when data that imitates the markers is what prevents a lock" {
   with_flight(() => {
-    bytes = pack(stream(rig, 20, (subframe, word) => {
+    bytes = pack(stream(rig, 35, (subframe, word) => {
       if word == 4 and subframe < 10 { rig.markers[subframe % 4] } else { 0 }
     }))
 
     expect feed("bench", 0, bytes[..120]) == ""
     expect send("reader", "GAPS flight").starts_with("0 4.885416666 0 469 start ambiguous\n")
-    expect pour("bench", bytes[120..]) == ""
-    expect send("reader", "GAPS flight")
-      == "0 11 0 1056 start ambiguous\n18 20 1728 1920 pending\nOK 2"
+    expect pour("bench", bytes[120..240]) == ""
+
+    // The doubt that the imitation left is saved too.
+    power_loss()
+    start([])
+    expect feed("again", 240, bytes[240..]) == ""
+    expect send("later-reader", "GAPS flight")
+      == "0 26 0 2496 start ambiguous\n33 35 3168 3360 pending\nOK 2"
   })
 }
 

@@ -237,8 +237,8 @@ pub fn Design.analyze(self, bits: [Bool]) -> Analysis {
 
     rival = @rival(bits, at)
     if rival is :possible { break }
-    if rival is :present {
-      found.ambiguous.push(at)
+    if rival is :present { found.ambiguous.push(at) }
+    if found.ambiguous.any(earlier => at - earlier < 16 * @size()) {
       at += 1
       continue
     }

@@ -61,6 +61,22 @@ spec fn is_unfinished_rival(rhythm: Rhythm, window: Window, at: Int) -> Bool {
   }
 }
 
+// A lock's markers are at `at`, and so is a rival.
+pub spec fn is_ambiguous(rhythm: Rhythm, window: Window, at: Int) -> Bool {
+  opaque
+  has_rhythm(rhythm, window, at, rhythm.markers_to_lock())
+    and any other in at + 1..at + rhythm.subframe_bits() { has_rival(rhythm, window, other) }
+}
+
+// A lock's markers are at `at`, and no later bits can give them a rival.
+pub spec fn is_lock(rhythm: Rhythm, window: Window, at: Int) -> Bool {
+  opaque
+  has_rhythm(rhythm, window, at, rhythm.markers_to_lock())
+    and every other in at + 1..at + rhythm.subframe_bits() {
+      not has_rival(rhythm, window, other) and not may_get_rival(rhythm, window, other)
+    }
+}
+
 pub fn is_in_rhythm(rhythm: Rhythm, window: Window, at: Int, phase: Int, count: Int) -> Bool {
   claim result == in_rhythm(rhythm, window, at, phase, count)
 
@@ -152,20 +168,13 @@ fn find_rival(rhythm: Rhythm, window: Window, other: Int) -> Rival {
 // Steady data can imitate the markers for as long as it likes, so no count of them is enough by
 // itself. But the real markers then lie between the false ones, and give them away.
 pub fn judge(rhythm: Rhythm, window: Window, at: Int) -> Verdict {
-  spec end = at + rhythm.subframe_bits()
   claim if result is :lock(phase) {
     phase < rhythm.markers.size and in_rhythm(rhythm, window, at, phase, rhythm.markers_to_lock())
   }
 
   claim (result is :nothing) == not has_rhythm(rhythm, window, at, rhythm.markers_to_lock())
-  claim if result is not :nothing {
-    (result is :ambiguous) == any other in at + 1..end { has_rival(rhythm, window, other) }
-  }
-
-  claim if result is :lock(_) | :undecided {
-    (result is :undecided) == any other in at + 1..end { may_get_rival(rhythm, window, other) }
-  }
-
+  claim (result is :ambiguous) == is_ambiguous(rhythm, window, at)
+  claim (result is :lock(_)) == is_lock(rhythm, window, at)
   claim if result is :undecided { window.end() < at + rhythm.bits_to_decide() }
 
   phase = find_phase(rhythm, window, at, rhythm.markers_to_lock()) else return :nothing

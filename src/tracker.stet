@@ -17,6 +17,7 @@ pub type Tracker {
   pub readonly pending: Size = 0,
   pub readonly last_run: Run? = none,
   pub readonly has_seen_ambiguity: Bool = false,  // since the last run
+  pub readonly doubt_end: Size = 0,               // No lock is taken before this position.
 }
   // **Every bit is counted.**
   claim @framed + @skipped + @pending == 8 * @received_bytes
@@ -45,6 +46,19 @@ pub fn Tracker.first_needed_byte(self) -> ByteCount {
 // for the subframe's own, when looking back from the far side of the slip. So it takes four markers
 // to trust a subframe: the one before its own, its own, and the next two.
 const markers_to_trust = 4
+
+// When one of two rhythms stops, it may be the real one, with its markers damaged for a while. So
+// the other has to run alone for this long before it gets the lock.
+const subframes_of_doubt = 16
+
+fn doubt_bits(rhythm: Rhythm) -> Int { subframes_of_doubt * rhythm.subframe_bits() }
+
+// Whether a search that goes on from here may take a lock at `at`.
+spec fn Tracker.may_lock(self, window: Window, at: Int) -> Bool {
+  search.is_lock(@rhythm, window, at) and at >= @doubt_end and every earlier in @settled()..at {
+    if search.is_ambiguous(@rhythm, window, earlier) { at >= earlier + doubt_bits(@rhythm) }
+  }
+}
 
 spec fn is_trusted(rhythm: Rhythm, window: Window, at: Int, phase: Int) -> Bool {
   in_rhythm(rhythm, window, at - rhythm.subframe_bits(), phase - 1, 4)
@@ -110,7 +124,7 @@ fn Tracker.frame_next(edit self, window: Window) -> Run? {
   // Each begins a run just after a lock, or else extends the last run, with no bit between them.
   claim if result is some(run) {
     (run.subframes == 1
-        and search.judge(@rhythm, window, run.start - size) is :lock(_)
+        and (old self).may_lock(window, run.start - size)
         and run.tick == runs.tick_after(@rhythm, old @last_run, run.start, run.phase))
       or (old @last_run == Run { ..run, subframes: run.subframes - 1 } and @skipped == old @skipped)
   }
@@ -121,10 +135,34 @@ fn Tracker.frame_next(edit self, window: Window) -> Run? {
     @mode = :searching
   }
 
+  @begin_run(try @find_lock(window))
+}
+
+// Skips bits up to the next lock, and returns its phase.
+fn Tracker.find_lock(edit self, window: Window) -> Phase? {
+  require @mode is :searching, window.end() == 8 * @received_bytes
+  claim @skipped >= old @skipped
+  claim if result is some(phase) {
+    (old self).may_lock(window, @settled())
+      and @pending >= @rhythm.bits_to_lock()
+      and in_rhythm(@rhythm, window, @settled(), phase, @rhythm.markers_to_lock())
+  } else {
+    @is_up_to_date(window)
+  }
+
+  // The doubt is remembered for the next window.
+  claim @doubt_end >= old @doubt_end
+  claim every at in old @settled()..@settled() {
+    if search.is_ambiguous(@rhythm, window, at) { @doubt_end >= at + doubt_bits(@rhythm) }
+  }
+
   while @pending >= @rhythm.bits_to_lock() {
     match search.judge(@rhythm, window, @settled()) {
-      :lock(phase) => return @begin_run(phase)
-      :ambiguous => @has_seen_ambiguity = true
+      :lock(phase) => if @settled() >= @doubt_end { return phase }
+      :ambiguous => {
+        @has_seen_ambiguity = true
+        @doubt_end = max(@doubt_end, @settled() + doubt_bits(@rhythm))
+      }
       :undecided => return none
       :nothing => {}
     }

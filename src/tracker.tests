@@ -168,6 +168,38 @@ test "a lock is kept when data begins to imitate the markers, but once lost it i
   expect track(rig, bits, 5).runs == [Run { start: 96, tick: 96, phase: 1, subframes: 17 }]
 }
 
+test "once two rhythms have been seen, no damage to 16 markers in a row gives either the lock" (
+  seed: u32,
+) {
+  var rng = random.new(seed)
+  for rhythm in rigs {
+    var bits = imitated(rhythm, 50)
+    (first, chance) = (8 + rng.below(10), [0.15, 0.5, 1.0][rng.below(3)])
+    for damaged in first..first + 16 {
+      if rng.chance(chance) {
+        flip(edit bits, damaged * rhythm.subframe_bits() + rng.below(8))
+      }
+    }
+
+    expect track(rhythm, bits, 1 + rng.below(40)).runs == []
+  }
+}
+
+test "nor does damage that breaks a lock which was held until then" {
+  var bits = imitated_until(60, 60)
+  for damaged in 20..20 + each(1..=16) { flip(edit bits, damaged * 96) }
+  expect track(rig, bits, 5).runs == [Run { start: 96, tick: 96, phase: 1, subframes: 17 }]
+}
+
+test "the lock is regained 16 subframes after the last one with an imitation" {
+  var bits = imitated_until(30, 60)
+  flip(edit bits, 20 * 96)
+  expect track(rig, bits, 5).runs == [
+    Run { start: 96, tick: 96, phase: 1, subframes: 17 },
+    Run { start: 46 * 96, tick: 46 * 96, phase: 2, subframes: 12, follows_ambiguity: true },
+  ]
+}
+
 test "noise is all skipped, even with the shortest markers" (seed: u32) {
   var rng = random.new(seed)
   rhythm = Rhythm { word_bits: 8, subframe_words: 2, bits_per_second: 1, markers: [0xb8, 0x47] }
