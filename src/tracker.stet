@@ -60,6 +60,13 @@ spec fn Tracker.may_lock(self, window: Window, at: Int) -> Bool {
   }
 }
 
+// Any new doubt comes from two rhythms in the bits that were settled since.
+spec fn Tracker.only_doubts_since(self, before: Tracker, window: Window) -> Bool {
+  spec cause = @doubt_end - doubt_bits(@rhythm)
+  @doubt_end == before.doubt_end
+    or (before.settled() <= cause < @settled() and search.is_ambiguous(@rhythm, window, cause))
+}
+
 spec fn is_trusted(rhythm: Rhythm, window: Window, at: Int, phase: Int) -> Bool {
   in_rhythm(rhythm, window, at - rhythm.subframe_bits(), phase - 1, 4)
 }
@@ -70,6 +77,17 @@ spec fn is_trusted_from(rhythm: Rhythm, window: Window, run: Run, from: Int) -> 
     spec at = run.start + index * rhythm.subframe_bits()
     at < from or is_trusted(rhythm, window, at, run.phase + index)
   }
+}
+
+// The four markers of the subframe after the run are in place.
+spec fn can_grow(rhythm: Rhythm, window: Window, run: Run) -> Bool {
+  opaque
+  is_trusted(rhythm, window, end_of(rhythm, run), run.phase + run.subframes)
+}
+
+// The last of those markers hasn't all arrived.
+spec fn is_waiting(rhythm: Rhythm, window: Window, run: Run) -> Bool {
+  end_of(rhythm, run) + 2 * rhythm.subframe_bits() + rhythm.word_bits > window.end()
 }
 
 // Bits don't stay pending for longer than it takes to confirm a lock, and to rule out its rivals.
@@ -90,12 +108,52 @@ pub fn Tracker.receive(edit self, window: Window) -> List<Run> {
 
   claim @is_up_to_date(window)
 
+  // **A lock is taken when there is one,** unless one is held there already.
+  claim every at in old @settled()..@settled() {
+    if (old self).may_lock(window, at) {
+      any run in result {
+        run.start - @rhythm.subframe_bits() <= at < end_of(@rhythm, run)
+      }
+    }
+  }
+
+  // **A lock is kept while its markers are in place,** and while they're still to come.
+  claim every run in result { not can_grow(@rhythm, window, run) }
+  claim if old @mode is :locked and old @last_run is some(run) and can_grow(@rhythm, window, run) {
+    not result.is_empty() and result[0].start == run.start
+  }
+
+  claim if (old @mode is :locked or not result.is_empty()) and @last_run is some(run) {
+    (@mode is :locked) == is_waiting(@rhythm, window, run)
+  }
+
   @pending += window.end() - 8 * @received_bytes
   @received_bytes = window.first_byte + window.bytes.size
 
   var changed = List<Run>()
   while @frame_next(window) is some(run) {
     invariant if @last_run is some(last) { is_trusted_from(@rhythm, window, last, old @settled()) }
+    invariant if changed.last() is some(last) {
+      @last_run == last and @mode is :locked
+    } else {
+      @last_run == old @last_run and @mode == old @mode and @settled() == old @settled()
+    }
+
+    invariant every i in 0..changed.size - 1 { not can_grow(@rhythm, window, changed[i]) }
+    invariant if old @mode is :locked
+        and old @last_run is some(held)
+        and can_grow(@rhythm, window, held) {
+      changed.is_empty() or changed[0].start == held.start
+    }
+
+    invariant @only_doubts_since(old self, window)
+    invariant every at in old @settled()..@settled() {
+      if (old self).may_lock(window, at) {
+        any each in changed {
+          each.start - @rhythm.subframe_bits() <= at < end_of(@rhythm, each)
+        }
+      }
+    }
 
     if changed.last()?.start == run.start { _ = changed.pop() }
     changed.push(run)
@@ -129,6 +187,20 @@ fn Tracker.frame_next(edit self, window: Window) -> Run? {
       or (old @last_run == Run { ..run, subframes: run.subframes - 1 } and @skipped == old @skipped)
   }
 
+  // A held lock frames the next subframe whenever it's trusted, and is only dropped if it isn't.
+  claim if old @mode is :locked and old @last_run is some(held) {
+    can_grow(@rhythm, window, held) == (result is some(run) and run.start == held.start)
+      and (result is none and @mode is :locked) == is_waiting(@rhythm, window, held)
+  }
+
+  claim if result is none { @last_run == old @last_run } else { @mode is :locked }
+
+  // No lock is passed over.
+  claim @only_doubts_since(old self, window)
+  claim every at in old @settled()..@settled() {
+    if (old self).may_lock(window, at) { result is some(run) and run.start - size <= at }
+  }
+
   if @mode is :locked {
     if @pending < 2 * @rhythm.subframe_bits() + @rhythm.word_bits { return none }
     if @extend_run(window) is some(run) { return run }
@@ -150,13 +222,18 @@ fn Tracker.find_lock(edit self, window: Window) -> Phase? {
     @is_up_to_date(window)
   }
 
+  claim every at in old @settled()..@settled() { not (old self).may_lock(window, at) }
+
   // The doubt is remembered for the next window.
+  claim @only_doubts_since(old self, window)
   claim @doubt_end >= old @doubt_end
   claim every at in old @settled()..@settled() {
     if search.is_ambiguous(@rhythm, window, at) { @doubt_end >= at + doubt_bits(@rhythm) }
   }
 
   while @pending >= @rhythm.bits_to_lock() {
+    invariant @only_doubts_since(old self, window)
+
     match search.judge(@rhythm, window, @settled()) {
       :lock(phase) => if @settled() >= @doubt_end { return phase }
       :ambiguous => {
