@@ -1,7 +1,7 @@
 // Decides whether the rhythm begins at a position. A subframe's *phase* is its place in the frame,
 // counted from 0.
 import ./rhythm { Rhythm }
-import ./window { Window }
+import ./window { Window, parts_read_the_same }
 
 part proofs/search
 
@@ -75,6 +75,11 @@ pub spec fn is_lock(rhythm: Rhythm, window: Window, at: Int) -> Bool {
     and every other in at + 1..at + rhythm.subframe_bits() {
       not has_rival(rhythm, window, other) and not may_get_rival(rhythm, window, other)
     }
+}
+
+// A window from `start` holds the first marker of any rival of a lock at `at`.
+pub spec fn looks_back_enough(rhythm: Rhythm, start: Int, at: Int) -> Bool {
+  start <= max(at - (rhythm.markers_to_rival() - 1) * rhythm.subframe_bits(), 0)
 }
 
 pub fn is_in_rhythm(rhythm: Rhythm, window: Window, at: Int, phase: Int, count: Int) -> Bool {

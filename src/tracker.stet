@@ -39,6 +39,8 @@ pub fn Tracker.settled(self) -> Size { @framed + @skipped }
 
 // The first byte that the next window has to hold. A lock's rival may begin that far back.
 pub fn Tracker.first_needed_byte(self) -> ByteCount {
+  claim search.looks_back_enough(@rhythm, 8 * result, @settled())
+
   max(@settled() - (@rhythm.markers_to_rival() - 1) * @rhythm.subframe_bits(), 0) / 8
 }
 

@@ -23,6 +23,24 @@ pub spec fn Window.number_at(self, at: Int, width: Int) -> Int {
   bits.number_at(@bytes, at - @start(), width)
 }
 
+pub spec fn Window.is_part_of(self, whole: Window) -> Bool {
+  whole.start() <= @start()
+    and @end() <= whole.end()
+    and every i, byte in @bytes { byte == whole.bytes[@first_byte - whole.first_byte + i] }
+}
+
+pub proof fn parts_read_the_same(part: Window, whole: Window, at: Int, width: Int) {
+  require part.is_part_of(whole), part.holds(at, width), width >= 0
+  decreases width
+  claim part.number_at(at, width) == whole.number_at(at, width)
+
+  if width > 0 {
+    parts_read_the_same(part, whole, at, width - 1)
+    prove bits.bit_at(part.bytes, at - part.start() + width - 1)
+      == bits.bit_at(whole.bytes, at - whole.start() + width - 1)
+  }
+}
+
 // Returns the number in the `width` bits from `at`, or none if they aren't all here.
 pub fn Window.get(self, at: Int, width: Width) -> Int? {
   claim (result is not none) == @holds(at, width)

@@ -90,6 +90,93 @@ pub proof fn never_locks_on_data_at_a_slip(
   }
 }
 
+// **A verdict doesn't depend on how the bytes arrived.** `part` holds some of the bytes of `whole`,
+// and begins early enough for any rival. If it decides on a position, `whole` decides the same.
+pub proof fn later_bytes_change_no_verdict(rhythm: Rhythm, part: Window, whole: Window, at: Size) {
+  require part.is_part_of(whole), at + rhythm.bits_to_lock() <= part.end()
+  require looks_back_enough(rhythm, part.start(), at)
+  claim if judge(rhythm, part, at) is not :undecided {
+    is_lock(rhythm, whole, at) == is_lock(rhythm, part, at)
+      and is_ambiguous(rhythm, whole, at) == is_ambiguous(rhythm, part, at)
+  }
+
+  same_rhythm(rhythm, part, whole, at, rhythm.markers_to_lock())
+  prove every other in at + 1..at + rhythm.subframe_bits() {
+    (if has_rival(rhythm, part, other) { has_rival(rhythm, whole, other) })
+      and (if has_rival(rhythm, whole, other) or may_get_rival(rhythm, whole, other) {
+        has_rival(rhythm, part, other) or may_get_rival(rhythm, part, other)
+      })
+  } by {
+    same_rivals(rhythm, part, whole, other)
+  }
+}
+
+proof fn same_rivals(rhythm: Rhythm, part: Window, whole: Window, other: Int) {
+  spec size = rhythm.subframe_bits()
+  spec length = rhythm.markers_to_rival()
+
+  require part.is_part_of(whole), part.start() <= max(other - (length - 1) * size, 0)
+  require not is_still_due(rhythm, part, other + length * size)
+
+  claim if has_rival(rhythm, part, other) { has_rival(rhythm, whole, other) }
+  claim if has_rival(rhythm, whole, other) or may_get_rival(rhythm, whole, other) {
+    has_rival(rhythm, part, other) or may_get_rival(rhythm, part, other)
+  }
+
+  prove every turn in 1 - length..rhythm.markers_to_lock() - 1 {
+    spec first = other + turn * size
+    (if has_rhythm(rhythm, part, first, length) { has_rhythm(rhythm, whole, first, length) })
+      and (if has_rhythm(rhythm, whole, first, length)
+          or is_unfinished_rival(rhythm, whole, first) {
+            has_rhythm(rhythm, part, first, length) or is_unfinished_rival(rhythm, part, first)
+          })
+  } by {
+    same_rival(rhythm, part, whole, other + turn * size)
+  }
+}
+
+proof fn same_rival(rhythm: Rhythm, part: Window, whole: Window, at: Int) {
+  spec length = rhythm.markers_to_rival()
+
+  require part.is_part_of(whole), part.start() <= max(at, 0), not is_still_due(rhythm, part, at)
+
+  claim if has_rhythm(rhythm, part, at, length) { has_rhythm(rhythm, whole, at, length) }
+  claim if has_rhythm(rhythm, whole, at, length) or is_unfinished_rival(rhythm, whole, at) {
+    has_rhythm(rhythm, part, at, length) or is_unfinished_rival(rhythm, part, at)
+  }
+
+  spec arrived = min((part.end() - rhythm.word_bits - at) / rhythm.subframe_bits() + 1, length)
+  prove not is_still_due(rhythm, part, at + (arrived - 1) * rhythm.subframe_bits())
+  prove arrived == length or is_still_due(rhythm, part, at + arrived * rhythm.subframe_bits())
+  same_rhythm(rhythm, part, whole, at, arrived)
+  prove if has_rhythm(rhythm, whole, at, length) or is_unfinished_rival(rhythm, whole, at) {
+    has_rhythm(rhythm, whole, at, arrived)
+  }
+}
+
+proof fn same_rhythm(rhythm: Rhythm, part: Window, whole: Window, at: Int, count: Int) {
+  require part.is_part_of(whole), part.start() <= max(at, 0), count >= 1
+  require not is_still_due(rhythm, part, at + (count - 1) * rhythm.subframe_bits())
+  claim every phase: Int {
+    in_rhythm(rhythm, part, at, phase, count) == in_rhythm(rhythm, whole, at, phase, count)
+  }
+
+  claim has_rhythm(rhythm, part, at, count) == has_rhythm(rhythm, whole, at, count)
+
+  if at >= 0 {
+    prove every i in 0..count {
+      spec word = at + i * rhythm.subframe_bits()
+      part.holds(word, rhythm.word_bits)
+        and part.number_at(word, rhythm.word_bits) == whole.number_at(word, rhythm.word_bits)
+    } by {
+      parts_read_the_same(part, whole, at + i * rhythm.subframe_bits(), rhythm.word_bits)
+    }
+  } else {
+    prove not part.holds(at + 0 * rhythm.subframe_bits(), rhythm.word_bits)
+    prove not whole.holds(at + 0 * rhythm.subframe_bits(), rhythm.word_bits)
+  }
+}
+
 spec fn has_marker_or_will(rhythm: Rhythm, window: Window, at: Int, phase: Int) -> Bool {
   has_marker(rhythm, window, at, phase) or is_still_due(rhythm, window, at)
 }
