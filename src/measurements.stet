@@ -25,14 +25,31 @@ pub data Measurement {
   samples: List<Sample>,
 }
 
+// No bit of the sample is sent before this one.
+pub spec fn Sample.begins_at(self, bit: Int) -> Bool {
+  opaque
+  (any piece in @pieces { piece.start == bit }) and every piece in @pieces { piece.start >= bit }
+}
+
 // A value was sampled no later than its first bit was sent, so that's the time that it's given.
 pub fn Sample.first_bit(self) -> Size {
+  claim @begins_at(result)
+
   @pieces.map(piece => piece.start).min() else panic("a sample has a piece")
+}
+
+// In two's complement, the highest bit counts as negative.
+pub spec fn Measurement.amount_for(self, raw: Int) -> Int {
+  opaque
+  spec highest = 1 << (@width - 1)
+  spec count = raw % highest + (raw / highest) * if @is_signed { -highest } else { highest }
+  count * @scale + @offset
 }
 
 // Converts a sample's bits to the measurement's unit.
 pub fn Measurement.value_of(self, raw: Int) -> Amount {
   require 0 <= raw < 1 << @width
+  claim result == @amount_for(raw)
 
   count = if @is_signed and raw >= 1 << (@width - 1) { raw - (1 << @width) } else { raw }
   i128(count) * @scale + @offset
