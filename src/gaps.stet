@@ -19,7 +19,73 @@ pub data Gap {
   is_ambiguous: Bool,  // A lock was refused in it, because two rhythms fitted.
 }
 
-pub fn before_run(rhythm: Rhythm, previous: Run?, run: Run) -> Gap {
+spec fn gaps_with(gaps: [Gap], bit: Int) -> Int {
+  gaps.count(gap => gap.start <= bit < gap.start + gap.bits)
+}
+
+spec fn runs_with(rhythm: Rhythm, runs: [Run], bit: Int) -> Int {
+  runs.count(run => run.start <= bit < run.start + run.subframes * rhythm.subframe_bits())
+}
+
+// Makes the map from a recording's runs, which it's given in order.
+pub type Survey {
+  rhythm: Rhythm,
+  last_run: Run? = none,
+  framed: Size = 0,
+  end: Size = 0,  // of the last run
+  runs: ProofOnly<List<Run>> = proof_only([]),
+  gaps: ProofOnly<List<Gap>> = proof_only([]),
+}
+  claim @end
+    == if @last_run is some(run) { run.start + run.subframes * @rhythm.subframe_bits() } else { 0 }
+  claim @gaps.sum(gap => gap.bits) == @end - @framed
+  claim every gap in @gaps { gap.cause is not :pending }
+  claim every bit: Int {
+    gaps_with(@gaps, bit) + runs_with(@rhythm, @runs, bit) == if 0 <= bit < @end { 1 } else { 0 }
+  }
+
+pub fn Survey.new(rhythm: Rhythm) -> Survey {
+  claim result.runs == [] and result.gaps == []
+
+  Survey { rhythm }
+}
+
+// The next run doesn't begin before this tick.
+pub fn Survey.next_tick(self) -> Int { end_of(@rhythm, @last_run).1 }
+
+// Returns the gap before the next run.
+pub fn Survey.add(edit self, run: Run) -> Gap {
+  require run.start > @end
+  claim @runs == old @runs + [run] and @gaps == old @gaps + [result]
+
+  gap = before_run(@rhythm, @last_run, run)
+  @last_run = run
+  @framed += run.bits(@rhythm)
+  @end = run.end(@rhythm)
+  @runs = proof_only(@runs + [run])
+  @gaps = proof_only(@gaps + [gap])
+  gap
+}
+
+// Returns the gaps after the last run. The runs have to be those that the tracker counted.
+pub fn Survey.finish(self, tracker: Tracker) -> List<Gap> {
+  require @rhythm == tracker.rhythm, @last_run == tracker.last_run, @framed == tracker.framed
+  spec map = @gaps + result
+
+  // **The map is exactly the bits that aren't framed.** Each bit is in one gap or one run.
+  claim every bit: Int {
+    gaps_with(map, bit) + runs_with(@rhythm, @runs, bit)
+      == if 0 <= bit < 8 * tracker.received_bytes { 1 } else { 0 }
+  }
+
+  // It agrees with the counts.
+  claim map.sum(gap => if gap.cause is :pending { gap.bits } else { 0 }) == tracker.pending
+  claim map.sum(gap => if gap.cause is :pending { 0 } else { gap.bits }) == tracker.skipped
+
+  after_last_run(tracker)
+}
+
+fn before_run(rhythm: Rhythm, previous: Run?, run: Run) -> Gap {
   (start, tick) = end_of(rhythm, previous)
   (bits, ticks) = (run.start - start, run.tick - tick)
   cause: Cause = if previous is none { :start } else { :slip(bits - ticks) }
@@ -27,7 +93,7 @@ pub fn before_run(rhythm: Rhythm, previous: Run?, run: Run) -> Gap {
 }
 
 // There's no later marker to measure a slip by, so these gaps' times take each bit as a tick.
-pub fn after_last_run(tracker: Tracker) -> List<Gap> {
+fn after_last_run(tracker: Tracker) -> List<Gap> {
   (start, tick) = end_of(tracker.rhythm, tracker.last_run)
   bits = tracker.settled() - start
   cause: Cause = if tracker.last_run is none { :start } else { :end }

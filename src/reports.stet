@@ -5,7 +5,7 @@ import tasks
 import server/listener { Connection, EndReason }
 import server/store
 import ./amounts { Amount }
-import ./gaps
+import ./gaps { Survey }
 import ./layout { Layout, Name }
 import ./measurements { Measurement }
 import ./readout { Plan }
@@ -20,22 +20,18 @@ const values_per_batch = 4_096
 
 pub fn send_gaps(edit connection: Connection, name: Name) {
   tracker = database.state().recording(name).tracker
-  var previous: Run? = none, count = 0
+  var survey = Survey(tracker.rhythm), count = 0
   loop {
-    batch = read_runs(name, tracker, previous?.end_tick(tracker.rhythm) else 0)
+    batch = read_runs(name, tracker, survey.next_tick())
     if batch.is_empty() { break }
 
     var lines = ""
-    for run in batch {
-      lines.add(gaps.before_run(tracker.rhythm, previous, run).line(tracker.rhythm))
-      previous = run
-    }
-
+    for run in batch { lines.add(survey.add(run).line(tracker.rhythm)) }
     send_batch(edit connection, lines)
     count += batch.size
   }
 
-  last_gaps = gaps.after_last_run(tracker)
+  last_gaps = survey.finish(tracker)
   for gap in last_gaps { connection.send(gap.line(tracker.rhythm)) }
   connection.send("OK {count + last_gaps.size}\n")
 }

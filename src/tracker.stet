@@ -81,6 +81,10 @@ spec fn is_trusted_from(rhythm: Rhythm, window: Window, run: Run, from: Int) -> 
   }
 }
 
+spec fn bits_from(rhythm: Rhythm, run: Run, from: Int) -> Int {
+  end_of(rhythm, run) - max(run.start, from)
+}
+
 // The four markers of the subframe after the run are in place.
 spec fn can_grow(rhythm: Rhythm, window: Window, run: Run) -> Bool {
   opaque
@@ -109,6 +113,11 @@ pub fn Tracker.receive(edit self, window: Window) -> List<Run> {
   claim every run in result { is_trusted_from(@rhythm, window, run, old @settled()) }
 
   claim @is_up_to_date(window)
+
+  // The runs are in order, and their new bits are those that are counted as framed.
+  claim @last_run == if result.is_empty() { old @last_run } else { result.last() }
+  claim every i in 1..result.size { end_of(@rhythm, result[i - 1]) < result[i].start }
+  claim result.sum(run => bits_from(@rhythm, run, old @settled())) == @framed - old @framed
 
   // **A lock is taken when there is one,** unless one is held there already.
   claim every at in old @settled()..@settled() {
@@ -148,6 +157,7 @@ pub fn Tracker.receive(edit self, window: Window) -> List<Run> {
       changed.is_empty() or changed[0].start == held.start
     }
 
+    invariant changed.sum(each => bits_from(@rhythm, each, old @settled())) == @framed - old @framed
     invariant @only_doubts_since(old self, window)
     invariant every at in old @settled()..@settled() {
       if (old self).may_lock(window, at) {
@@ -184,6 +194,7 @@ fn Tracker.frame_next(edit self, window: Window) -> Run? {
   // Each begins a run just after a lock, or else extends the last run, with no bit between them.
   claim if result is some(run) {
     (run.subframes == 1
+        and run.start > old @settled()
         and (old self).may_lock(window, run.start - size)
         and run.tick == runs.tick_after(@rhythm, old @last_run, run.start, run.phase))
       or (old @last_run == Run { ..run, subframes: run.subframes - 1 } and @skipped == old @skipped)
