@@ -179,7 +179,6 @@ pub fn Plan.values(self, run: Run, window: Window, first: Size, end: Size) -> Li
   var values = List<Value>()
   for index in first..end {
     invariant every value in values { @is_value_from(value, run, window, first, end) }
-    invariant every earlier in first..index { @has_values_of(values, run, window, earlier) }
     invariant if @begins_in_own_subframes() and values.last() is some(last) {
       last.tick <= run.tick + index * @rhythm.subframe_bits()
     }
@@ -215,9 +214,7 @@ fn assemble(window: Window, at: Size, sample: Sample) -> Int {
   claim result == joined(window, at, sample.pieces)
 
   var raw = 0
-  for done, piece in sample.pieces {
-    invariant raw >= 0 and raw == joined(window, at, sample.pieces[..done])
-
+  for piece in sample.pieces {
     bits = window.get(at + piece.start, piece.width) else panic("the window holds the sample")
     raw = (raw << piece.width) + bits
   }

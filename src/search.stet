@@ -192,7 +192,6 @@ pub fn judge(rhythm: Rhythm, window: Window, at: Int) -> Verdict {
   var must_wait = false
   for other in at + 1..at + rhythm.subframe_bits() {
     invariant must_wait == any earlier in at + 1..other { may_get_rival(rhythm, window, earlier) }
-    invariant if must_wait { window.end() < at + rhythm.bits_to_decide() }
 
     match find_rival(rhythm, window, other) {
       :present => return :ambiguous

@@ -167,6 +167,15 @@ pub fn Tracker.receive(edit self, window: Window) -> List<Run> {
       }
     }
 
+    // This step makes the proof much quicker.
+    prove bits_from(@rhythm, run, old @settled())
+      == @rhythm.subframe_bits()
+        + if changed.last() is some(last) and last.start == run.start {
+          bits_from(@rhythm, last, old @settled())
+        } else {
+          0
+        }
+
     if changed.last()?.start == run.start { _ = changed.pop() }
     changed.push(run)
   }
@@ -245,8 +254,6 @@ fn Tracker.find_lock(edit self, window: Window) -> Phase? {
   }
 
   while @pending >= @rhythm.bits_to_lock() {
-    invariant @only_doubts_since(old self, window)
-
     match search.judge(@rhythm, window, @settled()) {
       :lock(phase) => if @settled() >= @doubt_end { return phase }
       :ambiguous => {

@@ -34,11 +34,7 @@ pub proof fn parts_read_the_same(part: Window, whole: Window, at: Int, width: In
   decreases width
   claim part.number_at(at, width) == whole.number_at(at, width)
 
-  if width > 0 {
-    parts_read_the_same(part, whole, at, width - 1)
-    prove bits.bit_at(part.bytes, at - part.start() + width - 1)
-      == bits.bit_at(whole.bytes, at - whole.start() + width - 1)
-  }
+  if width > 0 { parts_read_the_same(part, whole, at, width - 1) }
 }
 
 // Returns the number in the `width` bits from `at`, or none if they aren't all here.

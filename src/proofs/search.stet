@@ -38,18 +38,6 @@ pub proof fn never_locks_on_data_at_a_damaged_marker(
 
   // The markers on one side of the damage are a rival.
   spec first = if damaged < rhythm.markers_to_rival() { damaged + 1 } else { 0 }
-  spec start = real + first * rhythm.subframe_bits()
-  prove every i in 0..rhythm.markers_to_rival() {
-    has_marker_or_will(rhythm, window, start + i * rhythm.subframe_bits(), phase + first + i)
-  } by {
-    prove has_marker_or_will(
-      rhythm,
-      window,
-      real + (first + i) * rhythm.subframe_bits(),
-      phase + (first + i),
-    )
-  }
-
   never_locks_beside(rhythm, window, at, first, real - at, phase + first)
 }
 
@@ -146,12 +134,7 @@ proof fn same_rival(rhythm: Rhythm, part: Window, whole: Window, at: Int) {
   }
 
   spec arrived = min((part.end() - rhythm.word_bits - at) / rhythm.subframe_bits() + 1, length)
-  prove not is_still_due(rhythm, part, at + (arrived - 1) * rhythm.subframe_bits())
-  prove arrived == length or is_still_due(rhythm, part, at + arrived * rhythm.subframe_bits())
   same_rhythm(rhythm, part, whole, at, arrived)
-  prove if has_rhythm(rhythm, whole, at, length) or is_unfinished_rival(rhythm, whole, at) {
-    has_rhythm(rhythm, whole, at, arrived)
-  }
 }
 
 proof fn same_rhythm(rhythm: Rhythm, part: Window, whole: Window, at: Int, count: Int) {
@@ -171,9 +154,6 @@ proof fn same_rhythm(rhythm: Rhythm, part: Window, whole: Window, at: Int, count
     } by {
       parts_read_the_same(part, whole, at + i * rhythm.subframe_bits(), rhythm.word_bits)
     }
-  } else {
-    prove not part.holds(at + 0 * rhythm.subframe_bits(), rhythm.word_bits)
-    prove not whole.holds(at + 0 * rhythm.subframe_bits(), rhythm.word_bits)
   }
 }
 
@@ -205,16 +185,8 @@ proof fn never_locks_beside(
   claim judge(rhythm, window, at) is not :lock(_)
 
   if has_rhythm(rhythm, window, at, rhythm.markers_to_lock()) {
-    prove not is_still_due(
-      rhythm,
-      window,
-      at + (rhythm.markers_to_lock() - 1) * rhythm.subframe_bits(),
-    )
-    prove has_marker(rhythm, window, other + 0 * rhythm.subframe_bits(), phase + 0)
     is_rival_so_far(rhythm, window, other, phase, 1)
-    prove has_rival(rhythm, window, at + offset) or may_get_rival(rhythm, window, at + offset) by {
-      prove other == (at + offset) + turn * rhythm.subframe_bits()
-    }
+    prove has_rival(rhythm, window, at + offset) or may_get_rival(rhythm, window, at + offset)
   }
 }
 
@@ -226,7 +198,6 @@ proof fn is_rival_so_far(rhythm: Rhythm, window: Window, at: Int, phase: Int, co
     or is_unfinished_rival(rhythm, window, at)
 
   skip_markers(rhythm, window, at, phase, count, 0)
-  prove has_rhythm(rhythm, window, at, count)
   if count < rhythm.markers_to_rival()
       and not is_still_due(rhythm, window, at + count * rhythm.subframe_bits()) {
     is_rival_so_far(rhythm, window, at, phase, count + 1)
