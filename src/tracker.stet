@@ -32,7 +32,11 @@ spec fn end_of(rhythm: Rhythm, run: Run) -> Int {
 
 pub Tracker is Bytes
 
-pub fn Tracker.new(rhythm: Rhythm) -> Tracker { Tracker { rhythm } }
+pub fn Tracker.new(rhythm: Rhythm) -> Tracker {
+  claim result.mode is :searching and result.received_bytes == 0 and result.doubt_end == 0
+
+  Tracker { rhythm }
+}
 
 // The position of the first pending bit.
 pub fn Tracker.settled(self) -> Size { @framed + @skipped }
@@ -67,6 +71,13 @@ spec fn Tracker.only_doubts_since(self, before: Tracker, window: Window) -> Bool
   spec cause = @doubt_end - doubt_bits(@rhythm)
   @doubt_end == before.doubt_end
     or (before.settled() <= cause < @settled() and search.is_ambiguous(@rhythm, window, cause))
+}
+
+// Two rhythms in the bits from `from` on will stop a lock in later windows too.
+spec fn Tracker.remembers_doubt(self, window: Window, from: Int) -> Bool {
+  every at in from..@settled() {
+    if search.is_ambiguous(@rhythm, window, at) { @doubt_end >= at + doubt_bits(@rhythm) }
+  }
 }
 
 spec fn is_trusted(rhythm: Rhythm, window: Window, at: Int, phase: Int) -> Bool {
@@ -118,6 +129,12 @@ pub fn Tracker.receive(edit self, window: Window) -> List<Run> {
   claim @last_run == if result.is_empty() { old @last_run } else { result.last() }
   claim every i in 1..result.size { end_of(@rhythm, result[i - 1]) < result[i].start }
   claim result.sum(run => bits_from(@rhythm, run, old @settled())) == @framed - old @framed
+
+  claim @doubt_end >= old @doubt_end
+  claim @remembers_doubt(
+    window,
+    if result.last() is some(run) { end_of(@rhythm, run) } else { old @settled() },
+  )
 
   // **A lock is taken when there is one,** unless one is held there already.
   claim every at in old @settled()..@settled() {
@@ -216,6 +233,8 @@ fn Tracker.frame_next(edit self, window: Window) -> Run? {
   }
 
   claim if result is none { @last_run == old @last_run } else { @mode is :locked }
+  claim @doubt_end >= old @doubt_end
+  claim if result is none { @remembers_doubt(window, old @settled()) }
 
   // No lock is passed over.
   claim @only_doubts_since(old self, window)
@@ -245,13 +264,8 @@ fn Tracker.find_lock(edit self, window: Window) -> Phase? {
   }
 
   claim every at in old @settled()..@settled() { not (old self).may_lock(window, at) }
-
-  // The doubt is remembered for the next window.
   claim @only_doubts_since(old self, window)
-  claim @doubt_end >= old @doubt_end
-  claim every at in old @settled()..@settled() {
-    if search.is_ambiguous(@rhythm, window, at) { @doubt_end >= at + doubt_bits(@rhythm) }
-  }
+  claim @doubt_end >= old @doubt_end and @remembers_doubt(window, old @settled())
 
   while @pending >= @rhythm.bits_to_lock() {
     match search.judge(@rhythm, window, @settled()) {

@@ -78,6 +78,32 @@ pub proof fn never_locks_on_data_at_a_slip(
   }
 }
 
+// **Ordinary data doesn't stop a lock.** Once enough bits have come, the real markers from `at`
+// make one, unless the data holds two markers in order, one subframe apart.
+pub proof fn locks_on_real_markers(rhythm: Rhythm, window: Window, at: Size, phase: Phase) {
+  spec size = rhythm.subframe_bits()
+
+  require in_rhythm(rhythm, window, at, phase, rhythm.markers_to_lock())
+  require at + rhythm.bits_to_decide() <= window.end()
+  require every data in window.start()..window.end() {
+    (data - at).floor_mod(size) == 0 or not has_rhythm(rhythm, window, data, 2)
+  }
+
+  claim judge(rhythm, window, at) is :lock(_)
+
+  skip_markers(rhythm, window, at, phase, rhythm.markers_to_lock(), 0)
+  prove every other in at + 1..at + size {
+    every turn in 1 - rhythm.markers_to_rival()..rhythm.markers_to_lock() - 1 {
+      not has_rhythm(rhythm, window, other + turn * size, rhythm.markers_to_rival())
+    }
+  } by {
+    prove (other + turn * size - at).floor_mod(size) == other - at
+    prove not has_rhythm(rhythm, window, other + turn * size, 2)
+  }
+
+  prove every other in at + 1..at + size { not has_rival(rhythm, window, other) }
+}
+
 // **A verdict doesn't depend on how the bytes arrived.** `part` holds some of the bytes of `whole`,
 // and begins early enough for any rival. If it decides on a position, `whole` decides the same.
 pub proof fn later_bytes_change_no_verdict(rhythm: Rhythm, part: Window, whole: Window, at: Size) {
