@@ -246,6 +246,26 @@ test "a map that takes several batches has every gap once" {
   })
 }
 
+test "a listing that takes several batches has every value once" {
+  // The first has 300 runs of five subframes, and the second has one run of 2,397.
+  (stretches, length) = each((300, 8), (1, 2_400))
+  with_flight(() => {
+    stretch = pack(stream(rig, length, (subframe, _) => subframe % 8)) + [0]
+    expect feed("bench", 0, List.filled(stretches, stretch).flat_map(bytes => bytes)) == ""
+
+    var lines = List<Text>()
+    for second in 2..stretches * length {
+      if 1 <= second % length < length - 2 {
+        lines.push("{second}.333333333 pitch {second % 8} deg")
+      }
+    }
+
+    listed =
+      send("reader", "READ flight pitch,gear 2").lines().filter(line => line.ends_with("deg"))
+    expect listed.join("\n") == lines.join("\n")
+  })
+}
+
 test "a reader chooses measurements and times" {
   with_flight(() => {
     expect send("reader", "READ flight *") == "OK 0"

@@ -19,6 +19,29 @@ test "bytes read back as they were appended, across the ends of pages" {
   expect state.window("flight", first, end).bytes == bytes[first..end]
 }
 
+test "a recording's runs are found by their ticks, apart from any other recording's" {
+  // The stray byte makes the runs begin at ticks 96 and 864.
+  stretch = pack(stream(rig, 8, (_, _) => 0))
+  var state = with_recording(stretch + [0] + stretch)
+  for other in ["early", "late"] {
+    state.open(other, "rig")
+    state.append(other, 0, List.filled(50, u8(0)) + stretch)
+  }
+
+  tracker = state.recording("flight").tracker
+  expect state.runs_from("flight", tracker, 0, 9).map(run => run.tick) == [96, 864]
+  expect [95, 96, 863, 864].map(tick => state.run_tick_at("flight", tick)) == [0, 96, 96, 864]
+}
+
+test "a listing gets the runs as they were when it began, though the recording has grown" {
+  stretch = pack(stream(rig, 8, (_, _) => 0))
+  var state = with_recording(stretch)
+  earlier = state.recording("flight").tracker
+  state.append("flight", stretch.size, stretch + [0] + stretch)
+  expect state.runs_from("flight", earlier, 0, 9)
+    == [Run { start: 96, tick: 96, phase: 1, subframes: 5 }]
+}
+
 // Returns whether the rules allow this edit to a recording that has one run.
 fn is_allowed(make_edit: fn(edit State) fails Rejection) -> Bool {
   before = with_recording(pack(stream(rig, 10, (_, _) => 0)))
