@@ -51,19 +51,41 @@ demo/climb.layout is a whole one. The first four lines come in this order, and `
 `signed` (two's complement), `scale` and `offset` are optional. A value is exactly `count × scale + offset`. Each `sample` line gives one value in each listed subframe, or in all for `*`, so more lines or subframes make a higher rate. Its pieces are listed most significant first, and add up to at most 32 bits. `8[3:0]` is the lowest four bits of word 8, `5[0]` is one bit, and `+1:4` is all of word 4 in the next subframe.
 
 ## How it decides
-- **A lock** takes markers in the layout's order, exactly one subframe apart: at least four, and at least 64 bits of them. It's refused if a second rhythm has a marker between them, since one of the two must be data. A second rhythm takes two markers fewer than a lock, and may begin before the lock or end after it. If one seems to be beginning, the bits stay pending until that's known. After a refusal there's no lock for 16 subframes, in case it's the real markers that have stopped.
+- **A lock** takes markers in the layout's order, exactly one subframe apart: at least four, and at least 64 bits of them.
+- **A second rhythm** takes two markers fewer, and may begin before the lock's or end after them. If it has a marker between the lock's, the lock is refused, since one of the two must be data. There's then no lock for 16 subframes, in case it's the real markers that stop. If a second rhythm seems to be beginning, the bits stay pending until that's known.
 - **A subframe is framed** if the marker before its own, its own and the next two are all in place. Otherwise the search starts again. Framed subframes with no gap between them make a *run*, and a value's pieces all come from one run.
 - **Across a gap,** time moves on by whole subframes: the number that fits the markers' order and is nearest to the gap's length.
 
-Markers can't show a slip that leaves them all in place, such as three bits dropped and three added within one subframe. NOTES.md has that and the other open questions.
+Markers can't show a slip that leaves them all in place, such as three bits dropped and three added within one subframe. Nor can they tell an imitation from the real markers once those have been ruined for long enough. NOTES.md has these and the other open questions.
 
 ## What's proved
-- A run begins only at a lock, as described above. While the bench's own markers run unbroken for as long as a lock takes, no data of any kind gets a lock between the first two of them.
+The proofs go from the bytes that the tracker is given to the runs, values and gaps that are made from them. They stop short of the store and of the text of a reply.
+
+**Locks**
+- A word is read from the right bits of the bytes.
+- A run begins only at a lock, as described above. Data of any kind gets no lock beside the bench's own markers if they're unbroken, or if just one of them is damaged. Nor does it at a slip that's shorter than a lock, if the real markers on each side are enough for a second rhythm. Other damage, and slips in a recording's first subframes, are only tested.
+- The search passes over no lock that the rules above allow. Real markers make a lock, unless the data holds two markers in order, one subframe apart.
+- A lock is kept for as long as its markers are in place.
+- Whether there's a lock or a second rhythm at a position doesn't depend on how the bytes were cut up. That whole replies don't is only tested.
+
+**Values**
 - Each framed subframe has its four markers in place, and a run has no skipped bit inside it. A value is built only from bits of one run.
-- Framed, skipped and pending bits always add up to the bits received. The first two counts never fall, and fewer bits are pending than it takes to decide on a lock.
+- A value is its sample's pieces, in the layout's order, converted exactly to its unit, and it has the time of its first bit. In the subframes that are read, every sample that lies wholly in the run gives a value. They're in time order, given that each sample begins in its own subframe.
 - A run never begins earlier in time than the last one ended. It begins at its true time, measured from that one, if the gap between them gained or lost less than half a frame.
 - Bits that are sent at different moments get different times, even when rounded to nanoseconds.
 
-The store checks on every change that saved bits, runs and layouts are never rewritten, and that the counts of received and framed bits match what's saved.
+**Counts and the map**
+- Framed, skipped and pending bits always add up to the bits received. The first two counts never fall, and fewer bits are pending than it takes to decide on a lock. The newly framed bits are as many as the tracker adds to its runs.
+- Each received bit is in exactly one gap or one run. The map's pending bits add up to the pending count, and the rest to the skipped count. This relies on the check of `GAPS` below.
 
-The rest is only tested. That includes reading a word out of the bytes, which the proofs rely on, that the lock is regained, parsing layouts, the values and times that readers get, the map, and surviving crashes. The tests compare the server with a plain model on random layouts and slips, and test/sizes.py runs the built program on long streams and the largest layout.
+## What's checked as it runs
+- On every change, the store checks that saved bits, runs and layouts are never rewritten, and that the counts of received and framed bits match what's saved.
+- Every `GAPS` checks that the saved runs are in order, end with the tracker's last run and add up to its framed count. If they don't, the connection ends with no `OK`.
+
+## What's only tested
+- Parsing layouts and requests, and printing numbers.
+- Which values a `READ` lists: its names and range of time, what's held back, the order of ties, and that none comes twice.
+- The map's times and causes.
+- Saving and fetching bits and runs, and surviving crashes.
+
+After each chunk of a feed, the tests compare the replies to `STATUS`, `GAPS` and `READ` with a plain model's, on random layouts with slips, flipped bits and imitated markers. test/sizes.py runs the built program on long streams and the largest layout.
