@@ -183,12 +183,6 @@ pub fn judge(rhythm: Rhythm, window: Window, at: Int) -> Verdict {
   claim if result is :undecided { window.end() < at + rhythm.bits_to_decide() }
 
   phase = find_phase(rhythm, window, at, rhythm.markers_to_lock()) else return :nothing
-  prove has_marker(
-    rhythm,
-    window,
-    at + (rhythm.markers_to_lock() - 1) * rhythm.subframe_bits(),
-    phase + (rhythm.markers_to_lock() - 1),
-  )
   var must_wait = false
   for other in at + 1..at + rhythm.subframe_bits() {
     invariant must_wait == any earlier in at + 1..other { may_get_rival(rhythm, window, earlier) }

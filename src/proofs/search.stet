@@ -100,8 +100,6 @@ pub proof fn locks_on_real_markers(rhythm: Rhythm, window: Window, at: Size, pha
     prove (other + turn * size - at).floor_mod(size) == other - at
     prove not has_rhythm(rhythm, window, other + turn * size, 2)
   }
-
-  prove every other in at + 1..at + size { not has_rival(rhythm, window, other) }
 }
 
 // **A verdict doesn't depend on how the bytes arrived.** `part` holds some of the bytes of `whole`,
