@@ -63,7 +63,7 @@ The proofs go from the bytes that the tracker is given to the runs, values and g
 
 **Locks**
 - A word is read from the right bits of the bytes.
-- A run begins only at a lock, as described above. Data of any kind gets no lock beside the bench's own markers if they're unbroken, or if just one of them is damaged. Nor does it at a slip that's shorter than a lock, if the real markers on each side are enough for a second rhythm. Other damage, and slips in a recording's first subframes, are only tested.
+- A run begins only at a lock, as described above. Data of any kind gets no lock beside the bench's own markers if they're unbroken, or if just one of them is damaged. Nor does it at a slip, if the real markers resume within a lock's length, and those on each side are enough for a second rhythm. Other damage, and slips in a recording's first subframes, are only tested.
 - The search passes over no lock that the rules above allow. Real markers make a lock, unless the data holds two markers in order, one subframe apart.
 - A lock is kept for as long as its markers are in place.
 - Whether there's a lock or a second rhythm at a position doesn't depend on how the bytes were cut up. That whole replies don't is only tested.
