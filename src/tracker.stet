@@ -175,7 +175,9 @@ pub fn Tracker.receive(edit self, window: Window) -> List<Run> {
     }
 
     invariant changed.sum(each => bits_from(@rhythm, each, old @settled())) == @framed - old @framed
-    invariant @only_doubts_since(old self, window)
+
+    // The first half makes the proof of the second much quicker.
+    invariant @settled() >= old @settled() and @only_doubts_since(old self, window)
     invariant every at in old @settled()..@settled() {
       if (old self).may_lock(window, at) {
         any each in changed {
