@@ -38,6 +38,13 @@ test "a clean stream is framed, apart from its first subframe and its last two" 
   expect (outcome.tracker.framed, outcome.tracker.skipped, outcome.tracker.pending) == (672, 288, 0)
 }
 
+test "markers that are numbered from 1 lock on a quiet stream" {
+  // One bit early, the markers 3 and 4 read as 1 and 2.
+  rhythm = Rhythm { ..rig, word_bits: 16, markers: [1, 2, 3, 4] }
+  expect track(rhythm, stream(rhythm, 40, (_, _) => 0)).runs
+    == [Run { start: 128, tick: 128, phase: 1, subframes: 37 }]
+}
+
 test "a slip costs its own subframe and the one on each side, and time carries on" {
   var bits = stream(rig, 20, (_, _) => 0)
   bits.remove_range(9 * 96 + 40, 9 * 96 + 43)
