@@ -45,6 +45,31 @@ test "markers that are numbered from 1 lock on a quiet stream" {
     == [Run { start: 128, tick: 128, phase: 1, subframes: 37 }]
 }
 
+// Small numbers, at either end of the word, often look like each other when they're shifted.
+fn random_small_markers(edit rng: random.Rng) -> Rhythm {
+  var markers = List<Int>()
+  (word_bits, count) = (rng.between(8, 32), rng.between(2, 4))
+  shift = [0, word_bits - 4][rng.below(2)]
+  while markers.size < count {
+    marker = rng.between(1, 8) << shift
+    if not rhythm.hides_small_slips(marker, word_bits) { markers.push_unique(marker) }
+  }
+
+  Rhythm { ..rig, word_bits, markers }
+}
+
+test "with up to four markers, a clean stream of steady data is always framed" (seed: u32) {
+  var rng = random.new(seed)
+  for _ in 0..20 {
+    rhythm = random_small_markers(edit rng)
+    choices = [0, 0, rhythm.markers[0], rng.below(1 << rhythm.word_bits)]
+    words = List.filled_by(9, _ => choices[rng.below(4)])
+    size = rhythm.subframe_bits()
+    expect track(rhythm, stream(rhythm, 20, (_, word) => words[word])).runs
+      == [Run { start: size, tick: size, phase: 1, subframes: 17 }]
+  }
+}
+
 test "a slip costs its own subframe and the one on each side, and time carries on" {
   var bits = stream(rig, 20, (_, _) => 0)
   bits.remove_range(9 * 96 + 40, 9 * 96 + 43)

@@ -79,14 +79,14 @@ pub proof fn never_locks_on_data_at_a_slip(
 }
 
 // **Ordinary data doesn't stop a lock.** Once enough bits have come, the real markers from `at`
-// make one, unless the data holds two markers in order, one subframe apart.
+// make one, unless four markers in a row can also be read out of step with them.
 pub proof fn locks_on_real_markers(rhythm: Rhythm, window: Window, at: Size, phase: Phase) {
   spec size = rhythm.subframe_bits()
 
   require in_rhythm(rhythm, window, at, phase, rhythm.markers_to_lock())
   require at + rhythm.bits_to_decide() <= window.end()
   require every data in window.start()..window.end() {
-    (data - at).floor_mod(size) == 0 or not has_rhythm(rhythm, window, data, 2)
+    (data - at).floor_mod(size) == 0 or not has_rhythm(rhythm, window, data, 4)
   }
 
   claim judge(rhythm, window, at) is :lock(_)
@@ -98,7 +98,7 @@ pub proof fn locks_on_real_markers(rhythm: Rhythm, window: Window, at: Size, pha
     }
   } by {
     prove (other + turn * size - at).floor_mod(size) == other - at
-    prove not has_rhythm(rhythm, window, other + turn * size, 2)
+    prove not has_rhythm(rhythm, window, other + turn * size, 4)
   }
 }
 
