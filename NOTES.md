@@ -3,6 +3,7 @@
 ## Open questions about the spec
 - **What about a slip that leaves every marker in its place?** Three bits dropped and three added within one subframe, or the loss of exactly whole frames, can't be seen from markers, which are all that the spec's layouts have. Nor can a slip after which data happens to imitate the next two markers, just where they were due. Rule 2 can't hold there. A check word in each subframe and a frame counter would catch these, but the benches would have to send them.
 - **When one of two rhythms stops, is the other one real?** If data imitates the markers and the real ones are then ruined for a long time, the bits are the same as when an imitation ends. Never locking again would lose the rest of a good recording, so the lock goes to a rhythm that has run alone for 16 subframes. Data can also get it at the start of a recording or just after a slip, if two or more of the next few real markers are damaged, so that too few in a row lie beside it. Rule 1 can't hold there without a check word.
+- **Should markers that are shifted copies of each other be refused?** With five or more, such as 1 2 4 8 16, four in a row can be read one bit out of step. That's a second rhythm, so steady data can keep such a layout from ever locking. It's accepted, since it does lock on other data. Steady data can't do this to a layout of up to four markers.
 - **How much good data may be given up to be sure?** One marker after a subframe could be there by chance, so a subframe is trusted only if two markers lead into it and two follow it. A slip then costs about three subframes, or about twenty if data makes its two sides overlap as two rhythms. Every recording loses its first subframe and its last two.
 - **Whose clock gives the sampling time?** A bench may send faster or slower than it records, so arrival time isn't used. Times are seconds since a recording's first bit, at the layout's bit rate.
 - **Who may do what, and for how long is data kept?** The spec names no accounts and no removal, so anyone who can connect may do everything, and nothing is ever deleted.

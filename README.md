@@ -51,7 +51,7 @@ demo/climb.layout is a whole one. The first four lines come in this order, and `
 `signed` (two's complement), `scale` and `offset` are optional. A value is exactly `count × scale + offset`. Each `sample` line gives one value in each listed subframe, or in all for `*`, so more lines or subframes make a higher rate. Its pieces are listed most significant first, and add up to at most 32 bits. `8[3:0]` is the lowest four bits of word 8, `5[0]` is one bit, and `+1:4` is all of word 4 in the next subframe.
 
 ## How it decides
-- **A lock** takes markers in the layout's order, exactly one subframe apart: at least four, and at least 64 bits of them.
+- **A lock** takes markers in the layout's order, exactly one subframe apart: at least six, and at least 64 bits of them.
 - **A second rhythm** takes two markers fewer, and may begin before the lock's or end after them. If it has a marker between the lock's, the lock is refused, since one of the two must be data. There's then no lock for 16 subframes, in case it's the real markers that stop. If a second rhythm seems to be beginning, the bits stay pending until that's known.
 - **A subframe is framed** if the marker before its own, its own and the next two are all in place. Otherwise the search starts again. Framed subframes with no gap between them make a *run*, and a value's pieces all come from one run.
 - **Across a gap,** time moves on by whole subframes: the number that fits the markers' order and is nearest to the gap's length.
@@ -64,7 +64,7 @@ The proofs go from the bytes that the tracker is given to the runs, values and g
 **Locks**
 - A word is read from the right bits of the bytes.
 - A run begins only at a lock, as described above. Data of any kind gets no lock beside the bench's own markers if they're unbroken, or if just one of them is damaged. Nor does it at a slip, if the real markers resume within a lock's length, and those on each side are enough for a second rhythm. Other damage, and slips in a recording's first subframes, are only tested.
-- The search passes over no lock that the rules above allow. Real markers make a lock, unless the data holds two markers in order, one subframe apart.
+- The search passes over no lock that the rules above allow. Real markers make a lock, unless four markers in a row can also be read out of step with them, from the data or from the markers' own shifted bits.
 - A lock is kept for as long as its markers are in place.
 - Whether there's a lock or a second rhythm at a position doesn't depend on how the bytes were cut up. That whole replies don't is only tested.
 

@@ -195,7 +195,7 @@ fn Design.phase_at(self, bits: [Bool], at: Int, count: Int) -> Int? {
 }
 
 fn Design.markers_to_lock(self) -> Int {
-  var count = 4
+  var count = 6
   while count * @rhythm.word_bits < 64 { count += 1 }
   count
 }

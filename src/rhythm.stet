@@ -22,10 +22,11 @@ pub Rhythm is Bytes
 pub fn Rhythm.subframe_bits(self) -> Int { @word_bits * @subframe_words }
 
 // How many markers in a row confirm a lock. They hold 64 bits between them, so noise won't do it.
+// Fewer than six would make a second rhythm so short that shifted markers could pass for one.
 pub fn Rhythm.markers_to_lock(self) -> Int {
-  claim 4 <= result <= 8 and result * @word_bits >= 64
+  claim 6 <= result <= 8 and result * @word_bits >= 64
 
-  max(4, 64.ceil_div(@word_bits))
+  max(6, 64.ceil_div(@word_bits))
 }
 
 // How many bits those markers span.

@@ -149,7 +149,7 @@ fn imitated(rhythm: Rhythm, subframes: Int) -> List<Bool> {
   })
 }
 
-// Their locks take eight, six, five and four markers.
+// The first takes eight markers to lock, and the others take six.
 const rigs: List<Rhythm> = [
   Rhythm { ..rig, word_bits: 8, markers: [0xb8, 0x47, 0xd8] },
   rig,
