@@ -123,10 +123,29 @@ def bench_that_never_reads():
         time.sleep(0.05)
 
 
+def seconds_to_trickle(name, start):
+    """Feeds `start`, and then times 300 more bytes that are each saved before the next is sent."""
+    record(name, header(32, 8192, MANY_MARKERS), start)
+    began = time.monotonic()
+    for offset in range(len(start), len(start) + 300):
+        expect(ask(f"FEED {name} {offset}", b"\0"), [f"OK {offset + 1}"])
+    return time.monotonic() - began
+
+
+def slow_bench():
+    """A lock that waits on a possible second rhythm costs little more than any other waiting."""
+    markers = [marker.to_bytes(4, "big") for marker in MANY_MARKERS]
+    plain = b"".join(marker + bytes(32764) for marker in markers[:5])
+    usual = seconds_to_trickle("plain", plain + markers[5])
+    undecided = seconds_to_trickle("undecided", plain[:-4] + markers[9] + markers[5])
+    assert undecided < 4 * usual + 1, f"{undecided:.1f} s, against {usual:.1f} s"
+
+
 def main():
     server = start()
     try:
-        for check in (long_stream, noise, largest_layout, shortest_runs, many_clients, bench_that_never_reads):
+        for check in (long_stream, noise, largest_layout, shortest_runs, many_clients, bench_that_never_reads,
+                      slow_bench):
             began = time.monotonic()
             check()
             print(f"{check.__name__}: {time.monotonic() - began:.1f} s")
