@@ -237,3 +237,23 @@ test "noise is all skipped, even with the shortest markers" (seed: u32) {
   rhythm = Rhythm { word_bits: 8, subframe_words: 2, bits_per_second: 1, markers: [0xb8, 0x47] }
   expect track(rhythm, List.filled_by(4_000, _ => rng.chance(0.5)), 100).tracker.framed == 0
 }
+
+// Searching a subframe for each byte would take more steps than a test is allowed.
+test "a byte at a time is quick with the longest subframes, whatever the tracker waits for" {
+  rhythm = Rhythm { ..rig, subframe_words: 8_192 }
+
+  // The last word, or every word, imitates some markers in a row, before the lock or after it.
+  (first_word, first, count) = (each(8_192, 2), each(4, 8), each(3, 7))
+  bits = stream(rhythm, 16, (subframe, word) => {
+    is_imitated = word >= first_word and first <= subframe < first + count
+    if is_imitated { rhythm.markers[subframe % 4] } else { 0 }
+  })
+
+  var tracker = Tracker(rhythm), so_far = Window { first_byte: 0, bytes: [] }
+  for byte in pack(bits) {
+    so_far.bytes.push(byte)
+    _ = tracker.receive(so_far)
+  }
+
+  expect tracker == track(rhythm, bits).tracker
+}
