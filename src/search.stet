@@ -10,7 +10,9 @@ pub type Phase = Int where 0 <= it < rhythm.max_markers
 pub type Verdict =
   | lock(Phase)
   | ambiguous  // The markers are there, but so is a second rhythm between them.
-  | undecided  // The markers are there, and only later bits can show whether a second rhythm is.
+  // The markers are there, and only later bits can show whether a second rhythm is. One may be
+  // beginning in step with this position, which is the last such in the first subframe.
+  | undecided(Int)
   | nothing
 
 type Rival = absent | possible | present
@@ -75,6 +77,14 @@ pub spec fn is_lock(rhythm: Rhythm, window: Window, at: Int) -> Bool {
     and every other in at + 1..at + rhythm.subframe_bits() {
       not has_rival(rhythm, window, other) and not may_get_rival(rhythm, window, other)
     }
+}
+
+// A lock's markers are at `at`, and a rival may be beginning.
+pub spec fn may_wait(rhythm: Rhythm, window: Window, at: Int) -> Bool {
+  opaque
+  has_rhythm(rhythm, window, at, rhythm.markers_to_lock())
+    and window.end() < at + rhythm.bits_to_decide()
+    and any other in at + 1..at + rhythm.subframe_bits() { may_get_rival(rhythm, window, other) }
 }
 
 // A window from `start` holds the first marker of any rival of a lock at `at`.
@@ -180,19 +190,47 @@ pub fn judge(rhythm: Rhythm, window: Window, at: Int) -> Verdict {
   claim (result is :nothing) == not has_rhythm(rhythm, window, at, rhythm.markers_to_lock())
   claim (result is :ambiguous) == is_ambiguous(rhythm, window, at)
   claim (result is :lock(_)) == is_lock(rhythm, window, at)
-  claim if result is :undecided { window.end() < at + rhythm.bits_to_decide() }
+  claim if result is :undecided(_) { may_wait(rhythm, window, at) }
 
   phase = find_phase(rhythm, window, at, rhythm.markers_to_lock()) else return :nothing
-  var must_wait = false
+  var awaited: Int? = none
   for other in at + 1..at + rhythm.subframe_bits() {
-    invariant must_wait == any earlier in at + 1..other { may_get_rival(rhythm, window, earlier) }
+    invariant (awaited is not none)
+      == any earlier in at + 1..other { may_get_rival(rhythm, window, earlier) }
 
     match find_rival(rhythm, window, other) {
       :present => return :ambiguous
-      :possible => must_wait = true
+      :possible => awaited = other
       :absent => {}
     }
   }
 
-  if must_wait { :undecided } else { :lock(phase) }
+  if awaited is some(other) { :undecided(other) } else { :lock(phase) }
+}
+
+// The verdict at `at` was `:undecided(awaited)` when the bits ended at `old_end`. Returns true if
+// it still is, at a cost that depends on the new bits and not on the size of a subframe.
+pub fn is_still_undecided(
+  rhythm: Rhythm,
+  window: Window,
+  at: Int,
+  awaited: Int,
+  old_end: Int,
+) -> Bool {
+  claim if result { may_wait(rhythm, window, at) }
+
+  size = rhythm.subframe_bits()
+  if not at < awaited < at + size
+      or find_phase(rhythm, window, at, rhythm.markers_to_lock()) is none
+      or find_rival(rhythm, window, awaited) is not :possible {
+    return false
+  }
+
+  // Only a word that has just arrived can have completed a rival.
+  for word_end in old_end + 1..=window.end() {
+    offset = (word_end - rhythm.word_bits - at).floor_mod(size)
+    if offset > 0 and find_rival(rhythm, window, at + offset) is :present { return false }
+  }
+
+  true
 }

@@ -58,10 +58,10 @@ test "four markers in a row stop every lock that they overlap, and three stop no
 
 test "a lock waits for a second rhythm that may be beginning" {
   for (end, subframes, verdict) in [
-    (7, 6, Verdict.undecided),
-    (7, 7, :undecided),
+    (7, 6, Verdict.undecided(36)),
+    (7, 7, :undecided(36)),
     (7, 8, :lock(0)),
-    (8, 7, :undecided),
+    (8, 7, :undecided(36)),
     (8, 8, :ambiguous),
   ] {
     expect judge(rig, window_of(imitated(4, end)[..96 * subframes]), 0) == verdict

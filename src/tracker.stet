@@ -17,7 +17,8 @@ pub type Tracker {
   pub readonly pending: Size = 0,
   pub readonly last_run: Run? = none,
   pub readonly has_seen_ambiguity: Bool = false,  // since the last run
-  pub readonly doubt_end: Size = 0,               // No lock is taken before this position.
+  pub readonly doubt_end: Size = 0,  // No lock is taken before this position.
+  awaited: Int? = none,  // where a second rhythm may be beginning, while the search waits for it
 }
   // **Every bit is counted.**
   claim @framed + @skipped + @pending == 8 * @received_bytes
@@ -110,8 +111,7 @@ spec fn is_waiting(rhythm: Rhythm, window: Window, run: Run) -> Bool {
 // Bits don't stay pending for longer than it takes to confirm a lock, and to rule out its rivals.
 spec fn Tracker.is_up_to_date(self, window: Window) -> Bool {
   @pending < @rhythm.bits_to_lock()
-    or (@pending < @rhythm.bits_to_decide()
-      and search.judge(@rhythm, window, @settled()) is :undecided)
+    or (@pending < @rhythm.bits_to_decide() and search.may_wait(@rhythm, window, @settled()))
 }
 
 // Takes in the bits at the end of `window`, and returns the runs that began or grew.
@@ -155,9 +155,12 @@ pub fn Tracker.receive(edit self, window: Window) -> List<Run> {
     (@mode is :locked) == is_waiting(@rhythm, window, run)
   }
 
-  @pending += window.end() - 8 * @received_bytes
+  old_end = 8 * @received_bytes
+  @pending += window.end() - old_end
   @received_bytes = window.first_byte + window.bytes.size
+  if @is_still_waiting(window, old_end) { return [] }
 
+  @awaited = none
   var changed = List<Run>()
   while @frame_next(window) is some(run) {
     invariant if @last_run is some(last) { is_trusted_from(@rhythm, window, last, old @settled()) }
@@ -200,6 +203,12 @@ pub fn Tracker.receive(edit self, window: Window) -> List<Run> {
   }
 
   changed
+}
+
+// Bytes may come one at a time, and a subframe is too long to search again for each of them.
+fn Tracker.is_still_waiting(self, window: Window, old_end: Int) -> Bool {
+  awaited = @awaited else return false
+  @mode is :searching and search.is_still_undecided(@rhythm, window, @settled(), awaited, old_end)
 }
 
 // Frames one more subframe if it can, and returns the run that now ends with it.
@@ -276,7 +285,10 @@ fn Tracker.find_lock(edit self, window: Window) -> Phase? {
         @has_seen_ambiguity = true
         @doubt_end = max(@doubt_end, @settled() + doubt_bits(@rhythm))
       }
-      :undecided => return none
+      :undecided(other) => {
+        @awaited = other
+        return none
+      }
       :nothing => {}
     }
 

@@ -107,7 +107,7 @@ pub proof fn locks_on_real_markers(rhythm: Rhythm, window: Window, at: Size, pha
 pub proof fn later_bytes_change_no_verdict(rhythm: Rhythm, part: Window, whole: Window, at: Size) {
   require part.is_part_of(whole), at + rhythm.bits_to_lock() <= part.end()
   require looks_back_enough(rhythm, part.start(), at)
-  claim if judge(rhythm, part, at) is not :undecided {
+  claim if judge(rhythm, part, at) is not :undecided(_) {
     is_lock(rhythm, whole, at) == is_lock(rhythm, part, at)
       and is_ambiguous(rhythm, whole, at) == is_ambiguous(rhythm, part, at)
   }
