@@ -4,6 +4,7 @@ import tasks
 import server/scenarios { close, power_loss, send_sigterm, set_disk_fault, start, write_bytes }
 import ./bench { flip, pack, rig, stream }
 import ./model
+import ./rhythm { Rhythm }
 
 with scenarios
 
@@ -301,6 +302,26 @@ test "a value whose pieces lie on both sides of a slip is left out" {
     expect feed("bench", 0, pack(bits)) == ""
     expect send("reader", "READ flight height 5 14")
       == "5.958333333 height 33 ft\n11.958333333 height 84 ft\n13.958333333 height 101 ft\nOK 3"
+  })
+}
+
+test "so is one whose slip is followed by data that passes for the next two markers" {
+  // Five bits late, each of these markers reads as itself if the right five bits follow it.
+  rhythm = Rhythm { ..rig, word_bits: 8, bits_per_second: 64, markers: [0xa5, 0x5a] }
+  var bits = stream(rhythm, 24, (subframe, word) => match (subframe, word) {
+    (16, 2) => 0x28
+    (17, 2) => 0xd0
+    (_, 3 | 6) => 1
+    else => 0
+  })
+
+  bits.remove_range(15 * 64 + 24, 15 * 64 + 29)
+  with_server(() => {
+    text = "word_bits 8\nsubframe_words 8\nbits_per_second 64\nmarkers 0xa5 0x5a\n"
+      + "measure depth m\nsample * from 3 6"
+    expect send("engineer", "LAYOUT own\n{text}\nEND\nOPEN flight own") == "OK\nOK"
+    expect feed("bench", 0, pack(bits)) == ""
+    expect send("reader", "READ flight depth 13") == "13.25 depth 257 m\nOK 1"
   })
 }
 

@@ -200,6 +200,18 @@ test "a lock is kept when data begins to imitate the markers, but once lost it i
   expect track(rig, bits, 5).runs == [Run { start: 96, tick: 96, phase: 1, subframes: 17 }]
 }
 
+test "a slip doesn't move a held lock onto data that imitates the markers" {
+  sent = imitated_until(60, 60)
+  received = sent[..20 * 96 + 60] + sent[21 * 96..]
+  expect is_faithful(track(rig, received, 5).runs, received, sent)
+}
+
+test "data that got the lock from damaged markers loses it as soon as they're whole again" {
+  var bits = imitated_until(60, 60)
+  for damaged in [11, 15] { flip(edit bits, damaged * 96) }
+  expect track(rig, bits, 5).runs.all(run => run.end(rig) < 15 * 96)
+}
+
 test "once two rhythms have been seen, no damage to 16 markers in a row gives either the lock" (
   seed: u32,
 ) {
