@@ -39,6 +39,15 @@ spec fn is_still_due(rhythm: Rhythm, window: Window, at: Int) -> Bool {
   at + rhythm.word_bits > window.end()
 }
 
+// There are `count` markers in a row from `at`, as far as the window goes.
+pub spec fn may_have_rhythm(rhythm: Rhythm, window: Window, at: Int, count: Int) -> Bool {
+  any phase in 0..rhythm.markers.size {
+    every i in 0..count {
+      has_marker_or_will(rhythm, window, at + i * rhythm.subframe_bits(), phase + i)
+    }
+  }
+}
+
 // A *rival* is a second rhythm with a marker between those of a lock. Its other markers may lie
 // before the lock's or after them. This one is in step with `other`, in the lock's first subframe.
 spec fn has_rival(rhythm: Rhythm, window: Window, other: Int) -> Bool {

@@ -93,6 +93,17 @@ spec fn is_trusted_from(rhythm: Rhythm, window: Window, run: Run, from: Int) -> 
   }
 }
 
+// Wherever else the bench's markers may really be, they don't run on from either of the next two
+// subframes. They would after a slip in this one, or if its own markers were only data.
+spec fn is_in_step_with_bench(rhythm: Rhythm, window: Window, at: Int) -> Bool {
+  opaque
+  spec size = rhythm.subframe_bits()
+  every real in at + 1..at + 2 * size {
+    real == at + size
+      or not search.may_have_rhythm(rhythm, window, real, rhythm.markers_to_lock() + 1)
+  }
+}
+
 spec fn bits_from(rhythm: Rhythm, run: Run, from: Int) -> Int {
   end_of(rhythm, run) - max(run.start, from)
 }
@@ -122,6 +133,15 @@ pub fn Tracker.receive(edit self, window: Window) -> List<Run> {
   claim @framed >= old @framed and @skipped >= old @skipped
 
   claim every run in result { is_trusted_from(@rhythm, window, run, old @settled()) }
+
+  // **No slip is framed, and no lock is kept on data,** whatever the data is, where the real
+  // markers then run on for longer than a lock takes or to the window's end.
+  claim every run in result {
+    every index in 0..run.subframes {
+      spec at = run.start + index * @rhythm.subframe_bits()
+      at < old @settled() or is_in_step_with_bench(@rhythm, window, at)
+    }
+  }
 
   claim @is_up_to_date(window)
 

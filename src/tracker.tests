@@ -212,6 +212,30 @@ test "data that got the lock from damaged markers loses it as soon as they're wh
   expect track(rig, bits, 5).runs.all(run => run.end(rig) < 15 * 96)
 }
 
+test "no run holds a slip, however many markers the data then imitates where they were due" (
+  seed: u32,
+) {
+  var rng = random.new(seed)
+  for rhythm in rigs {
+    (size, width) = (rhythm.subframe_bits(), rhythm.word_bits)
+    var bits = stream(rhythm, 40, (_, _) => rng.below(1 << width))
+    at = 12 * size + rng.between(width, size - 1)
+    count = [-1, 1][rng.below(2)] * rng.between(width, size - width)
+    slip(edit bits, at, count, edit rng)
+
+    for due in 13..13 + rng.below(20) {
+      for i, bit in bits_of(rhythm.markers[due % rhythm.markers.size], width) {
+        bits[due * size + i] = bit
+      }
+    }
+
+    for run in track(rhythm, bits, 1 + rng.below(40)).runs {
+      // A run after the slip is in step with the real markers there.
+      expect if run.start < at { run.end(rhythm) <= at } else { (run.start - count) % size == 0 }
+    }
+  }
+}
+
 test "once two rhythms have been seen, no damage to 16 markers in a row gives either the lock" (
   seed: u32,
 ) {
