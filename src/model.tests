@@ -216,6 +216,16 @@ fn Design.rival(self, bits: [Bool], at: Int) -> Rival {
   rival
 }
 
+// Whether a lock's worth of markers begins inside the subframe at `at`, as far as the bits go.
+fn Design.is_challenged(self, bits: [Bool], at: Int) -> Bool {
+  for first in at + 1..at + @size() {
+    arrived = min((bits.size - first - @rhythm.word_bits) / @size() + 1, @markers_to_lock())
+    if @phase_at(bits, first, arrived) is not none { return true }
+  }
+
+  false
+}
+
 // Of the times at which the subframe could have been sent, picks the nearest to where it was found.
 fn Design.tick_of(self, previous: Framed?, at: Int, phase: Int) -> Int {
   last = previous else return at
@@ -246,6 +256,11 @@ pub fn Design.analyze(self, bits: [Bool]) -> Analysis {
     run = at
     at += @size()
     while @phase_at(bits, at - @size(), 4) is some(before) {
+      if @is_challenged(bits, at + @size()) {
+        if at + (@markers_to_lock() + 1) * @size() + @rhythm.word_bits <= bits.size { break }
+        return Analysis { ..found, mode: "locked", settled: at }
+      }
+
       phase = (before + 1) % @rhythm.markers.size
       found.framed.push(Framed { at, tick: @tick_of(found.framed.last(), at, phase), phase, run })
       at += @size()

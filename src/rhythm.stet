@@ -42,6 +42,10 @@ pub fn Rhythm.bits_to_decide(self) -> Int {
   @bits_to_lock() + (@markers_to_rival() - 1) * @subframe_bits()
 }
 
+// How many bits it can take to trust a subframe, since a second rhythm as long as a lock may begin
+// at the end of the next one.
+pub fn Rhythm.bits_to_trust(self) -> Int { 2 * @subframe_bits() + @bits_to_lock() }
+
 // Returns whether a slip of up to half a word could leave this marker looking unmoved, as a slip of
 // two bits does to 10101010 if the next two are 10.
 pub fn hides_small_slips(marker: Int, word_bits: WordBits) -> Bool {

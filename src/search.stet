@@ -39,13 +39,19 @@ spec fn is_still_due(rhythm: Rhythm, window: Window, at: Int) -> Bool {
   at + rhythm.word_bits > window.end()
 }
 
+spec fn has_marker_or_will(rhythm: Rhythm, window: Window, at: Int, phase: Int) -> Bool {
+  has_marker(rhythm, window, at, phase) or is_still_due(rhythm, window, at)
+}
+
 // There are `count` markers in a row from `at`, as far as the window goes.
-pub spec fn may_have_rhythm(rhythm: Rhythm, window: Window, at: Int, count: Int) -> Bool {
-  any phase in 0..rhythm.markers.size {
-    every i in 0..count {
-      has_marker_or_will(rhythm, window, at + i * rhythm.subframe_bits(), phase + i)
-    }
+spec fn may_be_in_rhythm(rhythm: Rhythm, window: Window, at: Int, phase: Int, count: Int) -> Bool {
+  every i in 0..count {
+    has_marker_or_will(rhythm, window, at + i * rhythm.subframe_bits(), phase + i)
   }
+}
+
+pub spec fn may_have_rhythm(rhythm: Rhythm, window: Window, at: Int, count: Int) -> Bool {
+  any phase in 0..rhythm.markers.size { may_be_in_rhythm(rhythm, window, at, phase, count) }
 }
 
 // A *rival* is a second rhythm with a marker between those of a lock. Its other markers may lie
@@ -94,6 +100,15 @@ pub spec fn may_wait(rhythm: Rhythm, window: Window, at: Int) -> Bool {
   has_rhythm(rhythm, window, at, rhythm.markers_to_lock())
     and window.end() < at + rhythm.bits_to_decide()
     and any other in at + 1..at + rhythm.subframe_bits() { may_get_rival(rhythm, window, other) }
+}
+
+// A *challenger* is a second rhythm that's as long as a lock, as far as the window goes. This one
+// begins inside the subframe at `at`.
+pub spec fn is_challenged(rhythm: Rhythm, window: Window, at: Int) -> Bool {
+  opaque
+  any other in at + 1..at + rhythm.subframe_bits() {
+    may_have_rhythm(rhythm, window, other, rhythm.markers_to_lock())
+  }
 }
 
 // A window from `start` holds the first marker of any rival of a lock at `at`.
@@ -242,4 +257,25 @@ pub fn is_still_undecided(
   }
 
   true
+}
+
+pub fn is_challenger(rhythm: Rhythm, window: Window, at: Int) -> Bool {
+  require at + rhythm.word_bits <= window.end()
+  claim result == may_have_rhythm(rhythm, window, at, rhythm.markers_to_lock())
+
+  if not is_marker(rhythm, window, at) { return false }
+  arrived = (window.end() - rhythm.word_bits - at) / rhythm.subframe_bits() + 1
+  find_phase(rhythm, window, at, min(arrived, rhythm.markers_to_lock())) is not none
+}
+
+// Returns the position of the last challenger in the subframe at `at`.
+pub fn find_challenger(rhythm: Rhythm, window: Window, at: Int) -> Int? {
+  require at + rhythm.subframe_bits() + rhythm.word_bits <= window.end()
+  claim (result is not none) == is_challenged(rhythm, window, at)
+
+  for other in reverse at + 1..at + rhythm.subframe_bits() {
+    if is_challenger(rhythm, window, other) { return other }
+  }
+
+  none
 }

@@ -18,7 +18,7 @@ pub type Tracker {
   pub readonly last_run: Run? = none,
   pub readonly has_seen_ambiguity: Bool = false,  // since the last run
   pub readonly doubt_end: Size = 0,  // No lock is taken before this position.
-  awaited: Int? = none,  // where a second rhythm may be beginning, while the search waits for it
+  awaited: Int? = none,  // where a second rhythm may be beginning, while the tracker waits for it
 }
   // **Every bit is counted.**
   claim @framed + @skipped + @pending == 8 * @received_bytes
@@ -81,8 +81,14 @@ spec fn Tracker.remembers_doubt(self, window: Window, from: Int) -> Bool {
   }
 }
 
-spec fn is_trusted(rhythm: Rhythm, window: Window, at: Int, phase: Int) -> Bool {
+spec fn has_its_markers(rhythm: Rhythm, window: Window, at: Int, phase: Int) -> Bool {
   in_rhythm(rhythm, window, at - rhythm.subframe_bits(), phase - 1, 4)
+}
+
+// Data might pass for all the later markers too. But the real ones then resume beside them.
+spec fn is_trusted(rhythm: Rhythm, window: Window, at: Int, phase: Int) -> Bool {
+  has_its_markers(rhythm, window, at, phase)
+    and not search.is_challenged(rhythm, window, at + rhythm.subframe_bits())
 }
 
 // Each of the run's subframes is trusted, apart from any that begin before `from`.
@@ -93,36 +99,30 @@ spec fn is_trusted_from(rhythm: Rhythm, window: Window, run: Run, from: Int) -> 
   }
 }
 
-// Wherever else the bench's markers may really be, they don't run on from either of the next two
-// subframes. They would after a slip in this one, or if its own markers were only data.
-spec fn is_in_step_with_bench(rhythm: Rhythm, window: Window, at: Int) -> Bool {
-  opaque
-  spec size = rhythm.subframe_bits()
-  every real in at + 1..at + 2 * size {
-    real == at + size
-      or not search.may_have_rhythm(rhythm, window, real, rhythm.markers_to_lock() + 1)
-  }
-}
-
 spec fn bits_from(rhythm: Rhythm, run: Run, from: Int) -> Int {
   end_of(rhythm, run) - max(run.start, from)
 }
 
-// The four markers of the subframe after the run are in place.
+// The subframe after the run is trusted.
 spec fn can_grow(rhythm: Rhythm, window: Window, run: Run) -> Bool {
   opaque
   is_trusted(rhythm, window, end_of(rhythm, run), run.phase + run.subframes)
 }
 
-// The last of those markers hasn't all arrived.
+// The last of its markers hasn't all arrived, or a challenger's may not have.
 spec fn is_waiting(rhythm: Rhythm, window: Window, run: Run) -> Bool {
-  end_of(rhythm, run) + 2 * rhythm.subframe_bits() + rhythm.word_bits > window.end()
+  spec at = end_of(rhythm, run)
+  at + 2 * rhythm.subframe_bits() + rhythm.word_bits > window.end()
+    or (at + rhythm.bits_to_trust() > window.end()
+      and has_its_markers(rhythm, window, at, run.phase + run.subframes)
+      and search.is_challenged(rhythm, window, at + rhythm.subframe_bits()))
 }
 
 // Bits don't stay pending for longer than it takes to confirm a lock, and to rule out its rivals.
 spec fn Tracker.is_up_to_date(self, window: Window) -> Bool {
   @pending < @rhythm.bits_to_lock()
     or (@pending < @rhythm.bits_to_decide() and search.may_wait(@rhythm, window, @settled()))
+    or (@pending < @rhythm.bits_to_trust() and @mode is :locked)
 }
 
 // Takes in the bits at the end of `window`, and returns the runs that began or grew.
@@ -139,7 +139,7 @@ pub fn Tracker.receive(edit self, window: Window) -> List<Run> {
   claim every run in result {
     every index in 0..run.subframes {
       spec at = run.start + index * @rhythm.subframe_bits()
-      at < old @settled() or is_in_step_with_bench(@rhythm, window, at)
+      at < old @settled() or search.is_in_step_with_bench(@rhythm, window, at)
     }
   }
 
@@ -165,7 +165,7 @@ pub fn Tracker.receive(edit self, window: Window) -> List<Run> {
     }
   }
 
-  // **A lock is kept while its markers are in place,** and while they're still to come.
+  // **A lock is kept while its subframes are trusted,** and while that's still to be seen.
   claim every run in result { not can_grow(@rhythm, window, run) }
   claim if old @mode is :locked and old @last_run is some(run) and can_grow(@rhythm, window, run) {
     not result.is_empty() and result[0].start == run.start
@@ -222,13 +222,34 @@ pub fn Tracker.receive(edit self, window: Window) -> List<Run> {
     changed.push(run)
   }
 
+  prove every run in changed {
+    every index in 0..run.subframes {
+      spec at = run.start + index * @rhythm.subframe_bits()
+      at < old @settled() or search.is_in_step_with_bench(@rhythm, window, at)
+    }
+  } by {
+    proof search.unchallenged_is_in_step(
+      @rhythm,
+      window,
+      run.start + index * @rhythm.subframe_bits(),
+    )
+  }
+
   changed
 }
 
 // Bytes may come one at a time, and a subframe is too long to search again for each of them.
 fn Tracker.is_still_waiting(self, window: Window, old_end: Int) -> Bool {
   awaited = @awaited else return false
-  @mode is :searching and search.is_still_undecided(@rhythm, window, @settled(), awaited, old_end)
+  if @mode is :searching {
+    return search.is_still_undecided(@rhythm, window, @settled(), awaited, old_end)
+  }
+
+  next = @settled() + @rhythm.subframe_bits()
+  @pending < @rhythm.bits_to_trust()
+    and @next_has_its_markers(window)
+    and next < awaited < next + @rhythm.subframe_bits()
+    and search.is_challenger(@rhythm, window, awaited)
 }
 
 // Frames one more subframe if it can, and returns the run that now ends with it.
@@ -275,11 +296,21 @@ fn Tracker.frame_next(edit self, window: Window) -> Run? {
 
   if @mode is :locked {
     if @pending < 2 * @rhythm.subframe_bits() + @rhythm.word_bits { return none }
-    if @extend_run(window) is some(run) { return run }
+    if @next_has_its_markers(window) {
+      next = @settled() + @rhythm.subframe_bits()
+      challenger = search.find_challenger(@rhythm, window, next) else return @extend_run()
+      if @pending < @rhythm.bits_to_trust() {
+        @awaited = challenger
+        return none
+      }
+    }
+
     @mode = :searching
   }
 
-  @begin_run(try @find_lock(window))
+  phase = try @find_lock(window)
+  proof search.lock_is_unchallenged(@rhythm, window, @settled())
+  @begin_run(phase)
 }
 
 // Skips bits up to the next lock, and returns its phase.
@@ -318,13 +349,17 @@ fn Tracker.find_lock(edit self, window: Window) -> Phase? {
   none
 }
 
-fn Tracker.extend_run(edit self, window: Window) -> Run? {
+// Whether the subframe after the last run has its four markers.
+fn Tracker.next_has_its_markers(self, window: Window) -> Bool {
+  run = @last_run else panic("a lock has a run")
+  before = @settled() - @rhythm.subframe_bits()
+  search.is_in_rhythm(@rhythm, window, before, run.phase + run.subframes - 1, markers_to_trust)
+}
+
+fn Tracker.extend_run(edit self) -> Run {
   require @mode is :locked, @pending >= @rhythm.subframe_bits()
 
   run = @last_run else panic("a lock has a run")
-  before = @settled() - @rhythm.subframe_bits()
-  phase = run.phase + run.subframes - 1
-  if not search.is_in_rhythm(@rhythm, window, before, phase, markers_to_trust) { return none }
   @frame(Run { ..run, subframes: run.subframes + 1 })
 }
 

@@ -39,10 +39,11 @@ test "a clean stream is framed, apart from its first subframe and its last two" 
 }
 
 test "markers that are numbered from 1 lock on a quiet stream" {
-  // One bit early, the markers 3 and 4 read as 1 and 2.
+  // One bit early, the markers 3 and 4 read as 1 and 2. The last such pair may yet go on, so
+  // two more subframes than usual are pending.
   rhythm = Rhythm { ..rig, word_bits: 16, markers: [1, 2, 3, 4] }
   expect track(rhythm, stream(rhythm, 40, (_, _) => 0)).runs
-    == [Run { start: 128, tick: 128, phase: 1, subframes: 37 }]
+    == [Run { start: 128, tick: 128, phase: 1, subframes: 35 }]
 }
 
 // Small numbers, at either end of the word, often look like each other when they're shifted.
@@ -64,9 +65,12 @@ test "with up to four markers, a clean stream of steady data is always framed" (
     rhythm = random_small_markers(edit rng)
     choices = [0, 0, rhythm.markers[0], rng.below(1 << rhythm.word_bits)]
     words = List.filled_by(9, _ => choices[rng.below(4)])
+    tracker = track(rhythm, stream(rhythm, 20, (_, word) => words[word])).tracker
     size = rhythm.subframe_bits()
-    expect track(rhythm, stream(rhythm, 20, (_, word) => words[word])).runs
-      == [Run { start: size, tick: size, phase: 1, subframes: 17 }]
+    expect tracker.mode is :locked and tracker.skipped == size
+
+    // Up to three shifted markers at the very end may be the start of a second rhythm.
+    expect 14 * size <= tracker.framed <= 17 * size
   }
 }
 
@@ -192,12 +196,24 @@ fn imitated_until(end: Int, subframes: Int) -> List<Bool> {
   })
 }
 
-test "a lock is kept when data begins to imitate the markers, but once lost it isn't made again" {
+const before_imitation: Run = Run { start: 96, tick: 96, phase: 1, subframes: 8 }
+
+test "a lock outlasts five imitated markers in a row, but not six, and isn't made again while they last" {
+  expect track(rig, imitated_until(15, 40), 5).runs == [Run { ..before_imitation, subframes: 37 }]
+  expect track(rig, imitated_until(16, 30), 5).runs == [before_imitation]
+
   var bits = imitated_until(40, 40)
-  expect track(rig, bits).runs == [Run { start: 96, tick: 96, phase: 1, subframes: 37 }]
+  expect track(rig, bits).runs == [before_imitation]
 
   flip(edit bits, 20 * 96)
-  expect track(rig, bits, 5).runs == [Run { start: 96, tick: 96, phase: 1, subframes: 17 }]
+  expect track(rig, bits, 5).runs == [before_imitation]
+}
+
+test "a subframe stays pending while a second rhythm may be beginning in the next" {
+  for (subframes, framed) in [(12, 8), (15, 8), (16, 13)] {
+    tracker = track(rig, imitated_until(15, subframes), 5).tracker
+    expect (tracker.mode, tracker.framed) == (:locked, 96 * framed)
+  }
 }
 
 test "a slip doesn't move a held lock onto data that imitates the markers" {
@@ -253,17 +269,18 @@ test "once two rhythms have been seen, no damage to 16 markers in a row gives ei
   }
 }
 
-test "nor does damage that breaks a lock which was held until then" {
+test "nor does damage during an imitation that began while a lock was held" {
   var bits = imitated_until(60, 60)
-  for damaged in 20..20 + each(1..=16) { flip(edit bits, damaged * 96) }
-  expect track(rig, bits, 5).runs == [Run { start: 96, tick: 96, phase: 1, subframes: 17 }]
+  first = each(12, 20)
+  for damaged in first..first + each(1..=16) { flip(edit bits, damaged * 96) }
+  expect track(rig, bits, 5).runs == [before_imitation]
 }
 
 test "the lock is regained 16 subframes after the last one with an imitation" {
   var bits = imitated_until(30, 60)
   flip(edit bits, 20 * 96)
   expect track(rig, bits, 5).runs == [
-    Run { start: 96, tick: 96, phase: 1, subframes: 17 },
+    before_imitation,
     Run { start: 46 * 96, tick: 46 * 96, phase: 2, subframes: 12, follows_ambiguity: true },
   ]
 }

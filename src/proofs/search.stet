@@ -123,6 +123,68 @@ pub proof fn later_bytes_change_no_verdict(rhythm: Rhythm, part: Window, whole: 
   }
 }
 
+// A lock's first framed subframe needs no search for a challenger, since one would be a rival.
+pub proof fn lock_is_unchallenged(rhythm: Rhythm, window: Window, at: Int) {
+  spec size = rhythm.subframe_bits()
+
+  require is_lock(rhythm, window, at)
+
+  claim not is_challenged(rhythm, window, at + 2 * size)
+
+  prove every other in at + 2 * size + 1..at + 3 * size {
+    every phase in 0..rhythm.markers.size { not runs_on(rhythm, window, other, phase) }
+  } by {
+    if runs_on(rhythm, window, other, phase) {
+      never_locks_beside(rhythm, window, at, 2, other - at - 2 * size, phase)
+    }
+  }
+}
+
+// No markers run on for longer than a lock from inside the subframe at `at`, or inside the next.
+// The bench's would after a slip in this subframe, or if its own markers were only data.
+pub spec fn is_in_step_with_bench(rhythm: Rhythm, window: Window, at: Int) -> Bool {
+  opaque
+  spec size = rhythm.subframe_bits()
+  every real in at + 1..at + 2 * size {
+    real == at + size or not may_have_rhythm(rhythm, window, real, rhythm.markers_to_lock() + 1)
+  }
+}
+
+pub proof fn unchallenged_is_in_step(rhythm: Rhythm, window: Window, at: Int) {
+  spec size = rhythm.subframe_bits()
+  spec length = rhythm.markers_to_lock() + 1
+
+  claim is_challenged(rhythm, window, at + size) or is_in_step_with_bench(rhythm, window, at)
+
+  prove every real in at + 1..at + 2 * size {
+    every phase in 0..rhythm.markers.size {
+      if real != at + size and may_be_in_rhythm(rhythm, window, real, phase, length) {
+        is_challenged(rhythm, window, at + size)
+      }
+    }
+  } by {
+    still_runs_on(rhythm, window, real, phase, if real < at + size { 1 } else { 0 })
+  }
+}
+
+proof fn still_runs_on(rhythm: Rhythm, window: Window, at: Int, phase: Int, skipped: Size) {
+  spec later = at + skipped * rhythm.subframe_bits()
+  spec later_phase = (phase + skipped).floor_mod(rhythm.markers.size)
+
+  require may_be_in_rhythm(rhythm, window, at, phase, skipped + rhythm.markers_to_lock())
+
+  claim may_have_rhythm(rhythm, window, later, rhythm.markers_to_lock())
+
+  prove every i in 0..rhythm.markers_to_lock() {
+    has_marker_or_will(rhythm, window, later + i * rhythm.subframe_bits(), later_phase + i)
+  } by {
+    prove (later_phase + i).floor_mod(rhythm.markers.size)
+      == (phase + skipped + i).floor_mod(rhythm.markers.size)
+  }
+
+  prove may_be_in_rhythm(rhythm, window, later, later_phase, rhythm.markers_to_lock())
+}
+
 proof fn same_rivals(rhythm: Rhythm, part: Window, whole: Window, other: Int) {
   spec size = rhythm.subframe_bits()
   spec length = rhythm.markers_to_rival()
@@ -181,15 +243,9 @@ proof fn same_rhythm(rhythm: Rhythm, part: Window, whole: Window, at: Int, count
   }
 }
 
-spec fn has_marker_or_will(rhythm: Rhythm, window: Window, at: Int, phase: Int) -> Bool {
-  has_marker(rhythm, window, at, phase) or is_still_due(rhythm, window, at)
-}
-
 // There are enough markers from `at` for a rival, as far as the window goes.
 spec fn runs_on(rhythm: Rhythm, window: Window, at: Int, phase: Int) -> Bool {
-  every i in 0..rhythm.markers_to_rival() {
-    has_marker_or_will(rhythm, window, at + i * rhythm.subframe_bits(), phase + i)
-  }
+  may_be_in_rhythm(rhythm, window, at, phase, rhythm.markers_to_rival())
 }
 
 proof fn never_locks_beside(
