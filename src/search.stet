@@ -273,9 +273,22 @@ pub fn find_challenger(rhythm: Rhythm, window: Window, at: Int) -> Int? {
   require at + rhythm.subframe_bits() + rhythm.word_bits <= window.end()
   claim (result is not none) == is_challenged(rhythm, window, at)
 
+  // This runs for every bit of a stream, so most words are ruled out by their last bits alone.
+  is_ending = marker_endings(rhythm)
   for other in reverse at + 1..at + rhythm.subframe_bits() {
-    if is_challenger(rhythm, window, other) { return other }
+    word = window.get(other, rhythm.word_bits) else continue
+    if is_ending[word % endings] and is_challenger(rhythm, window, other) { return other }
   }
 
   none
+}
+
+const endings = 1 << 12
+
+fn marker_endings(rhythm: Rhythm) -> [Bool; endings] {
+  claim every marker in rhythm.markers { result[marker.floor_mod(endings)] }
+
+  var is_ending = [false; endings]
+  for marker in rhythm.markers { is_ending[marker.floor_mod(endings)] = true }
+  is_ending
 }
