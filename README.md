@@ -64,13 +64,13 @@ The proofs go from the bytes that the tracker is given to the runs, values and g
 **Locks**
 - A word is read from the right bits of the bytes.
 - A run begins only at a lock, as described above. Data of any kind gets no lock beside the bench's own markers if they're unbroken, or if just one of them is damaged. Nor does it at a slip, if the real markers resume within a lock's length, and those on each side are enough for a second rhythm. Other damage, and slips in a recording's first subframes, are only tested.
-- The search passes over no lock that the rules above allow. Real markers make a lock, unless four markers in a row can also be read out of step with them, from the data or from the markers' own shifted bits.
+- The search passes over no lock that the rules above allow. Once enough bits have come, real markers make a lock, unless four markers in a row can also be read out of step with them, from the data or from the markers' own shifted bits.
 - A lock is kept for as long as its markers are in place and no second rhythm as long as a lock appears.
 - Whether the search finds a lock or a second rhythm at a position doesn't depend on how the bytes were cut up. That whole replies don't is only tested.
 
 **Values**
 - Each framed subframe has its four markers in place, and a run has no skipped bit inside it. A value is built only from bits of one run.
-- Whatever the data is, a subframe isn't framed if the real markers are out of step with it, as they are after a slip in it. That's if they resume within it or the next, and then run for one marker more than a lock takes, or as far as the bits go.
+- Whatever the data is, a subframe isn't framed if the real markers are out of step with it, as they are after a slip of a few bits in it. That's if they resume within it or the next, and then run for one marker more than a lock takes, or as far as the bits go.
 - A value is its sample's pieces, in the layout's order, converted exactly to its unit, and it has the time of its first bit. In the subframes that are read, every sample that lies wholly in the run gives a value. They're in time order, given that each sample begins in its own subframe.
 - A run never begins earlier in time than the last one ended. It begins at its true time, measured from that one, if the gap between them gained or lost less than half a frame.
 - Bits that are sent at different moments get different times, even when rounded to nanoseconds.

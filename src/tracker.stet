@@ -113,7 +113,8 @@ spec fn can_grow(rhythm: Rhythm, window: Window, run: Run) -> Bool {
 spec fn is_waiting(rhythm: Rhythm, window: Window, run: Run) -> Bool {
   spec at = end_of(rhythm, run)
   at + 2 * rhythm.subframe_bits() + rhythm.word_bits > window.end()
-    or (at + rhythm.bits_to_trust() > window.end()
+    or (at + (rhythm.markers_to_lock() + 1) * rhythm.subframe_bits() + rhythm.word_bits
+        > window.end()
       and has_its_markers(rhythm, window, at, run.phase + run.subframes)
       and search.is_challenged(rhythm, window, at + rhythm.subframe_bits()))
 }
@@ -121,8 +122,8 @@ spec fn is_waiting(rhythm: Rhythm, window: Window, run: Run) -> Bool {
 // Bits don't stay pending for longer than it takes to confirm a lock, and to rule out its rivals.
 spec fn Tracker.is_up_to_date(self, window: Window) -> Bool {
   @pending < @rhythm.bits_to_lock()
-    or (@pending < @rhythm.bits_to_decide() and search.may_wait(@rhythm, window, @settled()))
-    or (@pending < @rhythm.bits_to_trust() and @mode is :locked)
+    or (@pending < @rhythm.bits_to_decide()
+      and (@mode is :locked or search.may_wait(@rhythm, window, @settled())))
 }
 
 // Takes in the bits at the end of `window`, and returns the runs that began or grew.
