@@ -191,7 +191,6 @@ pub fn Tracker.receive(edit self, window: Window) -> List<Run> {
       @last_run == old @last_run and @mode == old @mode and @settled() == old @settled()
     }
 
-    invariant every i in 0..changed.size - 1 { not can_grow(@rhythm, window, changed[i]) }
     invariant if old @mode is :locked
         and old @last_run is some(held)
         and can_grow(@rhythm, window, held) {
@@ -202,13 +201,6 @@ pub fn Tracker.receive(edit self, window: Window) -> List<Run> {
 
     // The first half makes the proof of the second much quicker.
     invariant @settled() >= old @settled() and @only_doubts_since(old self, window)
-    invariant every at in old @settled()..@settled() {
-      if (old self).may_lock(window, at) {
-        any each in changed {
-          each.start - @rhythm.subframe_bits() <= at < end_of(@rhythm, each)
-        }
-      }
-    }
 
     // This step makes the proof much quicker.
     prove bits_from(@rhythm, run, old @settled())
