@@ -291,14 +291,34 @@ test "noise is all skipped, even with the shortest markers" (seed: u32) {
   expect track(rhythm, List.filled_by(4_000, _ => rng.chance(0.5)), 100).tracker.framed == 0
 }
 
+test "after every byte, the tracker is as if the bytes so far had come at once" (seed: u32) {
+  var rng = random.new(seed)
+
+  // Each word imitates a few markers in a row, so several second rhythms begin together.
+  earliest = [2, 2, 8][rng.below(3)]
+  spans = List.filled_by(9, _ => (earliest + rng.below(4), rng.below(8)))
+  bits = stream(rig, 18, (subframe, word) => {
+    (first, count) = spans[word]
+    if first <= subframe < first + count { rig.markers[subframe % 4] } else { 0 }
+  })
+
+  var tracker = Tracker(rig), so_far = Window { first_byte: 0, bytes: [] }
+  for byte in pack(bits) {
+    so_far.bytes.push(byte)
+    _ = tracker.receive(so_far)
+    expect tracker == track(rig, bits[..so_far.end()]).tracker
+  }
+}
+
 // Searching a subframe for each byte would take more steps than a test is allowed.
 test "a byte at a time is quick with the longest subframes, whatever the tracker waits for" {
   rhythm = Rhythm { ..rig, subframe_words: 8_192 }
 
-  // The last word, or every word, imitates some markers in a row, before the lock or after it.
-  (first_word, first, count) = (each(8_192, 2), each(4, 8), each(3, 7))
+  // One word, or every word, imitates some markers in a row, before the lock or after it.
+  (first_word, last_word) = each((2, 2), (8_192, 8_192), (2, 8_192))
+  (first, count) = (each(4, 8), each(3, 7))
   bits = stream(rhythm, 16, (subframe, word) => {
-    is_imitated = word >= first_word and first <= subframe < first + count
+    is_imitated = first_word <= word <= last_word and first <= subframe < first + count
     if is_imitated { rhythm.markers[subframe % 4] } else { 0 }
   })
 
