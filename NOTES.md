@@ -1,7 +1,7 @@
 # Notes
 
 ## Open questions about the spec
-- **What about a slip that leaves every marker in its place?** Three bits dropped and three added within one subframe, or the loss of exactly whole frames, can't be seen from markers, which are all that the spec's layouts have. Nor can two slips that cancel out around one marker, if data passes for it. If data passes for the two markers on either side of a slip, only the real ones beside them show it. So it's missed if they take more than a subframe to resume, or if there's other damage within a lock's length. Rule 2 can't hold there. Chance does this mostly with short words: for 8-bit markers 0xa5 and 0x5a, and a slip in every ten subframes, about one slip in 10,000 gives a wrong value. A check word in each subframe and a frame counter would catch these, but the benches would have to send them.
+- **What about a slip that leaves every marker in its place?** Three bits dropped and three added within one subframe, or the loss of exactly whole frames, can't be seen from markers, which are all that the spec's layouts have. Nor can two slips that cancel out around one marker, if data passes for it. If data passes for the two markers just before a slip, or the two just after it, only the real ones beside them show it. So it's missed if they take more than a subframe to resume, or if there's other damage within a lock's length. Rule 2 can't hold there. Chance does this mostly with short words: for 8-bit markers 0xa5 and 0x5a, and a slip in every ten subframes, about one slip in 10,000 gives a wrong value. A check word in each subframe and a frame counter would catch these, but the benches would have to send them.
 - **When one of two rhythms stops, is the other one real?** If data imitates the markers and the real ones are then ruined for a long time, the bits are the same as when an imitation ends. Never locking again would lose the rest of a good recording, so the lock goes to a rhythm that has run alone for 16 subframes. Data can also get it wherever an imitation or the search begins, if two or more of the next few real markers are damaged, so that too few in a row lie beside it. It keeps the lock only until the real markers run for a lock's length again. Rule 1 can't hold there without a check word.
 - **Should a held lock be given up when data begins to imitate the markers?** It is, so nothing is read until 16 subframes after the imitation ends. Keeping the lock would save that data, but one slip could then move it onto the imitation unseen, and every later value would be wrong.
 - **Should markers that are shifted copies of each other be refused?** With five or more, such as 1 2 4 8 16, four in a row can be read one bit out of step. That's a second rhythm, so steady data can keep such a layout from ever locking. It's accepted, since it does lock on other data. Steady data can't do this to a layout of up to four markers.
