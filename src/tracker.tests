@@ -272,7 +272,8 @@ test "once two rhythms have been seen, no damage to 16 markers in a row gives ei
 test "nor does damage during an imitation that began while a lock was held" {
   var bits = imitated_until(60, 60)
   first = each(12, 20)
-  for damaged in first..first + each(1..=16) { flip(edit bits, damaged * 96) }
+  bit = each(0, 3)  // Flipping bit 0 turns one of the rig's markers into another.
+  for damaged in first..first + each(1..=16) { flip(edit bits, damaged * 96 + bit) }
   expect track(rig, bits, 5).runs == [before_imitation]
 }
 
