@@ -1,6 +1,6 @@
 # Finding the Recorder's Rhythm
 
-A TCP collector for flight recorder benches. It finds the repeating frames in a raw bit stream, confirms the lock and regains it after dropped or added bits. Readers get each measurement in real units with its own sampling time, and a map of the stretches that couldn't be trusted. Everything is kept on disk. There's no sign-in, so listen only where you trust every caller.
+A TCP collector for flight recorder benches. It finds the repeating frames in a raw bit stream, confirms the lock and regains it after dropped or added bits. Readers get each measurement in real units with its own sampling time, and a map of the stretches that couldn't be trusted. Everything is kept on disk, and nothing is ever deleted. There's no sign-in, so listen only where you trust every caller.
 
     stet build
     tmp/main --listen 127.0.0.1:9000 --data data
@@ -56,7 +56,15 @@ demo/climb.layout is a whole one. The first four lines come in this order, and `
 - **A subframe is framed** if the marker before its own, its own and the next two are all in place, and no second rhythm as long as a lock begins in the next subframe. Otherwise the search starts again. If such a rhythm seems to be beginning, the subframe stays pending for up to a lock's length more. Framed subframes with no gap between them make a *run*, and a value's pieces all come from one run.
 - **Across a gap,** time moves on by whole subframes: the number that fits the markers' order and is nearest to the gap's length.
 
-Markers can't show a slip that leaves them all in place, such as three bits dropped and three added within one subframe. Nor can they tell an imitation from the real markers once those have been ruined for long enough. NOTES.md has these and the other open questions.
+## Limits
+A layout has only markers, with no check word or frame counter, so these can't be helped:
+- **A slip that leaves every marker in place isn't seen,** and a value may be put together across it. That's so for three bits dropped and three added within one subframe, the loss of whole frames, or two slips that cancel out around a marker that data passes for. If data passes for the two markers just before a slip or just after it, the slip is missed when the real ones take more than a subframe to resume, or there's other damage within a lock's length. Short words suffer most: with 8-bit markers 0xa5 and 0x5a, and a slip in every ten subframes, about one slip in 10,000 gives a wrong value.
+- **A gap that gains or loses half a frame or more** may shift later times by whole frames.
+- **An imitation of the markers can get the lock** once it has run alone for 16 subframes, since ruined markers look the same as an imitation that has ended. It can also get it where it or the search begins, if two or more of the next few real markers are damaged. It keeps the lock only until the real markers run for a lock's length again.
+
+There are also these costs:
+- A slip costs about three subframes, or about twenty if data makes its two sides overlap as two rhythms. Every recording loses its first subframe and its last two, or a few more if its last bits could be the start of a second rhythm.
+- A `READ` of the largest layouts takes up to 20 MB. If memory is short, its connection is reset before the `OK`.
 
 ## What's proved
 The proofs go from the bytes that the tracker is given to the runs, values and gaps that are made from them. They stop short of the store and of the text of a reply.
