@@ -50,6 +50,24 @@ test "a rejected layout gets one reply, and the connection carries on" {
   })
 }
 
+fn header(word_bits: Int, markers: Str) -> Text {
+  "word_bits {word_bits}\nsubframe_words 8\nbits_per_second 96\nmarkers {markers}\n"
+}
+
+fn climb_with(measure: Str) -> Text {
+  "{header(12, "0x247 0x5b8 0xa47 0xdb8")}measure {measure}\nsample 1 from 2\n"
+}
+
+test "a measurement whose unit was forgotten is refused, and its layout isn't saved" {
+  with_server(() => {
+    for measure in ["pitch signed scale 0.5", "pitch signed", "pitch scale 0.5", "pitch offset"] {
+      expect send("ann", "LAYOUT climb\n{climb_with(measure)}END")
+        == "ERR layout line 5: expected a name and a unit"
+      expect send("ann", "OPEN flight climb") == "ERR missing layout"
+    }
+  })
+}
+
 test "a line that isn't a command closes the connection, and the lines after it aren't run" {
   with_server(() => {
     reply = write_bytes("stranger", "HELLO\nLAYOUT rig\n{layout_text}\nEND\n", 1s)
@@ -292,6 +310,20 @@ test "a reader chooses measurements and times" {
     ] {
       expect send("reader", "READ {request}") == reply
     }
+  })
+}
+
+fn pitch_bytes() -> List<u8> {
+  pack(stream(rig, 12, (_, word) => if word == 2 { 0xffd } else { 0 }))
+}
+
+test "a signed measurement that has its unit reads as negative" {
+  with_server(() => {
+    text = climb_with("pitch deg signed scale 0.5")
+    expect send("engineer", "LAYOUT climb\n{text}END\nOPEN flight climb") == "OK\nOK"
+    expect feed("bench", 0, pitch_bytes()) == ""
+    expect send("reader", "READ flight *") == "4.125 pitch -1.5 deg\n8.125 pitch -1.5 deg\nOK 2"
+    expect send("engineer", "LAYOUT gauge\n{climb_with("offset mm signed")}END") == "OK"
   })
 }
 
