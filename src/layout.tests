@@ -67,6 +67,29 @@ test "a count is converted to real units exactly" {
   }
 }
 
+// The number after an option, if the option is there.
+fn number_after(option: Str, words: [Str]) -> i128? {
+  at = try words.find(option)
+  amounts.parse(words.get(at + 1) else "") else panic("{option} has no number in {words}")
+}
+
+test "whichever words are left out of a measure line, it's refused or its options all take effect" {
+  name = each("pitch", "signed", "scale", "offset")
+  var words = List<Str>()
+  for word in ["deg", "signed", "scale", "0.5", "offset", "-10"] {
+    if each(true, false) { words.push(word) }
+  }
+
+  measurement = measurement_in("measure {name} {words.join(" ")}\nsample 1 from 2") catch _ {
+    expect words != ["deg", "signed", "scale", "0.5", "offset", "-10"]
+    return
+  }
+
+  expect measurement.is_signed == words.has("signed")
+  expect measurement.scale == (number_after("scale", words) else amounts.one)
+  expect measurement.offset == (number_after("offset", words) else 0)
+}
+
 test "the largest count, scale and offset fit together" {
   measurement = measurement_in(
     "measure a m scale 1000000000 offset 999999999999999999\n sample 1 from 2 3 4[7:0]"
