@@ -10,6 +10,7 @@
 4. Each value has its own sampling time, and a slip doesn't shift the times after it.
 5. What I read depends only on the bits, and not on how the network cut them up or when I asked.
 6. Bits that the server has confirmed survive a crash, and none is recorded twice.
+7. Every layout and recording that I saved gives the same replies as before, even if such a layout would now be refused.
 
 Rules 1, 2 and 4 hold within the limits that README.md states for a layout that has only markers.
 
@@ -22,7 +23,7 @@ Rules 1, 2 and 4 hold within the limits that README.md states for a layout that 
 - A lock or a subframe that's still waiting on a possible second rhythm when its recording is closed is skipped.
 - Times come from the layout's bit rate, and never from when the bits arrived. Slips before the first lock, and after the last run, count as time.
 - A measurement's samples all have the same width and share no bit, and their pieces lie less than a frame on. Two measurements may share bits.
-- The word after a measurement's name is always its unit, so `measure pitch signed` is unsigned, with the unit `signed`.
+- Only a new layout is refused for having `signed`, `scale` or `offset` as a unit. In one that was saved before, `measure pitch signed` is unsigned, with the unit `signed`. A different text under a name that's taken isn't a new layout, so it gets `ERR exists` in place of this refusal.
 - Values with the same time are listed in the layout's order. While a value waits for a piece, later ones are held back, so a reader who polls only ever sees values added at the end.
 - A listing describes the recording as it was when the request arrived.
 - A layout can't be replaced. Repeating a `LAYOUT`, `OPEN` or `CLOSE` exactly is harmless.

@@ -48,7 +48,7 @@ demo/climb.layout is a whole one. The first four lines come in this order, and `
     measure altitude ft signed scale 0.5 offset -1000
       sample 2,4 from 8[3:0] +1:4
 
-`signed` (two's complement), `scale` and `offset` are optional. A value is exactly `count × scale + offset`. Each `sample` line gives one value in each listed subframe, or in all for `*`, so more lines or subframes make a higher rate. Its pieces are listed most significant first, and add up to at most 32 bits. `8[3:0]` is the lowest four bits of word 8, `5[0]` is one bit, and `+1:4` is all of word 4 in the next subframe.
+A measurement needs a name and a unit. `signed` (two's complement), `scale` and `offset` are optional, and those three words are never units. A value is exactly `count × scale + offset`. Each `sample` line gives one value in each listed subframe, or in all for `*`, so more lines or subframes make a higher rate. Its pieces are listed most significant first, and add up to at most 32 bits. `8[3:0]` is the lowest four bits of word 8, `5[0]` is one bit, and `+1:4` is all of word 4 in the next subframe.
 
 ## How it decides
 - **A lock** takes markers in the layout's order, exactly one subframe apart: at least six, and at least 64 bits of them.

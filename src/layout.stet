@@ -20,12 +20,16 @@ pub data Layout { rhythm: Rhythm, measurements: Map<Text, Measurement> }
 // What's wrong with a layout. Lines count from 1.
 pub data Mistake { line: Int, reason: Text }
 
+// A saved layout can't be replaced, so it's spared the checks that were added after the first ones
+// were saved.
+pub type Origin = new | saved
+
 // A line that isn't blank, without its comment.
 data Line { number: Int, words: List<Str> }
 
 fn Line.mistake(self, reason: Str) -> Mistake { Mistake { line: @number, reason } }
 
-pub fn parse(text: Str) -> Layout fails Mistake {
+pub fn parse(text: Str, origin: Origin = :new) -> Layout fails Mistake {
   lines = split_lines(text)
   [first, second, third, fourth, ..] = lines[..] else fail Mistake {
     line: text.lines().size + 1,
@@ -42,7 +46,7 @@ pub fn parse(text: Str) -> Layout fails Mistake {
   if not 2 <= markers.size <= rhythm.max_markers { fail fourth.mistake("give 2 to 64 markers") }
 
   frame = Rhythm { word_bits, subframe_words, bits_per_second, markers }
-  Layout { rhythm: frame, measurements: parse_measurements(frame, lines[4..]) }
+  Layout { rhythm: frame, measurements: parse_measurements(frame, lines[4..], origin) }
 }
 
 fn split_lines(text: Str) -> List<Line> {
@@ -90,7 +94,7 @@ fn parse_markers(line: Line, word_bits: WordBits) -> List<Int> {
 // ## Measurements
 
 // Each measurement is a `measure` line, and the `sample` lines after it.
-fn parse_measurements(frame: Rhythm, lines: [Line]) -> Map<Text, Measurement> {
+fn parse_measurements(frame: Rhythm, lines: [Line], origin: Origin) -> Map<Text, Measurement> {
   var found = Map<Text, Measurement>(), at = 0, piece_count = 0
   while at < lines.size {
     heading = lines[at]
@@ -107,7 +111,7 @@ fn parse_measurements(frame: Rhythm, lines: [Line]) -> Map<Text, Measurement> {
     }
 
     if reuses_a_bit(frame, samples) { fail heading.mistake("its samples use a bit twice") }
-    measurement = parse_measurement(heading, samples)
+    measurement = parse_measurement(heading, samples, origin)
     if found.has(measurement.name) { fail heading.mistake("that name is taken") }
     found[measurement.name] = measurement
   }
@@ -116,8 +120,12 @@ fn parse_measurements(frame: Rhythm, lines: [Line]) -> Map<Text, Measurement> {
 }
 
 // measure NAME UNIT [signed] [scale NUMBER] [offset NUMBER]
-fn parse_measurement(line: Line, take samples: List<Sample>) -> Measurement {
+fn parse_measurement(line: Line, take samples: List<Sample>, origin: Origin) -> Measurement {
   [_, word, unit, ..] = line.words[..] else fail line.mistake("expected a name and a unit")
+  if origin is :new and unit is "signed" | "scale" | "offset" {
+    fail line.mistake("expected a name and a unit")
+  }
+
   name = Name.of(word) else fail line.mistake("a name is 1 to 64 letters, digits, _ and -")
   if unit.size > 64 or unit.char_list().any(c => c.is_unsafe_to_print()) {
     fail line.mistake("a unit is at most 64 bytes that can be printed")

@@ -1,4 +1,8 @@
+import server/rules
+import server/saved_state_disk
+import server/scenarios { write_bytes }
 import ./bench { pack, rig, stream }
+import ./main
 
 const layout_text = "word_bits 12\nsubframe_words 8\nbits_per_second 96\nmarkers 583 1464 2631 3512"
 
@@ -66,5 +70,53 @@ test "the store refuses a change that rewrites a recording, or that miscounts it
 
   expect not is_allowed(state => {
     _ = state.runs.update(("flight", 96), run => { run.subframes += 1 })
+  })
+}
+
+data OldLayout { name: Text, text: Text, refusal: Text }
+
+// Earlier builds accepted these, and saved their texts as they came.
+const old_layouts: List<OldLayout> = [
+  OldLayout {
+    name: "old",
+    text: "{layout_text}\nmeasure pitch signed scale 0.5\nsample 1 from 2\n",
+    refusal: "ERR layout line 5: expected a name and a unit",
+  },
+]
+
+// Saves those layouts unchecked, with a recording of the first.
+fn save_old_data() {
+  bytes = pack(stream(rig, 12, (_, word) => if word == 2 { 0xffd } else { 0 }))
+  with saved_state.Store = saved_state_disk.open_in(database, "data") {
+    database.upkeep().run(() => database.change(rules.no_caller(), (state, _) => {
+      for each in old_layouts { state.layouts.put(each.name, LayoutText { text: each.text }) }
+      state.open("flight", "old")
+      state.append("flight", 0, bytes)
+    }))
+  }
+}
+
+fn main_on_old_data() -> u8 {
+  save_old_data() catch _ { panic("the old data wasn't saved") }
+  main.main()
+}
+
+fn send(connection: Str, request: [u8]) -> Text {
+  write_bytes(connection, request, 1s).bytes().utf8_lossy().trim_end()
+}
+
+test "a saved layout keeps its meaning, though a new one like it is refused" with scenarios {
+  scenarios.run(main_on_old_data, settings: ["--listen", "127.0.0.1:8090"], () => {
+    expect send("ann", "READ flight *\n")
+      == "4.125 pitch 2046.5 signed\n8.125 pitch 2046.5 signed\nOK 2"
+    for OldLayout { name, text, refusal } in old_layouts {
+      expect send("ann", "LAYOUT {name}\n{text}END\n") == "OK"
+      expect send("ann", "LAYOUT {name}\n{text}# changed\nEND\n") == "ERR exists"
+      expect send("ann", "LAYOUT {name}-again\n{text}END\n") == refusal
+      expect send("ann", "OPEN {name}-flight {name}\n") == "OK"
+      expect send("{name}-bench", "FEED {name}-flight 0\nbits") == ""
+      expect send("ann", "STATUS {name}-flight\n")
+        == "OK searching layout={name} bytes=4 framed=0 skipped=0 pending=32"
+    }
   })
 }
