@@ -68,6 +68,20 @@ test "a measurement whose unit was forgotten is refused, and its layout isn't sa
   })
 }
 
+test "markers that steady data could make a second rhythm of are refused" {
+  with_server(() => {
+    for (word_bits, markers) in [
+      (16, "1 2 4 8 16"),
+      (16, "1 4 16 2 8"),
+      (16, "0xfffe 0xfffd 0xfffb 0xfff7 0xffef"),
+      (32, "0x12345678 0x2345678a 0x345678aa 0x45678aaa 0x5678aaaa"),
+    ] {
+      expect send("ann", "LAYOUT rig\n{header(word_bits, markers)}END")
+        == "ERR layout line 4: these markers can be read out of step, so steady data could stop a lock"
+    }
+  })
+}
+
 test "a line that isn't a command closes the connection, and the lines after it aren't run" {
   with_server(() => {
     reply = write_bytes("stranger", "HELLO\nLAYOUT rig\n{layout_text}\nEND\n", 1s)
@@ -324,6 +338,23 @@ test "a signed measurement that has its unit reads as negative" {
     expect feed("bench", 0, pitch_bytes()) == ""
     expect send("reader", "READ flight *") == "4.125 pitch -1.5 deg\n8.125 pitch -1.5 deg\nOK 2"
     expect send("engineer", "LAYOUT gauge\n{climb_with("offset mm signed")}END") == "OK"
+  })
+}
+
+test "shifted markers that are too few for a second rhythm are accepted, and lock" {
+  rhythm = each(
+    Rhythm { ..rig, word_bits: 16, markers: [1, 2, 4, 8] },
+    Rhythm { ..rig, word_bits: 16, markers: [1, 2, 4, 16, 8] },
+    Rhythm { ..rig, word_bits: 16, markers: List.filled_by(64, i => i + 1) },
+    Rhythm { ..rig, word_bits: 8, markers: [1, 2, 4, 8, 16] },
+  )
+
+  with_server(() => {
+    text = header(rhythm.word_bits, rhythm.markers.map(marker => "{marker}").join(" "))
+    expect send("engineer", "LAYOUT own\n{text}END\nOPEN flight own") == "OK\nOK"
+    expect feed("bench", 0, pack(stream(rhythm, 100, (_, _) => 0))) == ""
+    status = send("reader", "STATUS flight")
+    expect status.starts_with("OK locked") and status.contains(" skipped={8 * rhythm.word_bits} ")
   })
 }
 
