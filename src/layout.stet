@@ -30,6 +30,9 @@ data Line { number: Int, words: List<Str> }
 fn Line.mistake(self, reason: Str) -> Mistake { Mistake { line: @number, reason } }
 
 pub fn parse(text: Str, origin: Origin = :new) -> Layout fails Mistake {
+  // **A flawless stream of a new layout locks,** whatever its steady data is.
+  claim if succeeds and origin is :new { search.locks_on_steady_data(result.rhythm) }
+
   lines = split_lines(text)
   [first, second, third, fourth, ..] = lines[..] else fail Mistake {
     line: text.lines().size + 1,

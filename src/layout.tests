@@ -1,3 +1,7 @@
+import random
+import ./bench { bits_of, stream, window_of }
+import ./tracker { Tracker }
+
 const header = "word_bits 12\nsubframe_words 8\nbits_per_second 96\n"
 
 fn mistake_in(text: Str) -> Text {
@@ -35,6 +39,107 @@ test "markers that couldn't keep a lock honest are refused" {
     ("0x247 0xaaa", "marker 0xaaa repeats itself, so it could hide a small slip"),
   ] {
     expect mistake_in("{header}markers {markers}") == "4: {reason}"
+  }
+}
+
+// Each marker after the first few is an earlier one, shifted, with the same bits shifted in. Some
+// lists have a bit flipped, or are just too short for a second rhythm.
+fn random_shifted_markers(edit rng: random.Rng) -> Rhythm {
+  word_bits = [8, 9, 10, 11, 12, 16, 31, 32][rng.below(8)]
+  shift = rng.between(1, [2, word_bits - 1][rng.below(2)])
+  (fill, rest) = (rng.below(1 << shift), word_bits - shift)
+  (is_left, step) = (rng.chance(0.5), rng.between(1, 7))
+  var markers = List.filled_by(step, _ => rng.below(1 << word_bits))
+  for i in 0..rng.between(3, 7) {
+    marker = markers[i]
+    markers.push(
+      if is_left {
+        ((marker % (1 << rest)) << shift) | fill
+      } else {
+        (fill << rest) | (marker >> shift)
+      }
+    )
+  }
+
+  if rng.chance(0.3) {
+    markers[rng.below(markers.size)] ^= 1 << rng.below(word_bits)
+  }
+
+  if rng.chance(0.5) { markers.reverse() }
+  first = rng.below(markers.size)
+  Rhythm {
+    word_bits,
+    subframe_words: rng.between(2, 3),
+    bits_per_second: 1,
+    markers: markers[first..] + markers[..first],
+  }
+}
+
+// Returns a flawless stream whose steady data does all that it can to spell this marker at
+// `offset`.
+fn steady_stream(rhythm: Rhythm, subframes: Int, marker: Int, offset: Int) -> List<Bool> {
+  (size, width) = (rhythm.word_bits * rhythm.subframe_words, rhythm.word_bits)
+  var bits = stream(rhythm, subframes, (_, _) => 0)
+  for i, bit in bits_of(marker, width) {
+    place = (offset + i) % size
+    if place < width { continue }
+    for at in place..bits.size by size { bits[at] = bit }
+  }
+
+  bits
+}
+
+// Tries every offset and every first marker, with the length of a second rhythm from README.md.
+fn can_hold_second_rhythm(rhythm: Rhythm) -> Bool {
+  (size, width, markers) =
+    (rhythm.word_bits * rhythm.subframe_words, rhythm.word_bits, rhythm.markers)
+  length = max(6, 64.ceil_div(width)) - 2
+  wanted = markers.map(marker => bits_of(marker, width))
+  for phase, marker in markers {
+    for offset in 1..size {
+      bits = steady_stream(rhythm, markers.size + length, marker, offset)
+      for first in offset..markers.size * size by size {
+        var count = 0
+        while count < length
+            and bits[first + count * size..][..width] == wanted[(phase + count) % markers.size] {
+          count += 1
+        }
+
+        if count == length { return true }
+      }
+    }
+  }
+
+  false
+}
+
+const out_of_step = "4: these markers can be read out of step, so steady data could stop a lock"
+
+test "markers are refused just when steady data could hold a second rhythm, and otherwise lock" (
+  seed: u32,
+) {
+  var rng = random.new(seed)
+  for _ in 0..10 {
+    drawn = random_shifted_markers(edit rng)
+    (width, markers) = (drawn.word_bits, drawn.markers)
+    mistake = mistake_in(
+      "word_bits {width}\nsubframe_words {drawn.subframe_words}\nbits_per_second 1\n"
+        + "markers {markers.map(marker => "{marker}").join(" ")}"
+    )
+
+    if Set.of(markers).size < markers.size
+        or markers.any(marker => rhythm.hides_small_slips(marker, width)) {
+      expect mistake.ends_with("its own marker") or mistake.ends_with("hide a small slip")
+    } else if can_hold_second_rhythm(drawn) {
+      expect mistake == out_of_step
+    } else {
+      expect mistake == "none"
+      size = drawn.subframe_bits()
+      bits = steady_stream(drawn, 24, markers[rng.below(markers.size)], rng.below(size))
+      var tracker = Tracker(drawn)
+      _ = tracker.receive(window_of(bits))
+      expect tracker.mode is :locked and tracker.skipped == size
+    }
   }
 }
 

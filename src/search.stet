@@ -111,6 +111,31 @@ pub spec fn is_challenged(rhythm: Rhythm, window: Window, at: Int) -> Bool {
   }
 }
 
+// There are `count` markers from `at`, and the data bits between each two of them are the same.
+spec fn is_steady(rhythm: Rhythm, window: Window, at: Int, phase: Int, count: Int) -> Bool {
+  spec size = rhythm.subframe_bits()
+  in_rhythm(rhythm, window, at, phase, count) and every i in 0..count - 1 {
+    every bit in at + rhythm.word_bits..at + size {
+      window.number_at(bit + i * size, 1) == window.number_at(bit, 1)
+    }
+  }
+}
+
+// Wherever the data is steady for as far as a lock's rivals could reach, the lock is there.
+pub spec fn locks_on_steady_data(rhythm: Rhythm) -> Bool {
+  opaque
+  spec margin = rhythm.markers_to_rival() - 1
+  every window: Window {
+    every first: Size {
+      every phase: Phase {
+        if is_steady(rhythm, window, first, phase, rhythm.markers_to_lock() + 2 * margin) {
+          is_lock(rhythm, window, first + margin * rhythm.subframe_bits())
+        }
+      }
+    }
+  }
+}
+
 // A window from `start` holds the first marker of any rival of a lock at `at`.
 pub spec fn looks_back_enough(rhythm: Rhythm, start: Int, at: Int) -> Bool {
   start <= max(at - (rhythm.markers_to_rival() - 1) * rhythm.subframe_bits(), 0)
