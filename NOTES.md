@@ -1,7 +1,7 @@
 # Notes
 
 ## Open questions about the spec
-- **Should markers that are shifted copies of each other be refused?** With five or more, such as 1 2 4 8 16, four in a row can be read one bit out of step. That's a second rhythm, so steady data can keep such a layout from ever locking. It's accepted, since it does lock on other data. Steady data can't do this to a layout of up to four markers.
+None.
 
 ## Rules that must always hold
 1. A marker pattern that appears by chance in the data never gives me a lock.
@@ -11,6 +11,7 @@
 5. What I read depends only on the bits, and not on how the network cut them up or when I asked.
 6. Bits that the server has confirmed survive a crash, and none is recorded twice.
 7. Every layout and recording that I saved gives the same replies as before, even if such a layout would now be refused.
+8. If a new layout is accepted, a long enough flawless stream of it with steady data locks.
 
 Rules 1, 2 and 4 hold within the limits that README.md states for a layout that has only markers.
 
@@ -23,7 +24,8 @@ Rules 1, 2 and 4 hold within the limits that README.md states for a layout that 
 - A lock or a subframe that's still waiting on a possible second rhythm when its recording is closed is skipped.
 - Times come from the layout's bit rate, and never from when the bits arrived. Slips before the first lock, and after the last run, count as time.
 - A measurement's samples all have the same width and share no bit, and their pieces lie less than a frame on. Two measurements may share bits.
-- Only a new layout is refused for having `signed`, `scale` or `offset` as a unit. In one that was saved before, `measure pitch signed` is unsigned, with the unit `signed`. A different text under a name that's taken isn't a new layout, so it gets `ERR exists` in place of this refusal.
+- Markers that can be read out of step are reported after any other mistake on their line, and before any on a later line.
+- Only a new layout is refused for such markers, or for having `signed`, `scale` or `offset` as a unit. One that's already saved can still be repeated, opened, fed and read, and its `measure pitch signed` is unsigned, with the unit `signed`. A different text under a name that's taken isn't a new layout, so it gets `ERR exists` in place of these two refusals.
 - Values with the same time are listed in the layout's order. While a value waits for a piece, later ones are held back, so a reader who polls only ever sees values added at the end.
 - A listing describes the recording as it was when the request arrived.
 - A layout can't be replaced. Repeating a `LAYOUT`, `OPEN` or `CLOSE` exactly is harmless.

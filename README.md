@@ -50,6 +50,8 @@ demo/climb.layout is a whole one. The first four lines come in this order, and `
 
 A measurement needs a name and a unit. `signed` (two's complement), `scale` and `offset` are optional, and those three words are never units. A value is exactly `count × scale + offset`. Each `sample` line gives one value in each listed subframe, or in all for `*`, so more lines or subframes make a higher rate. Its pieces are listed most significant first, and add up to at most 32 bits. `8[3:0]` is the lowest four bits of word 8, `5[0]` is one bit, and `+1:4` is all of word 4 in the next subframe.
 
+**Don't use markers that are shifted copies of each other.** Read one bit late, the 16-bit markers `1 2 4 8` are `2 4 8 16`. So with `markers 1 2 4 8 16`, data of all zeros holds a second rhythm, and never locks. A new layout is refused with `these markers can be read out of step` just when *steady* data, which is any that's the same in every subframe, could make a second rhythm. That takes four markers in a row (five with 10-bit words, and six with 8 or 9) that turn into another such row when each is shifted the same way, with the same bits shifted in. A row may run from the last marker on to the first. To avoid it, use at most four markers, or number them in order, such as 1 to 64 in 16-bit words. Changing their order, as in `1 2 4 16 8`, can also do.
+
 ## How it decides
 - **A lock** takes markers in the layout's order, exactly one subframe apart: at least six, and at least 64 bits of them.
 - **A second rhythm** takes two markers fewer, and may begin before the lock's or end after them. If it has a marker between the lock's, the lock is refused, since one of the two must be data. There's then no lock for 16 subframes, in case it's the real markers that stop. If a second rhythm seems to be beginning, the bits stay pending until that's known.

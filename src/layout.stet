@@ -49,6 +49,10 @@ pub fn parse(text: Str, origin: Origin = :new) -> Layout fails Mistake {
   if not 2 <= markers.size <= rhythm.max_markers { fail fourth.mistake("give 2 to 64 markers") }
 
   frame = Rhythm { word_bits, subframe_words, bits_per_second, markers }
+  if origin is :new and frame.can_be_read_out_of_step() {
+    fail fourth.mistake("these markers can be read out of step, so steady data could stop a lock")
+  }
+
   Layout { rhythm: frame, measurements: parse_measurements(frame, lines[4..], origin) }
 }
 

@@ -143,6 +143,18 @@ test "markers are refused just when steady data could hold a second rhythm, and 
   }
 }
 
+test "the other mistakes on a markers line come first, and those on later lines don't" {
+  many = List.filled_by(60, i => "{0x8000 + 2 * i}").join(" ")
+  for (rest, mistake) in [
+    (" 16", "4: each subframe needs its own marker"),
+    (" 0xaaaa", "4: marker 0xaaaa repeats itself, so it could hide a small slip"),
+    (" {many}", "4: give 2 to 64 markers"),
+    ("\nmeasure a", out_of_step),
+  ] {
+    expect mistake_in("{header.replace("12", "16")}markers 1 2 4 8 16{rest}") == mistake
+  }
+}
+
 const frame = "{header}markers 0x247 0x5b8 0xa47 0xdb8\n"
 
 fn measurement_in(text: Str) -> Measurement { parse("{frame}{text}").measurements.values()[0] }

@@ -56,6 +56,58 @@ pub fn hides_small_slips(marker: Int, word_bits: WordBits) -> Bool {
   false
 }
 
+// Returns whether a flawless stream could hold a second rhythm, though every subframe has the same
+// data. Steady data can't spell different markers by itself, so each word of that rhythm is part of
+// a real marker, with the same data bits after it or before it.
+pub fn Rhythm.can_be_read_out_of_step(self) -> Bool {
+  for shift in 1..@word_bits {
+    for real in 0..@markers.size {
+      for seen in 0..@markers.size {
+        if @can_be_read_late(shift, real, seen) or @can_be_read_early(shift, real, seen) {
+          return true
+        }
+      }
+    }
+  }
+
+  false
+}
+
+// Whether the markers from phase `real` on, read `shift` bits late, could be those from `seen` on.
+pub fn Rhythm.can_be_read_late(self, shift: Int, real: Int, seen: Int) -> Bool {
+  require 0 < shift < @word_bits
+
+  kept = @word_bits - shift
+  for i in 0..@markers_to_rival() {
+    if @head(seen + i, kept) != @tail(real + i, kept) { return false }
+    if @tail(seen + i, shift) != @tail(seen, shift) { return false }
+  }
+
+  true
+}
+
+pub fn Rhythm.can_be_read_early(self, shift: Int, real: Int, seen: Int) -> Bool {
+  require 0 < shift < @word_bits
+
+  kept = @word_bits - shift
+  for i in 0..@markers_to_rival() {
+    if @tail(seen + i, kept) != @head(real + i, kept) { return false }
+    if @head(seen + i, shift) != @head(seen, shift) { return false }
+  }
+
+  true
+}
+
+// The first `bits` bits of the marker at a phase, which may count on into later frames.
+pub fn Rhythm.head(self, phase: Int, bits: Int) -> Int {
+  @markers[phase.floor_mod(@markers.size)] >> (@word_bits - bits)
+}
+
+// Its last `bits` bits.
+pub fn Rhythm.tail(self, phase: Int, bits: Int) -> Int {
+  @markers[phase.floor_mod(@markers.size)] % (1 << bits)
+}
+
 test hides_small_slips {
   0x00, 8   => true
   0xaa, 8   => true

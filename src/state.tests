@@ -82,6 +82,11 @@ const old_layouts: List<OldLayout> = [
     text: "{layout_text}\nmeasure pitch signed scale 0.5\nsample 1 from 2\n",
     refusal: "ERR layout line 5: expected a name and a unit",
   },
+  OldLayout {
+    name: "onehot",
+    text: "word_bits 16\nsubframe_words 8\nbits_per_second 96\nmarkers 1 2 4 8 16\n",
+    refusal: "ERR layout line 4: these markers can be read out of step, so steady data could stop a lock",
+  },
 ]
 
 // Saves those layouts unchecked, with a recording of the first.
