@@ -75,6 +75,7 @@ The proofs go from the bytes that the tracker is given to the runs, values and g
 - A word is read from the right bits of the bytes.
 - A run begins only at a lock, as described above. Data of any kind gets no lock beside the bench's own markers if they're unbroken, or if just one of them is damaged. Nor does it at a slip, if the real markers resume within a lock's length, and those on each side are enough for a second rhythm. Other damage, and slips in a recording's first subframes, are only tested.
 - The search passes over no lock that the rules above allow. Once enough bits have come, real markers make a lock, unless four markers in a row can also be read out of step with them, from the data or from the markers' own shifted bits.
+- In a new layout that's accepted, steady data never stops a lock: any 12 flawless subframes in a row that have the same data (up to 18, with words of 10 bits or fewer) hold one. That no other markers are refused is only tested.
 - A lock is kept for as long as its markers are in place and no second rhythm as long as a lock appears.
 - Whether the search finds a lock or a second rhythm at a position doesn't depend on how the bytes were cut up. That whole replies don't is only tested.
 

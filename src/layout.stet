@@ -53,6 +53,10 @@ pub fn parse(text: Str, origin: Origin = :new) -> Layout fails Mistake {
     fail fourth.mistake("these markers can be read out of step, so steady data could stop a lock")
   }
 
+  prove if origin is :new { search.locks_on_steady_data(frame) } by {
+    search.steady_data_locks(frame)
+  }
+
   Layout { rhythm: frame, measurements: parse_measurements(frame, lines[4..], origin) }
 }
 

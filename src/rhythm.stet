@@ -19,6 +19,12 @@ pub data Rhythm {
 
 pub Rhythm is Bytes
 
+pub spec fn Rhythm.has_distinct_markers(self) -> Bool {
+  every later in 0..@markers.size {
+    every earlier in 0..later { @markers[earlier] != @markers[later] }
+  }
+}
+
 pub fn Rhythm.subframe_bits(self) -> Int { @word_bits * @subframe_words }
 
 // How many markers in a row confirm a lock. They hold 64 bits between them, so noise won't do it.

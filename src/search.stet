@@ -1,9 +1,9 @@
 // Decides whether the rhythm begins at a position. A subframe's *phase* is its place in the frame,
 // counted from 0.
 import ./rhythm { Rhythm }
-import ./window { Window, parts_read_the_same }
+import ./window { Window, numbers_split, parts_read_the_same }
 
-part proofs/search
+part proofs/search, proofs/steady
 
 pub type Phase = Int where 0 <= it < rhythm.max_markers
 

@@ -37,6 +37,24 @@ pub proof fn parts_read_the_same(part: Window, whole: Window, at: Int, width: In
   if width > 0 { parts_read_the_same(part, whole, at, width - 1) }
 }
 
+pub proof fn numbers_split(window: Window, at: Int, high: Size, low: Size) {
+  require window.holds(at, high + low), high + low <= rhythm.max_word_bits
+  claim window.number_at(at, high + low) >> low == window.number_at(at, high)
+  claim window.number_at(at, high + low) % (1 << low) == window.number_at(at + high, low)
+
+  numbers_join(window, at, high, low)
+}
+
+proof fn numbers_join(window: Window, at: Int, high: Size, low: Size) {
+  require window.holds(at, high + low), high + low <= rhythm.max_word_bits
+  decreases low
+  claim window.number_at(at, high + low)
+    == window.number_at(at, high) * (1 << low) + window.number_at(at + high, low)
+  claim 0 <= window.number_at(at + high, low) < 1 << low
+
+  if low > 0 { numbers_join(window, at, high, low - 1) }
+}
+
 // Returns the number in the `width` bits from `at`, or none if they aren't all here.
 pub fn Window.get(self, at: Int, width: Width) -> Int? {
   claim (result is not none) == @holds(at, width)
