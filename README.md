@@ -77,6 +77,7 @@ The proofs go from the bytes that the tracker is given to the runs, values and g
 - The search passes over no lock that the rules above allow. Once enough bits have come, real markers make a lock, unless four markers in a row can also be read out of step with them, from the data or from the markers' own shifted bits.
 - In a new layout that's accepted, steady data never stops a lock: any 12 flawless subframes in a row that have the same data (up to 18, with words of 10 bits or fewer) hold one. That no other markers are refused is only tested.
 - A lock is kept for as long as its markers are in place and no second rhythm as long as a lock appears.
+- A search leaves a lock's bits pending only while the verdict on that lock is undecided, so not once any second rhythm is complete. Each call of the tracker takes as given what the last one left, which is proved to be enough if both were given bytes of the same recording.
 - Whether the search finds a lock or a second rhythm at a position doesn't depend on how the bytes were cut up. That whole replies don't is only tested.
 
 **Values**

@@ -247,6 +247,21 @@ test "the map says when data that imitates the markers is what prevents a lock" 
   })
 }
 
+test "a lock stops waiting with the byte that completes one second rhythm, though another may come" {
+  bytes = pack(stream(rig, 10, (subframe, word) => match (subframe, word) {
+    (3..=6, 2) | (4..=7, 4) => rig.markers[subframe % 4]
+    else => 0
+  }))
+
+  with_flight(() => {
+    expect feed("bench", 0, []) == ""
+    for byte in bytes[..74] { expect pour("bench", [byte]) == "" }
+    expect send("reader", "STATUS flight").ends_with(" framed=0 skipped=0 pending=592")
+    expect pour("bench", [bytes[74]]) == ""
+    expect send("reader", "STATUS flight").ends_with(" framed=0 skipped=109 pending=491")
+  })
+}
+
 test "a damaged marker or a slip doesn't hand the lock to data that imitates the markers" {
   var bits = stream(rig, 40, (subframe, word) => match word {
     2 => subframe

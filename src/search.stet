@@ -102,6 +102,20 @@ pub spec fn may_wait(rhythm: Rhythm, window: Window, at: Int) -> Bool {
     and any other in at + 1..at + rhythm.subframe_bits() { may_get_rival(rhythm, window, other) }
 }
 
+// Any rival of a lock at `at` has a marker that ends after `end`.
+pub spec fn has_no_rival_by(rhythm: Rhythm, window: Window, at: Int, end: Int) -> Bool {
+  opaque
+  spec size = rhythm.subframe_bits()
+  spec length = rhythm.markers_to_rival()
+  every other in at + 1..at + size {
+    every turn in 1 - length..rhythm.markers_to_lock() - 1 {
+      if has_rhythm(rhythm, window, other + turn * size, length) {
+        other + (turn + length - 1) * size + rhythm.word_bits > end
+      }
+    }
+  }
+}
+
 // A *challenger* is a second rhythm that's as long as a lock, as far as the window goes. This one
 // begins inside the subframe at `at`.
 pub spec fn is_challenged(rhythm: Rhythm, window: Window, at: Int) -> Bool {
@@ -267,6 +281,9 @@ pub fn is_still_undecided(
   old_end: Int,
 ) -> Bool {
   claim if result { may_wait(rhythm, window, at) }
+  claim if result and has_no_rival_by(rhythm, window, at, old_end) {
+    judge(rhythm, window, at) is :undecided(_)
+  }
 
   size = rhythm.subframe_bits()
   if not at < awaited < at + size
@@ -277,10 +294,13 @@ pub fn is_still_undecided(
 
   // Only a word that has just arrived can have completed a rival.
   for word_end in old_end + 1..=window.end() {
+    invariant completes_no_rival(rhythm, window, at, old_end, word_end - 1)
+
     offset = (word_end - rhythm.word_bits - at).floor_mod(size)
     if offset > 0 and find_rival(rhythm, window, at + offset) is :present { return false }
   }
 
+  proof old_rivals_and_new(rhythm, window, at, old_end)
   true
 }
 

@@ -35,6 +35,7 @@ pub Tracker is Bytes
 
 pub fn Tracker.new(rhythm: Rhythm) -> Tracker {
   claim result.mode is :searching and result.received_bytes == 0 and result.doubt_end == 0
+  claim every window: Window { result.was_right_to_wait(window) }
 
   Tracker { rhythm }
 }
@@ -120,10 +121,42 @@ spec fn is_waiting(rhythm: Rhythm, window: Window, run: Run) -> Bool {
 }
 
 // Bits don't stay pending for longer than it takes to confirm a lock, and to rule out its rivals.
-spec fn Tracker.is_up_to_date(self, window: Window) -> Bool {
+spec fn Tracker.waits_briefly(self, window: Window) -> Bool {
   @pending < @rhythm.bits_to_lock()
     or (@pending < @rhythm.bits_to_decide()
       and (@mode is :locked or search.may_wait(@rhythm, window, @settled())))
+}
+
+// A search leaves a lock's bits pending, or awaits a rival, only while the verdict is undecided.
+spec fn Tracker.is_up_to_date(self, window: Window) -> Bool {
+  if @mode is :searching and (@pending >= @rhythm.bits_to_lock() or @awaited is not none) {
+    search.judge(@rhythm, window, @settled()) is :undecided(_)
+  }
+}
+
+// What a call takes as given: if the last one left a lock waiting, no rival was complete by then.
+spec fn Tracker.was_right_to_wait(self, window: Window) -> Bool {
+  if @mode is :searching and @awaited is not none {
+    search.has_no_rival_by(@rhythm, window, @settled(), 8 * @received_bytes)
+  }
+}
+
+// Each call leaves what the next takes as given, if their windows are parts of one recording.
+pub proof fn leaves_what_the_next_call_needs(
+  tracker: Tracker,
+  last: Window,
+  next: Window,
+  whole: Window,
+) {
+  require last.is_part_of(whole), next.is_part_of(whole)
+  require last.first_byte <= tracker.first_needed_byte(), last.end() == 8 * tracker.received_bytes
+  require tracker.is_up_to_date(last)
+
+  claim tracker.was_right_to_wait(next)
+
+  if tracker.mode is :searching and tracker.awaited is not none {
+    search.undecided_has_no_rival_yet(tracker.rhythm, last, next, whole, tracker.settled())
+  }
 }
 
 // Takes in the bits at the end of `window`, and returns the runs that began or grew.
@@ -144,7 +177,8 @@ pub fn Tracker.receive(edit self, window: Window) -> List<Run> {
     }
   }
 
-  claim @is_up_to_date(window)
+  claim @waits_briefly(window) and window.first_byte <= @first_needed_byte()
+  claim if (old self).was_right_to_wait(window) { @is_up_to_date(window) }
 
   // The runs are in order, and their new bits are those that are counted as framed.
   claim @last_run == if result.is_empty() { old @last_run } else { result.last() }
@@ -248,11 +282,13 @@ fn Tracker.is_still_waiting(self, window: Window, old_end: Int) -> Bool {
 // Frames one more subframe if it can, and returns the run that now ends with it.
 fn Tracker.frame_next(edit self, window: Window) -> Run? {
   require @mode is not :closed, window.end() == 8 * @received_bytes
+  proved require @awaited is none
   spec size = (old @rhythm).subframe_bits()
 
   claim @framed == old @framed + if result is none { 0 } else { size }
   claim @skipped >= old @skipped and @mode is not :closed
-  claim if result is none { @is_up_to_date(window) }
+  claim if result is none { @waits_briefly(window) and @is_up_to_date(window) }
+  claim if result is not none { @awaited is none }
 
   // **Only trusted subframes are framed.**
   claim if result is some(run) {
@@ -309,13 +345,15 @@ fn Tracker.frame_next(edit self, window: Window) -> Run? {
 // Skips bits up to the next lock, and returns its phase.
 fn Tracker.find_lock(edit self, window: Window) -> Phase? {
   require @mode is :searching, window.end() == 8 * @received_bytes
+  proved require @awaited is none
   claim @skipped >= old @skipped
   claim if result is some(phase) {
     (old self).may_lock(window, @settled())
       and @pending >= @rhythm.bits_to_lock()
       and in_rhythm(@rhythm, window, @settled(), phase, @rhythm.markers_to_lock())
+      and @awaited is none
   } else {
-    @is_up_to_date(window)
+    @waits_briefly(window) and @is_up_to_date(window)
   }
 
   claim every at in old @settled()..@settled() { not (old self).may_lock(window, at) }

@@ -123,6 +123,72 @@ pub proof fn later_bytes_change_no_verdict(rhythm: Rhythm, part: Window, whole: 
   }
 }
 
+// While a verdict is undecided, any rival that a later window shows has a marker in the new bits.
+pub proof fn undecided_has_no_rival_yet(
+  rhythm: Rhythm,
+  earlier: Window,
+  later: Window,
+  whole: Window,
+  at: Size,
+) {
+  spec size = rhythm.subframe_bits()
+  spec length = rhythm.markers_to_rival()
+
+  require earlier.is_part_of(whole), later.is_part_of(whole)
+  require looks_back_enough(rhythm, earlier.start(), at)
+  require may_wait(rhythm, earlier, at), not is_ambiguous(rhythm, earlier, at)
+
+  claim has_no_rival_by(rhythm, later, at, earlier.end())
+
+  prove every other in at + 1..at + size {
+    every turn in 1 - length..rhythm.markers_to_lock() - 1 {
+      if has_rhythm(rhythm, later, other + turn * size, length) {
+        other + (turn + length - 1) * size + rhythm.word_bits > earlier.end()
+      }
+    }
+  } by {
+    spec first = other + turn * size
+    if has_rhythm(rhythm, later, first, length)
+        and not is_still_due(rhythm, earlier, first + (length - 1) * size) {
+      same_rhythm(rhythm, later, whole, first, length)
+      same_rhythm(rhythm, earlier, whole, first, length)
+      prove has_rival(rhythm, earlier, other)
+    }
+  }
+}
+
+// No word that ends after `from`, up to `to`, is in step with a rival of a lock at `at`.
+spec fn completes_no_rival(rhythm: Rhythm, window: Window, at: Int, from: Int, to: Int) -> Bool {
+  every word_end in from + 1..=to {
+    spec offset = (word_end - rhythm.word_bits - at).floor_mod(rhythm.subframe_bits())
+    offset == 0 or not has_rival(rhythm, window, at + offset)
+  }
+}
+
+proof fn old_rivals_and_new(rhythm: Rhythm, window: Window, at: Int, old_end: Int) {
+  spec size = rhythm.subframe_bits()
+  spec length = rhythm.markers_to_rival()
+
+  require completes_no_rival(rhythm, window, at, old_end, window.end())
+
+  claim if has_no_rival_by(rhythm, window, at, old_end) { not is_ambiguous(rhythm, window, at) }
+
+  if has_no_rival_by(rhythm, window, at, old_end) {
+    prove every other in at + 1..at + size {
+      every turn in 1 - length..rhythm.markers_to_lock() - 1 {
+        not has_rhythm(rhythm, window, other + turn * size, length)
+      }
+    } by {
+      if has_rhythm(rhythm, window, other + turn * size, length) {
+        spec word_end = other + (turn + length - 1) * size + rhythm.word_bits
+        prove old_end < word_end <= window.end()
+        prove (word_end - rhythm.word_bits - at).floor_mod(size) == other - at
+        prove has_rival(rhythm, window, other)
+      }
+    }
+  }
+}
+
 // A lock's first framed subframe needs no search for a challenger, since one would be a rival.
 pub proof fn lock_is_unchallenged(rhythm: Rhythm, window: Window, at: Int) {
   spec size = rhythm.subframe_bits()
