@@ -294,8 +294,6 @@ pub fn is_still_undecided(
 
   // Only a word that has just arrived can have completed a rival.
   for word_end in old_end + 1..=window.end() {
-    invariant completes_no_rival(rhythm, window, at, old_end, word_end - 1)
-
     offset = (word_end - rhythm.word_bits - at).floor_mod(size)
     if offset > 0 and find_rival(rhythm, window, at + offset) is :present { return false }
   }

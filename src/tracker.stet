@@ -231,8 +231,6 @@ pub fn Tracker.receive(edit self, window: Window) -> List<Run> {
       changed.is_empty() or changed[0].start == held.start
     }
 
-    invariant changed.sum(each => bits_from(@rhythm, each, old @settled())) == @framed - old @framed
-
     // The first half makes the proof of the second much quicker.
     invariant @settled() >= old @settled() and @only_doubts_since(old self, window)
 

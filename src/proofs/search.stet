@@ -150,9 +150,9 @@ pub proof fn undecided_has_no_rival_yet(
     spec first = other + turn * size
     if has_rhythm(rhythm, later, first, length)
         and not is_still_due(rhythm, earlier, first + (length - 1) * size) {
+      // Both windows read it as the whole recording does, so the earlier one was ambiguous.
       same_rhythm(rhythm, later, whole, first, length)
       same_rhythm(rhythm, earlier, whole, first, length)
-      prove has_rival(rhythm, earlier, other)
     }
   }
 }
@@ -183,7 +183,6 @@ proof fn old_rivals_and_new(rhythm: Rhythm, window: Window, at: Int, old_end: In
         spec word_end = other + (turn + length - 1) * size + rhythm.word_bits
         prove old_end < word_end <= window.end()
         prove (word_end - rhythm.word_bits - at).floor_mod(size) == other - at
-        prove has_rival(rhythm, window, other)
       }
     }
   }

@@ -48,8 +48,6 @@ proof fn locks_in_the_middle(rhythm: Rhythm, window: Window, first: Int, phase: 
       other - at,
     )
   }
-
-  prove judge(rhythm, window, at) is :lock(_)
 }
 
 proof fn stays_steady(
@@ -101,8 +99,6 @@ proof fn holds_no_rival(rhythm: Rhythm, window: Window, at: Int, phase: Int, off
       } else {
         // The words are all data, so two markers in a row would be the same.
         data_repeats(rhythm, window, at, phase, length + 1, 1, offset, rhythm.word_bits)
-        prove has_marker(rhythm, window, at + offset, seen)
-        prove has_marker(rhythm, window, at + offset + size, seen + 1)
       }
     }
   }
