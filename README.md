@@ -75,7 +75,7 @@ The proofs go from the bytes that the tracker is given to the runs, values and g
 - A word is read from the right bits of the bytes.
 - A run begins only at a lock, as described above. Data of any kind gets no lock beside the bench's own markers if they're unbroken, or if just one of them is damaged. Nor does it at a slip, if the real markers resume within a lock's length, and those on each side are enough for a second rhythm. Other damage, and slips in a recording's first subframes, are only tested.
 - The search passes over no lock that the rules above allow. Once enough bits have come, real markers make a lock, unless four markers in a row can also be read out of step with them, from the data or from the markers' own shifted bits.
-- In a new layout that's accepted, steady data never stops a lock: any 12 flawless subframes in a row that have the same data (up to 18, with words of 10 bits or fewer) hold one. That no other markers are refused is only tested.
+- If a layout passes the checks for a new one, any 12 flawless subframes in a row that have the same data hold a lock (up to 18, with words of 10 bits or fewer). A search takes it, unless a second rhythm came in the 16 subframes before.
 - A lock is kept for as long as its markers are in place and no second rhythm as long as a lock appears.
 - A search leaves a lock's bits pending only while the verdict on that lock is undecided, so not once any second rhythm is complete. Each call of the tracker takes as given what the last one left, which is proved to be enough if both were given bytes of the same recording.
 - Whether the search finds a lock or a second rhythm at a position doesn't depend on how the bytes were cut up. That whole replies don't is only tested.
@@ -97,6 +97,7 @@ The proofs go from the bytes that the tracker is given to the runs, values and g
 
 ## What's only tested
 - Parsing layouts and requests, and printing numbers.
+- That markers are refused as out of step only if steady data could make a second rhythm, and which layouts count as new.
 - Which values a `READ` lists: its names and range of time, what's held back, the order of ties, and that none comes twice.
 - The map's times and causes.
 - Saving and fetching bits and runs, and surviving crashes.
