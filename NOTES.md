@@ -12,23 +12,27 @@ None.
 6. Bits that the server has confirmed survive a crash, and none is recorded twice.
 7. Every layout and recording that I saved gives the same replies as before, even if such a layout would now be refused.
 8. If a new layout is accepted, a long enough flawless stream of it with steady data locks.
+9. With an undamaged counter, a dropout of less than half its cycle, even of whole frames, never shifts a time against earlier ones, and no value spans it or comes from the wrong frame.
+10. One damaged counter, with no other damage, never shifts a time or gives a value from the wrong frame.
 
-Rules 1, 2 and 4 hold within the limits that README.md states for a layout that has only markers.
+Rules 1 to 8 hold with a counter too. Rules 1, 2, 4 and 9 hold within the limits that README.md states.
 
 ## Other rules
 - A layout is refused if a marker repeats itself within half a word, as 0xaaa does, since it could hide a small slip. Markers must all differ.
-- A flipped bit in a marker breaks the lock as a slip does, and is mapped as `slip=0`. A flipped bit in the data can't be seen.
+- A flipped bit in a marker breaks the lock as a slip does, and is mapped as `slip=0`. A flipped bit in the data can't be seen, unless it's in a counter.
 - While data imitates the whole cycle of markers, no new lock is made, however long that lasts, and even across a slip or 16 damaged markers in a row.
 - A held lock is given up when data imitates the markers, so nothing is read until 16 subframes after the imitation ends. Otherwise one slip could move the lock onto the imitation unseen.
 - Data that imitates only part of the cycle stops a lock too, if it has as many markers in a row as README.md gives for a second rhythm.
 - A lock or a subframe that's still waiting on a possible second rhythm when its recording is closed is skipped.
-- Times come from the layout's bit rate, and never from when the bits arrived. Slips before the first lock, and after the last run, count as time.
-- A measurement's samples all have the same width and share no bit, and their pieces lie less than a frame on. Two measurements may share bits.
+- Times come from the layout's bit rate, and never from when the bits arrived. Slips before the first framed subframe, and after the last run, count as time.
+- A counter is only read once the markers have put its subframe in a run. So one whose subframe is still waiting for markers vouches for nothing, and is never `miscounted`, even at `CLOSE`.
+- With a counter, a gap is `ambiguous` if two rhythms fitted anywhere in it, even before a run of markers that no counters vouched for.
+- A measurement's samples all have the same width, and an ordinary one's pieces lie less than a frame on. They may use the same word in different frames, but never the same sent bit. A measurement may share bits with another, or with the counter.
 - Markers that can be read out of step are reported after any other mistake on their line, and before any on a later line.
 - Only a new layout is refused for such markers, or for having `signed`, `scale` or `offset` as a unit. One that's already saved can still be repeated, opened, fed and read, and its `measure pitch signed` is unsigned, with the unit `signed`. A different text under a name that's taken isn't a new layout, so it gets `ERR exists` in place of these two refusals.
-- Values with the same time are listed in the layout's order. While a value waits for a piece, later ones are held back, so a reader who polls only ever sees values added at the end.
+- Values with the same time are listed in the layout's order. While a value waits for a piece, later ones are held back, so a reader who polls only ever sees values added at the end. A miscount ends that wait, as a slip does.
 - A listing describes the recording as it was when the request arrived.
 - A layout can't be replaced. Repeating a `LAYOUT`, `OPEN` or `CLOSE` exactly is harmless.
 - A recording stays open when its bench disconnects. If two benches feed it at once, the one that falls behind gets `ERR offset`.
 - The connection is closed after any `FEED`, after a line that isn't a command, and after five minutes of silence. It's also closed after `ERR long` (a line over 4,096 bytes or a layout over 1 MiB), `ERR busy` (too many connections), `ERR full` (no room) and `ERR down` (the disk failed, and a write may or may not have been saved).
-- The server holds up to 10,000 layouts of 100,000 pieces a frame, and 100,000 recordings of 1 TiB. A scale is at most 1,000,000,000, and numbers have up to 18 digits on each side of the point.
+- The server holds up to 10,000 layouts of 100,000 pieces a frame, and 100,000 recordings of 1 TiB. Toward the pieces, a slow sample's line counts once for each frame that it lists. A scale is at most 1,000,000,000, and numbers have up to 18 digits on each side of the point.
