@@ -1,5 +1,6 @@
 // Reads the text of a layout. README.md describes the format.
 import ./amounts
+import ./counter { Counter, CounterBits }
 import ./measurements { Measurement, Piece, Sample, Scale }
 import ./rhythm { BitRate, Rhythm, SubframeWords, WordBits }
 import ./search { Phase }
@@ -15,7 +16,7 @@ fn is_name(text: Str) -> Bool {
   1 <= text.size <= 64 and text.bytes.all(c => c is 'a'..='z' | 'A'..='Z' | '0'..='9' | '_' | '-')
 }
 
-pub data Layout { rhythm: Rhythm, measurements: Map<Text, Measurement> }
+pub data Layout { rhythm: Rhythm, counter: Counter?, measurements: Map<Text, Measurement> }
 
 // What's wrong with a layout. Lines count from 1.
 pub data Mistake { line: Int, reason: Text }
@@ -57,7 +58,14 @@ pub fn parse(text: Str, origin: Origin = :new) -> Layout fails Mistake {
     search.steady_data_locks(frame)
   }
 
-  Layout { rhythm: frame, measurements: parse_measurements(frame, lines[4..], origin) }
+  var rest = lines[4..], frame_counter: Counter? = none
+  if rest is [fifth, ..] and fifth.words[0] == "counter" {
+    frame_counter = parse_counter(frame, fifth)
+    rest = rest[1..]
+  }
+
+  measurements = parse_measurements(frame, rest, origin)
+  Layout { rhythm: frame, counter: frame_counter, measurements }
 }
 
 fn split_lines(text: Str) -> List<Line> {
@@ -102,6 +110,27 @@ fn parse_markers(line: Line, word_bits: WordBits) -> List<Int> {
   markers.keys()
 }
 
+// counter SUBFRAME from PIECE...
+fn parse_counter(frame: Rhythm, line: Line) -> Counter {
+  [_, subframe, "from", _, ..] =
+    line.words[..] else fail line.mistake("expected counter SUBFRAME from PIECES")
+  phases = parse_phases(frame, subframe) else []
+  [phase] = phases[..]
+    else fail line.mistake("a counter is in one subframe, from 1 to {frame.markers.size}")
+  if line.words[3..].any(word => word.starts_with("+")) {
+    fail line.mistake("a counter's pieces are all in its own subframe, with no +")
+  }
+
+  pieces = parse_pieces(frame, line, line.words[3..])
+  width = CounterBits.of(pieces.sum(piece => piece.width))
+    else fail line.mistake("a counter has 2 to 16 bits")
+  if reuses_a_bit(frame, [Sample { phase, pieces }]) {
+    fail line.mistake("the counter uses a bit twice")
+  }
+
+  Counter { phase, pieces, width }
+}
+
 // ## Measurements
 
 // Each measurement is a `measure` line, and the `sample` lines after it.
@@ -109,6 +138,10 @@ fn parse_measurements(frame: Rhythm, lines: [Line], origin: Origin) -> Map<Text,
   var found = Map<Text, Measurement>(), at = 0, piece_count = 0
   while at < lines.size {
     heading = lines[at]
+    if heading.words[0] == "counter" {
+      fail heading.mistake("a layout may have one counter, right after markers")
+    }
+
     if heading.words[0] != "measure" { fail heading.mistake("expected measure") }
     at += 1
 
@@ -202,14 +235,7 @@ fn parse_samples(frame: Rhythm, line: Line) -> List<Sample> {
     "the subframes are * or a list such as 1,3, each at most {frame.markers.size}"
   )
 
-  var pieces = List<Piece>()
-  for word in line.words[3..] {
-    pieces.push(
-      parse_piece(frame, word)
-        else fail line.mistake("piece {pieces.size + 1} isn't some bits of a data word")
-    )
-  }
-
+  pieces = parse_pieces(frame, line, line.words[3..])
   if pieces.all(piece => piece.start >= frame.subframe_bits()) {
     fail line.mistake("a sample needs a piece in its own subframe")
   }
@@ -230,6 +256,18 @@ fn parse_phases(frame: Rhythm, text: Str) -> List<Phase>? {
   }
 
   phases
+}
+
+fn parse_pieces(frame: Rhythm, line: Line, words: [Str]) -> List<Piece> {
+  var pieces = List<Piece>()
+  for word in words {
+    pieces.push(
+      parse_piece(frame, word)
+        else fail line.mistake("piece {pieces.size + 1} isn't some bits of a data word")
+    )
+  }
+
+  pieces
 }
 
 // [+LATER:]WORD[[HIGH[:LOW]]], as in 4, 4[0], 4[11:8] or +1:4[11:8]

@@ -246,3 +246,34 @@ test "a piece has to lie in a data word, less than a frame on" {
   expect mistake_in("{frame}measure a m\nsample 1 from 3 {piece}")
     == "6: piece 2 isn't some bits of a data word"
 }
+
+test "a counter has one subframe and some pieces, which measurements may share" {
+  layout = parse("{frame}counter 3 from 7[3:0] 2\nmeasure number frames\nsample 3 from 7")
+  pieces: List<Piece> = [Piece { start: 80, width: 4 }, Piece { start: 12, width: 12 }]
+  expect layout.counter == Counter { phase: 2, pieces, width: 16 }
+  expect parse("{frame}counter 1 from 7[1:0]").counter?.cycle() == 4
+  expect parse(frame).counter is none
+}
+
+test "a mistake in a counter is reported with its line" {
+  for (text, mistake) in [
+    ("counter 1 from 7[0]", "5: a counter has 2 to 16 bits"),
+    ("counter 1 from 6 7", "5: a counter has 2 to 16 bits"),
+    ("counter 1 from 6 7[4:0]", "5: a counter has 2 to 16 bits"),
+    ("counter 5 from 7", "5: a counter is in one subframe, from 1 to 4"),
+    ("counter 1,3 from 7", "5: a counter is in one subframe, from 1 to 4"),
+    ("counter * from 7", "5: a counter is in one subframe, from 1 to 4"),
+    ("counter 1 from +1:7", "5: a counter's pieces are all in its own subframe, with no +"),
+    ("counter 1 from +0:7", "5: a counter's pieces are all in its own subframe, with no +"),
+    ("counter 1 from 7[3:0] 7[0]", "5: the counter uses a bit twice"),
+    ("counter 1 from 1", "5: piece 1 isn't some bits of a data word"),
+    ("counter 1 from", "5: expected counter SUBFRAME from PIECES"),
+    ("counter 1 from 7\ncounter 2 from 7", "6: a layout may have one counter, right after markers"),
+    (
+      "measure a m\nsample 1 from 2\ncounter 1 from 7",
+      "7: a layout may have one counter, right after markers",
+    ),
+  ] {
+    expect mistake_in("{frame}{text}") == mistake
+  }
+}

@@ -1,0 +1,13 @@
+// The part of a layout that says where each frame's number is.
+import ./measurements { Piece }
+import ./search { Phase }
+
+const max_counter_bits = 16
+
+pub type CounterBits = Int where 2 <= it <= max_counter_bits
+
+// It goes up by one each frame and wraps to 0. It numbers its whole frame, whatever its phase is.
+pub data Counter { phase: Phase, pieces: List<Piece>, width: CounterBits }
+
+// How many frames it takes to go once around.
+pub fn Counter.cycle(self) -> Int { 1 << @width }
