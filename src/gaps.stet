@@ -1,8 +1,8 @@
 // The map of the stretches that couldn't be trusted, which is everything outside the runs.
 import ./amounts
+import ./progress { Progress }
 import ./rhythm { Rhythm }
 import ./runs { Run }
-import ./tracker { Tracker }
 
 pub type Cause =
   | start      // No lock had been found yet.
@@ -67,22 +67,22 @@ pub fn Survey.add(edit self, run: Run) -> Gap {
   gap
 }
 
-// Returns the gaps after the last run. The runs have to be those that the tracker counted.
-pub fn Survey.finish(self, tracker: Tracker) -> List<Gap> {
-  require @rhythm == tracker.rhythm, @last_run == tracker.last_run, @framed == tracker.framed
+// Returns the gaps after the last run. The runs have to be those that were counted as framed.
+pub fn Survey.finish(self, progress: Progress) -> List<Gap> {
+  require @rhythm == progress.rhythm, @last_run == progress.last_run, @framed == progress.framed
   spec map = @gaps + result
 
   // **The map is exactly the bits that aren't framed.** Each bit is in one gap or one run.
   claim every bit: Int {
     gaps_with(map, bit) + runs_with(@rhythm, @runs, bit)
-      == if 0 <= bit < 8 * tracker.received_bytes { 1 } else { 0 }
+      == if 0 <= bit < 8 * progress.received_bytes { 1 } else { 0 }
   }
 
   // It agrees with the counts.
-  claim map.sum(gap => if gap.cause is :pending { gap.bits } else { 0 }) == tracker.pending
-  claim map.sum(gap => if gap.cause is :pending { 0 } else { gap.bits }) == tracker.skipped
+  claim map.sum(gap => if gap.cause is :pending { gap.bits } else { 0 }) == progress.pending
+  claim map.sum(gap => if gap.cause is :pending { 0 } else { gap.bits }) == progress.skipped
 
-  after_last_run(tracker)
+  after_last_run(progress)
 }
 
 fn before_run(rhythm: Rhythm, previous: Run?, run: Run) -> Gap {
@@ -93,16 +93,16 @@ fn before_run(rhythm: Rhythm, previous: Run?, run: Run) -> Gap {
 }
 
 // There's no later marker to measure a slip by, so these gaps' times take each bit as a tick.
-fn after_last_run(tracker: Tracker) -> List<Gap> {
-  (start, tick) = end_of(tracker.rhythm, tracker.last_run)
-  bits = tracker.settled() - start
-  cause: Cause = if tracker.last_run is none { :start } else { :end }
-  skipped = Gap { start, bits, tick, ticks: bits, cause, is_ambiguous: tracker.has_seen_ambiguity }
+fn after_last_run(progress: Progress) -> List<Gap> {
+  (start, tick) = end_of(progress.rhythm, progress.last_run)
+  bits = progress.framed + progress.skipped - start
+  cause: Cause = if progress.last_run is none { :start } else { :end }
+  skipped = Gap { start, bits, tick, ticks: bits, cause, is_ambiguous: progress.has_seen_ambiguity }
   pending = Gap {
     start: start + bits,
-    bits: tracker.pending,
+    bits: progress.pending,
     tick: tick + bits,
-    ticks: tracker.pending,
+    ticks: progress.pending,
     cause: :pending,
     is_ambiguous: false,
   }

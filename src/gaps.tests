@@ -1,6 +1,7 @@
 import sim
 import tasks
 import ./bench { rig, stream, window_of }
+import ./tracker { Tracker }
 
 // A recording with a slip in subframe 9, and its two runs.
 fn with_a_slip() -> (Tracker, List<Run>) {
@@ -13,7 +14,7 @@ fn with_a_slip() -> (Tracker, List<Run>) {
 fn map_of(tracker: Tracker, runs: [Run]) -> List<Gap> {
   var survey = Survey(tracker.rhythm), map = List<Gap>()
   for run in runs { map.push(survey.add(run)) }
-  map + survey.finish(tracker)
+  map + survey.finish(Progress.by_markers(tracker))
 }
 
 fn is_refused(tracker: Tracker, runs: [Run]) -> Bool {

@@ -8,31 +8,31 @@ import ./amounts { Amount }
 import ./gaps { Survey }
 import ./layout { Layout, Name }
 import ./measurements { Measurement }
+import ./progress { Progress }
 import ./readout { Plan }
 import ./rejection { Rejection }
 import ./runs { Run }
-import ./state { database, Recording }
-import ./tracker { Tracker }
+import ./state { database }
 
 const runs_per_batch = 256
 const bits_per_batch = 2 << 20
 const values_per_batch = 4_096
 
 pub fn send_gaps(edit connection: Connection, name: Name) {
-  tracker = database.state().recording(name).tracker
-  var survey = Survey(tracker.rhythm), count = 0
+  progress = database.state().recording(name).progress()
+  var survey = Survey(progress.rhythm), count = 0
   loop {
-    batch = read_runs(name, tracker, survey.next_tick())
+    batch = read_runs(name, progress, survey.next_tick())
     if batch.is_empty() { break }
 
     var lines = ""
-    for run in batch { lines.add(survey.add(run).line(tracker.rhythm)) }
+    for run in batch { lines.add(survey.add(run).line(progress.rhythm)) }
     send_batch(edit connection, lines)
     count += batch.size
   }
 
-  last_gaps = survey.finish(tracker)
-  for gap in last_gaps { connection.send(gap.line(tracker.rhythm)) }
+  last_gaps = survey.finish(progress)
+  for gap in last_gaps { connection.send(gap.line(progress.rhythm)) }
   connection.send("OK {count + last_gaps.size}\n")
 }
 
@@ -44,15 +44,16 @@ pub fn send_values(
   from: Amount,
   to: Amount?,
 ) {
-  Recording { layout: layout_name, tracker } = database.state().recording(name)
-  layout = store.read_state(database.state(), state => state.layout(layout_name))
+  recording = database.state().recording(name)
+  progress = recording.progress()
+  layout = store.read_state(database.state(), state => state.layout(recording.layout))
   plan = Plan(layout.rhythm, select(layout, selection))
 
   rate = plan.rhythm.bits_per_second
   from_tick = amounts.first_tick_from(from, rate)
   var to_tick = to.map(time => amounts.first_tick_from(time, rate)) else amounts.max_tick
-  if tracker.mode is :locked
-      and tracker.last_run is some(run)
+  if progress.can_grow
+      and progress.last_run is some(run)
       and plan.first_unfinished_tick(run) is some(tick) {
     to_tick = min(to_tick, tick)
   }
@@ -60,7 +61,7 @@ pub fn send_values(
   var next_tick = store.read_state(database.state(), state => state.run_tick_at(name, from_tick))
   var count = 0
   while next_tick < to_tick {
-    batch = read_runs(name, tracker, next_tick)
+    batch = read_runs(name, progress, next_tick)
     last = batch.last() else break
     for run in batch {
       count += send_run(edit connection, name, plan, run, from_tick, to_tick)
@@ -115,10 +116,10 @@ fn send_run(
   count
 }
 
-fn read_runs(name: Name, tracker: Tracker, from_tick: Int) -> List<Run> {
+fn read_runs(name: Name, progress: Progress, from_tick: Int) -> List<Run> {
   store.read_state(
     database.state(),
-    state => state.runs_from(name, tracker, from_tick, runs_per_batch),
+    state => state.runs_from(name, progress, from_tick, runs_per_batch),
   )
 }
 

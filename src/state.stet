@@ -2,6 +2,7 @@
 import server/saved_state
 import server/store
 import ./layout { Layout, Name }
+import ./progress { Progress }
 import ./rejection { Rejection }
 import ./runs { Run }
 import ./tracker { Tracker }
@@ -62,7 +63,7 @@ pub State is saved_state.Stored {
     saved_subframes = after.runs.total_change(before.runs, run => run.subframes)
     counted_subframes = after.recordings.total_change(
       before.recordings,
-      each => each.tracker.framed / each.tracker.rhythm.subframe_bits(),
+      each => each.progress().framed / each.tracker.rhythm.subframe_bits(),
     )
     tx.guard_rule("the framed bits are those in the runs", saved_subframes == counted_subframes)
   }
@@ -90,6 +91,8 @@ pub fn State.layout(self, name: Name) -> Layout fails Rejection {
 pub fn State.recording(self, name: Name) -> Recording fails Rejection {
   @recordings.get(name) else fail Rejection.missing("recording")
 }
+
+pub fn Recording.progress(self) -> Progress { Progress.by_markers(@tracker) }
 
 // Opening a recording again with the same layout does nothing, so a client may retry.
 pub fn State.open(edit self, name: Name, layout_name: Name) fails Rejection {
@@ -164,9 +167,9 @@ pub fn State.window(self, name: Name, first_byte: ByteCount, end_byte: ByteCount
 }
 
 // Returns up to `limit` of the runs that begin at or after a tick, as they were when the recording
-// had this tracker.
-pub fn State.runs_from(self, name: Name, tracker: Tracker, tick: Int, limit: Int) -> List<Run> {
-  last = tracker.last_run else return []
+// had got this far.
+pub fn State.runs_from(self, name: Name, progress: Progress, tick: Int, limit: Int) -> List<Run> {
+  last = progress.last_run else return []
   var found = @runs.all().from((name, tick)).before((name, last.tick)).limit(limit).values()
   if found.size < limit and last.tick >= tick { found.push(last) }
   found

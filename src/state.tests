@@ -32,15 +32,15 @@ test "a recording's runs are found by their ticks, apart from any other recordin
     state.append(other, 0, List.filled(50, u8(0)) + stretch)
   }
 
-  tracker = state.recording("flight").tracker
-  expect state.runs_from("flight", tracker, 0, 9).map(run => run.tick) == [96, 864]
+  progress = state.recording("flight").progress()
+  expect state.runs_from("flight", progress, 0, 9).map(run => run.tick) == [96, 864]
   expect [95, 96, 863, 864].map(tick => state.run_tick_at("flight", tick)) == [0, 96, 96, 864]
 }
 
 test "a listing gets the runs as they were when it began, though the recording has grown" {
   stretch = pack(stream(rig, 8, (_, _) => 0))
   var state = with_recording(stretch)
-  earlier = state.recording("flight").tracker
+  earlier = state.recording("flight").progress()
   state.append("flight", stretch.size, stretch + [0] + stretch)
   expect state.runs_from("flight", earlier, 0, 9)
     == [Run { start: 96, tick: 96, phase: 1, subframes: 5 }]

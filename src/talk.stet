@@ -122,9 +122,9 @@ fn send_status(edit connection: Connection, name: Name) {
 }
 
 fn status(recording: Recording) -> Text {
-  tracker = recording.tracker
-  "{tracker.mode.name} layout={recording.layout} bytes={tracker.received_bytes} "
-    + "framed={tracker.framed} skipped={tracker.skipped} pending={tracker.pending}"
+  progress = recording.progress()
+  "{recording.tracker.mode.name} layout={recording.layout} bytes={progress.received_bytes} "
+    + "framed={progress.framed} skipped={progress.skipped} pending={progress.pending}"
 }
 
 // The listener calls this whenever a connection ends, unless handle_connection returned normally.

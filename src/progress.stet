@@ -1,0 +1,38 @@
+// What's known of a recording's bits at one moment. Every reply about a recording is made from
+// this.
+import ./rhythm { Rhythm }
+import ./runs { Run }
+import ./tracker { Tracker }
+import ./window { ByteCount }
+
+pub type Progress {
+  pub readonly rhythm: Rhythm,
+  pub readonly received_bytes: ByteCount,
+  pub readonly framed: Size,
+  pub readonly skipped: Size,
+  pub readonly pending: Size,
+  pub readonly last_run: Run?,
+  pub readonly can_grow: Bool,            // whether later bits may add to the last run
+  pub readonly has_seen_ambiguity: Bool,  // since the last run
+}
+  // **Every bit is counted.**
+  claim @framed + @skipped + @pending == 8 * @received_bytes
+  claim if @last_run is some(run) {
+    run.start + run.subframes * @rhythm.subframe_bits() <= @framed + @skipped
+  }
+
+pub fn Progress.by_markers(tracker: Tracker) -> Progress {
+  claim result.framed == tracker.framed and result.skipped == tracker.skipped
+  claim result.pending == tracker.pending and result.last_run == tracker.last_run
+
+  Progress {
+    rhythm: tracker.rhythm,
+    received_bytes: tracker.received_bytes,
+    framed: tracker.framed,
+    skipped: tracker.skipped,
+    pending: tracker.pending,
+    last_run: tracker.last_run,
+    can_grow: tracker.mode is :locked,
+    has_seen_ambiguity: tracker.has_seen_ambiguity,
+  }
+}
