@@ -1,6 +1,7 @@
 // The part of a layout that says where each frame's number is.
 import ./measurements { Piece }
 import ./search { Phase }
+import ./window { Window }
 
 const max_counter_bits = 16
 
@@ -11,3 +12,8 @@ pub data Counter { phase: Phase, pieces: List<Piece>, width: CounterBits }
 
 // How many frames it takes to go once around.
 pub fn Counter.cycle(self) -> Int { 1 << @width }
+
+// Returns the number in the subframe at the position `at`.
+pub fn Counter.read(self, window: Window, at: Size) -> Size {
+  measurements.assemble(window, at, @pieces)
+}

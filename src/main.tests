@@ -494,3 +494,114 @@ fn saved_bytes() -> Int {
   close("asker")
   status.words().get(3)?.trim_prefix("bytes=").to_int() else panic("no count in {status}")
 }
+
+// ## Layouts with a counter
+
+const counted_layout = """
+  word_bits 12
+  subframe_words 8
+  bits_per_second 96
+  markers 0x247 0x5b8 0xa47 0xdb8
+  counter 1 from 7[3:0]
+  measure clock s
+    sample 3 from 2
+  """
+
+// Word 2 holds the second at which its subframe begins, and the counter is in this subframe.
+fn counted_stream(seconds: Int = 80, counter_subframe: Int = 1) -> List<Bool> {
+  stream(rig, seconds, (second, word) => match word {
+    2 => second
+    7 if second % 4 + 1 == counter_subframe => second / 4 % 16
+    else => 0
+  })
+}
+
+// Loses the bits from `from` up to `to`, which count half seconds.
+fn losing(bits: [Bool], from: Int, to: Int) -> List<Bool> { bits[..48 * from] + bits[48 * to..] }
+
+// Starts the server with the recording "flight" fed and closed.
+fn with_counted(bits: [Bool], layout: Str, scenario: fn()) {
+  with_server(() => {
+    expect send("engineer", "LAYOUT counted\n{layout}\nEND\nOPEN flight counted") == "OK\nOK"
+    expect feed("bench", 0, pack(bits)) == ""
+    expect send("engineer", "CLOSE flight").starts_with("OK closed")
+    scenario()
+  })
+}
+
+// Expects just these values from word 2, each at its right time.
+fn expect_seconds(name: Str, unit: Str, seconds: [Int]) {
+  lines = seconds.map(second => "{second}.125 {name} {second} {unit}\n")
+  expect send("reader", "READ flight {name}") == "{lines.join("")}OK {seconds.size}"
+}
+
+fn every_fourth(first: Int, last: Int) -> List<Int> {
+  List.filled_by((last - first) / 4 + 1, i => first + 4 * i)
+}
+
+test "with a counter, only what lies between the first counter and the last is framed" {
+  with_counted(counted_stream(), counted_layout, () => {
+    expect send("engineer", "CLOSE flight")
+      == "OK closed layout=counted bytes=960 framed=6816 skipped=864 pending=0"
+    expect send("reader", "GAPS flight") == "0 5 0 480 start\n76 80 7296 7680 end\nOK 2"
+    expect_seconds("clock", "s", every_fourth(6, 74))
+  })
+}
+
+test "subframes stay pending until a counter vouches for them, across restarts" {
+  bytes = pack(counted_stream())
+  with_server(() => {
+    expect send("engineer", "LAYOUT counted\n{counted_layout}\nEND\nOPEN flight counted")
+      == "OK\nOK"
+    for (from, to, counts) in [
+      (0, 168, "framed=0 skipped=480 pending=864"),
+      (168, 180, "framed=672 skipped=480 pending=288"),
+      (180, 360, "framed=1824 skipped=480 pending=576"),
+    ] {
+      expect feed("bench-{from}", from, bytes[from..to]) == ""
+      power_loss()
+      start([])
+      expect send("reader-{to}", "STATUS flight") == "OK locked layout=counted bytes={to} {counts}"
+    }
+
+    expect send("reader", "GAPS flight") == "0 5 0 480 start\n24 30 2304 2880 pending\nOK 2"
+  })
+}
+
+test "a dropout of more than half a frame doesn't shift the times after it" {
+  with_counted(losing(counted_stream(), 69, 74), counted_layout, () => {
+    expect send("reader", "GAPS flight").lines()[1] == "32 41 3072 3696 slip=-240"
+    expect_seconds("clock", "s", every_fourth(6, 30) + every_fourth(42, 74))
+  })
+}
+
+test "nor does one of ten frames" {
+  with_counted(losing(counted_stream(120), 69, 154), counted_layout, () => {
+    expect send("reader", "GAPS flight").lines()[1] == "32 81 3072 3696 slip=-4080"
+    expect_seconds("clock", "s", every_fourth(6, 30) + every_fourth(82, 114))
+  })
+}
+
+test "a counter in a later subframe numbers its whole frame" {
+  with_counted(counted_stream(80, 3), counted_layout.replace("counter 1", "counter 3"), () => {
+    expect send("reader", "GAPS flight") == "0 3 0 288 start\n74 80 7104 7680 end\nOK 2"
+  })
+}
+
+test "a gap is ambiguous even if a run of markers with too few counters came after the imitation" {
+  var bits = stream(rig, 60, (second, word) => match word {
+    4 if second < 10 => rig.markers[second % 4]
+    7 => second / 4
+    else => 0
+  })
+
+  flip(edit bits, 36 * 96 + 3)
+  (seconds, map) = each(
+    (34, "0 34 0 3264 start ambiguous\nOK 1"),
+    (60, "0 41 0 3936 start ambiguous\n56 60 5376 5760 end\nOK 2"),
+  )
+
+  with_counted(bits[..96 * seconds], counted_layout, () => {
+    expect send("reader", "GAPS flight") == map
+  })
+}

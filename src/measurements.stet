@@ -2,7 +2,7 @@
 import ./amounts { Amount }
 import ./layout { Name }
 import ./search { Phase }
-import ./window { Width }
+import ./window { Width, Window }
 
 pub const max_scale = 1_000_000_000 * amounts.one
 
@@ -36,6 +36,25 @@ pub fn Sample.first_bit(self) -> Size {
   claim @begins_at(result)
 
   @pieces.map(piece => piece.start).min() else panic("a sample has a piece")
+}
+
+// The pieces' bits side by side, with the first piece highest.
+pub spec fn joined(window: Window, at: Int, pieces: [Piece]) -> Int {
+  last = pieces.last() else return 0
+  joined(window, at, pieces[..pieces.size - 1]) * (1 << last.width)
+    + window.number_at(at + last.start, last.width)
+}
+
+pub fn assemble(window: Window, at: Size, pieces: [Piece]) -> Int {
+  claim result == joined(window, at, pieces)
+
+  var raw = 0
+  for piece in pieces {
+    bits = window.get(at + piece.start, piece.width) else panic("the window holds the pieces")
+    raw = (raw << piece.width) + bits
+  }
+
+  raw
 }
 
 // In two's complement, the highest bit counts as negative.

@@ -1,5 +1,6 @@
 // What's known of a recording's bits at one moment. Every reply about a recording is made from
 // this.
+import ./auditor { Auditor }
 import ./rhythm { Rhythm }
 import ./runs { Run }
 import ./tracker { Tracker }
@@ -34,5 +35,20 @@ pub fn Progress.by_markers(tracker: Tracker) -> Progress {
     last_run: tracker.last_run,
     can_grow: tracker.mode is :locked,
     has_seen_ambiguity: tracker.has_seen_ambiguity,
+  }
+}
+
+pub fn Progress.by_counter(tracker: Tracker, auditor: Auditor) -> Progress {
+  require auditor.seen == tracker.settled()
+
+  Progress {
+    rhythm: auditor.rhythm,
+    received_bytes: tracker.received_bytes,
+    framed: auditor.framed,
+    skipped: auditor.settled() - auditor.framed,
+    pending: tracker.pending + auditor.seen - auditor.settled(),
+    last_run: auditor.last_run,
+    can_grow: auditor.can_grow(),
+    has_seen_ambiguity: auditor.has_seen_ambiguity or tracker.has_seen_ambiguity,
   }
 }

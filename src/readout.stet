@@ -1,6 +1,6 @@
 // Recovers values from the subframes of a run, in the order of their sampling times.
 import ./amounts { Amount }
-import ./measurements { Measurement, Piece, Sample }
+import ./measurements { Measurement, Sample, assemble, joined }
 import ./rhythm { Rhythm }
 import ./runs { Run }
 import ./window { Window }
@@ -75,13 +75,6 @@ pub fn Plan.most_values_per_subframe(self) -> Size {
 // Whether all of a sample lies in the run, if it begins in the subframe at the position `at`.
 fn is_whole(rhythm: Rhythm, run: Run, at: Size, sample: Sample) -> Bool {
   sample.pieces.all(piece => at + piece.start + piece.width <= run.end(rhythm))
-}
-
-// The pieces' bits side by side, with the first piece highest.
-spec fn joined(window: Window, at: Int, pieces: [Piece]) -> Int {
-  last = pieces.last() else return 0
-  joined(window, at, pieces[..pieces.size - 1]) * (1 << last.width)
-    + window.number_at(at + last.start, last.width)
 }
 
 // The layout takes this sample in the run's subframe at `index`, and its pieces are all in the run.
@@ -201,25 +194,13 @@ pub fn Plan.values(self, run: Run, window: Window, first: Size, end: Size) -> Li
         tick: run.tick + into_run + slot.first_bit,
         measurement: slot.measurement,
         amount: @measurements[slot.measurement].value_of(
-          assemble(window, run.start + into_run, slot.sample)
+          assemble(window, run.start + into_run, slot.sample.pieces)
         ),
       })
     }
   }
 
   values
-}
-
-fn assemble(window: Window, at: Size, sample: Sample) -> Int {
-  claim result == joined(window, at, sample.pieces)
-
-  var raw = 0
-  for piece in sample.pieces {
-    bits = window.get(at + piece.start, piece.width) else panic("the window holds the sample")
-    raw = (raw << piece.width) + bits
-  }
-
-  raw
 }
 
 // Returns the tick of the first value that's still waiting for a piece, in a run that may grow.

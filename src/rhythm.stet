@@ -27,6 +27,8 @@ pub spec fn Rhythm.has_distinct_markers(self) -> Bool {
 
 pub fn Rhythm.subframe_bits(self) -> Int { @word_bits * @subframe_words }
 
+pub fn Rhythm.frame_bits(self) -> Int { @markers.size * @subframe_bits() }
+
 // How many markers in a row confirm a lock. They hold 64 bits between them, so noise won't do it.
 // Fewer than six would make a second rhythm so short that shifted markers could pass for one.
 pub fn Rhythm.markers_to_lock(self) -> Int {

@@ -1,6 +1,7 @@
 // The stored data, and the rules that every change to it has to follow.
 import server/saved_state
 import server/store
+import ./auditor { Auditor }
 import ./layout { Layout, Name }
 import ./progress { Progress }
 import ./rejection { Rejection }
@@ -14,7 +15,8 @@ const page_size = 4_096
 
 data LayoutText { text: Text }
 
-pub data Recording { layout: Name, tracker: Tracker }
+// It has an auditor if its layout has a counter.
+pub data Recording { layout: Name, tracker: Tracker, auditor: Auditor? = none }
 
 // A recording's bytes are kept as they arrived. Each page but its last is full.
 data Page { bytes: List<u8> }
@@ -92,14 +94,18 @@ pub fn State.recording(self, name: Name) -> Recording fails Rejection {
   @recordings.get(name) else fail Rejection.missing("recording")
 }
 
-pub fn Recording.progress(self) -> Progress { Progress.by_markers(@tracker) }
+pub fn Recording.progress(self) -> Progress {
+  auditor = @auditor else return Progress.by_markers(@tracker)
+  Progress.by_counter(@tracker, auditor)
+}
 
 // Opening a recording again with the same layout does nothing, so a client may retry.
 pub fn State.open(edit self, name: Name, layout_name: Name) fails Rejection {
   match @recordings.get(name) {
     none => {
-      tracker = Tracker(@layout(layout_name).rhythm)
-      @recordings.insert(name, Recording { layout: layout_name, tracker })
+      Layout { rhythm, counter, .. } = @layout(layout_name)
+      auditor = counter.map(each => Auditor(rhythm, each))
+      @recordings.insert(name, Recording { layout: layout_name, tracker: Tracker(rhythm), auditor })
     }
     some(recording) => if recording.layout != layout_name { fail Rejection.exists }
   }
@@ -108,6 +114,7 @@ pub fn State.open(edit self, name: Name, layout_name: Name) fails Rejection {
 pub fn State.close(edit self, name: Name) fails Rejection {
   var recording = @recording(name)
   recording.tracker.close()
+  if edit recording.auditor is some(auditor) { auditor.catch_up(recording.tracker) }
   @recordings.put(name, recording)
 }
 
@@ -127,10 +134,16 @@ pub fn State.append(edit self, name: Name, offset: Int, bytes: [u8]) fails Rejec
 
   var latest = @window(name, recording.tracker.first_needed_byte(), offset)
   latest.bytes.extend(bytes)
-  for run in recording.tracker.receive(latest) { @runs.put((name, run.tick), run) }
+  for run in recording.receive(latest) { @runs.put((name, run.tick), run) }
 
   @add_to_pages(name, offset, bytes)
   @recordings.put(name, recording)
+}
+
+// Returns the runs that began or grew.
+fn Recording.receive(edit self, window: Window) -> List<Run> {
+  marked = @tracker.receive(window)
+  if edit @auditor is some(auditor) { auditor.receive(@tracker, marked, window) } else { marked }
 }
 
 fn State.add_to_pages(edit self, name: Name, offset: ByteCount, bytes: [u8]) {
