@@ -23,9 +23,9 @@ pub type Auditor {
   pub readonly seen: Size = 0,  // the bits that the tracker has settled
   pub readonly framed: Size = 0,
   pub readonly last_run: Run? = none,
-  // before a run of the tracker's, since the last run
-  pub readonly has_seen_ambiguity: Bool = false,
-  row: Row? = none,  // that the next counter may add to
+  pub readonly has_seen_ambiguity: Bool = false,  // from the last run to the tracker's last
+  pub readonly has_seen_miscount: Bool = false,   // since the last run
+  row: Row? = none,                               // that the next counter may add to
 }
 
 pub Auditor is Bytes
@@ -89,12 +89,13 @@ fn Auditor.follow(edit self, marked: Run, window: Window) -> List<Run> {
 
 // Takes in the next subframe, whose counter has this number. Returns the run that it vouches for.
 fn Auditor.count(edit self, number: Size) -> Run? {
-  row = match @row {
-    some(before) if number == (before.first + before.counters) % @counter.cycle() => Row {
-      ..before,
-      counters: before.counters + 1,
+  var row = Row { start: @seen, first: number, counters: 1 }
+  if @row is some(before) {
+    if number == (before.first + before.counters) % @counter.cycle() {
+      row = Row { ..before, counters: before.counters + 1 }
+    } else {
+      @has_seen_miscount = true
     }
-    else => Row { start: @seen, first: number, counters: 1 }
   }
 
   @row = row
@@ -113,6 +114,7 @@ fn Auditor.count(edit self, number: Size) -> Run? {
   run.subframes = subframes
   @last_run = run
   @has_seen_ambiguity = false
+  @has_seen_miscount = false
   run
 }
 
@@ -122,5 +124,13 @@ fn Auditor.empty_run_after(self, row: Row) -> Run {
   phase = (@counter.phase + 1) % @rhythm.markers.size
   frame = (row.first + (@counter.phase + 1) / @rhythm.markers.size) % @counter.cycle()
   tick = runs.tick_after(@rhythm, @last_run, start, phase, frame, @counter.cycle())
-  Run { start, tick, phase, frame, subframes: 0, follows_ambiguity: @has_seen_ambiguity }
+  Run {
+    start,
+    tick,
+    phase,
+    frame,
+    subframes: 0,
+    follows_ambiguity: @has_seen_ambiguity,
+    follows_miscount: @has_seen_miscount,
+  }
 }

@@ -16,7 +16,8 @@ pub data Gap {
   tick: Int,
   ticks: Int,
   cause: Cause,
-  is_ambiguous: Bool,  // A lock was refused in it, because two rhythms fitted.
+  is_ambiguous: Bool,   // A lock was refused in it, because two rhythms fitted.
+  is_miscounted: Bool,  // A counter in it isn't one up on the last in its run of markers.
 }
 
 spec fn gaps_with(gaps: [Gap], bit: Int) -> Int {
@@ -89,7 +90,15 @@ fn before_run(rhythm: Rhythm, previous: Run?, run: Run) -> Gap {
   (start, tick) = end_of(rhythm, previous)
   (bits, ticks) = (run.start - start, run.tick - tick)
   cause: Cause = if previous is none { :start } else { :slip(bits - ticks) }
-  Gap { start, bits, tick, ticks, cause, is_ambiguous: run.follows_ambiguity }
+  Gap {
+    start,
+    bits,
+    tick,
+    ticks,
+    cause,
+    is_ambiguous: run.follows_ambiguity,
+    is_miscounted: run.follows_miscount,
+  }
 }
 
 // There's no later marker to measure a slip by, so these gaps' times take each bit as a tick.
@@ -97,7 +106,16 @@ fn after_last_run(progress: Progress) -> List<Gap> {
   (start, tick) = end_of(progress.rhythm, progress.last_run)
   bits = progress.framed + progress.skipped - start
   cause: Cause = if progress.last_run is none { :start } else { :end }
-  skipped = Gap { start, bits, tick, ticks: bits, cause, is_ambiguous: progress.has_seen_ambiguity }
+  skipped = Gap {
+    start,
+    bits,
+    tick,
+    ticks: bits,
+    cause,
+    is_ambiguous: progress.has_seen_ambiguity,
+    is_miscounted: progress.has_seen_miscount,
+  }
+
   pending = Gap {
     start: start + bits,
     bits: progress.pending,
@@ -105,6 +123,7 @@ fn after_last_run(progress: Progress) -> List<Gap> {
     ticks: progress.pending,
     cause: :pending,
     is_ambiguous: false,
+    is_miscounted: false,
   }
 
   [skipped, pending].filter(gap => gap.bits > 0)
@@ -125,5 +144,7 @@ pub fn Gap.line(self, rhythm: Rhythm) -> Text {
     :pending => "pending"
   }
 
-  "{from} {to} {@start} {@start + @bits} {cause}{if @is_ambiguous { " ambiguous" } else { "" }}\n"
+  ambiguous = if @is_ambiguous { " ambiguous" } else { "" }
+  miscounted = if @is_miscounted { " miscounted" } else { "" }
+  "{from} {to} {@start} {@start + @bits} {cause}{ambiguous}{miscounted}\n"
 }

@@ -568,10 +568,15 @@ test "subframes stay pending until a counter vouches for them, across restarts" 
   })
 }
 
+// These are all that's read if nothing is framed from 32 seconds to 41.
+fn expect_values_around_frame_9() {
+  expect_seconds("clock", "s", every_fourth(6, 30) + every_fourth(42, 74))
+}
+
 test "a dropout of more than half a frame doesn't shift the times after it" {
   with_counted(losing(counted_stream(), 69, 74), counted_layout, () => {
     expect send("reader", "GAPS flight").lines()[1] == "32 41 3072 3696 slip=-240"
-    expect_seconds("clock", "s", every_fourth(6, 30) + every_fourth(42, 74))
+    expect_values_around_frame_9()
   })
 }
 
@@ -579,6 +584,65 @@ test "nor does one of ten frames" {
   with_counted(losing(counted_stream(120), 69, 154), counted_layout, () => {
     expect send("reader", "GAPS flight").lines()[1] == "32 81 3072 3696 slip=-4080"
     expect_seconds("clock", "s", every_fourth(6, 30) + every_fourth(82, 114))
+  })
+}
+
+test "the loss of exactly one frame is mapped as a miscount, and is only seen with a counter" {
+  bits = losing(counted_stream(), 69, 77)
+  if each(true, false) {
+    with_counted(bits, counted_layout, () => {
+      expect send("reader", "GAPS flight")
+        == "0 5 0 480 start\n32 41 3072 3552 slip=-384 miscounted\n76 80 6912 7296 end\nOK 3"
+      expect_values_around_frame_9()
+    })
+  } else {
+    with_counted(bits, counted_layout.replace("counter 1 from 7[3:0]", ""), () => {
+      expect send("reader", "GAPS flight") == "0 1 0 96 start\n74 76 7104 7296 end\nOK 2"
+      expect send("reader", "READ flight clock 38 39") == "38.125 clock 42 s\nOK 1"
+    })
+  }
+}
+
+// Flips the top bit of these frames' counters.
+fn with_damaged_counters(frames: [Int]) -> List<Bool> {
+  var bits = counted_stream()
+  for frame in frames { flip(edit bits, frame * 384 + 80) }
+  bits
+}
+
+test "a damaged counter is mapped as a miscount, and shifts no time" {
+  with_counted(with_damaged_counters([9]), counted_layout, () => {
+    expect send("reader", "GAPS flight").lines()[1] == "32 41 3072 3936 slip=0 miscounted"
+    expect_values_around_frame_9()
+  })
+}
+
+test "two damaged counters vouch for nothing, though one is one up on the other" {
+  with_counted(with_damaged_counters([9, 10]), counted_layout, () => {
+    expect send("reader", "GAPS flight").lines()[1] == "32 45 3072 4320 slip=0 miscounted"
+    expect_seconds("clock", "s", every_fourth(6, 30) + every_fourth(46, 74))
+  })
+}
+
+test "nothing is read if the counter doesn't count, and a miscount is mapped after an ambiguity" {
+  (imitated, notes) = each((0, "miscounted"), (10, "ambiguous miscounted"))
+  bits = stream(rig, 80, (second, word) => match word {
+    2 => second
+    4 if second < imitated => rig.markers[second % 4]
+    else => 0
+  })
+
+  with_counted(bits, counted_layout, () => {
+    expect send("reader", "READ flight *") == "OK 0"
+    expect send("reader", "GAPS flight") == "0 80 0 7680 start {notes}\nOK 1"
+  })
+}
+
+test "a frame that's sent twice is mapped as a gain" {
+  sent = counted_stream()
+  with_counted(sent[..40 * 96] + sent[36 * 96..], counted_layout, () => {
+    expect send("reader", "GAPS flight").lines()[1] == "36 37 3456 3936 slip=384 miscounted"
+    expect_seconds("clock", "s", every_fourth(6, 74))
   })
 }
 

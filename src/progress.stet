@@ -15,6 +15,7 @@ pub type Progress {
   pub readonly last_run: Run?,
   pub readonly can_grow: Bool,            // whether later bits may add to the last run
   pub readonly has_seen_ambiguity: Bool,  // since the last run
+  pub readonly has_seen_miscount: Bool,   // likewise
 }
   // **Every bit is counted.**
   claim @framed + @skipped + @pending == 8 * @received_bytes
@@ -35,6 +36,7 @@ pub fn Progress.by_markers(tracker: Tracker) -> Progress {
     last_run: tracker.last_run,
     can_grow: tracker.mode is :locked,
     has_seen_ambiguity: tracker.has_seen_ambiguity,
+    has_seen_miscount: false,
   }
 }
 
@@ -50,5 +52,6 @@ pub fn Progress.by_counter(tracker: Tracker, auditor: Auditor) -> Progress {
     last_run: auditor.last_run,
     can_grow: auditor.can_grow(),
     has_seen_ambiguity: auditor.has_seen_ambiguity or tracker.has_seen_ambiguity,
+    has_seen_miscount: auditor.has_seen_miscount,
   }
 }

@@ -13,6 +13,7 @@ pub data Run {
   phase: Phase,  // of its first subframe
   subframes: Size,
   follows_ambiguity: Bool = false,  // whether two rhythms fitted in the gap before it
+  follows_miscount: Bool = false,  // whether that gap has a counter that isn't one up on the last
   frame: Size = 0,  // the number of its first subframe's frame, if the layout has a counter
 }
 
