@@ -1,13 +1,14 @@
 // Reads the text of a layout. README.md describes the format.
 import ./amounts
 import ./counter { Counter, CounterBits }
-import ./measurements { Measurement, Piece, Sample, Scale }
+import ./measurements { Measurement, Period, Piece, Sample, Scale }
 import ./rhythm { BitRate, Rhythm, SubframeWords, WordBits }
 import ./search { Phase }
 import ./window { Width }
 
 pub const max_layout_size = 1 << 20
 const max_pieces = 100_000  // in a frame
+const max_reach = 63        // how many subframes later a piece may be
 
 // The name of a layout, a recording or a measurement.
 pub type Name = Text where is_name(it)
@@ -64,8 +65,11 @@ pub fn parse(text: Str, origin: Origin = :new) -> Layout fails Mistake {
     rest = rest[1..]
   }
 
-  measurements = parse_measurements(frame, rest, origin)
-  Layout { rhythm: frame, counter: frame_counter, measurements }
+  Layout {
+    rhythm: frame,
+    counter: frame_counter,
+    measurements: parse_measurements(frame, frame_counter, rest, origin),
+  }
 }
 
 fn split_lines(text: Str) -> List<Line> {
@@ -121,7 +125,7 @@ fn parse_counter(frame: Rhythm, line: Line) -> Counter {
     fail line.mistake("a counter's pieces are all in its own subframe, with no +")
   }
 
-  pieces = parse_pieces(frame, line, line.words[3..])
+  pieces = parse_pieces(frame, line, line.words[3..], 0)
   width = CounterBits.of(pieces.sum(piece => piece.width))
     else fail line.mistake("a counter has 2 to 16 bits")
   if reuses_a_bit(frame, [Sample { phase, pieces }]) {
@@ -134,7 +138,12 @@ fn parse_counter(frame: Rhythm, line: Line) -> Counter {
 // ## Measurements
 
 // Each measurement is a `measure` line, and the `sample` lines after it.
-fn parse_measurements(frame: Rhythm, lines: [Line], origin: Origin) -> Map<Text, Measurement> {
+fn parse_measurements(
+  frame: Rhythm,
+  frame_counter: Counter?,
+  lines: [Line],
+  origin: Origin,
+) -> Map<Text, Measurement> {
   var found = Map<Text, Measurement>(), at = 0, piece_count = 0
   while at < lines.size {
     heading = lines[at]
@@ -147,9 +156,8 @@ fn parse_measurements(frame: Rhythm, lines: [Line], origin: Origin) -> Map<Text,
 
     var samples = List<Sample>()
     while lines.get(at) is some(line) and line.words[0] == "sample" {
-      more = parse_samples(frame, line)
+      more = parse_samples(frame, frame_counter, line, max_pieces - piece_count)
       piece_count += more.sum(sample => sample.pieces.size)
-      if piece_count > max_pieces { fail line.mistake("a frame has at most 100000 pieces") }
       samples += more
       at += 1
     }
@@ -210,37 +218,98 @@ fn common_width(line: Line, samples: [Sample]) -> Width {
   Width.of(width) else fail line.mistake("a sample has at most 32 bits")
 }
 
+// Where a piece is sent: from this bit of a frame, in one frame of each period.
+data Span { start: Int, width: Int, period: Period, frame: Int }
+
 // Ruling this out also gives each of a measurement's samples a time of its own.
 fn reuses_a_bit(frame: Rhythm, samples: [Sample]) -> Bool {
-  size = frame.subframe_bits()
   spans = samples
     .flat_map(sample => sample.pieces.map(piece => {
-      ((sample.phase * size + piece.start) % (frame.markers.size * size), piece.width)
+      start = sample.phase * frame.subframe_bits() + piece.start
+      Span {
+        start: start % frame.frame_bits(),
+        width: piece.width,
+        period: sample.period,
+        frame: (sample.frame + start / frame.frame_bits()) % sample.period,
+      }
     }))
-    .sorted()
+    .sorted_by(span => span.start)
 
-  for i in 1..spans.size {
-    (start, width) = spans[i - 1]
-    if start + width > spans[i].0 { return true }
+  // Each period divides the longest, so its frames are all that can differ.
+  longest = samples.max_by(sample => sample.period) else return false
+  for number in 0..longest.period {
+    var end = 0
+    for span in spans {
+      if number % span.period != span.frame { continue }
+      if span.start < end { return true }
+      end = span.start + span.width
+    }
   }
 
   false
 }
 
-// sample SUBFRAMES from PIECE...
-fn parse_samples(frame: Rhythm, line: Line) -> List<Sample> {
-  [_, subframes, "from", _, ..] =
-    line.words[..] else fail line.mistake("expected sample SUBFRAMES from PIECES")
-  phases = parse_phases(frame, subframes) else fail line.mistake(
+// sample SUBFRAMES [in FRAMES of PERIOD] from PIECE...
+//
+// One line can stand for millions of pieces, so they're counted against `room` before they're made.
+fn parse_samples(frame: Rhythm, frame_counter: Counter?, line: Line, room: Int) -> List<Sample> {
+  (schedule, words) = match line.words[..] {
+    [_, _, "from", _, ..] => (Schedule { period: 1, frames: [0] }, line.words[3..])
+    [_, _, "in", frames, "of", period, "from", _, ..] =>
+      (parse_schedule(frame_counter, line, frames, period), line.words[7..])
+    [_, _, "in", ..] if frame_counter is not none =>
+      fail line.mistake("expected sample SUBFRAMES in FRAMES of PERIOD from PIECES")
+    else => fail line.mistake("expected sample SUBFRAMES from PIECES")
+  }
+
+  phases = parse_phases(frame, line.words[1]) else fail line.mistake(
     "the subframes are * or a list such as 1,3, each at most {frame.markers.size}"
   )
 
-  pieces = parse_pieces(frame, line, line.words[3..])
+  // With no counter, such a piece gets the same reason as any other that's out of place.
+  reach = min(schedule.period * frame.markers.size - 1, max_reach)
+  if frame_counter is not none
+      and words.find_where(word => reaches_past(word, reach)) is some(index) {
+    fail line.mistake("piece {index + 1} is more than {reach} subframes on")
+  }
+
+  pieces = parse_pieces(frame, line, words, reach)
   if pieces.all(piece => piece.start >= frame.subframe_bits()) {
     fail line.mistake("a sample needs a piece in its own subframe")
   }
 
-  phases.map(phase => Sample { phase, pieces })
+  if phases.size * schedule.frames.size * pieces.size > room {
+    fail line.mistake("a frame has at most 100000 pieces")
+  }
+
+  phases.flat_map(phase => {
+    schedule.frames.map(number => Sample { phase, pieces, period: schedule.period, frame: number })
+  })
+}
+
+// The frames of each period in which a line takes its samples.
+data Schedule { period: Period, frames: List<Int> }
+
+fn parse_schedule(
+  frame_counter: Counter?,
+  line: Line,
+  frames_text: Str,
+  period_text: Str,
+) -> Schedule {
+  cycle = frame_counter?.cycle() else fail line.mistake("a period needs a counter")
+  period = match period_text.parse_digits(10) {
+    some(number) if number is 2 | 4 | 8 | 16 | 32 | 64 => number
+    else => fail line.mistake("a period is 2, 4, 8, 16, 32 or 64")
+  }
+
+  if period > cycle {
+    fail line.mistake("the period is longer than the counter's cycle of {cycle} frames")
+  }
+
+  frames = parse_list(frames_text, 0, period - 1) else fail line.mistake(
+    "the frames are a list such as 0,1, all different and less than {period}"
+  )
+  Schedule { period, frames }
 }
 
 fn parse_phases(frame: Rhythm, text: Str) -> List<Phase>? {
@@ -248,21 +317,32 @@ fn parse_phases(frame: Rhythm, text: Str) -> List<Phase>? {
     return List.filled_by(frame.markers.size, phase => Phase(phase))
   }
 
-  var phases = List<Phase>()
-  for word in text.split(',') {
-    number = try word.parse_digits(10)
-    if not 1 <= number <= frame.markers.size or phases.has(number - 1) { return none }
-    phases.push(number - 1)
-  }
-
-  phases
+  (try parse_list(text, 1, frame.markers.size)).map(number => Phase(number - 1))
 }
 
-fn parse_pieces(frame: Rhythm, line: Line, words: [Str]) -> List<Piece> {
+// Reads different numbers from `low` to `high`, with commas between them.
+fn parse_list(text: Str, low: Int, high: Int) -> List<Int>? {
+  var numbers = List<Int>()
+  for word in text.split(',') {
+    number = try word.parse_digits(10)
+    if not low <= number <= high or numbers.has(number) { return none }
+    numbers.push(number)
+  }
+
+  numbers
+}
+
+fn reaches_past(piece: Str, reach: Int) -> Bool {
+  piece.strip_prefix("+") is some(rest)
+    and rest.cut(':').0.parse_digits(10) is some(later)
+    and later > reach
+}
+
+fn parse_pieces(frame: Rhythm, line: Line, words: [Str], reach: Int) -> List<Piece> {
   var pieces = List<Piece>()
   for word in words {
     pieces.push(
-      parse_piece(frame, word)
+      parse_piece(frame, word, reach)
         else fail line.mistake("piece {pieces.size + 1} isn't some bits of a data word")
     )
   }
@@ -271,7 +351,7 @@ fn parse_pieces(frame: Rhythm, line: Line, words: [Str]) -> List<Piece> {
 }
 
 // [+LATER:]WORD[[HIGH[:LOW]]], as in 4, 4[0], 4[11:8] or +1:4[11:8]
-fn parse_piece(frame: Rhythm, text: Str) -> Piece? {
+fn parse_piece(frame: Rhythm, text: Str, reach: Int) -> Piece? {
   (place, bit_range) = text.cut('[')
   var later = 0, word_text = place
   if place.strip_prefix("+") is some(rest) {
@@ -288,7 +368,7 @@ fn parse_piece(frame: Rhythm, text: Str) -> Piece? {
     low = try (low_text else high_text).parse_digits(10)
   }
 
-  if later >= frame.markers.size or not 2 <= word <= frame.subframe_words { return none }
+  if later > reach or not 2 <= word <= frame.subframe_words { return none }
   if not low <= high < frame.word_bits { return none }
   Piece {
     start: later * frame.subframe_bits() + word * frame.word_bits - 1 - high,

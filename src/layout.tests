@@ -277,3 +277,63 @@ test "a mistake in a counter is reported with its line" {
     expect mistake_in("{frame}{text}") == mistake
   }
 }
+
+const counted = "{frame}counter 1 from 7[3:0]\nmeasure clock s\nsample 3 from 2\nmeasure fuel kg\n"
+
+test "a mistake in a slow sample is reported with its line" {
+  bad_frames = "the frames are a list such as 0,1, all different and less than 4"
+  for (sample, reason) in [
+    ("2 in 4 of 4 from 2", bad_frames),
+    ("2 in 1,1 of 4 from 2", bad_frames),
+    ("2 in * of 4 from 2", bad_frames),
+    ("2 in 1 of 3 from 2", "a period is 2, 4, 8, 16, 32 or 64"),
+    ("2 in 0 of 1 from 2", "a period is 2, 4, 8, 16, 32 or 64"),
+    ("2 in 1 of 128 from 2", "a period is 2, 4, 8, 16, 32 or 64"),
+    ("2 in 1 of 32 from 2", "the period is longer than the counter's cycle of 16 frames"),
+    ("2 in 1 of 4 from 2 +16:3", "piece 2 is more than 15 subframes on"),
+    ("2 from 2 +4:3", "piece 2 is more than 3 subframes on"),
+    ("2 in 1 of 4 from 2 +1:9", "piece 2 isn't some bits of a data word"),
+    ("2 in 1 of 4 from +4:2", "a sample needs a piece in its own subframe"),
+    ("2 in 1 from 2", "expected sample SUBFRAMES in FRAMES of PERIOD from PIECES"),
+  ] {
+    expect mistake_in("{counted}sample {sample}") == "9: {reason}"
+  }
+
+  expect mistake_in("{counted.replace("counter 1 from 7[3:0]\n", "")}sample 2 in 1 of 4 from 2")
+    == "8: a period needs a counter"
+}
+
+test "a slow sample's pieces lie less than a period on, and at most 63 subframes" {
+  longer = counted.replace("7[3:0]", "7")
+  expect mistake_in("{counted}sample 2 in 1 of 4 from 2 +15:3") == "none"
+  expect mistake_in("{longer}sample 2 in 63 of 64 from 2 +63:3") == "none"
+  expect mistake_in("{longer}sample 2 in 63 of 64 from 2 +64:3")
+    == "9: piece 2 is more than 63 subframes on"
+}
+
+test "samples may use the same word in different frames, but never the same sent bit" {
+  for (first, second, is_reused) in [
+    ("2 in 1 of 4 from 2", "2 in 2 of 8 from 2", false),
+    ("2 in 1 of 4 from 2", "2 in 5 of 8 from 2", true),
+    ("2 in 1 of 4 from 2", "2 from 2", true),
+    ("2 in 1 of 4 from 2", "2 from 3", false),
+    ("4 in 3 of 4 from 3 +1:2", "1 in 3 of 4 from 4 2", false),
+    ("4 in 3 of 4 from 3 +1:2", "1 in 12 of 16 from 4 2", true),
+    ("2 in 0,2 of 4 from 2 +4:2", "3 from 2 3", false),
+    ("2 in 0,1 of 4 from 2 +4:2", "3 from 2 3", true),
+  ] {
+    expect mistake_in("{counted}sample {first}\nsample {second}")
+      == if is_reused { "8: its samples use a bit twice" } else { "none" }
+  }
+}
+
+test "toward the limit on pieces, a line counts once for each frame that it lists" {
+  // Each of these has 4 subframes, 50 frames and 20 pieces.
+  frames = List.filled_by(50, i => "{i}").join(",")
+  pieces = List.filled_by(20, i => "{2 + i / 10}[{i % 10}]").join(" ")
+  measures = List.filled_by(25, i => "measure m{i} u\nsample * in {frames} of 64 from {pieces}\n")
+  full = "{frame}counter 1 from 7\n{measures.join("")}"
+  expect mistake_in(full) == "none"
+  expect mistake_in("{full}measure last u\nsample 1 in 0 of 2 from 2")
+    == "57: a frame has at most 100000 pieces"
+}

@@ -505,6 +505,10 @@ const counted_layout = """
   counter 1 from 7[3:0]
   measure clock s
     sample 3 from 2
+  measure fuel kg
+    sample 2 in 1 of 4 from 2
+  measure weight kg
+    sample 4 in 0,4 of 8 from 2 +5:2
   """
 
 // Word 2 holds the second at which its subframe begins, and the counter is in this subframe.
@@ -535,6 +539,12 @@ fn expect_seconds(name: Str, unit: Str, seconds: [Int]) {
   expect send("reader", "READ flight {name}") == "{lines.join("")}OK {seconds.size}"
 }
 
+// Expects just these weights. Each is word 2 of its own second, and then of the fifth after.
+fn expect_weights(seconds: [Int]) {
+  lines = seconds.map(second => "{second}.125 weight {4_096 * second + second + 5} kg\n")
+  expect send("reader", "READ flight weight") == "{lines.join("")}OK {seconds.size}"
+}
+
 fn every_fourth(first: Int, last: Int) -> List<Int> {
   List.filled_by((last - first) / 4 + 1, i => first + 4 * i)
 }
@@ -545,6 +555,14 @@ test "with a counter, only what lies between the first counter and the last is f
       == "OK closed layout=counted bytes=960 framed=6816 skipped=864 pending=0"
     expect send("reader", "GAPS flight") == "0 5 0 480 start\n76 80 7296 7680 end\nOK 2"
     expect_seconds("clock", "s", every_fourth(6, 74))
+    expect_seconds("fuel", "kg", [5, 21, 37, 53, 69])
+    expect send("reader", "READ flight weight") == """
+      19.125 weight 77848 kg
+      35.125 weight 143400 kg
+      51.125 weight 208952 kg
+      67.125 weight 274504 kg
+      OK 4
+      """
   })
 }
 
@@ -565,12 +583,22 @@ test "subframes stay pending until a counter vouches for them, across restarts" 
     }
 
     expect send("reader", "GAPS flight") == "0 5 0 480 start\n24 30 2304 2880 pending\nOK 2"
+
+    // The fuel at 21 seconds is framed, but the weight before it still waits for a piece.
+    first =
+      "5.125 fuel 5 kg\n6.125 clock 6 s\n10.125 clock 10 s\n14.125 clock 14 s\n18.125 clock 18 s\n"
+    expect send("reader", "READ flight *") == "{first}OK 5"
+    expect feed("last", 360, bytes[360..372]) == ""
+    expect send("reader", "READ flight *")
+      == "{first}19.125 weight 77848 kg\n21.125 fuel 21 kg\n22.125 clock 22 s\n26.125 clock 26 s\nOK 9"
   })
 }
 
 // These are all that's read if nothing is framed from 32 seconds to 41.
 fn expect_values_around_frame_9() {
   expect_seconds("clock", "s", every_fourth(6, 30) + every_fourth(42, 74))
+  expect_seconds("fuel", "kg", [5, 21, 53, 69])
+  expect_weights([19, 51, 67])
 }
 
 test "a dropout of more than half a frame doesn't shift the times after it" {
@@ -584,6 +612,7 @@ test "nor does one of ten frames" {
   with_counted(losing(counted_stream(120), 69, 154), counted_layout, () => {
     expect send("reader", "GAPS flight").lines()[1] == "32 81 3072 3696 slip=-4080"
     expect_seconds("clock", "s", every_fourth(6, 30) + every_fourth(82, 114))
+    expect_seconds("fuel", "kg", [5, 21, 85, 101])
   })
 }
 
@@ -596,7 +625,8 @@ test "the loss of exactly one frame is mapped as a miscount, and is only seen wi
       expect_values_around_frame_9()
     })
   } else {
-    with_counted(bits, counted_layout.replace("counter 1 from 7[3:0]", ""), () => {
+    plain = counted_layout.replace("counter 1 from 7[3:0]", "").cut_text("measure fuel").0
+    with_counted(bits, plain, () => {
       expect send("reader", "GAPS flight") == "0 1 0 96 start\n74 76 7104 7296 end\nOK 2"
       expect send("reader", "READ flight clock 38 39") == "38.125 clock 42 s\nOK 1"
     })
@@ -617,10 +647,26 @@ test "a damaged counter is mapped as a miscount, and shifts no time" {
   })
 }
 
+test "a miscount frees the values that were held back, though the lock is kept" {
+  bytes = pack(with_damaged_counters([7]))
+  with_server(() => {
+    expect send("engineer", "LAYOUT counted\n{counted_layout}\nEND\nOPEN flight counted")
+      == "OK\nOK"
+    expect feed("bench", 0, bytes[..360]) == ""
+    expect send("reader", "READ flight * 18") == "18.125 clock 18 s\nOK 1"
+    expect pour("bench", bytes[360..372]) == ""
+    expect send("reader", "STATUS flight").starts_with("OK locked")
+    expect send("reader", "READ flight * 18")
+      == "18.125 clock 18 s\n21.125 fuel 21 kg\n22.125 clock 22 s\nOK 3"
+  })
+}
+
 test "two damaged counters vouch for nothing, though one is one up on the other" {
   with_counted(with_damaged_counters([9, 10]), counted_layout, () => {
     expect send("reader", "GAPS flight").lines()[1] == "32 45 3072 4320 slip=0 miscounted"
     expect_seconds("clock", "s", every_fourth(6, 30) + every_fourth(46, 74))
+    expect_seconds("fuel", "kg", [5, 21, 53, 69])
+    expect_weights([19, 51, 67])
   })
 }
 
@@ -643,12 +689,16 @@ test "a frame that's sent twice is mapped as a gain" {
   with_counted(sent[..40 * 96] + sent[36 * 96..], counted_layout, () => {
     expect send("reader", "GAPS flight").lines()[1] == "36 37 3456 3936 slip=384 miscounted"
     expect_seconds("clock", "s", every_fourth(6, 74))
+    expect_seconds("fuel", "kg", [5, 21, 37, 53, 69])
+    expect_weights([19, 51, 67])
   })
 }
 
 test "a counter in a later subframe numbers its whole frame" {
   with_counted(counted_stream(80, 3), counted_layout.replace("counter 1", "counter 3"), () => {
     expect send("reader", "GAPS flight") == "0 3 0 288 start\n74 80 7104 7680 end\nOK 2"
+    expect_seconds("fuel", "kg", [5, 21, 37, 53, 69])
+    expect send("reader", "READ flight weight").starts_with("3.125 weight 12296 kg\n")
   })
 }
 

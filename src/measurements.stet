@@ -11,9 +11,19 @@ pub type Scale = Amount where -max_scale <= it <= max_scale
 // Some bits of one word. They may lie in a later subframe than the one that `start` counts from.
 pub data Piece { start: Size, width: Width }
 
-// One value in each frame, which begins in the subframe with this phase. Its most significant piece
-// is listed first, wherever that lies in the stream.
-pub data Sample { phase: Phase, pieces: List<Piece> }
+pub const max_period = 64
+
+// How many frames it is from one of a sample's values to the next.
+pub type Period = Int where 1 <= it <= max_period
+
+// One value in each period, which begins in the subframe with this phase. Its most significant
+// piece is listed first, wherever that lies in the stream.
+pub data Sample {
+  phase: Phase,
+  pieces: List<Piece>,
+  period: Period = 1,
+  frame: Int = 0,  // what that frame's number leaves, when it's divided by the period
+}
 
 pub data Measurement {
   name: Name,

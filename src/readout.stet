@@ -8,7 +8,7 @@ import ./window { Window }
 // A sample of the measurement with this index in its Plan.
 data Slot { measurement: Size, sample: Sample, first_bit: Size }
 
-// What one reader wants from each frame.
+// What one reader wants from the frames.
 pub type Plan {
   pub readonly rhythm: Rhythm,
   measurements: List<Measurement>,
@@ -72,6 +72,9 @@ pub fn Plan.most_values_per_subframe(self) -> Size {
   @slots_by_phase.map(slots => slots.size).max() else panic("a frame has subframes")
 }
 
+// Whether the frame with this number has the sample.
+fn is_due(frame: Int, sample: Sample) -> Bool { frame % sample.period == sample.frame }
+
 // Whether all of a sample lies in the run, if it begins in the subframe at the position `at`.
 fn is_whole(rhythm: Rhythm, run: Run, at: Size, sample: Sample) -> Bool {
   sample.pieces.all(piece => at + piece.start + piece.width <= run.end(rhythm))
@@ -82,6 +85,7 @@ spec fn is_taken(rhythm: Rhythm, run: Run, index: Int, sample: Sample) -> Bool {
   opaque
   spec room = (run.subframes - index) * rhythm.subframe_bits()
   sample.phase == (run.phase + index) % rhythm.markers.size
+    and sample.frame == (run.frame + (run.phase + index) / rhythm.markers.size) % sample.period
     and every piece in sample.pieces { piece.start + piece.width <= room }
 }
 
@@ -177,6 +181,7 @@ pub fn Plan.values(self, run: Run, window: Window, first: Size, end: Size) -> Li
     }
 
     into_run = index * @rhythm.subframe_bits()
+    frame = run.frame_at(@rhythm, index)
     slots = @slots_by_phase[run.phase_at(@rhythm, index)]
     for done, slot in slots {
       invariant every value in values { @is_value_from(value, run, window, first, end) }
@@ -189,6 +194,7 @@ pub fn Plan.values(self, run: Run, window: Window, first: Size, end: Size) -> Li
         last.tick <= run.tick + into_run + if done == 0 { 0 } else { slots[done - 1].first_bit }
       }
 
+      if not is_due(frame, slot.sample) { continue }
       if not is_whole(@rhythm, run, run.start + into_run, slot.sample) { continue }
       values.push(Value {
         tick: run.tick + into_run + slot.first_bit,
@@ -208,7 +214,9 @@ pub fn Plan.values(self, run: Run, window: Window, first: Size, end: Size) -> Li
 pub fn Plan.first_unfinished_tick(self, run: Run) -> Int? {
   for index in max(run.subframes - @reach, 0)..run.subframes {
     into_run = index * @rhythm.subframe_bits()
+    frame = run.frame_at(@rhythm, index)
     for slot in @slots_by_phase[run.phase_at(@rhythm, index)] {
+      if not is_due(frame, slot.sample) { continue }
       if not is_whole(@rhythm, run, run.start + into_run, slot.sample) {
         return run.tick + into_run + slot.first_bit
       }

@@ -30,6 +30,11 @@ pub fn Run.phase_at(self, rhythm: Rhythm, index: Size) -> Phase {
   (@phase + index) % rhythm.markers.size
 }
 
+// The number of that subframe's frame, counted on past the end of the cycle.
+pub fn Run.frame_at(self, rhythm: Rhythm, index: Size) -> Int {
+  @frame + (@phase + index) / rhythm.markers.size
+}
+
 // Returns the tick of a subframe that's found at `start`. Its frame has this number, in a cycle of
 // that many, and with no counter each frame is a cycle. Before the first run, there's no rhythm to
 // go by, so each bit counts as a tick.
