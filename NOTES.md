@@ -1,7 +1,7 @@
 # Notes
 
 ## Open questions about the spec
-None.
+- The ticket on counters lists no refusal for a counter that imitates the markers, but it says that rule 8 still holds. With `markers 1 2` in 16-bit words and `counter 1 from 3[3:0]`, a flawless stream whose other data is all 4 never locks. So a new layout is refused just when that can happen (README.md has the rule). Is that what you want, or should such a layout be accepted, as an exception to rule 8?
 
 ## Rules that must always hold
 1. A marker pattern that appears by chance in the data never gives me a lock.
@@ -11,7 +11,7 @@ None.
 5. What I read depends only on the bits, and not on how the network cut them up or when I asked.
 6. Bits that the server has confirmed survive a crash, and none is recorded twice.
 7. Every layout and recording that I saved gives the same replies as before, even if such a layout would now be refused.
-8. If a new layout is accepted, a long enough flawless stream of it with steady data locks.
+8. If a new layout is accepted, a long enough flawless stream of it with steady data locks. With a counter, that's data that is steady apart from the counter.
 9. With an undamaged counter, a dropout of less than half its cycle, even of whole frames, never shifts a time against earlier ones, and no value spans it or comes from the wrong frame.
 10. One damaged counter, with no other damage, never shifts a time or gives a value from the wrong frame.
 
@@ -28,8 +28,8 @@ Rules 1 to 8 hold with a counter too. Rules 1, 2, 4 and 9 hold within the limits
 - A counter is only read once the markers have put its subframe in a run. So one whose subframe is still waiting for markers vouches for nothing, and is never `miscounted`, even at `CLOSE`.
 - With a counter, a gap is `ambiguous` if two rhythms fitted anywhere in it, even before a run of markers that no counters vouched for.
 - A measurement's samples all have the same width, and an ordinary one's pieces lie less than a frame on. They may use the same word in different frames, but never the same sent bit. A measurement may share bits with another, or with the counter.
-- Markers that can be read out of step are reported after any other mistake on their line, and before any on a later line.
-- Only a new layout is refused for such markers, or for having `signed`, `scale` or `offset` as a unit. One that's already saved can still be repeated, opened, fed and read, and its `measure pitch signed` is unsigned, with the unit `signed`. A different text under a name that's taken isn't a new layout, so it gets `ERR exists` in place of these two refusals.
+- Markers that can be read out of step are reported after any other mistake on their line, and before any on a later line. So is a counter that can imitate them.
+- Only a new layout is refused for such markers or such a counter, or for having `signed`, `scale` or `offset` as a unit. One that's already saved can still be repeated, opened, fed and read, and its `measure pitch signed` is unsigned, with the unit `signed`. A different text under a name that's taken isn't a new layout, so it gets `ERR exists` in place of these refusals.
 - Values with the same time are listed in the layout's order. While a value waits for a piece, later ones are held back, so a reader who polls only ever sees values added at the end. A miscount ends that wait, as a slip does.
 - A listing describes the recording as it was when the request arrived.
 - A layout can't be replaced. Repeating a `LAYOUT`, `OPEN` or `CLOSE` exactly is harmless.

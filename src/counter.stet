@@ -17,3 +17,15 @@ pub fn Counter.cycle(self) -> Int { 1 << @width }
 pub fn Counter.read(self, window: Window, at: Size) -> Size {
   measurements.assemble(window, at, @pieces)
 }
+
+// Returns which of the number's bits is at this place in the subframe, where the lowest is 0.
+pub fn Counter.power_at(self, place: Int) -> Int? {
+  var lower = 0
+  for _, piece in reverse @pieces {
+    end = piece.start + piece.width
+    if piece.start <= place < end { return lower + end - 1 - place }
+    lower += piece.width
+  }
+
+  none
+}

@@ -1,6 +1,7 @@
 // Reads the text of a layout. README.md describes the format.
 import ./amounts
 import ./counter { Counter, CounterBits }
+import ./imitations
 import ./measurements { Measurement, Period, Piece, Sample, Scale }
 import ./rhythm { BitRate, Rhythm, SubframeWords, WordBits }
 import ./search { Phase }
@@ -61,7 +62,7 @@ pub fn parse(text: Str, origin: Origin = :new) -> Layout fails Mistake {
 
   var rest = lines[4..], frame_counter: Counter? = none
   if rest is [fifth, ..] and fifth.words[0] == "counter" {
-    frame_counter = parse_counter(frame, fifth)
+    frame_counter = parse_counter(frame, fifth, origin)
     rest = rest[1..]
   }
 
@@ -115,7 +116,7 @@ fn parse_markers(line: Line, word_bits: WordBits) -> List<Int> {
 }
 
 // counter SUBFRAME from PIECE...
-fn parse_counter(frame: Rhythm, line: Line) -> Counter {
+fn parse_counter(frame: Rhythm, line: Line, origin: Origin) -> Counter {
   [_, subframe, "from", _, ..] =
     line.words[..] else fail line.mistake("expected counter SUBFRAME from PIECES")
   phases = parse_phases(frame, subframe) else []
@@ -132,7 +133,12 @@ fn parse_counter(frame: Rhythm, line: Line) -> Counter {
     fail line.mistake("the counter uses a bit twice")
   }
 
-  Counter { phase, pieces, width }
+  found = Counter { phase, pieces, width }
+  if origin is :new and imitations.can_stop_every_lock(frame, found) {
+    fail line.mistake("this counter can imitate the markers, so steady data could stop every lock")
+  }
+
+  found
 }
 
 // ## Measurements

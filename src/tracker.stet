@@ -57,7 +57,7 @@ const markers_to_trust = 4
 
 // When one of two rhythms stops, it may be the real one, with its markers damaged for a while. So
 // the other has to run alone for this long before it gets the lock.
-const subframes_of_doubt = 16
+pub const subframes_of_doubt = 16
 
 fn doubt_bits(rhythm: Rhythm) -> Int { subframes_of_doubt * rhythm.subframe_bits() }
 
