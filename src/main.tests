@@ -407,7 +407,15 @@ test "the server agrees with a plain model, and a reader who polls sees values o
   seed: u32,
 ) {
   var rng = random.new(seed)
-  design = model.random_design(edit rng)
+  expect_to_agree_as_it_is_fed(model.random_design(edit rng), edit rng)
+}
+
+test "so it does with a counter and slow measurements" (seed: u32) {
+  var rng = random.new(seed)
+  expect_to_agree_as_it_is_fed(model.random_counted_design(edit rng), edit rng)
+}
+
+fn expect_to_agree_as_it_is_fed(design: model.Design, edit rng: random.Rng) {
   bits = design.random_stream(edit rng)
   whole = design.analyze(bits).closed()
   with_server(() => {

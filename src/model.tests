@@ -8,12 +8,20 @@ import ./rhythm { Rhythm }
 const unit: i128 = 1_000_000_000_000_000_000
 
 data Part { later: Int, word: Int, high: Int, low: Int }
-data SampleLine { subframes: List<Int>, parts: List<Part> }
+
+data SampleLine {
+  subframes: List<Int>,
+  parts: List<Part>,
+  frames: List<Int> = [0],
+  period: Int = 1,
+}
+
+data CounterLine { subframe: Int, parts: List<Part> }
 data Signal { name: Text, lines: List<SampleLine>, is_signed: Bool, scale: i128, offset: i128 }
-pub data Design { rhythm: Rhythm, signals: List<Signal> }
+pub data Design { rhythm: Rhythm, counter: CounterLine? = none, signals: List<Signal> }
 
 // A framed subframe. Those with the same `run` have no gap between them.
-data Framed { at: Int, tick: Int, phase: Int, run: Int }
+data Framed { at: Int, tick: Int, phase: Int, run: Int, frame: Int = 0 }
 
 // What's known of a recording's bits. Those from `settled` on are pending.
 pub type Analysis {
@@ -22,7 +30,9 @@ pub type Analysis {
   mode: Text = "searching",
   framed: List<Framed> = [],
   ambiguous: List<Int> = [],  // where two rhythms fitted
+  miscounts: List<Int> = [],  // the subframes whose counters aren't one up on the last
   settled: Int = 0,
+  open_run: Int? = none,  // the run that may still grow
 }
 
 type Rival = absent | possible | present
@@ -50,6 +60,36 @@ pub fn random_design(edit rng: random.Rng) -> Design {
     rhythm,
     signals: ["yaw", "load", "pitch"].map(name => random_signal(name, rhythm, edit rng)),
   }
+}
+
+// The same with a counter, and with most of its lines made slow.
+pub fn random_counted_design(edit rng: random.Rng) -> Design {
+  var design = random_design(edit rng)
+
+  // A counter could imitate two markers that differ in just one bit, and would be refused.
+  if design.rhythm.markers.size == 2 { design.rhythm.markers[1] += 60 }
+
+  words = List.filled_by(design.rhythm.subframe_words - 1, i => i + 2)
+  parts = rng.sample(words, 1 + rng.below(2)).map(word => {
+    width = [2, 2, 3, 8][rng.below(4)]
+    low = rng.below(design.rhythm.word_bits - width + 1)
+    Part { later: 0, word, high: low + width - 1, low }
+  })
+
+  design.counter = CounterLine { subframe: 1 + rng.below(design.rhythm.markers.size), parts }
+  (cycle, phases) = (design.cycle(), design.rhythm.markers.size)
+  for edit signal in design.signals {
+    for edit line in signal.lines {
+      if rng.chance(0.3) { continue }
+      line.period = min([2, 2, 4, 4, 8, 64][rng.below(6)], cycle)
+      line.frames = rng.sample(List.filled_by(line.period, i => i), 1 + rng.below(line.period))
+      for edit part in line.parts {
+        if part.later > 0 { part.later = rng.below(min(line.period * phases, 64)) }
+      }
+    }
+  }
+
+  design
 }
 
 fn random_signal(name: Str, rhythm: Rhythm, edit rng: random.Rng) -> Signal {
@@ -103,7 +143,8 @@ pub fn Analysis.random_query(self, edit rng: random.Rng) -> Query {
   Query { names: List.filled_by(rng.below(4), _ => @design.signals[rng.below(3)].name), times }
 }
 
-// Fifty subframes or so, in whole bytes, with slips, flipped bits and data that looks like markers.
+// Fifty subframes or so, or twice that with a counter, in whole bytes, with slips, flipped bits and
+// data that looks like markers.
 pub fn Design.random_stream(self, edit rng: random.Rng) -> List<Bool> {
   markers = @rhythm.markers
   decoy_chance = [0.0, 0.05, 0.3][rng.below(3)]
@@ -111,7 +152,7 @@ pub fn Design.random_stream(self, edit rng: random.Rng) -> List<Bool> {
   // For a while, word 3 may imitate the whole cycle.
   imitation_start = rng.below(40)
   imitation_end = imitation_start + [0, 0, 4, 12][rng.below(4)]
-  var bits = stream(@rhythm, 50, (subframe, word) => {
+  var bits = stream(@rhythm, if @counter is none { 50 } else { 108 }, (subframe, word) => {
     if word == 3 and imitation_start <= subframe < imitation_end {
       markers[subframe % markers.size]
     } else if rng.chance(decoy_chance) {
@@ -121,6 +162,7 @@ pub fn Design.random_stream(self, edit rng: random.Rng) -> List<Bool> {
     }
   })
 
+  if @counter is some(counter) { @add_counters(edit bits, counter, edit rng) }
   for _ in 0..rng.below(3) {
     flip(edit bits, rng.below(50) * @size() + rng.below(2 * @rhythm.word_bits))
   }
@@ -134,6 +176,28 @@ pub fn Design.random_stream(self, edit rng: random.Rng) -> List<Bool> {
   bits
 }
 
+// Numbers the frames of a stream, and then damages some counters and loses or repeats whole frames.
+fn Design.add_counters(self, edit bits: List<Bool>, counter: CounterLine, edit rng: random.Rng) {
+  frame_size = @rhythm.markers.size * @size()
+  first = [rng.below(@cycle()), @cycle() - 4][rng.below(2)]
+  for frame in 0..bits.size / frame_size {
+    number = if rng.chance(0.05) { rng.below(@cycle()) } else { first + frame }
+    at = frame * frame_size + (counter.subframe - 1) * @size()
+    places = counter.parts.flat_map(part => @places(at, part))
+    for i, bit in bench.bits_of(number, places.size) { bits[places[i]] = bit }
+  }
+
+  for _ in 0..rng.below(3) {
+    length = rng.between(1, 3) * frame_size
+    at = rng.below(bits.size - length)
+    bits = if rng.chance(0.7) {
+      bits[..at] + bits[at + length..]
+    } else {
+      bits[..at + length] + bits[at..]
+    }
+  }
+}
+
 pub fn Query.text(self) -> Text {
   names: Text = if @names.is_empty() { "*" } else { @names.join(",") }
   ([names] + @times.map(time => decimal(time))).join(" ")
@@ -143,13 +207,20 @@ pub fn Design.text(self) -> Text {
   var text = "word_bits {@rhythm.word_bits}\nsubframe_words {@rhythm.subframe_words}\n"
   text.add("bits_per_second {@rhythm.bits_per_second}\n")
   text.add("markers {@rhythm.markers.map(marker => "{marker}").join(" ")}\n")
+  if @counter is some(counter) {
+    parts = counter.parts.map(part => "{part.word}[{part.high}:{part.low}]").join(" ")
+    text.add("counter {counter.subframe} from {parts}\n")
+  }
+
   for signal in @signals {
     text.add("measure {signal.name} u {if signal.is_signed { "signed" } else { "" }} ")
     text.add("scale {decimal(signal.scale)} offset {decimal(signal.offset)}\n")
     for line in signal.lines {
       subframes = line.subframes.map(number => "{number}").join(",")
       parts = line.parts.map(part => "+{part.later}:{part.word}[{part.high}:{part.low}]").join(" ")
-      text.add("sample {subframes} from {parts}\n")
+      frames = line.frames.map(number => "{number}").join(",")
+      when: Text = if line.period == 1 { "" } else { "in {frames} of {line.period}" }
+      text.add("sample {subframes} {when} from {parts}\n")
     }
   }
 
@@ -238,6 +309,12 @@ fn Design.tick_of(self, previous: Framed?, at: Int, phase: Int) -> Int {
 }
 
 pub fn Design.analyze(self, bits: [Bool]) -> Analysis {
+  var found = @follow_markers(bits)
+  if found.mode == "locked" { found.open_run = found.framed.last()?.run }
+  if @counter is some(counter) { found.counted(counter) } else { found }
+}
+
+fn Design.follow_markers(self, bits: [Bool]) -> Analysis {
   var found = Analysis { design: self, bits }, at = 0
   while at + (@markers_to_lock() - 1) * @size() + @rhythm.word_bits <= bits.size {
     if @phase_at(bits, at, @markers_to_lock()) is none {
@@ -274,7 +351,77 @@ pub fn Design.analyze(self, bits: [Bool]) -> Analysis {
 }
 
 pub fn Analysis.closed(self) -> Analysis {
-  Analysis { ..self, mode: "closed", settled: @bits.size }
+  Analysis { ..self, mode: "closed", settled: @bits.size, open_run: none }
+}
+
+// ## Counters
+
+// The positions of a part's bits, in the subframe at `at`.
+fn Design.places(self, at: Int, part: Part) -> List<Int> {
+  List.filled_by(
+    part.high - part.low + 1,
+    i => at + part.word * @rhythm.word_bits - 1 - part.high + i,
+  )
+}
+
+fn Design.cycle(self) -> Int {
+  counter = @counter else return 1
+  2.pow(counter.parts.sum(part => part.high - part.low + 1))
+}
+
+// Each row has the subframes of some counters that are one up on each other, with their numbers.
+fn Analysis.rows(self, counter: CounterLine) -> List<List<Framed>> {
+  var rows = List<List<Framed>>()
+  for subframe in @framed.filter(each => each.phase + 1 == counter.subframe) {
+    digits = counter.parts.flat_map(part => @design.places(subframe.at, part)).map(at => @bits[at])
+    frame = number_at(digits, 0, digits.size)
+    is_one_up = rows.last()?.last() is some(last)
+      and last.run == subframe.run
+      and (last.frame + 1) % @design.cycle() == frame
+    if not is_one_up { rows.push([]) }
+    rows[rows.size - 1].push(Framed { ..subframe, frame })
+  }
+
+  rows
+}
+
+// Keeps what the counters vouch for, out of what the markers framed.
+fn Analysis.counted(self, counter: CounterLine) -> Analysis {
+  var found = Analysis { ..self, framed: [], open_run: none }
+  rows = @rows(counter)
+  for index, row in rows {
+    (first, last) = (row[0], row[row.size - 1])
+    if index > 0 and rows[index - 1][0].run == first.run { found.miscounts.push(first.at) }
+
+    var frame = first.frame
+    for subframe in @framed.filter(each => row.size >= 3 and first.at < each.at < last.at) {
+      if subframe.phase == 0 { frame = (frame + 1) % @design.cycle() }
+      next = Framed { ..subframe, frame, run: first.at }
+      found.framed.push(Framed { ..next, tick: @design.counted_tick(found.framed.last(), next) })
+    }
+
+    if index == rows.size - 1 and @open_run == first.run {
+      found.open_run = first.at
+      found.settled = if row.size >= 3 { last.at } else { first.at + @design.size() }
+    }
+  }
+
+  found
+}
+
+// Of the times that fit the markers' order and the counter, picks the nearest to where it was
+// found.
+fn Design.counted_tick(self, previous: Framed?, next: Framed) -> Int {
+  last = previous else return next.at
+  (phases, distance) = (@rhythm.markers.size, next.at - last.at)
+  var step = (next.frame - last.frame - @cycle()) * phases + next.phase - last.phase
+  while step < 1
+      or ((step + @cycle() * phases) * @size() - distance).abs()
+        <= (step * @size() - distance).abs() {
+    step += @cycle() * phases
+  }
+
+  last.tick + step * @size()
 }
 
 // ## Replies
@@ -305,10 +452,11 @@ fn Analysis.readings(self, names: [Text] = []) -> List<Reading> {
 
       for index, subframe in @framed {
         if not line.subframes.has(subframe.phase + 1) { continue }
+        if not line.frames.has(subframe.frame % line.period) { continue }
         tick = subframe.tick + starts.sorted()[0]
         if @value(index, signal, line) is some(value) {
           found.push(Reading { tick, name: signal.name, value })
-        } else if @mode == "locked" and subframe.run == @framed.last()?.run {
+        } else if subframe.run == @open_run {
           waiting.push(tick)
         }
       }
@@ -358,7 +506,8 @@ pub fn Analysis.map(self) -> Text {
 fn Analysis.map_line(self, from_tick: Int, to_tick: Int, from: Int, to: Int, cause: Str) -> Text {
   times = [from_tick, to_tick].map(tick => decimal(@design.seconds(tick))).join(" ")
   note = if @ambiguous.any(at => from <= at < to) { " ambiguous" } else { "" }
-  "{times} {from} {to} {cause}{note}\n"
+  last_note = if @miscounts.any(at => from <= at < to) { " miscounted" } else { "" }
+  "{times} {from} {to} {cause}{note}{last_note}\n"
 }
 
 fn listing(lines: [Text]) -> Text { "{lines.join("")}OK {lines.size}" }
