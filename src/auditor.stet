@@ -73,23 +73,29 @@ fn Auditor.follow(edit self, marked: Run, window: Window) -> List<Run> {
     if marked.follows_ambiguity { @has_seen_ambiguity = true }
   }
 
-  size = @rhythm.subframe_bits()
   var changed = List<Run>()
-  for index in (@seen - marked.start) / size..marked.subframes {
-    if marked.phase_at(@rhythm, index) != @counter.phase {
-      @seen += size
-    } else if @count(@counter.read(window, @seen)) is some(run) {
+  while @next_counter(marked) < marked.end(@rhythm) {
+    at = @next_counter(marked)
+    if @count(at, @counter.read(window, at)) is some(run) {
       if changed.last()?.start == run.start { _ = changed.pop() }
       changed.push(run)
     }
   }
 
+  @seen = marked.end(@rhythm)
   changed
 }
 
-// Takes in the next subframe, whose counter has this number. Returns the run that it vouches for.
-fn Auditor.count(edit self, number: Size) -> Run? {
-  var row = Row { start: @seen, first: number, counters: 1 }
+// The position of the next subframe with a counter. With no row, that's the first in the run.
+fn Auditor.next_counter(self, marked: Run) -> Size {
+  if @row is some(row) { return row.start + row.counters * @rhythm.frame_bits() }
+  marked.start
+    + (@counter.phase - marked.phase).floor_mod(@rhythm.markers.size) * @rhythm.subframe_bits()
+}
+
+// Takes in the counter in the subframe at `at`, and returns the run that it vouches for.
+fn Auditor.count(edit self, at: Size, number: Size) -> Run? {
+  var row = Row { start: at, first: number, counters: 1 }
   if @row is some(before) {
     if number == (before.first + before.counters) % @counter.cycle() {
       row = Row { ..before, counters: before.counters + 1 }
@@ -99,7 +105,7 @@ fn Auditor.count(edit self, number: Size) -> Run? {
   }
 
   @row = row
-  @seen += @rhythm.subframe_bits()
+  @seen = at + @rhythm.subframe_bits()
   if row.counters < counters_to_vouch { return none }
 
   // Whole frames may have been lost anywhere in the subframe of the first counter or of the last.

@@ -68,6 +68,7 @@ fn can_fill_the_cycle(rhythm: Rhythm, counter: Counter, imitations: [Imitation])
   if leave_room_for_a_lock(rhythm, counter, imitations) { return false }
   place = find_disagreement(imitations) else return true
   [0, 1].any(bit => {
+    // allow(may-not-terminate): each call has fewer imitations, and settles another place
     can_fill_the_cycle(rhythm, counter, imitations.filter(each => each.steady.get(place) != bit))
   })
 }
