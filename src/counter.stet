@@ -15,6 +15,8 @@ pub fn Counter.cycle(self) -> Int { 1 << @width }
 
 // Returns the number in the subframe at the position `at`.
 pub fn Counter.read(self, window: Window, at: Size) -> Size {
+  claim result == measurements.joined(window, at, @pieces)
+
   measurements.assemble(window, at, @pieces)
 }
 

@@ -42,12 +42,14 @@ pub fn Progress.by_markers(tracker: Tracker) -> Progress {
 
 pub fn Progress.by_counter(tracker: Tracker, auditor: Auditor) -> Progress {
   require auditor.seen == tracker.settled()
+  claim result.framed == auditor.framed and result.skipped == auditor.skipped()
+  claim result.received_bytes == tracker.received_bytes and result.last_run == auditor.last_run
 
   Progress {
     rhythm: auditor.rhythm,
     received_bytes: tracker.received_bytes,
     framed: auditor.framed,
-    skipped: auditor.settled() - auditor.framed,
+    skipped: auditor.skipped(),
     pending: tracker.pending + auditor.seen - auditor.settled(),
     last_run: auditor.last_run,
     can_grow: auditor.can_grow(),
