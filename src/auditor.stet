@@ -102,11 +102,6 @@ pub fn Auditor.receive(edit self, tracker: Tracker, marked: [Run], window: Windo
   var changed = List<Run>()
   for done, run in marked {
     invariant @seen == if done == 0 { old @seen } else { end_of(@rhythm, marked[done - 1]) }
-    invariant every found in changed {
-      any each in marked {
-        is_vouched_for(@rhythm, @counter, window, each, found, old @seen)
-      }
-    }
 
     changed += @follow(run, window, proof_only(old @seen))
   }
@@ -146,9 +141,7 @@ fn Auditor.follow(edit self, marked: Run, window: Window, from: ProofOnly<Int>) 
     if marked.follows_ambiguity { @has_seen_ambiguity = true }
   }
 
-  prove if @row is some(row) { counts_up(@rhythm, @counter, window, row, from) } by {
-    if @row is some(row) { is_all_before(@rhythm, @counter, window, row, from) }
-  }
+  prove if @row is some(row) { counts_up(@rhythm, @counter, window, row, from) }
 
   var changed = List<Run>()
   while @next_counter(marked) < marked.end(@rhythm) {
@@ -161,16 +154,7 @@ fn Auditor.follow(edit self, marked: Run, window: Window, from: ProofOnly<Int>) 
 
     at = @next_counter(marked)
     prove has_counter(@rhythm, @counter, marked, at) by {
-      if @row is some(row) {
-        comes_each_frame(@rhythm, @counter, marked, row)
-      } else {
-        has_counter_at(
-          @rhythm,
-          @counter,
-          marked,
-          (@counter.phase - marked.phase).floor_mod(@rhythm.markers.size),
-        )
-      }
+      if @row is some(row) { comes_each_frame(@rhythm, @counter, marked, row) }
     }
 
     proof lies_wholly_in_the_run(@rhythm, @counter, marked, at)

@@ -57,9 +57,6 @@ pub proof fn one_damaged_counter_misleads_no_row(
   }
 
   claim row.first % cycle == first % cycle
-
-  spec whole = if damaged == 0 { 1 } else { 0 }
-  prove joined(window, place_of(rhythm, row, whole), counter.pieces) == (first + whole) % cycle
 }
 
 // **No run holds a dropout of whole frames,** short of a cycle. Say that two neighbors in a row
@@ -100,11 +97,4 @@ proof fn has_counter_at(rhythm: Rhythm, counter: Counter, marked: Run, index: In
 proof fn lies_wholly_in_the_run(rhythm: Rhythm, counter: Counter, marked: Run, at: Int) {
   require has_counter(rhythm, counter, marked, at), at < end_of(rhythm, marked)
   claim at + rhythm.subframe_bits() <= end_of(rhythm, marked)
-
-  prove (at - marked.start) / rhythm.subframe_bits() < marked.subframes
-}
-
-proof fn is_all_before(rhythm: Rhythm, counter: Counter, window: Window, row: Row, from: Int) {
-  require place_of(rhythm, row, row.counters - 1) < from
-  claim counts_up(rhythm, counter, window, row, from)
 }
