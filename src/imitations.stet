@@ -89,10 +89,16 @@ fn find_disagreement(imitations: [Imitation]) -> Int? {
 // that the last of them leaves. So a lock needs this many subframes in a row in which none begins.
 fn leave_room_for_a_lock(rhythm: Rhythm, counter: Counter, imitations: [Imitation]) -> Bool {
   room = 2 * rhythm.markers_to_rival() + tracker.subframes_of_doubt - 1
-  var clear = 0
-  for subframe in 0..counter.cycle() * rhythm.markers.size + room {
-    clear = if imitations.any(each => each.begins_in(rhythm, subframe)) { 0 } else { clear + 1 }
-    if clear == room { return true }
+  var first = 0
+  while first < counter.cycle() * rhythm.markers.size {
+    // Looking from the far end passes over most subframes.
+    var end = first + room
+    while not imitations.any(each => each.begins_in(rhythm, end - 1)) {
+      end -= 1
+      if end == first { return true }
+    }
+
+    first = end
   }
 
   false
