@@ -92,6 +92,54 @@ def largest_layout():
     expect(ask("LAYOUT wider", (layout + "#" * 200 + "\nEND\n").encode()), ["ERR long"])
 
 
+def counted_day():
+    """A day with a 12-bit counter, which loses 1 to 87 whole frames after every 1,000 subframes."""
+    layout = header(12, 64, ARINC_MARKERS, 768) + "counter 1 from 64\n"
+    layout += "measure count n\nsample * from 2 3\nmeasure slow n\nsample 2 in 5,40 of 64 from 2 3\n"
+    subframes = [(int.from_bytes(each, "big") >> 12 << 12 | i // 4 % 4096).to_bytes(96, "big")
+                 for i, each in enumerate(arinc_subframes(110_000))]
+    starts = [1000 * n + 2 * n * (n + 1) for n in range(88)]
+    data = b"".join(b"".join(subframes[start:start + 1000]) for start in starts)
+    began = time.monotonic()
+    record("day", layout, data)
+    assert time.monotonic() - began < 30, "a day should take seconds"
+
+    kept = [i for start in starts for i in range(max(start + 1, 5), start + 996)]
+    slow = [i for i in kept if i % 256 in (4 * 5 + 1, 4 * 40 + 1)]
+    expect(counts("day"), (len(data), 768 * len(kept)))
+    expect(ask("READ day count")[:-1], [f"{i}.015625 count {i} n" for i in kept])
+    expect(ask("READ day slow")[:-1], [f"{i}.015625 slow {i} n" for i in slow])
+    expect([line.split()[4:] for line in ask("GAPS day")[1:-2]],
+           [[f"slip={-3072 * n}", "miscounted"] for n in range(1, 88)])
+
+
+def largest_counted_layout():
+    """The largest frame and counter, with the most pieces, all of one measurement of the longest period."""
+    layout = header(32, 8192, MANY_MARKERS) + "counter 64 from 8192[15:0]\nmeasure slow unit\n"
+    for word in range(2, 783):
+        layout += f"sample * in {word % 64} of 64 from {word}[15:0] +63:{word}[31:16]\n"
+    data = b"".join(MANY_MARKERS[i % 64].to_bytes(4, "big") + bytes([0, 2, 0, 1]) * 8190
+                    + ((65534 + i // 64) % 65536).to_bytes(4, "big") for i in range(64 * 7))
+    record("slow", layout, data)
+
+    # Frame 65535 is the first that's framed, and the last value begins at the start of frame 3.
+    values = ask("READ slow *")
+    expect(values[0], f"{64 * 262144 + 62 * 32 + 16} slow 65538 unit")
+    expect(values[-1], f"OK {64 * (12 + 12 + 12 + 13)}")
+
+    # One line that stands for eight million pieces is refused before they're made.
+    frames = ",".join(map(str, range(64)))
+    too_many = layout[:layout.index("sample")] + f"sample * in {frames} of 64 from{' 2' * 1900}\nEND\n"
+    expect(ask("LAYOUT slower", too_many.encode()), ["ERR layout line 7: a frame has at most 100000 pieces"])
+
+
+def hardest_counter_to_check():
+    """Twelve of its bits can each imitate a marker in two ways, but no steady data stops every lock."""
+    pieces = " ".join(f"{word}[0]" for word in range(3, 27, 2))
+    layout = header(32, 8192, [0x0001_0000, 0x8001_0000]) + f"counter 1 from {pieces} 30[3:0]\nEND\n"
+    expect(ask("LAYOUT scattered", layout.encode()), ["OK"])
+
+
 def shortest_runs():
     stretches = MEGABYTES << 11
     layout = header(8, 2, [0xB8, 0x47]) + "measure a unit\nsample * from 2\n"
@@ -144,17 +192,18 @@ def slow_bench():
 def main():
     server = start()
     try:
-        for check in (long_stream, noise, largest_layout, shortest_runs, many_clients, bench_that_never_reads,
-                      slow_bench):
+        for check in (long_stream, noise, largest_layout, counted_day, largest_counted_layout,
+                      hardest_counter_to_check, shortest_runs, many_clients, bench_that_never_reads, slow_bench):
             began = time.monotonic()
             check()
             print(f"{check.__name__}: {time.monotonic() - began:.1f} s")
 
-        before = ask("READ long *"), ask("GAPS long")
+        requests = ["READ long *", "GAPS long", "READ day *", "GAPS day"]
+        before = [ask(request) for request in requests]
         server.kill()
         server.wait()
         server = start()
-        expect((ask("READ long *"), ask("GAPS long")), before)
+        expect([ask(request) for request in requests], before)
         server.terminate()
         expect(server.wait(30), 0)
     finally:
