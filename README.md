@@ -1,6 +1,6 @@
 # Finding the Recorder's Rhythm
 
-A TCP collector for flight recorder benches. It finds the repeating frames in a raw bit stream, confirms the lock and regains it after dropped or added bits. Readers get each measurement in real units with its own sampling time, and a map of the stretches that couldn't be trusted. Everything is kept on disk, and nothing is ever deleted. There's no sign-in, so listen only where you trust every caller.
+A TCP collector for flight recorder benches. It finds the repeating frames in a raw bit stream, confirms the lock and regains it after dropped or added bits. If the frames are numbered, it also keeps time across long dropouts. Readers get each measurement in real units with its own sampling time, and a map of the stretches that couldn't be trusted. Everything is kept on disk, and nothing is ever deleted. There's no sign-in, so listen only where you trust every caller.
 
     stet build
     tmp/main --listen 127.0.0.1:9000 --data data
@@ -33,7 +33,7 @@ A request is a line of words. Its reply ends with a line that begins with `OK` o
 | `CLOSE recording` | Ends a recording, so that its pending bits become skipped. Replies as `STATUS` does. |
 | `STATUS recording` | Gives `searching`, `locked` or `closed`, the bytes saved, and the bits framed, skipped and pending. |
 | `READ recording names [from [to]]` | Lists `time name value unit` in time order, from `from` up to but not including `to`. `names` is `*` or a list such as `load,altitude`. |
-| `GAPS recording` | Lists `from to first_bit end_bit cause` for each stretch that isn't framed. The cause is `start`, `slip=` and the bits gained or lost, `end` or `pending`. `ambiguous` follows if two rhythms fitted there. |
+| `GAPS recording` | Lists `from to first_bit end_bit cause` for each stretch that isn't framed. The cause is `start`, `slip=` and the bits gained or lost, `end` or `pending`. `ambiguous` follows if two rhythms fitted there, and then `miscounted` if it holds a counter that isn't one up on the one before it in the same run of markers. |
 
 Times are seconds since the recording's first bit. A value's time is when the first of its bits was sent.
 
@@ -52,21 +52,43 @@ A measurement needs a name and a unit. `signed` (two's complement), `scale` and 
 
 **Don't use markers that are shifted copies of each other.** Read one bit late, the 16-bit markers `1 2 4 8` are `2 4 8 16`. So with `markers 1 2 4 8 16`, data of all zeros holds a second rhythm, and never locks. A new layout is refused with `these markers can be read out of step` just when *steady* data, which is any that's the same in every subframe, could make a second rhythm. That takes four markers in a row (five with 10-bit words, and six with 8 or 9) that turn into another such row when each is shifted the same way, with the same bits shifted in. A row may run from the last marker on to the first. To avoid it, use at most four markers, or number them in order, such as 1 to 64 in 16-bit words. Changing their order, as in `1 2 4 16 8`, can also do.
 
+### Counters and slow measurements
+A layout may have one `counter` line, right after `markers`.
+
+    counter 1 from 7[3:0]
+
+    measure weight kg
+      sample 4 in 0,4 of 8 from 2 +5:2
+
+The counter has one subframe, and pieces as a sample has, but with no `+`. They make an unsigned number of 2 to 16 bits, none used twice. It goes up by one each frame and wraps to 0, and once around is its *cycle*. It numbers its whole frame, from subframe 1.
+
+`in 0,4 of 8` gives a value only in frames whose counter, divided by 8, leaves 0 or 4. The *period* after `of` is 2, 4, 8, 16, 32 or 64, and no longer than the cycle. The listed frames are all different, and less than the period. Such a sample's pieces may lie less than a period on, up to `+63`. A measurement may mix periods and ordinary samples.
+
+**With a counter, don't use markers that differ in only a bit or two.** The counter's bits aren't steady, so they can complete a second rhythm in some frames. With `markers 1 2` in 16-bit words and `counter 1 from 3[3:0]`, that happens so often that other data of all 4s never locks. A new layout is refused with `this counter can imitate the markers` just when some flawless stream, steady apart from its counter, would never lock.
+
 ## How it decides
 - **A lock** takes markers in the layout's order, exactly one subframe apart: at least six, and at least 64 bits of them.
 - **A second rhythm** takes two markers fewer, and may begin before the lock's or end after them. If it has a marker between the lock's, the lock is refused, since one of the two must be data. There's then no lock for 16 subframes, in case it's the real markers that stop. If a second rhythm seems to be beginning, the bits stay pending until that's known.
 - **A subframe is framed** if the marker before its own, its own and the next two are all in place, and no second rhythm as long as a lock begins in the next subframe. Otherwise the search starts again. If such a rhythm seems to be beginning, the subframe stays pending for up to a lock's length more. Framed subframes with no gap between them make a *run*, and a value's pieces all come from one run.
 - **Across a gap,** time moves on by whole subframes: the number that fits the markers' order and is nearest to the gap's length.
 
+With a counter, the search and `locked` still follow the markers alone, but less is framed:
+- **Counters vouch for subframes.** Within one of the runs above, three or more counters in a row, each one up on the last, vouch for the subframes strictly between the first counter's and the last's. Only those are framed, and they make the runs that values come from. A subframe stays pending while later counters could still vouch for it.
+- **Across a gap,** the number of subframes has to fit the counter too. It's never negative, and a tie goes to the larger. Until the first framed subframe, every bit counts as time.
+
 ## Limits
-A layout has only markers, with no check word or frame counter, so these can't be helped:
-- **A slip that leaves every marker in place isn't seen,** and a value may be put together across it. That's so for three bits dropped and three added within one subframe, the loss of whole frames, or two slips that cancel out around a marker that data passes for. If data passes for the two markers just before a slip or just after it, the slip is missed when the real ones take more than a subframe to resume, or there's other damage within a lock's length. Short words suffer most: with 8-bit markers 0xa5 and 0x5a, and a slip in every ten subframes, about one slip in 10,000 gives a wrong value.
-- **A gap that gains or loses half a frame or more** may shift later times by whole frames.
+A layout has no check word, so these can't be helped:
+- **A slip that leaves every marker in place isn't seen,** and a value may be put together across it. That's so for three bits dropped and three added within one subframe, the loss of whole frames if there's no counter, or two slips that cancel out around a marker that data passes for. If data passes for the two markers just before a slip or just after it, the slip is missed when the real ones take more than a subframe to resume, or there's other damage within a lock's length. Short words suffer most: with 8-bit markers 0xa5 and 0x5a, and a slip in every ten subframes, about one slip in 10,000 gives a wrong value.
+- **A gap that gains or loses half a frame or more** may shift later times by whole frames. With a counter, it takes half a cycle, and they shift by whole cycles. That counts all of a gap's slips together, and slips are in one gap unless counters vouch for something between them.
+- **A whole cycle that's lost can't be seen,** and nor can several. Later times are then early, and a value may be put together across the loss.
+- **A counter that restarts or goes back looks like a dropout,** and can make later times late by up to a cycle. Three counters in a row that are damaged so that they still count up are believed, which can shift times and give values from the wrong frames.
 - **An imitation of the markers can get the lock** once it has run alone for 16 subframes, since ruined markers look the same as an imitation that has ended. It can also get it where it or the search begins, if two or more of the next few real markers are damaged. It keeps the lock only until the real markers run for a lock's length again.
 
 There are also these costs:
 - A slip costs about three subframes, or about twenty if data makes its two sides overlap as two rhythms. Every recording loses its first subframe and its last two, or a few more if its last bits could be the start of a second rhythm.
-- A `READ` of the largest layouts takes up to 20 MB. If memory is short, its connection is reset before the `OK`.
+- With a counter, a slip costs everything from the counter before those subframes to the one after, with both of theirs. That's one or two frames and a subframe, or up to three frames with two markers. A damaged counter costs two frames and a subframe, and each end of a recording loses up to a frame more. Nothing is read from a stretch with fewer than three counters, and a value may stay pending for up to two frames longer.
+- A recording's time can't pass 2^56 bits' worth, and a feed that would take it there ends with no `OK`. That takes hundreds of gigabytes in which a 16-bit counter keeps going back.
+- A `READ` of the largest layouts takes about 25 MB. If memory is short, its connection is reset before the `OK`.
 
 ## What's proved
 The proofs go from the bytes that the tracker is given to the runs, values and gaps that are made from them. They stop short of the store and of the text of a reply.
@@ -75,7 +97,7 @@ The proofs go from the bytes that the tracker is given to the runs, values and g
 - A word is read from the right bits of the bytes.
 - A run begins only at a lock, as described above. Data of any kind gets no lock beside the bench's own markers if they're unbroken, or if just one of them is damaged. Nor does it at a slip, if the real markers resume within a lock's length, and those on each side are enough for a second rhythm. Other damage, and slips in a recording's first subframes, are only tested.
 - The search passes over no lock that the rules above allow. Once enough bits have come, real markers make a lock, unless four markers in a row can also be read out of step with them, from the data or from the markers' own shifted bits.
-- If a layout passes the checks for a new one, any 12 flawless subframes in a row that have the same data hold a lock (up to 18, with words of 10 bits or fewer). A search takes it, unless a second rhythm came in the 16 subframes before.
+- If a layout passes the checks for a new one, any 12 flawless subframes in a row that have the same data, in any counter's bits too, hold a lock (up to 18, with words of 10 bits or fewer). A search takes it, unless a second rhythm came in the 16 subframes before.
 - A lock is kept for as long as its markers are in place and no second rhythm as long as a lock appears.
 - A search leaves a lock's bits pending only while the verdict on that lock is undecided, so not once any second rhythm is complete. Each call of the tracker takes as given what the last one left, which is proved to be enough if both were given bytes of the same recording.
 - Whether the search finds a lock or a second rhythm at a position doesn't depend on how the bytes were cut up. That whole replies don't is only tested.
@@ -83,23 +105,29 @@ The proofs go from the bytes that the tracker is given to the runs, values and g
 **Values**
 - Each framed subframe has its four markers in place, and a run has no skipped bit inside it. A value is built only from bits of one run.
 - Whatever the data is, a subframe isn't framed if the real markers are out of step with it, as they are after a slip of a few bits in it. That's if they resume within it or the next, and then run for one marker more than a lock takes, or as far as the bits go.
-- A value is its sample's pieces, in the layout's order, converted exactly to its unit, and it has the time of its first bit. In the subframes that are read, every sample that lies wholly in the run gives a value. They're in time order, given that each sample begins in its own subframe.
-- A run never begins earlier in time than the last one ended. It begins at its true time, measured from that one, if the gap between them gained or lost less than half a frame.
+- A value is its sample's pieces, in the layout's order, converted exactly to its unit, and it has the time of its first bit. In the subframes that are read, every sample that lies wholly in the run gives a value, and a slow one does so just in the frames that it lists, as the run numbers them. They're in time order, given that each sample begins in its own subframe.
+- A run never begins earlier in time than the last one ended. It begins at its true time, measured from that one, if the gap between them gained or lost less than half a frame. With a counter, that's half a cycle, given that both runs have their true frame numbers.
 - Bits that are sent at different moments get different times, even when rounded to nanoseconds.
 
+**Counters**
+- A run lies in one run of markers, strictly between the first and the last of three or more counters that are each one up on the last, and it takes its frame numbers from them. Each call proves that of the counters that it reads, and keeps just where their row began, its first number and its length. That everything the counters vouch for gets framed is only tested.
+- If at most one of a row's counters is damaged, the row has the true frame numbers. No whole frames, short of a cycle, were lost between two undamaged counters in a row. A dropout in the middle of a counter's own bits is only tested.
+
 **Counts and the map**
-- Framed, skipped and pending bits always add up to the bits received. The first two counts never fall, and fewer bits are pending than it takes to decide on a lock. The newly framed bits are as many as the tracker adds to its runs.
+- Framed, skipped and pending bits always add up to the bits received. The first two counts never fall, and fewer bits are pending than it takes to decide on a lock, or up to two frames more with a counter. With no counter, the newly framed bits are as many as the tracker adds to its runs. With one, that's left to the store's check below.
 - Each received bit is in exactly one gap or one run. The map's pending bits add up to the pending count, and the rest to the skipped count. This relies on the check of `GAPS` below.
 
 ## What's checked as it runs
 - On every change, the store checks that saved bits, runs and layouts are never rewritten, and that the counts of received and framed bits match what's saved.
-- Every `GAPS` checks that the saved runs are in order, end with the tracker's last run and add up to its framed count. If they don't, the connection ends with no `OK`.
+- With a counter, every feed checks that the counters are taken up where they were left, in step with the markers.
+- Every `GAPS` checks that the saved runs are in order, end with the recording's last run and add up to its framed count. If they don't, the connection ends with no `OK`.
 
 ## What's only tested
 - Parsing layouts and requests, and printing numbers.
 - That markers are refused as out of step only if steady data could make a second rhythm, and which layouts count as new.
+- That a counter is refused just when it could stop every lock. So with a counter, it's only tested that a flawless stream locks.
 - Which values a `READ` lists: its names and range of time, what's held back, the order of ties, and that none comes twice.
 - The map's times and causes.
 - Saving and fetching bits and runs, and surviving crashes.
 
-After each chunk of a feed, the tests compare the replies to `STATUS`, `GAPS` and `READ` with a plain model's, on random layouts with slips, flipped bits and imitated markers. test/sizes.py runs the built program on long streams and the largest layout.
+After each chunk of a feed, the tests compare the replies to `STATUS`, `GAPS` and `READ` with a plain model's, on random layouts with slips, flipped bits and imitated markers, and with damaged counters and lost or repeated frames. test/sizes.py runs the built program on long streams, a counted day and the largest layouts.

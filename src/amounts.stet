@@ -6,7 +6,7 @@ const places = 18
 const billion = 1_000_000_000
 pub const one: i128 = 1_000_000_000_000_000_000
 
-// No recording gets this far.
+// No tick is later than this. README.md says what it takes for a recording to get so far.
 pub const max_tick = 1 << 56
 
 // A count of 10^-18.
