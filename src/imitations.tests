@@ -52,6 +52,18 @@ test "a counter that only imitates the markers now and then, or never, is accept
   _ = parse_with("1 2", "1 from 3[{each(4..16)}:0]")
 }
 
+test "an imitation in every other frame leaves room for a lock with 12 markers, but not with 11" {
+  count = each(11, 12)
+  markers = List.filled_by(count, i => [0x2001, 0x4002, 0x8004, 9, 18].get(i) else (0x7100 + 2 * i))
+  drawn = Rhythm { ..rig, word_bits: 16, markers }
+  counter = Counter { phase: 2, pieces: [31, 16].map(start => Piece { start, width: 1 }), width: 2 }
+  expect can_stop_every_lock(drawn, counter) == (count == 11)
+
+  var tracker = Tracker(drawn)
+  found = tracker.receive(window_of(counted_stream(drawn, counter, 0, 1, 200)))
+  expect found.is_empty() == (count == 11)
+}
+
 // Two markers that are mostly zeros and differ in a bit or two, or a few that are each the last one
 // with a bit shifted in.
 fn random_close_markers(edit rng: random.Rng) -> Rhythm {
