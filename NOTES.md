@@ -1,7 +1,7 @@
 # Notes
 
 ## Open questions about the spec
-- The ticket on counters lists no refusal for a counter that imitates the markers, but it says that rule 8 still holds. With `markers 1 2` in 16-bit words and `counter 1 from 3[3:0]`, a flawless stream whose other data is all 4 never locks. So a new layout is refused just when that can happen (README.md has the rule). Is that what you want, or should such a layout be accepted, as an exception to rule 8?
+- The ticket on `REREAD` doesn't say what happens if the named layout has a counter that the recording wasn't framed by. The recording's frame numbers would then give slow values from the wrong frames, against rules 9 and 10. So a request for such a slow measurement gets `ERR mismatch`, even by `*`, and the layout's other measurements can still be read (README.md has the rule). Is that enough, or should the server check the new counter through the old bits? Times and stretches would then have to differ from the recording's wherever that counter shows a dropout or damage.
 
 ## Rules that must always hold
 1. A marker pattern that appears by chance in the data never gives me a lock.
@@ -14,8 +14,10 @@
 8. If a new layout is accepted, a long enough flawless stream of it with steady data locks. With a counter, that's data that is steady apart from the counter.
 9. With an undamaged counter, a dropout of less than half its cycle, even of whole frames, never shifts a time against earlier ones, and no value spans it or comes from the wrong frame.
 10. One damaged counter, with no other damage, never shifts a time or gives a value from the wrong frame.
+11. `REREAD` with a recording's own layout gives exactly what `READ` gives.
+12. `REREAD` changes nothing. The recording keeps its layout, and every later reply is as it would have been.
 
-Rules 1 to 8 hold with a counter too. Rules 1, 2, 4 and 9 hold within the limits that README.md states.
+Rules 1 to 8 hold with a counter too. In a `REREAD`, only the recording's own counter can show a dropout. Rules 1, 2, 4 and 9 hold within the limits that README.md states.
 
 ## Other rules
 - A layout is refused if a marker repeats itself within half a word, as 0xaaa does, since it could hide a small slip. Markers must all differ.
@@ -29,8 +31,9 @@ Rules 1 to 8 hold with a counter too. Rules 1, 2, 4 and 9 hold within the limits
 - With a counter, a gap is `ambiguous` if two rhythms fitted anywhere in it, even before a run of markers that no counters vouched for.
 - A measurement's samples all have the same width, and an ordinary one's pieces lie less than a frame on. They may use the same word in different frames, but never the same sent bit. A measurement may share bits with another, or with the counter.
 - Markers that can be read out of step are reported after any other mistake on their line, and before any on a later line. So is a counter that can imitate them.
-- Only a new layout is refused for such markers or such a counter, or for having `signed`, `scale` or `offset` as a unit. One that's already saved can still be repeated, opened, fed and read, and its `measure pitch signed` is unsigned, with the unit `signed`. A different text under a name that's taken isn't a new layout, so it gets `ERR exists` in place of these refusals.
+- Only a new layout is refused for such markers or such a counter, or for having `signed`, `scale` or `offset` as a unit. One that's already saved can still be repeated, opened, fed, read and named in a `REREAD`, and its `measure pitch signed` is unsigned, with the unit `signed`. A different text under a name that's taken isn't a new layout, so it gets `ERR exists` in place of these refusals.
 - Values with the same time are listed in the layout's order. While a value waits for a piece, later ones are held back, so a reader who polls only ever sees values added at the end. A miscount ends that wait, as a slip does.
+- Whether a `REREAD` gets `ERR mismatch` depends on the two layouts and the names, and never on the bits or the range of time.
 - A listing describes the recording as it was when the request arrived.
 - A layout can't be replaced. Repeating a `LAYOUT`, `OPEN` or `CLOSE` exactly is harmless.
 - A recording stays open when its bench disconnects. If two benches feed it at once, the one that falls behind gets `ERR offset`.
