@@ -1,5 +1,5 @@
 // The part of a layout that says where each frame's number is.
-import ./measurements { Piece }
+import ./measurements { Period, Piece }
 import ./search { Phase }
 import ./window { Window }
 
@@ -30,4 +30,26 @@ pub fn Counter.power_at(self, place: Int) -> Int? {
   }
 
   none
+}
+
+// Whether the two counters leave the same remainder by this period, whatever is sent. A period is a
+// power of two, so that's when their lowest bits are sent in the same places.
+pub fn Counter.agrees_with(self, other: Counter, period: Period) -> Bool {
+  var power = 0
+  while 1 << power < period {
+    if @phase != other.phase or place_of(@pieces, power) != place_of(other.pieces, power) {
+      return false
+    }
+
+    power += 1
+  }
+
+  true
+}
+
+// Returns the place in the subframe of one of a number's bits, where the lowest is 0.
+fn place_of(pieces: [Piece], power: Size) -> Int? {
+  last = try pieces.last()
+  if power < last.width { return last.start + last.width - 1 - power }
+  place_of(pieces[..pieces.size - 1], power - last.width)
 }
