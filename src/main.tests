@@ -727,3 +727,160 @@ test "a gap is ambiguous even if a run of markers with too few counters came aft
     expect send("reader", "GAPS flight") == map
   })
 }
+
+// ## Reading with another layout
+
+const fixed_layout = """
+  word_bits 12
+  subframe_words 8
+  bits_per_second 96
+  markers 0x247 0x5b8 0xa47 0xdb8
+  counter 1 from 7[3:0]
+  measure clock ms scale 1000
+    sample 3 from 2
+  measure fuel kg
+    sample 2 in 2 of 4 from 2
+  measure pair n
+    sample 4 from 2 +1:2
+  """
+
+const plain_layout = """
+  word_bits 12
+  subframe_words 8
+  bits_per_second 96
+  markers 0x247 0x5b8 0xa47 0xdb8
+  measure second s
+    sample * from 2
+  """
+
+fn save_layout(name: Str, text: Str) {
+  expect send("engineer", "LAYOUT {name}\n{text}\nEND") == "OK"
+}
+
+// Expects just one value in each of these seconds.
+fn expect_reread(layout: Str, name: Str, unit: Str, seconds: [Int], value_at: fn(Int) -> Int) {
+  lines = seconds.map(second => "{second}.125 {name} {value_at(second)} {unit}\n")
+  expect send("reader", "REREAD flight {layout} {name}") == "{lines.join("")}OK {seconds.size}"
+}
+
+fn expect_pairs(layout: Str, seconds: [Int]) {
+  expect_reread(layout, "pair", "n", seconds, second => 4_096 * second + second + 1)
+}
+
+test "a recording is read again with a corrected layout, and keeps its own" {
+  markers = each("0x247 0x5b8 0xa47 0xdb8", "583 1464 2631 3512")
+  with_counted(counted_stream(), counted_layout, () => {
+    save_layout("fixed", fixed_layout.replace("0x247 0x5b8 0xa47 0xdb8", markers))
+    save_layout("plain", plain_layout)
+    expect_reread("fixed", "clock", "ms", every_fourth(6, 74), second => 1_000 * second)
+    expect_reread("fixed", "fuel", "kg", [9, 25, 41, 57, 73], second => second)
+    expect_pairs("fixed", every_fourth(7, 71))
+    expect send("reader", "REREAD flight fixed * 7.125 11.125")
+      == "7.125 pair 28680 n\n9.125 fuel 9 kg\n10.125 clock 10000 ms\nOK 3"
+    expect_reread("plain", "second", "s", List.filled_by(71, i => 5 + i), second => second)
+
+    expect_seconds("fuel", "kg", [5, 21, 37, 53, 69])
+    expect send("reader", "STATUS flight")
+      == "OK closed layout=counted bytes=960 framed=6816 skipped=864 pending=0"
+    expect send("reader", "REREAD flight counted *") == send("reader", "READ flight *")
+  })
+}
+
+test "no value of another layout spans a dropout" {
+  with_counted(losing(counted_stream(), 69, 74), counted_layout, () => {
+    save_layout("fixed", fixed_layout)
+    expect_pairs("fixed", every_fourth(7, 27) + every_fourth(43, 71))
+  })
+}
+
+test "nor does one span a slip in a recording with no counter" {
+  var bits = counted_stream()
+  bits.remove_range(69 * 48, 69 * 48 + 8)
+  with_counted(bits, plain_layout, () => {
+    save_layout("pairs", "{plain_layout.cut_text("measure").0}measure pair n\nsample 4 from 2 +1:2")
+    expect_pairs("pairs", every_fourth(3, 31) + every_fourth(39, 75))
+  })
+}
+
+test "an open recording's values are held back by the named layout, across a restart" {
+  bytes = pack(counted_stream())
+  with_server(() => {
+    save_layout("counted", counted_layout)
+    save_layout("fixed", fixed_layout)
+    expect send("engineer", "OPEN flight counted") == "OK"
+    expect feed("bench", 0, bytes[..360]) == ""
+    first = send("reader", "REREAD flight fixed *")
+    expect first.ends_with("\n22.125 clock 22000 ms\nOK 10")
+
+    power_loss()
+    start([])
+    expect feed("again", 360, bytes[360..372]) == ""
+    added = "23.125 pair 94232 n\n25.125 fuel 25 kg\n26.125 clock 26000 ms\n"
+    expect send("later-reader", "REREAD flight fixed *") == first.replace("OK 10", "{added}OK 13")
+  })
+}
+
+test "a layout of another stream is a mismatch, whatever is asked for" {
+  (right, wrong) = each(
+    ("word_bits 12", "word_bits 16"),
+    ("subframe_words 8", "subframe_words 9"),
+    ("bits_per_second 96", "bits_per_second 192"),
+    ("0x247 0x5b8 0xa47 0xdb8", "0x5b8 0xa47 0xdb8 0x247"),
+    ("0xdb8", "0xdb8 0x123"),
+  )
+
+  with_counted(counted_stream(), counted_layout, () => {
+    save_layout("other", fixed_layout.replace(right, wrong))
+    for selection in ["*", "clock", "weight"] {
+      expect send("reader", "REREAD flight other {selection}") == "ERR mismatch"
+    }
+  })
+}
+
+test "a REREAD is told the first of its mistakes, and the connection carries on" {
+  with_counted(counted_stream(), counted_layout, () => {
+    save_layout("fixed", fixed_layout)
+    for (request, reason) in [
+      ("flight fixed", "args"),
+      ("no no * -1", "args"),
+      ("no no * 1 2 3", "args"),
+      ("no a/b *", "args"),
+      ("no no *", "missing recording"),
+      ("flight no no", "missing layout"),
+      ("flight fixed weight", "missing measurement"),
+    ] {
+      expect send("reader", "REREAD {request}\nREAD flight * 0 0") == "ERR {reason}\nOK 0"
+    }
+  })
+}
+
+test "a slow measurement is a mismatch if the recording's frames weren't numbered by its counter" {
+  // Word 7 has the frame's number from 1, and word 6 counts too, but from 0.
+  bits = stream(rig, 80, (second, word) => match word {
+    2 => second
+    6 => second / 4
+    7 => second / 4 + 1
+    else => 0
+  })
+
+  (own, first, last) = each((plain_layout, 3, 75), (counted_layout, 7, 71))
+  with_counted(bits, own.replace("7[3:0]", "6[3:0]"), () => {
+    save_layout("fixed", fixed_layout)
+    for query in ["fuel", "*", "pair,fuel", "no,fuel", "fuel 0 0"] {
+      expect send("reader", "REREAD flight fixed {query}\nREAD flight * 0 0")
+        == "ERR mismatch\nOK 0"
+    }
+
+    expect send("reader", "REREAD flight fixed no,pair") == "ERR missing measurement"
+    expect_pairs("fixed", every_fourth(first, last))
+  })
+}
+
+test "a wider counter gives the slow measurements whose periods the recording's counter covers" {
+  with_counted(counted_stream(), counted_layout, () => {
+    rare = "measure rare n\nsample 1 from 3\nsample 2 in 17 of 32 from 2"
+    save_layout("wider", "{fixed_layout.replace("7[3:0]", "7")}\n{rare}")
+    expect_reread("wider", "fuel", "kg", [9, 25, 41, 57, 73], second => second)
+    expect send("reader", "REREAD flight wider rare") == "ERR mismatch"
+  })
+}

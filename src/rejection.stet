@@ -7,6 +7,7 @@ pub type Rejection =
   | layout(Mistake)  // The layout's text has a mistake.
   | exists           // That name is already in use for something different.
   | missing(Text)    // There's nothing of this kind by that name.
+  | mismatch         // The layout doesn't describe the recording's stream.
   | closed           // The recording takes no more bits.
   | offset(Int)      // The bench isn't continuing from here, where the recording's bytes end.
   | full             // The recording has reached its largest size.
@@ -18,6 +19,7 @@ pub fn Rejection.describe(self) -> Text {
     :layout(mistake) => "layout line {mistake.line}: {mistake.reason}"
     :exists => "exists"
     :missing(kind) => "missing {kind}"
+    :mismatch => "mismatch"
     :closed => "closed"
     :offset(bytes) => "offset {bytes}"
     :full => "full"

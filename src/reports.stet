@@ -12,7 +12,7 @@ import ./progress { Progress }
 import ./readout { Plan }
 import ./rejection { Rejection }
 import ./runs { Run }
-import ./state { database }
+import ./state { database, Recording }
 
 const runs_per_batch = 256
 const bits_per_batch = 2 << 20
@@ -36,18 +36,21 @@ pub fn send_gaps(edit connection: Connection, name: Name) {
   connection.send("OK {count + last_gaps.size}\n")
 }
 
-// Sends the values that were sampled from `from` up to `to`. `selection` is * or a list of names.
+// Sends the values that were sampled from `from` up to `to`. `selection` is * or a list of names,
+// from the named layout or else from the recording's own.
 pub fn send_values(
   edit connection: Connection,
   name: Name,
+  layout_name: Name?,
   selection: Str,
   from: Amount,
   to: Amount?,
 ) {
   recording = database.state().recording(name)
   progress = recording.progress()
-  layout = store.read_state(database.state(), state => state.layout(recording.layout))
-  plan = Plan(layout.rhythm, select(layout, selection))
+  layout =
+    store.read_state(database.state(), state => state.layout(layout_name else recording.layout))
+  plan = Plan(layout.rhythm, select(recording, layout, selection))
 
   rate = plan.rhythm.bits_per_second
   from_tick = amounts.first_tick_from(from, rate)
@@ -74,12 +77,21 @@ pub fn send_values(
 }
 
 // Values with the same time are sent in the layout's order.
-fn select(layout: Layout, selection: Str) -> List<Measurement> fails Rejection {
-  if selection == "*" { return layout.measurements.values() }
+fn select(recording: Recording, layout: Layout, selection: Str) -> List<Measurement>
+    fails Rejection {
+  names = Set.of(
+    if selection == "*" {
+      layout.measurements.keys()
+    } else {
+      selection.split(',').map(name => copy name)
+    }
+  )
 
-  names = Set.of(selection.split(',').map(name => copy name))
+  var chosen = layout.measurements.values()
+  chosen.retain(measurement => names.has(measurement.name))
+  if not recording.can_be_read_for(layout, chosen) { fail Rejection.mismatch }
   if not names.all(name => layout.measurements.has(name)) { fail Rejection.missing("measurement") }
-  layout.measurements.values().filter(measurement => names.has(measurement.name))
+  chosen
 }
 
 // Returns how many values it sent.

@@ -2,7 +2,9 @@
 import server/saved_state
 import server/store
 import ./auditor { Auditor }
+import ./counter { Counter }
 import ./layout { Layout, Name }
+import ./measurements { Measurement, Period }
 import ./progress { Progress }
 import ./rejection { Rejection }
 import ./runs { Run }
@@ -97,6 +99,20 @@ pub fn State.recording(self, name: Name) -> Recording fails Rejection {
 pub fn Recording.progress(self) -> Progress {
   auditor = @auditor else return Progress.by_markers(@tracker)
   Progress.by_counter(@tracker, auditor)
+}
+
+// Whether these measurements of a layout can be taken from the recording's runs.
+pub fn Recording.can_be_read_for(self, layout: Layout, chosen: [Measurement]) -> Bool {
+  layout.rhythm == @tracker.rhythm and chosen.all(measurement => {
+    measurement.samples.all(sample => @numbers_frames_as(layout.counter, sample.period))
+  })
+}
+
+// The runs are numbered and vouched for by the recording's own counter. A slow sample that goes by
+// another would be taken from the wrong frames.
+fn Recording.numbers_frames_as(self, other: Counter?, period: Period) -> Bool {
+  period == 1
+    or (@auditor is some(own) and other is some(theirs) and own.counter.agrees_with(theirs, period))
 }
 
 // Opening a recording again with the same layout does nothing, so a client may retry.

@@ -114,6 +114,8 @@ test "a saved layout keeps its meaning, though a new one like it is refused" wit
   scenarios.run(main_on_old_data, settings: ["--listen", "127.0.0.1:8090"], () => {
     expect send("ann", "READ flight *\n")
       == "4.125 pitch 2046.5 signed\n8.125 pitch 2046.5 signed\nOK 2"
+    expect send("ann", "REREAD flight old *\n") == send("ann", "READ flight *\n")
+    expect send("ann", "REREAD flight onehot *\n") == "ERR mismatch"
     for OldLayout { name, text, refusal } in old_layouts {
       expect send("ann", "LAYOUT {name}\n{text}END\n") == "OK"
       expect send("ann", "LAYOUT {name}\n{text}# changed\nEND\n") == "ERR exists"

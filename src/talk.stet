@@ -50,17 +50,11 @@ fn respond(edit connection: Connection, words: [Str]) {
     ["CLOSE", name] => close(edit connection, parse_name(name))
     ["STATUS", name] => send_status(edit connection, parse_name(name))
     ["GAPS", name] => reports.send_gaps(edit connection, parse_name(name))
-    ["READ", name, selection, ..] if words.size <= 5 => {
-      times = words[3..].map(word => parse_time(word))
-      reports.send_values(
-        edit connection,
-        parse_name(name),
-        selection,
-        times.get(0) else 0,
-        times.get(1),
-      )
-    }
-    ["OPEN" | "FEED" | "CLOSE" | "STATUS" | "GAPS" | "READ", ..] => fail Rejection.args
+    ["READ", name, selection, ..] if words.size <= 5 =>
+      read_values(edit connection, parse_name(name), none, selection, words[3..])
+    ["REREAD", name, layout_name, selection, ..] if words.size <= 6 =>
+      read_values(edit connection, parse_name(name), parse_name(layout_name), selection, words[4..])
+    ["OPEN" | "FEED" | "CLOSE" | "STATUS" | "GAPS" | "READ" | "REREAD", ..] => fail Rejection.args
     else => fail Rejection.unknown
   }
 }
@@ -115,6 +109,18 @@ fn feed(edit connection: Connection, name: Name, first_offset: Int) {
   }
 
   connection.send("OK {offset}\n")
+}
+
+fn read_values(
+  edit connection: Connection,
+  name: Name,
+  layout_name: Name?,
+  selection: Str,
+  range: [Str],
+) {
+  times = range.map(word => parse_time(word))
+  (from, to) = (times.get(0) else 0, times.get(1))
+  reports.send_values(edit connection, name, layout_name, selection, from, to)
 }
 
 fn send_status(edit connection: Connection, name: Name) {
