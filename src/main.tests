@@ -418,8 +418,10 @@ test "so it does with a counter and slow measurements" (seed: u32) {
 fn expect_to_agree_as_it_is_fed(design: model.Design, edit rng: random.Rng) {
   bits = design.random_stream(edit rng)
   whole = design.analyze(bits).closed()
+  correction = design.random_correction(edit rng)
   with_server(() => {
     expect send("engineer", "LAYOUT own\n{design.text()}END\nOPEN flight own") == "OK\nOK"
+    save_layout("other", correction.text())
     expect feed("bench", 0, []) == ""
     var fed = 0
     for chunk in pack(bits).chunks(bits.size / 50 + rng.below(20)) {
@@ -428,9 +430,11 @@ fn expect_to_agree_as_it_is_fed(design: model.Design, edit rng: random.Rng) {
       so_far = design.analyze(bits[..fed])
       expect_agreement(so_far, edit rng)
       expect whole.values().starts_with(so_far.values().cut_text("OK").0)
+      expect_rereads_to_agree(so_far, correction, edit rng)
     }
 
     expect send("engineer", "CLOSE flight") == whole.status("own")
+    expect_rereads_to_agree(whole, correction, edit rng)
     expect_agreement(whole, edit rng)
   })
 }
@@ -445,12 +449,21 @@ fn expect_agreement(analysis: model.Analysis, edit rng: random.Rng) {
   }
 }
 
+fn expect_rereads_to_agree(analysis: model.Analysis, other: model.Design, edit rng: random.Rng) {
+  own_query = analysis.random_query(edit rng)
+  expect send("reader", "REREAD flight own {own_query.text()}") == analysis.values(own_query)
+  expect send("reader", "REREAD flight other *") == analysis.reread(other)
+  query = analysis.seen_by(other).random_query(edit rng)
+  expect send("reader", "REREAD flight other {query.text()}") == analysis.reread(other, query)
+}
+
 test "readers during a feed each get the start of what's read in the end" {
+  request = each("READ flight *", "REREAD flight rig *")
   with_flight(() => {
     bytes = clean_bytes(16)
     expect feed("bench", 0, bytes[..100]) == ""
     replies = simulate(only: [], () => tasks.map_index(3, i => {
-      if i == 0 { pour("bench", bytes[100..]) } else { send("reader-{i}", "READ flight *") }
+      if i == 0 { pour("bench", bytes[100..]) } else { send("reader-{i}", request) }
     }))
 
     everything = send("reader", "READ flight *")

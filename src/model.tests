@@ -69,16 +69,44 @@ pub fn random_counted_design(edit rng: random.Rng) -> Design {
   // A counter could imitate two markers that differ in just one bit, and would be refused.
   if design.rhythm.markers.size == 2 { design.rhythm.markers[1] += 60 }
 
-  words = List.filled_by(design.rhythm.subframe_words - 1, i => i + 2)
+  design.counter = random_counter(design.rhythm, edit rng)
+  design.slow_down(edit rng)
+  design
+}
+
+// Another layout of the same stream. Its counter may be the same, changed in its highest bit, in
+// another place or left out.
+pub fn Design.random_correction(self, edit rng: random.Rng) -> Design {
+  signals = ["pitch", "roll", "yaw"].map(name => random_signal(name, @rhythm, edit rng))
+  var design = Design { ..self, signals }
+  match rng.below(5) {
+    0 => design.counter = none
+    1 if @rhythm.markers.size > 2 => design.counter = random_counter(@rhythm, edit rng)
+    2 => if edit design.counter is some(counter) {
+      edit top = counter.parts[0]
+      top.high = rng.between(top.low + 1, min(top.low + 7, @rhythm.word_bits - 1))
+    }
+    else => {}
+  }
+
+  if design.counter is not none { design.slow_down(edit rng) }
+  design
+}
+
+fn random_counter(rhythm: Rhythm, edit rng: random.Rng) -> CounterLine {
+  words = List.filled_by(rhythm.subframe_words - 1, i => i + 2)
   parts = rng.sample(words, 1 + rng.below(2)).map(word => {
     width = [2, 2, 3, 8][rng.below(4)]
-    low = rng.below(design.rhythm.word_bits - width + 1)
+    low = rng.below(rhythm.word_bits - width + 1)
     Part { later: 0, word, high: low + width - 1, low }
   })
 
-  design.counter = CounterLine { subframe: 1 + rng.below(design.rhythm.markers.size), parts }
-  (cycle, phases) = (design.cycle(), design.rhythm.markers.size)
-  for edit signal in design.signals {
+  CounterLine { subframe: 1 + rng.below(rhythm.markers.size), parts }
+}
+
+fn Design.slow_down(edit self, edit rng: random.Rng) {
+  (cycle, phases) = (@cycle(), @rhythm.markers.size)
+  for edit signal in @signals {
     for edit line in signal.lines {
       if rng.chance(0.3) { continue }
       line.period = min([2, 2, 4, 4, 8, 64][rng.below(6)], cycle)
@@ -88,8 +116,6 @@ pub fn random_counted_design(edit rng: random.Rng) -> Design {
       }
     }
   }
-
-  design
 }
 
 fn random_signal(name: Str, rhythm: Rhythm, edit rng: random.Rng) -> Signal {
@@ -477,6 +503,30 @@ pub fn Analysis.values(self, query: Query = Query {}) -> Text {
   }
 
   listing(lines)
+}
+
+// The same stretches and times, with another layout's measurements.
+pub fn Analysis.seen_by(self, design: Design) -> Analysis { Analysis { ..self, design } }
+
+// The reply to REREAD, for a layout of the same stream.
+pub fn Analysis.reread(self, design: Design, query: Query = Query {}) -> Text {
+  for signal in design.signals {
+    if not query.names.is_empty() and not query.names.has(signal.name) { continue }
+    for line in signal.lines {
+      if design.picking_bits(line.period) != @design.picking_bits(line.period) {
+        return "ERR mismatch"
+      }
+    }
+  }
+
+  @seen_by(design).values(query)
+}
+
+// The positions in a frame of the counter's bits that decide its remainder by this period.
+fn Design.picking_bits(self, period: Int) -> List<Int> {
+  counter = @counter else return []
+  places = counter.parts.flat_map(part => @places((counter.subframe - 1) * @size(), part))
+  places.last_items([2, 4, 8, 16, 32, 64].count(each => each <= period))
 }
 
 // The reply to GAPS.
