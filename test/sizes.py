@@ -41,6 +41,12 @@ def record(name, layout, data):
     expect(ask(f"FEED {name} 0", data), [f"OK {len(data)}"])
 
 
+def expect_reread(name, layout, values):
+    """Saves a correction, and expects all of its values."""
+    expect(ask(f"LAYOUT {name}-fixed", f"{layout}END\n".encode()), ["OK"])
+    expect(ask(f"REREAD {name} {name}-fixed *"), values)
+
+
 def counts(name):
     fields = dict(word.split("=") for word in ask(f"STATUS {name}")[0].split()[3:])
     size, framed, skipped, pending = map(int, fields.values())
@@ -86,6 +92,7 @@ def largest_layout():
     values = ask("READ wide *")
     expect(values[0], f"{262144 + 48} m2 65538 unit")
     expect(values[-1], f"OK {781 * (197 - 63)}")
+    expect_reread("wide", layout.replace("unit", "kg"), [each.replace("unit", "kg") for each in values])
 
     too_many = layout[:layout.index("#")] + "measure last unit\nsample * from 900\nEND\n"
     expect(ask("LAYOUT wider", too_many.encode()), ["ERR layout line 1568: a frame has at most 100000 pieces"])
@@ -109,6 +116,9 @@ def counted_day():
     expect(counts("day"), (len(data), 768 * len(kept)))
     expect(ask("READ day count")[:-1], [f"{i}.015625 count {i} n" for i in kept])
     expect(ask("READ day slow")[:-1], [f"{i}.015625 slow {i} n" for i in slow])
+    moved = [f"{i}.015625 slow {i} n" for i in kept if i % 256 == 4 * 6 + 2]
+    fixed = layout[:layout.index("measure")] + "measure slow n\nsample 3 in 6 of 64 from 2 3\n"
+    expect_reread("day", fixed, moved + [f"OK {len(moved)}"])
     expect([line.split()[4:] for line in ask("GAPS day")[1:-2]],
            [[f"slip={-3072 * n}", "miscounted"] for n in range(1, 88)])
 
@@ -126,6 +136,7 @@ def largest_counted_layout():
     values = ask("READ slow *")
     expect(values[0], f"{64 * 262144 + 62 * 32 + 16} slow 65538 unit")
     expect(values[-1], f"OK {64 * (12 + 12 + 12 + 13)}")
+    expect_reread("slow", layout.replace("8192[15:0]", "8192[5:3] 8192[2:0]"), values)
 
     # One line that stands for eight million pieces is refused before they're made.
     frames = ",".join(map(str, range(64)))
@@ -198,7 +209,7 @@ def main():
             check()
             print(f"{check.__name__}: {time.monotonic() - began:.1f} s")
 
-        requests = ["READ long *", "GAPS long", "READ day *", "GAPS day"]
+        requests = ["READ long *", "GAPS long", "READ day *", "GAPS day", "REREAD day long *"]
         before = [ask(request) for request in requests]
         server.kill()
         server.wait()
