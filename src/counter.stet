@@ -1,7 +1,9 @@
 // The part of a layout that says where each frame's number is.
-import ./measurements { Period, Piece }
+import ./measurements { Period, Piece, joined }
 import ./search { Phase }
-import ./window { Window }
+import ./window { Width, Window, numbers_split }
+
+part proofs/agreement
 
 const max_counter_bits = 16
 
@@ -15,7 +17,7 @@ pub fn Counter.cycle(self) -> Int { 1 << @width }
 
 // Returns the number in the subframe at the position `at`.
 pub fn Counter.read(self, window: Window, at: Size) -> Size {
-  claim result == measurements.joined(window, at, @pieces)
+  claim result == joined(window, at, @pieces)
 
   measurements.assemble(window, at, @pieces)
 }
@@ -32,11 +34,30 @@ pub fn Counter.power_at(self, place: Int) -> Int? {
   none
 }
 
+// Whatever is sent, the two counters of any one frame leave the same remainder by this period.
+pub spec fn Counter.picks_the_same_frames(self, other: Counter, period: Int) -> Bool {
+  opaque
+  period >= 1 and @phase == other.phase and every window: Window {
+    every at: Size {
+      if is_held(window, at, @pieces) and is_held(window, at, other.pieces) {
+        joined(window, at, @pieces) % period == joined(window, at, other.pieces) % period
+      }
+    }
+  }
+}
+
 // Whether the two counters leave the same remainder by this period, whatever is sent. A period is a
 // power of two, so that's when their lowest bits are sent in the same places.
 pub fn Counter.agrees_with(self, other: Counter, period: Period) -> Bool {
+  claim if result and period is 2 | 4 | 8 | 16 | 32 | 64 { @picks_the_same_frames(other, period) }
+  claim if self == other { result }
+
   var power = 0
   while 1 << power < period {
+    invariant 0 <= power <= 6
+      and (power == 0 or (@phase == other.phase and 1 << (power - 1) < period))
+    invariant share_low_bits(@pieces, other.pieces, power)
+
     if @phase != other.phase or place_of(@pieces, power) != place_of(other.pieces, power) {
       return false
     }
@@ -44,11 +65,15 @@ pub fn Counter.agrees_with(self, other: Counter, period: Period) -> Bool {
     power += 1
   }
 
+  proof shared_bits_pick_the_same_frames(self, other, power)
   true
 }
 
 // Returns the place in the subframe of one of a number's bits, where the lowest is 0.
 fn place_of(pieces: [Piece], power: Size) -> Int? {
+  claim terminates
+  claim result == bit_place(pieces, power)
+
   last = try pieces.last()
   if power < last.width { return last.start + last.width - 1 - power }
   place_of(pieces[..pieces.size - 1], power - last.width)

@@ -3,6 +3,7 @@
 // snapshot of the store, which a slow reader would keep alive.
 import tasks
 import server/listener { Connection, EndReason }
+import server/saved_state
 import server/store
 import ./amounts { Amount }
 import ./gaps { Survey }
@@ -46,6 +47,9 @@ pub fn send_values(
   from: Amount,
   to: Amount?,
 ) {
+  // **Reading changes nothing.**
+  claim saved_state.Database.change never called
+
   recording = database.state().recording(name)
   progress = recording.progress()
   layout =

@@ -103,6 +103,30 @@ pub fn Recording.progress(self) -> Progress {
 
 // Whether these measurements of a layout can be taken from the recording's runs.
 pub fn Recording.can_be_read_for(self, layout: Layout, chosen: [Measurement]) -> Bool {
+  claim if result { layout.rhythm == @tracker.rhythm }
+
+  // **No slow value comes from the wrong frame** because the layout has another counter.
+  claim if result {
+    every measurement in chosen {
+      every sample in measurement.samples {
+        if sample.period is 2 | 4 | 8 | 16 | 32 | 64 {
+          @auditor is some(own)
+            and layout.counter is some(theirs)
+            and own.counter.picks_the_same_frames(theirs, sample.period)
+        }
+      }
+    }
+  }
+
+  // A layout of the same stream will do if it has the same counter, or if nothing slow is chosen.
+  claim if layout.rhythm == @tracker.rhythm {
+    if (@auditor is some(own) and layout.counter == own.counter) or every measurement in chosen {
+      every sample in measurement.samples { sample.period == 1 }
+    } {
+      result
+    }
+  }
+
   layout.rhythm == @tracker.rhythm and chosen.all(measurement => {
     measurement.samples.all(sample => @numbers_frames_as(layout.counter, sample.period))
   })
