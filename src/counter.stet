@@ -76,5 +76,7 @@ fn place_of(pieces: [Piece], power: Size) -> Int? {
 
   last = try pieces.last()
   if power < last.width { return last.start + last.width - 1 - power }
+
+  // allow(deep-input): A counter has at most 16 pieces.
   place_of(pieces[..pieces.size - 1], power - last.width)
 }

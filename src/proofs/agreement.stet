@@ -4,6 +4,7 @@ spec fn is_held(window: Window, at: Int, pieces: [Piece]) -> Bool {
   every piece in pieces { window.holds(at + piece.start, piece.width) }
 }
 
+// Where the bit that's worth 2^power is sent, or none if the number is too narrow to have it.
 spec fn bit_place(pieces: [Piece], power: Int) -> Int? {
   last = try pieces.last()
   if power < last.width { return last.start + last.width - 1 - power }
@@ -40,14 +41,7 @@ proof fn remainders_match(window: Window, at: Int, ours: [Piece], theirs: [Piece
     remainders_match(window, at, ours, theirs, count - 1)
     bit_is_at_its_place(window, at, ours, count - 1)
     bit_is_at_its_place(window, at, theirs, count - 1)
-    one_more_bit(joined(window, at, ours), joined(window, at, theirs), count - 1)
   }
-}
-
-proof fn one_more_bit(a: Int, b: Int, power: Size) {
-  require a >= 0, b >= 0, power < 6
-  require a % (1 << power) == b % (1 << power), (a >> power) % 2 == (b >> power) % 2
-  claim a % (1 << (power + 1)) == b % (1 << (power + 1)) by { cases power }
 }
 
 proof fn bit_is_at_its_place(window: Window, at: Int, pieces: [Piece], power: Size) {
@@ -68,17 +62,12 @@ proof fn bit_is_at_its_place(window: Window, at: Int, pieces: [Piece], power: Si
       last.width,
       power,
     )
-    if power < last.width {
-      numbers_split(window, start, last.width - power, power)
-      numbers_split(window, start, last.width - power - 1, 1)
-    }
+    if power < last.width { numbers_split(window, start, last.width - power, power) }
   }
 }
 
 proof fn bit_of_two_parts(high: Int, low: Int, width: Width, power: Size) {
   require high >= 0, 0 <= low < 1 << width, power < 6
   claim ((high * (1 << width) + low) >> power) % 2
-      == if power < width { (low >> power) % 2 } else { (high >> (power - width)) % 2 } by {
-    cases power
-  }
+    == if power < width { (low >> power) % 2 } else { (high >> (power - width)) % 2 }
 }
