@@ -1,6 +1,6 @@
 # Finding the Recorder's Rhythm
 
-A TCP collector for flight recorder benches. It finds the repeating frames in a raw bit stream, confirms the lock and regains it after dropped or added bits. If the frames are numbered, it also keeps time across long dropouts. Readers get each measurement in real units with its own sampling time, and a map of the stretches that couldn't be trusted. Everything is kept on disk, and nothing is ever deleted. There's no sign-in, so listen only where you trust every caller.
+A TCP collector for flight recorder benches. It finds the repeating frames in a raw bit stream, confirms the lock and regains it after dropped or added bits. If the frames are numbered, it also keeps time across long dropouts. Readers get each measurement in real units with its own sampling time, and a map of the stretches that couldn't be trusted. An old recording can be read again with a corrected layout. Everything is kept on disk, and nothing is ever deleted. There's no sign-in, so listen only where you trust every caller.
 
     stet build
     tmp/main --listen 127.0.0.1:9000 --data data
@@ -33,6 +33,7 @@ A request is a line of words. Its reply ends with a line that begins with `OK` o
 | `CLOSE recording` | Ends a recording, so that its pending bits become skipped. Replies as `STATUS` does. |
 | `STATUS recording` | Gives `searching`, `locked` or `closed`, the bytes saved, and the bits framed, skipped and pending. |
 | `READ recording names [from [to]]` | Lists `time name value unit` in time order, from `from` up to but not including `to`. `names` is `*` or a list such as `load,altitude`. |
+| `REREAD recording layout names [from [to]]` | Replies as `READ` does, but with the named layout's measurements (see "Correcting a layout"). |
 | `GAPS recording` | Lists `from to first_bit end_bit cause` for each stretch that isn't framed. The cause is `start`, `slip=` and the bits gained or lost, `end` or `pending`. `ambiguous` follows if two rhythms fitted there, and then `miscounted` if it holds a counter that isn't one up on the one before it in the same run of markers. |
 
 Times are seconds since the recording's first bit. A value's time is when the first of its bits was sent.
@@ -66,6 +67,15 @@ The counter has one subframe, and pieces as a sample has, but with no `+`. They 
 
 **With a counter, don't use markers that differ in only a bit or two.** The counter's bits aren't steady, so they can complete a second rhythm in some frames. With `markers 1 2` in 16-bit words and `counter 1 from 3[3:0]`, that happens so often that other data of all 4s never locks. A new layout is refused with `this counter can imitate the markers` just when some flawless stream, steady apart from its counter, would never lock.
 
+### Correcting a layout
+Save the correction under a new name, and use it in a `REREAD` of any recording, open or closed. The values come from the stretches that the recording has already framed, with its times. Names, the order of ties and holding back go by the named layout. The recording itself doesn't change.
+
+The reply is `ERR mismatch` in two cases:
+- **The layout describes another stream.** Its `word_bits`, `subframe_words`, `bits_per_second` or `markers` differ from the recording's, if only in the markers' order.
+- **A slow measurement is asked for, by name or by `*`, and the recording's counter can't pick its frames.** The lowest bits of a counter pick them, such as two bits for `of 4`, and those have to be the same sent bits in both layouts. So a recording with `counter 1 from 7[3:0]` can be read with `counter 1 from 7[7:0]` for periods up to 16, and one with no counter gives no slow measurements. Ordinary ones can be read whatever the counters are.
+
+A request with several mistakes gets the first of `ERR args`, `ERR missing recording`, `ERR missing layout`, `ERR mismatch` and `ERR missing measurement`.
+
 ## How it decides
 - **A lock** takes markers in the layout's order, exactly one subframe apart: at least six, and at least 64 bits of them.
 - **A second rhythm** takes two markers fewer, and may begin before the lock's or end after them. If it has a marker between the lock's, the lock is refused, since one of the two must be data. There's then no lock for 16 subframes, in case it's the real markers that stop. If a second rhythm seems to be beginning, the bits stay pending until that's known.
@@ -82,13 +92,14 @@ A layout has no check word, so these can't be helped:
 - **A gap that gains or loses half a frame or more** may shift later times by whole frames. With a counter, it takes half a cycle, and they shift by whole cycles. That counts all of a gap's slips together, and slips are in one gap unless counters vouch for something between them.
 - **A whole cycle that's lost can't be seen,** and nor can several. Later times are then early, and a value may be put together across the loss.
 - **A counter that restarts or goes back looks like a dropout,** and can make later times late by up to a cycle. Three counters in a row that are damaged so that they still count up are believed, which can shift times and give values from the wrong frames.
+- **A `REREAD` sees no dropout that the recording missed.** These limits go by the recording's own counter, or its lack of one, even if the named layout has a better one.
 - **An imitation of the markers can get the lock** once it has run alone for 16 subframes, since ruined markers look the same as an imitation that has ended. It can also get it where it or the search begins, if two or more of the next few real markers are damaged. It keeps the lock only until the real markers run for a lock's length again.
 
 There are also these costs:
 - A slip costs about three subframes, or about twenty if data makes its two sides overlap as two rhythms. Every recording loses its first subframe and its last two, or a few more if its last bits could be the start of a second rhythm.
 - With a counter, a slip costs everything from the counter before those subframes to the one after, with both of theirs. That's one or two frames and a subframe, or up to three frames with two markers. A damaged counter costs two frames and a subframe, and each end of a recording loses up to a frame more. Nothing is read from a stretch with fewer than three counters, and a value may stay pending for up to two frames longer.
 - A recording's time can't pass 2^56 bits' worth, and a feed that would take it there ends with no `OK`. That takes hundreds of gigabytes in which a 16-bit counter keeps going back.
-- A `READ` of the largest layouts takes about 25 MB. If memory is short, its connection is reset before the `OK`.
+- A `READ` or `REREAD` of the largest layouts takes about 25 MB. If memory is short, its connection is reset before the `OK`.
 
 ## What's proved
 The proofs go from the bytes that the tracker is given to the runs, values and gaps that are made from them. They stop short of the store and of the text of a reply.
@@ -113,6 +124,10 @@ The proofs go from the bytes that the tracker is given to the runs, values and g
 - A run lies in one run of markers, strictly between the first and the last of three or more counters that are each one up on the last, and it takes its frame numbers from them. Each call proves that of the counters that it reads, and keeps just where their row began, its first number and its length. That everything the counters vouch for gets framed is only tested.
 - If at most one of a row's counters is damaged, the row has the true frame numbers. No whole frames, short of a cycle, were lost between two undamaged counters in a row. A dropout in the middle of a counter's own bits is only tested.
 
+**Reading again**
+- The check for `ERR mismatch` passes a layout only if its first four settings are the recording's. It passes a slow measurement only if the two counters leave the same remainder by each of its periods, whatever bits are sent. With those four settings the same, it always passes the recording's own counter, and any choice of ordinary measurements.
+- `READ` and `REREAD` make no change to the store.
+
 **Counts and the map**
 - Framed, skipped and pending bits always add up to the bits received. The first two counts never fall, and fewer bits are pending than it takes to decide on a lock, or up to two frames more with a counter. With no counter, the newly framed bits are as many as the tracker adds to its runs. With one, that's left to the store's check below.
 - Each received bit is in exactly one gap or one run. The map's pending bits add up to the pending count, and the rest to the skipped count. This relies on the check of `GAPS` below.
@@ -126,8 +141,9 @@ The proofs go from the bytes that the tracker is given to the runs, values and g
 - Parsing layouts and requests, and printing numbers.
 - That markers are refused as out of step only if steady data could make a second rhythm, and which layouts count as new.
 - That a counter is refused just when it could stop every lock. So with a counter, it's only tested that a flawless stream locks.
-- Which values a `READ` lists: its names and range of time, what's held back, the order of ties, and that none comes twice.
+- Which values a `READ` or `REREAD` lists: its names and range of time, what's held back, the order of ties, and that none comes twice.
+- That a `REREAD` checks the measurements that it lists, the order of its errors, and that it equals `READ` with the recording's own layout.
 - The map's times and causes.
 - Saving and fetching bits and runs, and surviving crashes.
 
-After each chunk of a feed, the tests compare the replies to `STATUS`, `GAPS` and `READ` with a plain model's, on random layouts with slips, flipped bits and imitated markers, and with damaged counters and lost or repeated frames. test/sizes.py runs the built program on long streams, a counted day and the largest layouts.
+After each chunk of a feed, the tests compare the replies to `STATUS`, `GAPS`, `READ` and `REREAD` with a plain model's, on random layouts with slips, flipped bits and imitated markers, and with damaged counters and lost or repeated frames. test/sizes.py runs the built program on long streams, a counted day and the largest layouts.
