@@ -102,7 +102,7 @@ There are also these costs:
 - A `READ` or `REREAD` of the largest layouts takes about 25 MB. If memory is short, its connection is reset before the `OK`.
 
 ## What's proved
-The proofs go from the bytes that the tracker is given to the runs, values and gaps that are made from them. They stop short of the store and of the text of a reply.
+The proofs go from a recording's bytes to the runs, values and gaps that are made from them. They don't cover saving and fetching those, or the text of a reply. Bytes are taken in a chunk at a time, and what's proved is each chunk's step, given what the last one left.
 
 **Locks**
 - A word is read from the right bits of the bytes.
@@ -110,26 +110,27 @@ The proofs go from the bytes that the tracker is given to the runs, values and g
 - The search passes over no lock that the rules above allow. Once enough bits have come, real markers make a lock, unless four markers in a row can also be read out of step with them, from the data or from the markers' own shifted bits.
 - If a layout passes the checks for a new one, any 12 flawless subframes in a row that have the same data, in any counter's bits too, hold a lock (up to 18, with words of 10 bits or fewer). A search takes it, unless a second rhythm came in the 16 subframes before.
 - A lock is kept for as long as its markers are in place and no second rhythm as long as a lock appears.
-- A search leaves a lock's bits pending only while the verdict on that lock is undecided, so not once any second rhythm is complete. Each call of the tracker takes as given what the last one left, which is proved to be enough if both were given bytes of the same recording.
-- Whether the search finds a lock or a second rhythm at a position doesn't depend on how the bytes were cut up. That whole replies don't is only tested.
+- Once a lock's markers have come, the search waits only while a second rhythm may be beginning, and not once one is complete.
+- Whether the search finds a lock or a second rhythm at a position doesn't depend on how the bytes were cut up. For whole replies, that's only tested.
 
 **Values**
 - Each framed subframe has its four markers in place, and a run has no skipped bit inside it. A value is built only from bits of one run.
-- Whatever the data is, a subframe isn't framed if the real markers are out of step with it, as they are after a slip of a few bits in it. That's if they resume within it or the next, and then run for one marker more than a lock takes, or as far as the bits go.
-- A value is its sample's pieces, in the layout's order, converted exactly to its unit, and it has the time of its first bit. In the subframes that are read, every sample that lies wholly in the run gives a value, and a slow one does so just in the frames that it lists, as the run numbers them. They're in time order, given that each sample begins in its own subframe.
-- A run never begins earlier in time than the last one ended. It begins at its true time, measured from that one, if the gap between them gained or lost less than half a frame. With a counter, that's half a cycle, given that both runs have their true frame numbers.
+- Whatever the data is, a subframe isn't framed if a slip in it puts the real markers out of step. They have to resume within it or the next, and then run for one marker more than a lock takes, or to the last bit received.
+- A value is its sample's pieces, in the layout's order, converted exactly to its unit, and it has the time of its first bit. In the subframes that are read, every sample that lies wholly in the run gives a value, and a slow one does so just in the frames that it lists, as the run numbers them. A run's values are in time order.
+- A run never begins earlier in time than the last one ended. It begins at its true time, measured from that one, if the gap between them gained or lost less than half a frame. With a counter, that's half a cycle, given that both runs have their true frame numbers. **This doesn't hold if the bench goes back,** and sends again subframes that were already framed. Even a short repeat can then make later times late by a frame, or by a cycle with a counter (see REVIEWS.md).
 - Bits that are sent at different moments get different times, even when rounded to nanoseconds.
 
 **Counters**
-- A run lies in one run of markers, strictly between the first and the last of three or more counters that are each one up on the last, and it takes its frame numbers from them. Each call proves that of the counters that it reads, and keeps just where their row began, its first number and its length. That everything the counters vouch for gets framed is only tested.
-- If at most one of a row's counters is damaged, the row has the true frame numbers. No whole frames, short of a cycle, were lost between two undamaged counters in a row. A dropout in the middle of a counter's own bits is only tested.
+- Only subframes that counters vouch for are framed, and they take their frame numbers from those counters. That all such subframes get framed is only tested.
+- One damaged counter gives no frame the wrong number, if no frames were lost around it. No run spans a loss of whole frames between two undamaged counters, if it's less than a cycle. **The two together can go unseen:** a damaged counter next to a dropout may hide where it was, and up to a frame of wrong values is then read. A dropout in the middle of a counter's own bits is only tested.
 
 **Reading again**
-- The check for `ERR mismatch` passes a layout only if its first four settings are the recording's. It passes a slow measurement only if the two counters leave the same remainder by each of its periods, whatever bits are sent. With those four settings the same, it always passes the recording's own counter, and any choice of ordinary measurements.
+- The check for `ERR mismatch` passes a layout only if its first four settings are the recording's. It passes a slow measurement only if the two layouts' counters pick the same frames for it, whatever bits are sent. With those four settings the same, it always passes the recording's own counter, and any choice of ordinary measurements.
 - `READ` and `REREAD` make no change to the store.
 
 **Counts and the map**
-- Framed, skipped and pending bits always add up to the bits received. The first two counts never fall, and fewer bits are pending than it takes to decide on a lock, or up to two frames more with a counter. With no counter, the newly framed bits are as many as the tracker adds to its runs. With one, that's left to the store's check below.
+- Framed, skipped and pending bits always add up to the bits received. The first two counts never fall. Fewer than 9 subframes are pending (13, with words of 10 bits or fewer), or up to two frames more with a counter.
+- With no counter, the framed count grows by just the bits that are added to runs. With one, that's left to the store's check below.
 - Each received bit is in exactly one gap or one run. The map's pending bits add up to the pending count, and the rest to the skipped count. This relies on the check of `GAPS` below.
 
 ## What's checked as it runs
@@ -138,7 +139,7 @@ The proofs go from the bytes that the tracker is given to the runs, values and g
 - Every `GAPS` checks that the saved runs are in order, end with the recording's last run and add up to its framed count. If they don't, the connection ends with no `OK`.
 
 ## What's only tested
-- Parsing layouts and requests, and printing numbers.
+- Parsing layouts and requests, and printing numbers. That includes refusing a sample with no piece in its own subframe, which the proof of time order relies on.
 - That markers are refused as out of step only if steady data could make a second rhythm, and which layouts count as new.
 - That a counter is refused just when it could stop every lock. So with a counter, it's only tested that a flawless stream locks.
 - Which values a `READ` or `REREAD` lists: its names and range of time, what's held back, the order of ties, and that none comes twice.
