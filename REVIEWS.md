@@ -1,5 +1,43 @@
 # Reviews
 
+## 2027-01-09, a second look at the same code (8f84d20)
+Two bugs were found, both in reading a layout's text. The bug of the review below is still open.
+
+Both use this start of a layout, and 12 subframes whose word 2 is 0xffd, with other data 0:
+
+    word_bits 12
+    subframe_words 8
+    bits_per_second 96
+    markers 0x247 0x5b8 0xa47 0xdb8
+
+### Bug 1: a no-break space makes a signed measurement unsigned
+**Input.** Add `measure pitch deg signed scale 0.5` and `sample 1 from 2`, where the space after `deg` is a no-break space (U+00A0, the bytes C2 A0), as in a line pasted from a document or a web page. Record the stream, and `READ` it.
+
+**The right answer.** Either `4.125 pitch -1.5 deg`, as with an ordinary space, or `ERR layout line 5`. The line looks exactly like a right one. README.md says that `signed` is never a unit, and the ticket on forgotten units called this same wrong value a fault.
+
+**What the program did.** The layout got `OK`, and `READ` gave `4.125 pitch 2046.5 deg signed`. Positive values are right, so it only shows once the measurement goes negative. U+202F, U+2003 and U+3000 do the same. With no-break spaces in `deg scale 0.5`, the scale is lost, and the value is 4093. And `measure pitch signed scale 0.5`, which has to be refused, gets `OK` if a no-break or zero-width space comes before the space after `signed`. A `REREAD` with a retyped layout gives the right values.
+
+### Bug 2 (small): a layout that isn't UTF-8 is saved with its units spoiled
+**Input.** Add `measure t µs` and `sample 1 from 2`, in a file saved as Windows-1252, so that `µ` is the byte B5. Save it as `u`. Then send the same layout with `°s` (the byte B0) as `u`.
+
+**The right answer.** The first is refused, or its unit is read back as it was sent. The second never gets `OK`, since NOTES.md gives `ERR exists` to a different text under a name that's taken.
+
+**What the program did.** Both got `OK`. The unit is read back as U+FFFD and then `s`, so nothing says that the values are in millionths. `°C` is spoiled in the same way, and the layout can't be replaced.
+
+### For the owner to decide
+All were seen.
+1. **One short layout can hold up every bench for 17 seconds.** It has `word_bits 8`, `subframe_words 16`, `bits_per_second 128`, `markers 0x80 0x82` and `counter 1 from 3[3:0] 5[3:0] 7[3:0] 9[3:0]`, and gets `OK`. Meanwhile no feed is saved, and an `OPEN` waits. Three such layouts at once took 52 s. Reads went on, and three benches at 96 bytes a second lost nothing. The review below had found 3 s at most.
+2. **An accepted counter can cost 95% of a flawless recording,** where item 6 below had 46%. With four 16-bit words, `markers 1 2` and `counter 1 from 3[4:0]`, let word 3 be 8 in subframe 2. Just 3 subframes in each 64 are framed, and the rest are mapped as `ambiguous`. Rule 8 holds, since it only asks for a lock. Should it ask for more?
+3. **Benches that send a few bytes at a time cause heavy writing.** Fifty benches sent 5.7 MB in all, three bytes at a time, and the system counted 10 GB written to disk in those 400 s. The data folder stayed under 130 MB, so the cost is wear and not room.
+4. **`END # done` doesn't end a layout,** though `#` begins a comment on its other lines. Later requests are taken as more of the layout, and get no reply. A last line with no newline, such as `END` or `CLOSE r`, gets no reply either.
+
+### What was tried, with nothing else found
+- About 270,000 random streams whose data resembles the markers: zeros, small numbers, ramps, flags and bursts of copied markers. They had 8- to 32-bit words, 2 to 64 markers, with and without a counter, and up to three dropouts, insertions, short repeats or damaged markers. The map was checked against what was really sent. No run had a data bit out of place, and times only shifted where a gap's slips added up to README.md's limit.
+- Writes that fail partway through a feed, at six sizes. A limit on the size of files stood in for a full disk. The bench got `ERR full`, reads went on, and resuming gave every value, with or without a restart.
+- Fifteen shutdowns by SIGTERM in the course of one recording, a full listener beside a feed, a bench that's silent for over five minutes, a reader that stalls, and a refused `FEED` of 1 GB.
+- Bits that look like commands, HTTP or TLS, the server's own replies fed back to it, 3,000 measurements with tied times, and the demo.
+- Speed on noise, on a dead line and on data full of markers. The slowest was about 1 MB a second, with the largest number of markers and words.
+
 ## 2027-01-09, after `REREAD` was added (a5f965c)
 One bug was found, and it's older than `REREAD`. Nothing wrong was found in `REREAD` itself.
 
