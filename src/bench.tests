@@ -48,3 +48,6 @@ pub fn slip(edit bits: List<Bool>, at: Int, count: Int, edit rng: random.Rng) {
 }
 
 pub fn flip(edit bits: List<Bool>, at: Int) { bits[at] = not bits[at] }
+
+// The 16-bit markers that README.md recommends.
+pub fn recommended_markers(count: Int) -> List<Int> { List.filled_by(count, i => i + 1) }

@@ -373,6 +373,25 @@ test "shifted markers that are too few for a second rhythm are accepted, and loc
   })
 }
 
+test "the recommended markers frame a flawless hour of data that counts" {
+  markers = bench.recommended_markers(each(2, 4, 16, 64))
+  bits = stream(Rhythm { ..rig, word_bits: 16, markers }, 3_600, (subframe, word) => match word {
+    2 => subframe % 60
+    3 => subframe % markers.size + 1
+    4 => subframe
+    else => 0
+  })
+
+  with_server(() => {
+    text =
+      header(16, markers.map(marker => "{marker}").join(" ")).replace("second 96", "second 128")
+    expect send("engineer", "LAYOUT own\n{text}END\nOPEN flight own") == "OK\nOK"
+    expect feed("bench", 0, pack(bits)) == ""
+    expect send("engineer", "CLOSE flight")
+      == "OK closed layout=own bytes=57600 framed=460416 skipped=384 pending=0"
+  })
+}
+
 test "a value whose pieces lie on both sides of a slip is left out" {
   with_flight(() => {
     var bits = stream(rig, 18, (subframe, _) => subframe % 16)
