@@ -143,6 +143,39 @@ test "markers are refused just when steady data could hold a second rhythm, and 
   }
 }
 
+// A word that counts up or down by `step`, once in `pace` subframes, and wraps at `limit`.
+data Ramp { first: Int, step: Int, pace: Int, limit: Int, shift: Int }
+
+fn random_ramp(edit rng: random.Rng) -> Ramp {
+  Ramp {
+    first: [0, 1, rng.below(1 << 16)][rng.below(3)],
+    step: [0, 1, 1, -1, rng.between(-1_000, 1_000)][rng.below(5)],
+    pace: [1, 1, 1, 2, 4][rng.below(5)],
+    limit: [rng.between(2, 64), 60, 1 << 16][rng.below(3)],
+    shift: [0, rng.below(16)][rng.below(2)],
+  }
+}
+
+fn Ramp.word_in(self, subframe: Int) -> Int {
+  ((@first + @step * (subframe / @pace)).floor_mod(@limit) << @shift) % (1 << 16)
+}
+
+test "any number of the recommended markers is accepted, and no data that counts breaks its lock" (
+  seed: u32,
+) {
+  var rng = random.new(seed)
+  for count in 2..=64 {
+    markers = bench.recommended_markers(count).map(marker => "{marker}").join(" ")
+    rhythm = parse("{header.replace("12", "16")}markers {markers}").rhythm
+    ramps = List.filled_by(9, _ => random_ramp(edit rng))
+    var tracker = Tracker(rhythm)
+    _ = tracker.receive(
+      window_of(stream(rhythm, 80, (subframe, word) => ramps[word].word_in(subframe)))
+    )
+    expect tracker.mode is :locked and tracker.skipped == rhythm.subframe_bits()
+  }
+}
+
 test "the other mistakes on a markers line come first, and those on later lines don't" {
   many = List.filled_by(60, i => "{0x8000 + 2 * i}").join(" ")
   for (rest, mistake) in [
