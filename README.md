@@ -51,7 +51,20 @@ demo/climb.layout is a whole one. The first four lines come in this order, and `
 
 A measurement needs a name and a unit. `signed` (two's complement), `scale` and `offset` are optional, and those three words are never units. A value is exactly `count × scale + offset`. Each `sample` line gives one value in each listed subframe, or in all for `*`, so more lines or subframes make a higher rate. Its pieces are listed most significant first, and add up to at most 32 bits. `8[3:0]` is the lowest four bits of word 8, `5[0]` is one bit, and `+1:4` is all of word 4 in the next subframe.
 
-**Don't use markers that are shifted copies of each other.** Read one bit late, the 16-bit markers `1 2 4 8` are `2 4 8 16`. So with `markers 1 2 4 8 16`, data of all zeros holds a second rhythm, and never locks. A new layout is refused with `these markers can be read out of step` just when *steady* data, which is any that's the same in every subframe, could make a second rhythm. That takes four markers in a row (five with 10-bit words, and six with 8 or 9) that turn into another such row when each is shifted the same way, with the same bits shifted in. A row may run from the last marker on to the first. To avoid it, use at most four markers, or number them in order, such as 1 to 64 in 16-bit words. Changing their order, as in `1 2 4 16 8`, can also do.
+**Don't use markers that are shifted copies of each other.** Read one bit late, the 16-bit markers `1 2 4 8` are `2 4 8 16`. So with `markers 1 2 4 8 16`, data of all zeros holds a second rhythm, and never locks. A new layout is refused with `these markers can be read out of step` just when *steady* data, which is any that's the same in every subframe, could make a second rhythm. That takes four markers in a row (five with 10-bit words, and six with 8 or 9) that turn into another such row when each is shifted the same way, with the same bits shifted in. A row may run from the last marker on to the first. To avoid it, use at most four markers, or those below. Changing their order, as in `1 2 4 16 8`, can also do.
+
+**Don't use markers that count, such as `1 2 3 4`.** They're accepted, but data that counts imitates them, as a clock or a subframe's number does, and nothing is framed while it does. With the markers 1 to 64, one word that holds the seconds of the minute costs a whole flawless recording, and its map says `start ambiguous`.
+
+For 2 to 64 markers in 16-bit words, take as many as you need from the start of this list, row by row, and put them on the one `markers` line. They follow no pattern, so a count doesn't run through them.
+
+    0x91b7 0x7311 0xa6ce 0xcd44 0x1a2b 0x75a8 0x6a8a 0x8e73
+    0xa46d 0x552b 0xab99 0x4da9 0x966b 0xaa2c 0xc69d 0xd92a
+    0xa5ac 0xe8e5 0x6239 0x6d14 0x9cc9 0x3ac7 0x2d5d 0xee52
+    0x154e 0x4b63 0x7467 0xeacc 0x334d 0xac95 0x56ce 0xaca9
+    0x2b71 0xd754 0x4a8d 0xe323 0x8d19 0x14ed 0xe592 0xca35
+    0x9638 0x1a53 0x8cda 0xe9d4 0x3716 0xc725 0xa4ba 0x3a38
+    0x8b52 0x66da 0xbaaa 0xc71a 0xd251 0x1b5c 0x8d8e 0x2366
+    0x46e3 0x16d8 0x39c9 0xa745 0x65b1 0x4ba4 0xd5d8 0xb96c
 
 ### Counters and slow measurements
 A layout may have one `counter` line, right after `markers`.
@@ -141,6 +154,7 @@ The proofs go from a recording's bytes to the runs, values and gaps that are mad
 ## What's only tested
 - Parsing layouts and requests, and printing numbers. That includes refusing a sample with no piece in its own subframe, which the proof of time order relies on.
 - That markers are refused as out of step only if steady data could make a second rhythm, and which layouts count as new.
+- That the recommended markers are accepted, and keep their lock beside data that counts.
 - That a counter is refused just when it could stop every lock. So with a counter, it's only tested that a flawless stream locks.
 - Which values a `READ` or `REREAD` lists: its names and range of time, what's held back, the order of ties, and that none comes twice.
 - That a `REREAD` checks the measurements that it lists, the order of its errors, and that it equals `READ` with the recording's own layout.

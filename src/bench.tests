@@ -49,5 +49,12 @@ pub fn slip(edit bits: List<Bool>, at: Int, count: Int, edit rng: random.Rng) {
 
 pub fn flip(edit bits: List<Bool>, at: Int) { bits[at] = not bits[at] }
 
-// The 16-bit markers that README.md recommends.
-pub fn recommended_markers(count: Int) -> List<Int> { List.filled_by(count, i => i + 1) }
+const readme: Str = embed "../README.md"
+
+// The 16-bit markers that README.md recommends, from the list there.
+pub fn recommended_markers(count: Int) -> List<Int> {
+  rows = readme.lines().filter(line => line.starts_with("    0x"))
+  rows.join(" ").words().list()[..count].map(word => {
+    word.trim_prefix("0x").parse_digits(16) else panic("{word} isn't a marker")
+  })
+}
