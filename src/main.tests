@@ -916,3 +916,44 @@ test "a wider counter gives the slow measurements whose periods the recording's 
     expect send("reader", "REREAD flight wider rare") == "ERR mismatch"
   })
 }
+
+fn fixed_with(counter: Str) -> Text { fixed_layout.replace("1 from 7[3:0]", counter) }
+
+test "a layout whose counter the recording wasn't framed by is a mismatch, whatever is asked for" {
+  (own, bits) = each(
+    (copy plain_layout, losing(counted_stream(), 72, 88)),
+    (fixed_with("1 from 7[1:0]"), counted_stream()),
+    (fixed_with("1 from 6[3:0]"), counted_stream()),
+  )
+
+  with_counted(bits, own, () => {
+    save_layout("fixed", fixed_layout)
+    for query in ["clock", "pair", "fuel", "*", "no", "clock 0 0"] {
+      expect send("reader", "REREAD flight fixed {query}\nREAD flight * 0 0")
+        == "ERR mismatch\nOK 0"
+    }
+  })
+}
+
+test "a layout may have the recording's counter, its lowest bits or none, and no other" {
+  with_counted(counted_stream(), fixed_layout, () => {
+    values = send("reader", "READ flight *")
+    expect values.ends_with("\nOK 40")
+    for index, counter in ["1 from 7[3:2] 7[1:0]", "1 from 7[1:0]"] {
+      save_layout("same-{index}", fixed_with(counter))
+      expect send("reader", "REREAD flight same-{index} *") == values
+    }
+
+    save_layout("plain", plain_layout)
+    expect send("reader", "REREAD flight plain *").ends_with("\nOK 71")
+    for index, counter in [
+      "1 from 7[7:0]",
+      "1 from 7[3:1]",
+      "2 from 7[3:0]",
+      "1 from 7[1:0] 7[3:2]",
+    ] {
+      save_layout("other-{index}", fixed_with(counter))
+      expect send("reader", "REREAD flight other-{index} clock") == "ERR mismatch"
+    }
+  })
+}
