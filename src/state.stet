@@ -105,6 +105,14 @@ pub fn Recording.progress(self) -> Progress {
 pub fn Recording.can_be_read_for(self, layout: Layout, chosen: [Measurement]) -> Bool {
   claim if result { layout.rhythm == @tracker.rhythm }
 
+  // **The layout's counter can't show a dropout that the recording missed.** Whatever is sent, it
+  // has what the recording's leaves, when both are divided by its cycle or by any shorter period.
+  claim if result and layout.counter is some(theirs) {
+    @auditor is some(own)
+      and theirs.width <= own.counter.width
+      and every bits in 0..=theirs.width { own.counter.picks_the_same_frames(theirs, 1 << bits) }
+  }
+
   // **No slow value comes from the wrong frame** because the layout has another counter.
   claim if result {
     every measurement in chosen {
