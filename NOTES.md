@@ -1,7 +1,7 @@
 # Notes
 
 ## Open questions about the spec
-- The ticket on `REREAD` doesn't say what happens if the named layout has a counter that the recording wasn't framed by. The recording's frame numbers would then give slow values from the wrong frames, against rules 9 and 10. So a request for such a slow measurement gets `ERR mismatch`, even by `*`, and the layout's other measurements can still be read (README.md has the rule). Is that enough, or should the server check the new counter through the old bits? Times and stretches would then have to differ from the recording's wherever that counter shows a dropout or damage.
+None.
 
 ## Rules that must always hold
 1. A marker pattern that appears by chance in the data never gives me a lock.
@@ -10,14 +10,15 @@
 4. Each value has its own sampling time, and a slip doesn't shift the times after it.
 5. What I read depends only on the bits, and not on how the network cut them up or when I asked.
 6. Bits that the server has confirmed survive a crash, and none is recorded twice.
-7. Every layout and recording that I saved gives the same replies as before, even if such a layout would now be refused.
+7. Every layout and recording that I saved gives the same replies as before, even if such a layout would now be refused. The one exception is rule 13's `ERR mismatch`.
 8. If a new layout is accepted, a long enough flawless stream of it with steady data locks. With a counter, that's data that is steady apart from the counter.
 9. With an undamaged counter, a dropout of less than half its cycle, even of whole frames, never shifts a time against earlier ones, and no value spans it or comes from the wrong frame.
 10. One damaged counter, with no other damage, never shifts a time or gives a value from the wrong frame.
 11. `REREAD` with a recording's own layout gives exactly what `READ` gives.
 12. `REREAD` changes nothing. The recording keeps its layout, and every later reply is as it would have been.
+13. With undamaged counters, a dropout of less than half the named layout's cycle never shifts a `REREAD`'s times, and no value spans it or comes from the wrong frame. Old bits are never framed again by a new counter, so a layout whose counter isn't the recording's, or its lowest bits, gets `ERR mismatch`.
 
-Rules 1 to 8 hold with a counter too. In a `REREAD`, only the recording's own counter can show a dropout. Rules 1, 2, 4 and 9 hold within the limits that README.md states.
+Rules 1 to 8 hold with a counter too. Rules 1, 2, 4, 9 and 13 hold within the limits that README.md states.
 
 ## Other rules
 - A layout is refused if a marker repeats itself within half a word, as 0xaaa does, since it could hide a small slip. Markers must all differ.
@@ -33,7 +34,7 @@ Rules 1 to 8 hold with a counter too. In a `REREAD`, only the recording's own co
 - Markers that can be read out of step are reported after any other mistake on their line, and before any on a later line. So is a counter that can imitate them.
 - Only a new layout is refused for such markers or such a counter, or for having `signed`, `scale` or `offset` as a unit. One that's already saved can still be repeated, opened, fed, read and named in a `REREAD`, and its `measure pitch signed` is unsigned, with the unit `signed`. A different text under a name that's taken isn't a new layout, so it gets `ERR exists` in place of these refusals.
 - Values with the same time are listed in the layout's order. While a value waits for a piece, later ones are held back, so a reader who polls only ever sees values added at the end. A miscount ends that wait, as a slip does.
-- Whether a `REREAD` gets `ERR mismatch` depends on the two layouts and the names, and never on the bits or the range of time.
+- Whether a `REREAD` gets `ERR mismatch` depends only on the two layouts, and never on the names, the bits or the range of time.
 - A listing describes the recording as it was when the request arrived.
 - A layout can't be replaced. Repeating a `LAYOUT`, `OPEN` or `CLOSE` exactly is harmless.
 - A recording stays open when its bench disconnects. If two benches feed it at once, the one that falls behind gets `ERR offset`.

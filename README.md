@@ -83,9 +83,9 @@ The counter has one subframe, and pieces as a sample has, but with no `+`. They 
 ### Correcting a layout
 Save the correction under a new name, and use it in a `REREAD` of any recording, open or closed. The values come from the stretches that the recording has already framed, with its times. Names, the order of ties and holding back go by the named layout. The recording itself doesn't change.
 
-The reply is `ERR mismatch` in two cases:
+The reply is `ERR mismatch` in two cases, whatever names are asked for:
 - **The layout describes another stream.** Its `word_bits`, `subframe_words`, `bits_per_second` or `markers` differ from the recording's, if only in the markers' order.
-- **A slow measurement is asked for, by name or by `*`, and the recording's counter can't pick its frames.** The lowest bits of a counter pick them, such as two bits for `of 4`, and those have to be the same sent bits in both layouts. So a recording with `counter 1 from 7[3:0]` can be read with `counter 1 from 7[7:0]` for periods up to 16, and one with no counter gives no slow measurements. Ordinary ones can be read whatever the counters are.
+- **The layout has a counter that isn't the recording's, or its lowest bits.** They have to be the same sent bits in the same order, however they're written. So a recording with `counter 1 from 7[3:0]` can be read with `counter 1 from 7[3:2] 7[1:0]`, with `counter 1 from 7[1:0]` or with no counter, but not with `counter 1 from 7[7:0]`. One with no counter can only be read with none. A `REREAD` can't add, move or widen a counter, since the old bits aren't framed again.
 
 A request with several mistakes gets the first of `ERR args`, `ERR missing recording`, `ERR missing layout`, `ERR mismatch` and `ERR missing measurement`.
 
@@ -105,7 +105,6 @@ A layout has no check word, so these can't be helped:
 - **A gap that gains or loses half a frame or more** may shift later times by whole frames. With a counter, it takes half a cycle, and they shift by whole cycles. That counts all of a gap's slips together, and slips are in one gap unless counters vouch for something between them.
 - **A whole cycle that's lost can't be seen,** and nor can several. Later times are then early, and a value may be put together across the loss.
 - **A counter that restarts or goes back looks like a dropout,** and can make later times late by up to a cycle. Three counters in a row that are damaged so that they still count up are believed, which can shift times and give values from the wrong frames.
-- **A `REREAD` sees no dropout that the recording missed.** These limits go by the recording's own counter, or its lack of one, even if the named layout has a better one.
 - **An imitation of the markers can get the lock** once it has run alone for 16 subframes, since ruined markers look the same as an imitation that has ended. It can also get it where it or the search begins, if two or more of the next few real markers are damaged. It keeps the lock only until the real markers run for a lock's length again.
 
 There are also these costs:
@@ -138,7 +137,7 @@ The proofs go from a recording's bytes to the runs, values and gaps that are mad
 - One damaged counter gives no frame the wrong number, if no frames were lost around it. No run spans a loss of whole frames between two undamaged counters, if it's less than a cycle. **The two together can go unseen:** a damaged counter next to a dropout may hide where it was, and up to a frame of wrong values is then read. A dropout in the middle of a counter's own bits is only tested.
 
 **Reading again**
-- The check for `ERR mismatch` passes a layout only if its first four settings are the recording's. It passes a slow measurement only if the two layouts' counters pick the same frames for it, whatever bits are sent. With those four settings the same, it always passes the recording's own counter, and any choice of ordinary measurements.
+- The check for `ERR mismatch` passes a layout only if its first four settings are the recording's. It passes a counter only if the recording has one that's at least as wide, and the two pick the same frames of its cycle and of every shorter period, whatever bits are sent. With those four settings the same, it always passes the recording's own counter, and a layout with none. That it passes the lowest bits of the counter is only tested.
 - `READ` and `REREAD` make no change to the store.
 
 **Counts and the map**
@@ -152,12 +151,12 @@ The proofs go from a recording's bytes to the runs, values and gaps that are mad
 - Every `GAPS` checks that the saved runs are in order, end with the recording's last run and add up to its framed count. If they don't, the connection ends with no `OK`.
 
 ## What's only tested
-- Parsing layouts and requests, and printing numbers. That includes refusing a sample with no piece in its own subframe, which the proof of time order relies on.
+- Parsing layouts and requests, and printing numbers. That includes refusing a sample with no piece in its own subframe, which the proof of time order relies on, and a slow sample with no counter or a period longer than the cycle, which the proof about `ERR mismatch` does.
 - That markers are refused as out of step only if steady data could make a second rhythm, and which layouts count as new.
 - That the recommended markers are accepted, and keep their lock beside data that counts.
 - That a counter is refused just when it could stop every lock. So with a counter, it's only tested that a flawless stream locks.
 - Which values a `READ` or `REREAD` lists: its names and range of time, what's held back, the order of ties, and that none comes twice.
-- That a `REREAD` checks the measurements that it lists, the order of its errors, and that it equals `READ` with the recording's own layout.
+- That a `REREAD` checks the layout that it reads with, the order of its errors, and that it equals `READ` with the recording's own layout.
 - The map's times and causes.
 - Saving and fetching bits and runs, and surviving crashes.
 

@@ -1,5 +1,5 @@
 // The part of a layout that says where each frame's number is.
-import ./measurements { Period, Piece, joined }
+import ./measurements { Piece, joined }
 import ./search { Phase }
 import ./window { Width, Window, numbers_split }
 
@@ -46,26 +46,26 @@ pub spec fn Counter.picks_the_same_frames(self, other: Counter, period: Int) -> 
   }
 }
 
-// Whether the two counters leave the same remainder by this period, whatever is sent. A period is a
-// power of two, so that's when their lowest bits are sent in the same places.
-pub fn Counter.agrees_with(self, other: Counter, period: Period) -> Bool {
-  claim if result and period is 2 | 4 | 8 | 16 | 32 | 64 { @picks_the_same_frames(other, period) }
-  claim if self == other { result }
-
-  var power = 0
-  while 1 << power < period {
-    invariant 0 <= power <= 6
-      and (power == 0 or (@phase == other.phase and 1 << (power - 1) < period))
-    invariant share_low_bits(@pieces, other.pieces, power)
-
-    if @phase != other.phase or place_of(@pieces, power) != place_of(other.pieces, power) {
-      return false
-    }
-
-    power += 1
+// Whether the other counter is this one or its lowest bits, however their pieces are written.
+pub fn Counter.ends_with(self, other: Counter) -> Bool {
+  claim if result {
+    other.width <= @width
+      and every bits in 0..=other.width { @picks_the_same_frames(other, 1 << bits) }
   }
 
-  proof shared_bits_pick_the_same_frames(self, other, power)
+  claim if self == other { result }
+
+  if @phase != other.phase or other.width > @width { return false }
+  for power in 0..other.width {
+    invariant share_low_bits(@pieces, other.pieces, power)
+
+    if place_of(@pieces, power) != place_of(other.pieces, power) { return false }
+  }
+
+  prove every bits in 0..=other.width { @picks_the_same_frames(other, 1 << bits) } by {
+    shared_bits_pick_the_same_frames(self, other, bits)
+  }
+
   true
 }
 

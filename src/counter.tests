@@ -5,24 +5,24 @@ fn counter_of(text: Str) -> Counter {
   layout.parse("{header}\ncounter {text}").counter else panic("the layout has a counter")
 }
 
-test "counters agree for as long a period as their lowest bits are shared" {
+test "a counter ends with another just when that has its lowest bits, in the same order" {
   own = counter_of("1 from 7[3:0]")
-  for (text, longest) in [
-    ("1 from 7[3:0]", 64),
-    ("1 from 7[3] 7[2:1] 7[0]", 64),
-    ("1 from 7", 16),
-    ("1 from 7[2:0]", 8),
-    ("1 from 6[3:2] 7[1:0]", 4),
-    ("1 from 7[1] 7[3:2] 7[0]", 2),
-    ("1 from 7[3:1]", 1),
-    ("1 from 7[1:0] 7[3:2]", 1),
-    ("1 from 6[3:0]", 1),
-    ("2 from 7[3:0]", 1),
+  for (text, is_its_end, ends_with_it) in [
+    ("1 from 7[3:0]", true, true),
+    ("1 from 7[3] 7[2:1] 7[0]", true, true),
+    ("1 from 7", false, true),
+    ("1 from 6 7[3:0]", false, true),
+    ("1 from 7[2:0]", true, false),
+    ("1 from 6[3:2] 7[1:0]", false, false),
+    ("1 from 7[1] 7[3:2] 7[0]", false, false),
+    ("1 from 7[3:1]", false, false),
+    ("1 from 7[1:0] 7[3:2]", false, false),
+    ("1 from 6[3:0]", false, false),
+    ("2 from 7[3:0]", false, false),
   ] {
     other = counter_of(text)
-    for period in [1, 2, 4, 8, 16, 32, 64] {
-      expect own.agrees_with(other, period) == (period <= longest)
-      expect other.agrees_with(own, period) == (period <= longest)
-    }
+    expect own.ends_with(other) == is_its_end and other.ends_with(own) == ends_with_it
   }
+
+  expect not counter_of("1 from 6[11] 6[2:0] 7").ends_with(counter_of("1 from 6[3:0] 7"))
 }

@@ -886,7 +886,7 @@ test "a REREAD is told the first of its mistakes, and the connection carries on"
   })
 }
 
-test "a slow measurement is a mismatch if the recording's frames weren't numbered by its counter" {
+test "a counter in another word is a mismatch, though both words count" {
   // Word 7 has the frame's number from 1, and word 6 counts too, but from 0.
   bits = stream(rig, 80, (second, word) => match word {
     2 => second
@@ -895,24 +895,21 @@ test "a slow measurement is a mismatch if the recording's frames weren't numbere
     else => 0
   })
 
-  (own, first, last) = each((plain_layout, 3, 75), (counted_layout, 7, 71))
+  own = each(plain_layout, counted_layout)
   with_counted(bits, own.replace("7[3:0]", "6[3:0]"), () => {
     save_layout("fixed", fixed_layout)
-    for query in ["fuel", "*", "pair,fuel", "no,fuel", "fuel 0 0"] {
+    for query in ["fuel", "*", "pair,fuel", "no,fuel", "fuel 0 0", "no,pair", "pair"] {
       expect send("reader", "REREAD flight fixed {query}\nREAD flight * 0 0")
         == "ERR mismatch\nOK 0"
     }
-
-    expect send("reader", "REREAD flight fixed no,pair") == "ERR missing measurement"
-    expect_pairs("fixed", every_fourth(first, last))
   })
 }
 
-test "a wider counter gives the slow measurements whose periods the recording's counter covers" {
+test "a wider counter is a mismatch, even for periods that the recording's counter covers" {
   with_counted(counted_stream(), counted_layout, () => {
     rare = "measure rare n\nsample 1 from 3\nsample 2 in 17 of 32 from 2"
     save_layout("wider", "{fixed_layout.replace("7[3:0]", "7")}\n{rare}")
-    expect_reread("wider", "fuel", "kg", [9, 25, 41, 57, 73], second => second)
+    expect send("reader", "REREAD flight wider fuel") == "ERR mismatch"
     expect send("reader", "REREAD flight wider rare") == "ERR mismatch"
   })
 }

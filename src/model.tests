@@ -510,23 +510,15 @@ pub fn Analysis.seen_by(self, design: Design) -> Analysis { Analysis { ..self, d
 
 // The reply to REREAD, for a layout of the same stream.
 pub fn Analysis.reread(self, design: Design, query: Query = Query {}) -> Text {
-  for signal in design.signals {
-    if not query.names.is_empty() and not query.names.has(signal.name) { continue }
-    for line in signal.lines {
-      if design.picking_bits(line.period) != @design.picking_bits(line.period) {
-        return "ERR mismatch"
-      }
-    }
-  }
-
+  theirs = design.counter_bits()
+  if @design.counter_bits().last_items(theirs.size) != theirs { return "ERR mismatch" }
   @seen_by(design).values(query)
 }
 
-// The positions in a frame of the counter's bits that decide its remainder by this period.
-fn Design.picking_bits(self, period: Int) -> List<Int> {
+// The positions in a frame of the counter's bits, from its highest.
+fn Design.counter_bits(self) -> List<Int> {
   counter = @counter else return []
-  places = counter.parts.flat_map(part => @places((counter.subframe - 1) * @size(), part))
-  places.last_items([2, 4, 8, 16, 32, 64].count(each => each <= period))
+  counter.parts.flat_map(part => @places((counter.subframe - 1) * @size(), part))
 }
 
 // The reply to GAPS.

@@ -7,7 +7,7 @@ pub type Rejection =
   | layout(Mistake)  // The layout's text has a mistake.
   | exists           // That name is already in use for something different.
   | missing(Text)    // There's nothing of this kind by that name.
-  | mismatch         // The layout doesn't describe the recording's stream.
+  | mismatch         // The layout has another stream or counter than the recording's.
   | closed           // The recording takes no more bits.
   | offset(Int)      // The bench isn't continuing from here, where the recording's bytes end.
   | full             // The recording has reached its largest size.

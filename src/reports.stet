@@ -13,7 +13,7 @@ import ./progress { Progress }
 import ./readout { Plan }
 import ./rejection { Rejection }
 import ./runs { Run }
-import ./state { database, Recording }
+import ./state { database }
 
 const runs_per_batch = 256
 const bits_per_batch = 2 << 20
@@ -54,7 +54,8 @@ pub fn send_values(
   progress = recording.progress()
   layout =
     store.read_state(database.state(), state => state.layout(layout_name else recording.layout))
-  plan = Plan(layout.rhythm, select(recording, layout, selection))
+  if not recording.can_be_read_with(layout) { fail Rejection.mismatch }
+  plan = Plan(layout.rhythm, select(layout, selection))
 
   rate = plan.rhythm.bits_per_second
   from_tick = amounts.first_tick_from(from, rate)
@@ -81,20 +82,13 @@ pub fn send_values(
 }
 
 // Values with the same time are sent in the layout's order.
-fn select(recording: Recording, layout: Layout, selection: Str) -> List<Measurement>
-    fails Rejection {
-  names = Set.of(
-    if selection == "*" {
-      layout.measurements.keys()
-    } else {
-      selection.split(',').map(name => copy name)
-    }
-  )
-
+fn select(layout: Layout, selection: Str) -> List<Measurement> fails Rejection {
   var chosen = layout.measurements.values()
-  chosen.retain(measurement => names.has(measurement.name))
-  if not recording.can_be_read_for(layout, chosen) { fail Rejection.mismatch }
+  if selection == "*" { return chosen }
+
+  names = Set.of(selection.split(',').map(name => copy name))
   if not names.all(name => layout.measurements.has(name)) { fail Rejection.missing("measurement") }
+  chosen.retain(measurement => names.has(measurement.name))
   chosen
 }
 

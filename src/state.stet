@@ -2,9 +2,7 @@
 import server/saved_state
 import server/store
 import ./auditor { Auditor }
-import ./counter { Counter }
 import ./layout { Layout, Name }
-import ./measurements { Measurement, Period }
 import ./progress { Progress }
 import ./rejection { Rejection }
 import ./runs { Run }
@@ -101,50 +99,30 @@ pub fn Recording.progress(self) -> Progress {
   Progress.by_counter(@tracker, auditor)
 }
 
-// Whether these measurements of a layout can be taken from the recording's runs.
-pub fn Recording.can_be_read_for(self, layout: Layout, chosen: [Measurement]) -> Bool {
+// Whether a layout's measurements can be taken from the recording's runs. Those were timed,
+// numbered and vouched for by the recording's own counter, so the layout's mustn't tell any more
+// than that.
+pub fn Recording.can_be_read_with(self, layout: Layout) -> Bool {
   claim if result { layout.rhythm == @tracker.rhythm }
 
-  // **The layout's counter can't show a dropout that the recording missed.** Whatever is sent, it
-  // has what the recording's leaves, when both are divided by its cycle or by any shorter period.
+  // **The layout's counter can't show a dropout that the recording missed, or pick other frames.**
+  // Whatever is sent, the two leave the same remainder by its cycle, and by any shorter period.
   claim if result and layout.counter is some(theirs) {
     @auditor is some(own)
       and theirs.width <= own.counter.width
       and every bits in 0..=theirs.width { own.counter.picks_the_same_frames(theirs, 1 << bits) }
   }
 
-  // **No slow value comes from the wrong frame** because the layout has another counter.
-  claim if result {
-    every measurement in chosen {
-      every sample in measurement.samples {
-        if sample.period is 2 | 4 | 8 | 16 | 32 | 64 {
-          @auditor is some(own)
-            and layout.counter is some(theirs)
-            and own.counter.picks_the_same_frames(theirs, sample.period)
-        }
-      }
-    }
-  }
-
-  // A layout of the same stream will do if it has the same counter, or if nothing slow is chosen.
+  // A layout of the same stream will do if it has the same counter, or none.
   claim if layout.rhythm == @tracker.rhythm {
-    if (@auditor is some(own) and layout.counter == own.counter) or every measurement in chosen {
-      every sample in measurement.samples { sample.period == 1 }
-    } {
+    if layout.counter is none or (@auditor is some(own) and layout.counter == own.counter) {
       result
     }
   }
 
-  layout.rhythm == @tracker.rhythm and chosen.all(measurement => {
-    measurement.samples.all(sample => @numbers_frames_as(layout.counter, sample.period))
-  })
-}
-
-// The runs are numbered and vouched for by the recording's own counter. A slow sample that goes by
-// another would be taken from the wrong frames.
-fn Recording.numbers_frames_as(self, other: Counter?, period: Period) -> Bool {
-  period == 1
-    or (@auditor is some(own) and other is some(theirs) and own.counter.agrees_with(theirs, period))
+  if layout.rhythm != @tracker.rhythm { return false }
+  theirs = layout.counter else return true
+  @auditor is some(own) and own.counter.ends_with(theirs)
 }
 
 // Opening a recording again with the same layout does nothing, so a client may retry.

@@ -16,7 +16,7 @@ spec fn share_low_bits(ours: [Piece], theirs: [Piece], count: Int) -> Bool {
 }
 
 proof fn shared_bits_pick_the_same_frames(ours: Counter, theirs: Counter, count: Size) {
-  require count <= 6, share_low_bits(ours.pieces, theirs.pieces, count)
+  require count <= max_counter_bits, share_low_bits(ours.pieces, theirs.pieces, count)
   claim if ours.phase == theirs.phase { ours.picks_the_same_frames(theirs, 1 << count) }
 
   prove every window: Window {
@@ -32,7 +32,7 @@ proof fn shared_bits_pick_the_same_frames(ours: Counter, theirs: Counter, count:
 }
 
 proof fn remainders_match(window: Window, at: Int, ours: [Piece], theirs: [Piece], count: Size) {
-  require count <= 6, share_low_bits(ours, theirs, count)
+  require count <= max_counter_bits, share_low_bits(ours, theirs, count)
   require is_held(window, at, ours), is_held(window, at, theirs)
   decreases count
   claim joined(window, at, ours) % (1 << count) == joined(window, at, theirs) % (1 << count)
@@ -45,7 +45,7 @@ proof fn remainders_match(window: Window, at: Int, ours: [Piece], theirs: [Piece
 }
 
 proof fn bit_is_at_its_place(window: Window, at: Int, pieces: [Piece], power: Size) {
-  require power < 6, is_held(window, at, pieces)
+  require power < max_counter_bits, is_held(window, at, pieces)
   decreases pieces.size
   claim joined(window, at, pieces) >= 0
   claim (joined(window, at, pieces) >> power) % 2
@@ -67,7 +67,7 @@ proof fn bit_is_at_its_place(window: Window, at: Int, pieces: [Piece], power: Si
 }
 
 proof fn bit_of_two_parts(high: Int, low: Int, width: Width, power: Size) {
-  require high >= 0, 0 <= low < 1 << width, power < 6
+  require high >= 0, 0 <= low < 1 << width, power < max_counter_bits
   claim ((high * (1 << width) + low) >> power) % 2
     == if power < width { (low >> power) % 2 } else { (high >> (power - width)) % 2 }
 }
