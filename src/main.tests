@@ -68,6 +68,38 @@ test "a measurement whose unit was forgotten is refused, and its layout isn't sa
   })
 }
 
+// Sends a layout that needn't be UTF-8, with this after the word `measure`.
+fn send_pasted(name: Str, measure: [u8]) -> Text {
+  start = "LAYOUT {name}\n{header(12, "0x247 0x5b8 0xa47 0xdb8")}measure "
+  pour("ann", concat([start, measure, "\nsample 1 from 2\nEND\n"]))
+}
+
+test "a unit that pasting has spoiled is refused, and its layout isn't saved" {
+  with_server(() => {
+    for measure in [
+      concat(["pitch deg\u{a0}signed scale 0.5"]),
+      concat(["pitch deg\u{202f}signed scale 0.5"]),
+      concat(["pitch deg\u{3000}signed scale 0.5"]),
+      concat(["pitch signed\u{200b} scale 0.5"]),
+      concat(["lag ", [0xb5], "s"]),
+    ] {
+      expect send_pasted("climb", measure)
+        == "ERR layout line 5: the unit has an odd space, a hidden character or bytes that aren't UTF-8"
+      expect send("ann", "OPEN flight climb") == "ERR missing layout"
+    }
+  })
+}
+
+test "a unit in UTF-8 is read back as it was sent, and a comment may hold anything" {
+  unit = each("µs", "°C", "m/s²")
+  with_server(() => {
+    expect send_pasted("climb", concat(["a {unit} # \u{a0} ", [0xb5]])) == "OK"
+    expect send("ann", "OPEN flight climb") == "OK"
+    expect feed("bench", 0, pitch_bytes()) == ""
+    expect send("reader", "READ flight * 8") == "8.125 a 4093 {unit}\nOK 1"
+  })
+}
+
 test "markers that steady data could make a second rhythm of are refused" {
   with_server(() => {
     for (word_bits, markers) in [
