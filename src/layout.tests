@@ -240,6 +240,57 @@ test "whichever words are left out of a measure line, it's refused or its option
   expect measurement.offset == (number_after("offset", words) else 0)
 }
 
+const odd_unit = "the unit has an odd space, a hidden character or bytes that aren't UTF-8"
+
+// README.md's list, from first to last.
+const odd_ranges: List<(Int, Int)> = [
+  (0xa0, 0xa0),
+  (0xad, 0xad),
+  (0x1680, 0x1680),
+  (0x180e, 0x180e),
+  (0x2000, 0x200f),
+  (0x2028, 0x202f),
+  (0x205f, 0x206f),
+  (0x3000, 0x3000),
+  (0xfeff, 0xfeff),
+  (0xfffd, 0xfffd),
+]
+
+fn odd_characters() -> List<Char> {
+  odd_ranges.flat_map(((first, last)) => {
+    List.filled_by(last - first + 1, i => Char.of(u32(first + i)) else panic("it's a character"))
+  })
+}
+
+test "wherever an odd character is pasted into a layout, it's refused or means what it did" {
+  text = "{frame}counter 1 from 7\nmeasure a deg signed scale 0.5 offset 1 # b\nsample 1 in 0 of 2 from 2"
+  meant = parse(text)
+  for odd in odd_characters() {
+    for at in 0..=text.size {
+      // It goes before a character, or in place of a space.
+      for rest in [text[at..], text[at..].trim_prefix(" ")] {
+        pasted = parse("{text[..at]}{odd}{rest}") catch _ { continue }
+        expect pasted == meant
+      }
+    }
+  }
+}
+
+test "a unit may have any other character that can be printed" {
+  odd = Set.of(odd_characters())
+  for code in 0x80..0x1_1000 {
+    character = Char.of(u32(code)) else continue
+    expect mistake_in("{frame}measure a m{character}\nsample 1 from 2")
+      == if character.is_unsafe_to_print() {
+        "5: a unit is at most 64 bytes that can be printed"
+      } else if odd.has(character) {
+        "5: {odd_unit}"
+      } else {
+        "none"
+      }
+  }
+}
+
 test "the largest count, scale and offset fit together" {
   measurement = measurement_in(
     "measure a m scale 1000000000 offset 999999999999999999\n sample 1 from 2 3 4[7:0]"
