@@ -32,7 +32,8 @@ Rules 1 to 8 hold with a counter too. Rules 1, 2, 4, 9 and 13 hold within the li
 - With a counter, a gap is `ambiguous` if two rhythms fitted anywhere in it, even before a run of markers that no counters vouched for.
 - A measurement's samples all have the same width, and an ordinary one's pieces lie less than a frame on. They may use the same word in different frames, but never the same sent bit. A measurement may share bits with another, or with the counter.
 - Markers that can be read out of step are reported after any other mistake on their line, and before any on a later line. So is a counter that can imitate them.
-- Only a new layout is refused for such markers or such a counter, or for having `signed`, `scale` or `offset` as a unit. One that's already saved can still be repeated, opened, fed, read and named in a `REREAD`, and its `measure pitch signed` is unsigned, with the unit `signed`. A different text under a name that's taken isn't a new layout, so it gets `ERR exists` in place of these refusals.
+- A unit with an odd character or bad UTF-8 is reported after any other mistake in its `measure` line or its samples, and before any in a later measurement. So one that can't be printed, such as U+200E, gets that reason instead.
+- Only a new layout is refused for such markers or such a counter, for having `signed`, `scale` or `offset` as a unit, or for a unit with an odd character or bad UTF-8. One that's already saved can still be repeated, opened, fed, read and named in a `REREAD`, and its `measure pitch signed` is unsigned, with the unit `signed`. A different text under a name that's taken isn't a new layout, so it gets `ERR exists` in place of these refusals.
 - Values with the same time are listed in the layout's order. While a value waits for a piece, later ones are held back, so a reader who polls only ever sees values added at the end. A miscount ends that wait, as a slip does.
 - Whether a `REREAD` gets `ERR mismatch` depends only on the two layouts, and never on the names, the bits or the range of time.
 - A listing describes the recording as it was when the request arrived.

@@ -51,6 +51,8 @@ demo/climb.layout is a whole one. The first four lines come in this order, and `
 
 A measurement needs a name and a unit. `signed` (two's complement), `scale` and `offset` are optional, and those three words are never units. A value is exactly `count × scale + offset`. Each `sample` line gives one value in each listed subframe, or in all for `*`, so more lines or subframes make a higher rate. Its pieces are listed most significant first, and add up to at most 32 bits. `8[3:0]` is the lowest four bits of word 8, `5[0]` is one bit, and `+1:4` is all of word 4 in the next subframe.
 
+A unit is UTF-8, such as `µs` or `°C`. Pasted text may have a space that doesn't part words, or a character that doesn't show, so a new layout is refused if a unit isn't UTF-8, or holds any of U+00A0, U+00AD, U+1680, U+180E, U+2000 to U+200F, U+2028 to U+202F, U+205F to U+206F, U+3000, U+FEFF or U+FFFD. Retype that line. A comment may hold anything.
+
 **Don't use markers that are shifted copies of each other.** Read one bit late, the 16-bit markers `1 2 4 8` are `2 4 8 16`. So with `markers 1 2 4 8 16`, data of all zeros holds a second rhythm, and never locks. A new layout is refused with `these markers can be read out of step` just when *steady* data, which is any that's the same in every subframe, could make a second rhythm. That takes four markers in a row (five with 10-bit words, and six with 8 or 9) that turn into another such row when each is shifted the same way, with the same bits shifted in. A row may run from the last marker on to the first. To avoid it, use at most four markers, or those below. Changing their order, as in `1 2 4 16 8`, can also do.
 
 **Don't use markers that count, such as `1 2 3 4`.** They're accepted, but data that counts imitates them, as a clock or a subframe's number does, and nothing is framed while it does. With the markers 1 to 64, one word that holds the seconds of the minute costs a whole flawless recording, and its map says `start ambiguous`.

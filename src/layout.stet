@@ -171,10 +171,23 @@ fn parse_measurements(
     if reuses_a_bit(frame, samples) { fail heading.mistake("its samples use a bit twice") }
     measurement = parse_measurement(heading, samples, origin)
     if found.has(measurement.name) { fail heading.mistake("that name is taken") }
+    if origin is :new and measurement.unit.char_list().any(c => is_odd(c)) {
+      fail heading.mistake(
+        "the unit has an odd space, a hidden character or bytes that aren't UTF-8"
+      )
+    }
+
     found[measurement.name] = measurement
   }
 
   found
+}
+
+// These look like a space or like nothing, so the words beside one would be taken into the unit.
+// U+FFFD is what has become of any bytes that weren't UTF-8.
+fn is_odd(character: Char) -> Bool {
+  Int(character) is 0xa0 | 0xad | 0x1680 | 0x180e | 0x2000..=0x200f | 0x2028..=0x202f
+    | 0x205f..=0x206f | 0x3000 | 0xfeff | 0xfffd
 }
 
 // measure NAME UNIT [signed] [scale NUMBER] [offset NUMBER]

@@ -276,6 +276,22 @@ test "wherever an odd character is pasted into a layout, it's refused or means w
   }
 }
 
+test "the other mistakes on a measure line come before an odd unit, and a later measurement's don't" {
+  good = "sample 1 from 2\n"
+  for (text, mistake) in [
+    ("measure a,b m\u{a0}\n{good}", "5: a name is 1 to 64 letters, digits, _ and -"),
+    ("measure a m\u{a0}scale 2\n{good}", "5: expected signed, scale and offset, in that order"),
+    ("measure a m\u{a0} scale 1000000001\n{good}", "5: the scale is at most 1000000000"),
+    ("measure a m\u{a0}", "5: a sample line has to follow"),
+    ("measure a m\u{a0}\n{good}sample 2 from 2[0]", "5: its samples differ in width"),
+    ("measure a m\u{a0}\n{good}{good}", "5: its samples use a bit twice"),
+    ("measure a m\n{good}measure a m\u{a0}\n{good}", "7: that name is taken"),
+    ("measure a m\u{a0}\n{good}measure b", "5: {odd_unit}"),
+  ] {
+    expect mistake_in("{frame}{text}") == mistake
+  }
+}
+
 test "a unit may have any other character that can be printed" {
   odd = Set.of(odd_characters())
   for code in 0x80..0x1_1000 {

@@ -73,30 +73,47 @@ test "the store refuses a change that rewrites a recording, or that miscounts it
   })
 }
 
-data OldLayout { name: Text, text: Text, refusal: Text }
+data OldLayout { name: Text, text: List<u8>, refusal: Text }
 
-// Earlier builds accepted these, and saved their texts as they came.
+const odd_unit = "the unit has an odd space, a hidden character or bytes that aren't UTF-8"
+
+// Earlier builds accepted these, and saved their texts as they came, apart from bad UTF-8.
 const old_layouts: List<OldLayout> = [
   OldLayout {
     name: "old",
-    text: "{layout_text}\nmeasure pitch signed scale 0.5\nsample 1 from 2\n",
+    text: concat(["{layout_text}\nmeasure pitch signed scale 0.5\nsample 1 from 2\n"]),
     refusal: "ERR layout line 5: expected a name and a unit",
   },
   OldLayout {
     name: "onehot",
-    text: "word_bits 16\nsubframe_words 8\nbits_per_second 96\nmarkers 1 2 4 8 16\n",
+    text: concat(["word_bits 16\nsubframe_words 8\nbits_per_second 96\nmarkers 1 2 4 8 16\n"]),
     refusal: "ERR layout line 4: these markers can be read out of step, so steady data could stop a lock",
+  },
+  OldLayout {
+    name: "pasted",
+    text: concat(["{layout_text}\nmeasure pitch deg\u{a0}signed scale 0.5\nsample 1 from 2\n"]),
+    refusal: "ERR layout line 5: {odd_unit}",
+  },
+  OldLayout {
+    name: "windows",
+    text: concat(["{layout_text}\nmeasure lag ", [0xb5], "s\nsample 1 from 2\n"]),
+    refusal: "ERR layout line 5: {odd_unit}",
   },
 ]
 
-// Saves those layouts unchecked, with a recording of the first.
+// Saves those layouts unchecked, with recordings of two.
 fn save_old_data() {
   bytes = pack(stream(rig, 12, (_, word) => if word == 2 { 0xffd } else { 0 }))
   with saved_state.Store = saved_state_disk.open_in(database, "data") {
     database.upkeep().run(() => database.change(rules.no_caller(), (state, _) => {
-      for each in old_layouts { state.layouts.put(each.name, LayoutText { text: each.text }) }
+      for each in old_layouts {
+        state.layouts.put(each.name, LayoutText { text: each.text.utf8_lossy() })
+      }
+
       state.open("flight", "old")
       state.append("flight", 0, bytes)
+      state.open("second", "pasted")
+      state.append("second", 0, bytes)
     }))
   }
 }
@@ -114,12 +131,14 @@ test "a saved layout keeps its meaning, though a new one like it is refused" wit
   scenarios.run(main_on_old_data, settings: ["--listen", "127.0.0.1:8090"], () => {
     expect send("ann", "READ flight *\n")
       == "4.125 pitch 2046.5 signed\n8.125 pitch 2046.5 signed\nOK 2"
+    expect send("ann", "READ second *\n")
+      == "4.125 pitch 2046.5 deg\u{a0}signed\n8.125 pitch 2046.5 deg\u{a0}signed\nOK 2"
     expect send("ann", "REREAD flight old *\n") == send("ann", "READ flight *\n")
     expect send("ann", "REREAD flight onehot *\n") == "ERR mismatch"
     for OldLayout { name, text, refusal } in old_layouts {
-      expect send("ann", "LAYOUT {name}\n{text}END\n") == "OK"
-      expect send("ann", "LAYOUT {name}\n{text}# changed\nEND\n") == "ERR exists"
-      expect send("ann", "LAYOUT {name}-again\n{text}END\n") == refusal
+      expect send("ann", concat(["LAYOUT {name}\n", text, "END\n"])) == "OK"
+      expect send("ann", concat(["LAYOUT {name}\n", text, "# changed\nEND\n"])) == "ERR exists"
+      expect send("ann", concat(["LAYOUT {name}-again\n", text, "END\n"])) == refusal
       expect send("ann", "OPEN {name}-flight {name}\n") == "OK"
       expect send("{name}-bench", "FEED {name}-flight 0\nbits") == ""
       expect send("ann", "STATUS {name}-flight\n")
