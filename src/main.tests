@@ -567,6 +567,78 @@ fn saved_bytes() -> Int {
   status.words().get(3)?.trim_prefix("bytes=").to_int() else panic("no count in {status}")
 }
 
+// ## Repeats, with no counter
+
+// A subframe has 64 bits and lasts a second.
+fn clocked(markers: Int) -> Rhythm {
+  Rhythm {
+    word_bits: 16,
+    subframe_words: 4,
+    bits_per_second: 64,
+    markers: List.filled_by(markers, i => 0x8001 + i),
+  }
+}
+
+fn clock_stream(rhythm: Rhythm, seconds: Int) -> List<Bool> {
+  stream(rhythm, seconds, (second, word) => if word == 2 { second } else { 0 })
+}
+
+fn with_clock(rhythm: Rhythm, scenario: fn()) {
+  with_server(() => {
+    text = "{model.Design { rhythm, signals: [] }.text()}measure clock s\nsample * from 2\n"
+    expect send("engineer", "LAYOUT own\n{text}END\nOPEN flight own") == "OK\nOK"
+    scenario()
+  })
+}
+
+// The bench sends 40 subframes, and then goes on from this bit to the end of the 80th.
+fn going_on_from(bit: Int) -> List<u8> {
+  sent = clock_stream(clocked(16), 80)
+  pack(sent[..40 * 64] + sent[bit..])
+}
+
+fn expect_each_second_once() {
+  lines = List.filled_by(77, i => "{i + 1}.25 clock {i + 1} s\n")
+  expect send("reader", "READ flight *") == "{lines.join("")}OK 77"
+}
+
+test "four subframes that are sent again are mapped as a gain, however the bytes arrive" {
+  set_time_limit(120s)
+  bytes = going_on_from(36 * 64)
+  (chunk_size, restarts) = each((bytes.size, false), (1, false), (1, true))
+  with_clock(clocked(16), () => {
+    for offset in 0..bytes.size by chunk_size {
+      expect feed("bench", offset, bytes[offset..offset + chunk_size]) == ""
+      close("bench")
+      if restarts {
+        power_loss()
+        start([])
+      }
+    }
+
+    expect send("closer", "CLOSE flight").ends_with(" bytes=672 framed=4928 skipped=448 pending=0")
+    expect send("reader", "GAPS flight")
+      == "0 1 0 64 start\n38 38 2432 2688 slip=256\n78 80 5248 5376 end\nOK 3"
+    expect_each_second_once()
+  })
+}
+
+test "so is any repeat of less than half a frame, and a tie is taken for a loss" {
+  (bit, gap) = each(
+    (33 * 64, "38 38 2432 2880 slip=448"),
+    (40 * 64 - 296, "38 38 2432 2728 slip=296"),
+    (37 * 64, "38 38 2432 2624 slip=192"),
+    (48 * 64, "38 49 2432 2624 slip=-512"),
+  )
+
+  with_clock(clocked(16), () => {
+    expect feed("bench", 0, going_on_from(bit)) == ""
+    expect send("engineer", "CLOSE flight").starts_with("OK closed")
+    expect send("reader", "GAPS flight").lines()[1] == gap
+    if bit < 40 * 64 { expect_each_second_once() }
+  })
+}
+
 // ## Layouts with a counter
 
 const counted_layout = """
@@ -763,6 +835,13 @@ test "a frame that's sent twice is mapped as a gain" {
     expect_seconds("clock", "s", every_fourth(6, 74))
     expect_seconds("fuel", "kg", [5, 21, 37, 53, 69])
     expect_weights([19, 51, 67])
+  })
+}
+
+test "two frames that are sent twice look like a dropout, since a counter never goes back" {
+  sent = counted_stream()
+  with_counted(sent[..40 * 96] + sent[32 * 96..], fixed_layout, () => {
+    expect send("reader", "GAPS flight").lines()[1] == "36 97 3456 3936 slip=-5376 miscounted"
   })
 }
 
