@@ -597,9 +597,12 @@ fn going_on_from(bit: Int) -> List<u8> {
   pack(sent[..40 * 64] + sent[bit..])
 }
 
+fn clock_listing(seconds: [Int]) -> Text {
+  "{seconds.map(second => "{second}.25 clock {second} s\n").join("")}OK {seconds.size}"
+}
+
 fn expect_each_second_once() {
-  lines = List.filled_by(77, i => "{i + 1}.25 clock {i + 1} s\n")
-  expect send("reader", "READ flight *") == "{lines.join("")}OK 77"
+  expect send("reader", "READ flight *") == clock_listing(List.filled_by(77, i => i + 1))
 }
 
 test "four subframes that are sent again are mapped as a gain, however the bytes arrive" {
@@ -636,6 +639,40 @@ test "so is any repeat of less than half a frame, and a tie is taken for a loss"
     expect send("engineer", "CLOSE flight").starts_with("OK closed")
     expect send("reader", "GAPS flight").lines()[1] == gap
     if bit < 40 * 64 { expect_each_second_once() }
+  })
+}
+
+test "wherever a bench jumps by less than half a frame, each sample is listed once at its true time" (
+  seed: u32,
+) {
+  var rng = random.new(seed)
+  rhythm = Rhythm { ..clocked(2), markers: bench.recommended_markers(rng.between(2, 64)) }
+  sent = clock_stream(rhythm, 400)
+
+  // It goes back or forward four times. Each may take two jumps, the second soon after the first.
+  var bits = List<Bool>(), from = 0, whole_seconds = List<Int>()
+  for turn in 1..=4 {
+    var to = 80 * 64 * turn + rng.below(64)
+    whole_seconds.extend([80 * turn - 3, 80 * turn + 45])
+    jumps = rng.between(1, 2)
+    most = (rhythm.frame_bits() / 2 - 1) / jumps
+    for _ in 0..jumps {
+      bits.extend(sent[from..to])
+      from = to + [rng.between(-most, most), 64 * rng.between(-most / 64, 0), -most][rng.below(3)]
+      to = from + rng.between(3 * 64, 10 * 64)
+    }
+  }
+
+  with_clock(rhythm, () => {
+    expect feed("bench", 0, []) == ""
+    for chunk in pack(bits + sent[from..]).chunks(rng.between(30, 300)) {
+      expect pour("bench", chunk) == ""
+    }
+
+    listing = send("reader", "READ flight *")
+    seconds = List.filled_by(400, i => i).filter(i => listing.contains(" clock {i} s"))
+    expect seconds.size > 200 and whole_seconds.all(second => seconds.has(second))
+    expect listing == clock_listing(seconds)
   })
 }
 
