@@ -7,7 +7,7 @@ None.
 1. A marker pattern that appears by chance in the data never gives me a lock.
 2. No value that I read is put together from pieces on opposite sides of a slip.
 3. Every bit that was received is counted once: as framed, skipped or still pending.
-4. Each value has its own sampling time, and a slip doesn't shift the times after it.
+4. Each value has its own sampling time, and a slip doesn't shift the times after it. With no counter, that's so for any gap that gains or loses less than half a frame, even by a repeat, and no sample is listed twice.
 5. What I read depends only on the bits, and not on how the network cut them up or when I asked.
 6. Bits that the server has confirmed survive a crash, and none is recorded twice.
 7. Every layout and recording that I saved gives the same replies as before, even if such a layout would now be refused. The one exception is rule 13's `ERR mismatch`.
@@ -28,6 +28,7 @@ Rules 1 to 8 hold with a counter too. Rules 1, 2, 4, 9 and 13 hold within the li
 - Data that imitates only part of the cycle stops a lock too, if it has as many markers in a row as README.md gives for a second rhythm.
 - A lock or a subframe that's still waiting on a possible second rhythm when its recording is closed is skipped.
 - Times come from the layout's bit rate, and never from when the bits arrived. Slips before the first framed subframe, and after the last run, count as time.
+- While a repeat is being skipped, `STATUS` says `locked`, and the map calls the gap `end` until a subframe is framed. A repeat that an earlier build took for a loss keeps its times, and later runs go on from those.
 - A counter is only read once the markers have put its subframe in a run. So one whose subframe is still waiting for markers vouches for nothing, and is never `miscounted`, even at `CLOSE`.
 - With a counter, a gap is `ambiguous` if two rhythms fitted anywhere in it, even before a run of markers that no counters vouched for.
 - A measurement's samples all have the same width, and an ordinary one's pieces lie less than a frame on. They may use the same word in different frames, but never the same sent bit. A measurement may share bits with another, or with the counter.

@@ -95,16 +95,16 @@ A request with several mistakes gets the first of `ERR args`, `ERR missing recor
 - **A lock** takes markers in the layout's order, exactly one subframe apart: at least six, and at least 64 bits of them.
 - **A second rhythm** takes two markers fewer, and may begin before the lock's or end after them. If it has a marker between the lock's, the lock is refused, since one of the two must be data. There's then no lock for 16 subframes, in case it's the real markers that stop. If a second rhythm seems to be beginning, the bits stay pending until that's known.
 - **A subframe is framed** if the marker before its own, its own and the next two are all in place, and no second rhythm as long as a lock begins in the next subframe. Otherwise the search starts again. If such a rhythm seems to be beginning, the subframe stays pending for up to a lock's length more. Framed subframes with no gap between them make a *run*, and a value's pieces all come from one run.
-- **Across a gap,** time moves on by whole subframes: the number that fits the markers' order and is nearest to the gap's length.
+- **Across a gap,** time moves on by whole subframes: the number that fits the markers' order and is nearest to the gap's length, or the larger on a tie. It may be negative, as when a bench sends a few subframes again. Subframes whose time would come before the end of the last run are then skipped, as part of that gap, though the lock is held through them.
 
 With a counter, the search and `locked` still follow the markers alone, but less is framed:
 - **Counters vouch for subframes.** Within one of the runs above, three or more counters in a row, each one up on the last, vouch for the subframes strictly between the first counter's and the last's. Only those are framed, and they make the runs that values come from. A subframe stays pending while later counters could still vouch for it.
-- **Across a gap,** the number of subframes has to fit the counter too. It's never negative, and a tie goes to the larger. Until the first framed subframe, every bit counts as time.
+- **Across a gap,** the number of subframes has to fit the counter too. It's never negative, so nothing is skipped as a repeat. Until the first framed subframe, every bit counts as time.
 
 ## Limits
 A layout has no check word, so these can't be helped:
 - **A slip that leaves every marker in place isn't seen,** and a value may be put together across it. That's so for three bits dropped and three added within one subframe, the loss of whole frames if there's no counter, or two slips that cancel out around a marker that data passes for. If data passes for the two markers just before a slip or just after it, the slip is missed when the real ones take more than a subframe to resume, or there's other damage within a lock's length. Short words suffer most: with 8-bit markers 0xa5 and 0x5a, and a slip in every ten subframes, about one slip in 10,000 gives a wrong value.
-- **A gap that gains or loses half a frame or more** may shift later times by whole frames. With a counter, it takes half a cycle, and they shift by whole cycles. That counts all of a gap's slips together, and slips are in one gap unless counters vouch for something between them.
+- **A gap that gains half a frame or more, or loses more than half,** may shift later times by whole frames. A loss may then be taken for a repeat, so that up to half a frame of good subframes is skipped too. A repeat that long may be taken for a loss, so that its samples are listed twice. With a counter, it takes half a cycle, and times shift by whole cycles. That counts all of a gap's slips together, and slips are in one gap unless counters vouch for something between them.
 - **A whole cycle that's lost can't be seen,** and nor can several. Later times are then early, and a value may be put together across the loss.
 - **A counter that restarts or goes back looks like a dropout,** and can make later times late by up to a cycle. Three counters in a row that are damaged so that they still count up are believed, which can shift times and give values from the wrong frames.
 - **An imitation of the markers can get the lock** once it has run alone for 16 subframes, since ruined markers look the same as an imitation that has ended. It can also get it where it or the search begins, if two or more of the next few real markers are damaged. It keeps the lock only until the real markers run for a lock's length again.
@@ -131,7 +131,7 @@ The proofs go from a recording's bytes to the runs, values and gaps that are mad
 - Each framed subframe has its four markers in place, and a run has no skipped bit inside it. A value is built only from bits of one run.
 - Whatever the data is, a subframe isn't framed if a slip in it puts the real markers out of step. They have to resume within it or the next, and then run for one marker more than a lock takes, or to the last bit received.
 - A value is its sample's pieces, in the layout's order, converted exactly to its unit, and it has the time of its first bit. In the subframes that are read, every sample that lies wholly in the run gives a value, and a slow one does so just in the frames that it lists, as the run numbers them. A run's values are in time order.
-- A run never begins earlier in time than the last one ended. It begins at its true time, measured from that one, if the gap between them gained or lost less than half a frame. With a counter, that's half a cycle, given that both runs have their true frame numbers. **This doesn't hold if the bench goes back,** and sends again subframes that were already framed. Even a short repeat can then make later times late by a frame, or by a cycle with a counter (see REVIEWS.md).
+- A run never begins earlier in time than the last one ended. It begins at its true time, measured from that one, if the gap between them gained or lost less than half a frame. With no counter, that holds for a repeat too, and just the subframes from before the end of that run are left out. With a counter, it's half a cycle, given that both runs have their true frame numbers. **With a counter, this doesn't hold if the bench goes back,** and sends again subframes that were already framed. Later times can then be late by a cycle.
 - Bits that are sent at different moments get different times, even when rounded to nanoseconds.
 
 **Counters**
@@ -149,7 +149,7 @@ The proofs go from a recording's bytes to the runs, values and gaps that are mad
 
 ## What's checked as it runs
 - On every change, the store checks that saved bits, runs and layouts are never rewritten, and that the counts of received and framed bits match what's saved.
-- With a counter, every feed checks that the counters are taken up where they were left, in step with the markers.
+- Every feed checks that the last run, or with a counter the counters, are taken up where they were left, in step with the markers.
 - Every `GAPS` checks that the saved runs are in order, end with the recording's last run and add up to its framed count. If they don't, the connection ends with no `OK`.
 
 ## What's only tested
@@ -162,4 +162,4 @@ The proofs go from a recording's bytes to the runs, values and gaps that are mad
 - The map's times and causes.
 - Saving and fetching bits and runs, and surviving crashes.
 
-After each chunk of a feed, the tests compare the replies to `STATUS`, `GAPS`, `READ` and `REREAD` with a plain model's, on random layouts with slips, flipped bits and imitated markers, and with damaged counters and lost or repeated frames. test/sizes.py runs the built program on long streams, a counted day and the largest layouts.
+After each chunk of a feed, the tests compare the replies to `STATUS`, `GAPS`, `READ` and `REREAD` with a plain model's, on random layouts with slips, repeats, flipped bits and imitated markers, and with damaged counters and lost or repeated frames. test/sizes.py runs the built program on long streams, a counted day and the largest layouts.

@@ -466,6 +466,11 @@ test "so it does with a counter and slow measurements" (seed: u32) {
   expect_to_agree_as_it_is_fed(model.random_counted_design(edit rng), edit rng)
 }
 
+test "so it does with long frames, and subframes that are sent again" (seed: u32) {
+  var rng = random.new(seed)
+  expect_to_agree_as_it_is_fed(model.random_long_design(edit rng), edit rng)
+}
+
 fn expect_to_agree_as_it_is_fed(design: model.Design, edit rng: random.Rng) {
   bits = design.random_stream(edit rng)
   whole = design.analyze(bits).closed()
@@ -639,6 +644,17 @@ test "so is any repeat of less than half a frame, and a tie is taken for a loss"
     expect send("engineer", "CLOSE flight").starts_with("OK closed")
     expect send("reader", "GAPS flight").lines()[1] == gap
     if bit < 40 * 64 { expect_each_second_once() }
+  })
+}
+
+test "a lock is held through a repeat, so the first new subframe needs no more markers than usual" {
+  bytes = going_on_from(33 * 64)
+  with_clock(clocked(16), () => {
+    expect feed("bench", 0, bytes[..8 * 47]) == ""
+    expect send("reader", "STATUS flight")
+      == "OK locked layout=own bytes=376 framed=2368 skipped=512 pending=128"
+    expect pour("bench", bytes[8 * 47..8 * 48]) == ""
+    expect send("reader", "READ flight * 37") == clock_listing([37, 38])
   })
 }
 

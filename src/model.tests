@@ -21,7 +21,7 @@ data Signal { name: Text, lines: List<SampleLine>, is_signed: Bool, scale: i128,
 pub data Design { rhythm: Rhythm, counter: CounterLine? = none, signals: List<Signal> }
 
 // A framed subframe. Those with the same `run` have no gap between them.
-data Framed { at: Int, tick: Int, phase: Int, run: Int, frame: Int = 0 }
+data Framed { at: Int, phase: Int, run: Int, tick: Int = 0, frame: Int = 0 }
 
 // What's known of a recording's bits. Those from `settled` on are pending.
 pub type Analysis {
@@ -62,7 +62,18 @@ pub fn random_design(edit rng: random.Rng) -> Design {
   }
 }
 
-// The same with a counter, and with most of its lines made slow.
+// The same with so many markers that a repeat can go back into the last run. Some have a counter.
+pub fn random_long_design(edit rng: random.Rng) -> Design {
+  markers = bench.recommended_markers(rng.between(9, 24))
+  rhythm = Rhythm { word_bits: 16, subframe_words: 3, bits_per_second: 96, markers }
+  Design {
+    rhythm,
+    counter: if rng.chance(0.3) { random_counter(rhythm, edit rng) } else { none },
+    signals: ["yaw", "load", "pitch"].map(name => random_signal(name, rhythm, edit rng)),
+  }
+}
+
+// A random design with a counter, and with most of its lines made slow.
 pub fn random_counted_design(edit rng: random.Rng) -> Design {
   var design = random_design(edit rng)
 
@@ -170,7 +181,7 @@ pub fn Analysis.random_query(self, edit rng: random.Rng) -> Query {
 }
 
 // Fifty subframes or so, or twice that with a counter, in whole bytes, with slips, flipped bits and
-// data that looks like markers.
+// data that looks like markers. With more than four markers, some of it is sent again.
 pub fn Design.random_stream(self, edit rng: random.Rng) -> List<Bool> {
   markers = @rhythm.markers
   decoy_chance = [0.0, 0.05, 0.3][rng.below(3)]
@@ -189,6 +200,13 @@ pub fn Design.random_stream(self, edit rng: random.Rng) -> List<Bool> {
   })
 
   if @counter is some(counter) { @add_counters(edit bits, counter, edit rng) }
+  if markers.size > 4 {
+    for _ in 0..3 {
+      (at, most) = (rng.between(12 * @size(), bits.size), 12 * @size())
+      bits = bits[..at] + bits[at - rng.below(most)..]
+    }
+  }
+
   for _ in 0..rng.below(3) {
     flip(edit bits, rng.below(50) * @size() + rng.below(2 * @rhythm.word_bits))
   }
@@ -326,9 +344,10 @@ fn Design.is_challenged(self, bits: [Bool], at: Int) -> Bool {
 // Of the times at which the subframe could have been sent, picks the nearest to where it was found.
 fn Design.tick_of(self, previous: Framed?, at: Int, phase: Int) -> Int {
   last = previous else return at
+  phases = @rhythm.markers.size
   steps = List
-    .filled_by((at - last.at) / @size() + 9, i => i + 1)
-    .filter(step => (last.phase + step) % @rhythm.markers.size == phase)
+    .filled_by((at - last.at) / @size() + 2 * phases, i => i - phases)
+    .filter(step => (last.phase + step).floor_mod(phases) == phase)
   step =
     steps.min_by(each => ((last.at + each * @size() - at).abs(), -each)) else panic("there's one")
   last.tick + step * @size()
@@ -337,7 +356,19 @@ fn Design.tick_of(self, previous: Framed?, at: Int, phase: Int) -> Int {
 pub fn Design.analyze(self, bits: [Bool]) -> Analysis {
   var found = @follow_markers(bits)
   if found.mode == "locked" { found.open_run = found.framed.last()?.run }
-  if @counter is some(counter) { found.counted(counter) } else { found }
+  if @counter is some(counter) { found.counted(counter) } else { found.timed() }
+}
+
+// Gives the subframes their times, and skips those that would come before the end of the last.
+fn Analysis.timed(self) -> Analysis {
+  var kept = List<Framed>()
+  for subframe in @framed {
+    tick = @design.tick_of(kept.last(), subframe.at, subframe.phase)
+    if kept.last() is some(last) and tick < last.tick + @design.size() { continue }
+    kept.push(Framed { ..subframe, tick })
+  }
+
+  Analysis { ..self, framed: kept }
 }
 
 fn Design.follow_markers(self, bits: [Bool]) -> Analysis {
@@ -365,7 +396,7 @@ fn Design.follow_markers(self, bits: [Bool]) -> Analysis {
       }
 
       phase = (before + 1) % @rhythm.markers.size
-      found.framed.push(Framed { at, tick: @tick_of(found.framed.last(), at, phase), phase, run })
+      found.framed.push(Framed { at, phase, run })
       at += @size()
     }
 

@@ -3,6 +3,7 @@
 import ./auditor { Auditor }
 import ./rhythm { Rhythm }
 import ./runs { Run }
+import ./timekeeper { Timekeeper }
 import ./tracker { Tracker }
 import ./window { ByteCount }
 
@@ -23,19 +24,20 @@ pub type Progress {
     run.start + run.subframes * @rhythm.subframe_bits() <= @framed + @skipped
   }
 
-pub fn Progress.by_markers(tracker: Tracker) -> Progress {
-  claim result.framed == tracker.framed and result.skipped == tracker.skipped
-  claim result.pending == tracker.pending and result.last_run == tracker.last_run
+pub fn Progress.by_markers(tracker: Tracker, timekeeper: Timekeeper) -> Progress {
+  require timekeeper.seen == tracker.settled()
+  claim result.framed == timekeeper.framed and result.skipped == timekeeper.skipped()
+  claim result.pending == tracker.pending and result.last_run == timekeeper.last_run
 
   Progress {
-    rhythm: tracker.rhythm,
+    rhythm: timekeeper.rhythm,
     received_bytes: tracker.received_bytes,
-    framed: tracker.framed,
-    skipped: tracker.skipped,
+    framed: timekeeper.framed,
+    skipped: timekeeper.skipped(),
     pending: tracker.pending,
-    last_run: tracker.last_run,
-    can_grow: tracker.mode is :locked,
-    has_seen_ambiguity: tracker.has_seen_ambiguity,
+    last_run: timekeeper.last_run,
+    can_grow: tracker.mode is :locked and timekeeper.is_framing(),
+    has_seen_ambiguity: timekeeper.has_seen_ambiguity or tracker.has_seen_ambiguity,
     has_seen_miscount: false,
   }
 }

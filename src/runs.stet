@@ -35,16 +35,70 @@ pub fn Run.frame_at(self, rhythm: Rhythm, index: Size) -> Int {
   @frame + (@phase + index) / rhythm.markers.size
 }
 
-// Returns the tick of a subframe that's found at `start`. Its frame has this number, in a cycle of
-// that many, and with no counter each frame is a cycle. Before the first run, there's no rhythm to
-// go by, so each bit counts as a tick.
+// Whether it's the other run, or all of that but some subframes at its start.
+pub fn Run.is_end_of(self, rhythm: Rhythm, other: Run) -> Bool {
+  left_out = other.subframes - @subframes
+  left_out >= 0
+    and @start == other.start + left_out * rhythm.subframe_bits()
+    and @phase == (other.phase + left_out) % rhythm.markers.size
+}
+
+// Gives a run of markers its time, with no counter. Subframes whose time would come before the end
+// of the previous run are left out, which may be all of them. Before the first run, there's no
+// rhythm to go by, so each bit counts as a tick.
+pub fn place_after(rhythm: Rhythm, previous: Run?, marked: Run) -> Run? {
+  require marked.subframes >= 1, marked.phase < rhythm.markers.size
+  claim if result is some(run) { run.subframes >= 1 and run.is_end_of(rhythm, marked) }
+
+  // **Time never goes back,** so no sample is listed twice.
+  claim if previous is some(last) {
+    if result is some(run) { run.tick >= last.end_tick(rhythm) }
+  } else {
+    result == Run { ..marked, tick: marked.start }
+  }
+
+  // **Slips don't shift time.** Say that the bench went on by `sent` subframes in the gap, or back
+  // if that's negative. Then just the new subframes are kept, and they have their true times.
+  claim if previous is some(last) {
+    every sent: Int {
+      spec size = rhythm.subframe_bits()
+      spec slip = marked.start - last.end(rhythm) - sent * size
+      if (last.phase + last.subframes + sent).floor_mod(rhythm.markers.size) == marked.phase
+          and -rhythm.frame_bits() < 2 * slip < rhythm.frame_bits() {
+        if result is some(run) {
+          run.subframes == marked.subframes + min(sent, 0)
+            and run.tick == last.end_tick(rhythm) + max(sent, 0) * size
+        } else {
+          marked.subframes + sent <= 0
+        }
+      }
+    }
+  }
+
+  last = previous else return Run { ..marked, tick: marked.start }
+  (size, phases) = (rhythm.subframe_bits(), rhythm.markers.size)
+  turn = (marked.phase - last.phase - last.subframes).floor_mod(phases)
+  missed = missed_subframes(marked.start - last.end(rhythm), turn, size, phases)
+  repeated = max(-missed, 0)
+  if repeated >= marked.subframes { return none }
+  Run {
+    ..marked,
+    start: marked.start + repeated * size,
+    tick: last.end_tick(rhythm) + (missed + repeated) * size,
+    phase: marked.phase_at(rhythm, repeated),
+    subframes: marked.subframes - repeated,
+  }
+}
+
+// Returns the tick of a subframe that's found at `start`, with a counter. Its frame has this
+// number, in a cycle of that many. Before the first run, each bit counts as a tick here too.
 pub fn tick_after(
   rhythm: Rhythm,
   previous: Run?,
   start: Size,
   phase: Phase,
-  frame: Size = 0,
-  cycle: Size = 1,
+  frame: Size,
+  cycle: Size,
 ) -> Size {
   require cycle >= 1
 
@@ -71,28 +125,59 @@ pub fn tick_after(
   turn = (frame * rhythm.markers.size + phase - due).floor_mod(places)
 
   missed = missed_subframes(start - run.end(rhythm), turn, rhythm.subframe_bits(), places)
-  run.end_tick(rhythm) + missed * rhythm.subframe_bits()
+
+  prove every sent: Size {
+    if (due + sent) % places == frame * rhythm.markers.size + phase {
+      sent.floor_mod(places) == turn and sent >= turn
+    }
+  } by {
+    turn_is_the_least_that_fits(due, sent, places)
+  }
+
+  // A counter that goes back is taken for a dropout, of the fewest subframes that fit.
+  run.end_tick(rhythm) + max(missed, turn) * rhythm.subframe_bits()
 }
 
-// Returns how many subframes the bench sent during a gap. A cycle has this many `places` for them,
-// and moved on by `turn`. That gives the answer apart from whole cycles, and the gap's length gives
-// those.
-fn missed_subframes(gap_bits: Int, turn: Size, subframe_bits: Size, places: Size) -> Size {
+// Returns how many subframes the bench went on by during a gap, which is negative if it went back.
+// A cycle has this many `places` for them, and moved on by `turn`. That gives the answer apart from
+// whole cycles, and the gap's length gives those.
+fn missed_subframes(gap_bits: Int, turn: Size, subframe_bits: Size, places: Size) -> Int {
   require subframe_bits >= 1, turn < places
-  claim result % places == turn
+  claim result.floor_mod(places) == turn
 
   // **Slips don't shift time.** The answer is the true one, if the gap lost or gained less than
   // half a cycle.
-  claim every sent: Size {
+  claim every sent: Int {
     spec slip = gap_bits - sent * subframe_bits
-    if sent % places == turn and -places * subframe_bits < 2 * slip < places * subframe_bits {
+    if sent.floor_mod(places) == turn
+        and -places * subframe_bits < 2 * slip < places * subframe_bits {
       result == sent
     }
   }
 
   cycle_bits = places * subframe_bits
   nearest = (2 * (gap_bits - turn * subframe_bits) + cycle_bits).floor_div(2 * cycle_bits)
+  prove every sent: Int {
+    spec slip = gap_bits - sent * subframe_bits
+    if sent.floor_mod(places) == turn and -cycle_bits < 2 * slip < cycle_bits {
+      nearest * places + turn == sent
+    }
+  } by {
+    prove sent == sent.floor_div(places) * places + sent.floor_mod(places)
+    rounds_to_whole_cycles(gap_bits - turn * subframe_bits, cycle_bits, sent.floor_div(places))
+  }
 
-  // If more than that was lost, the nearest may lie in the past, so take the first that doesn't.
-  max(nearest, 0) * places + turn
+  nearest * places + turn
+}
+
+proof fn rounds_to_whole_cycles(bits: Int, cycle_bits: Int, cycles: Int) {
+  claim if -cycle_bits < 2 * (bits - cycles * cycle_bits) < cycle_bits {
+    (2 * bits + cycle_bits).floor_div(2 * cycle_bits) == cycles
+  }
+}
+
+proof fn turn_is_the_least_that_fits(due: Size, sent: Size, places: Size) {
+  require places >= 1
+  claim ((due + sent) % places - due).floor_mod(places) == sent.floor_mod(places)
+  claim sent.floor_mod(places) <= sent
 }

@@ -3,20 +3,28 @@ import ./bench { rig }
 // This ends at position 288 and at tick 1,192, and would go on with phase 3.
 const before: Run = Run { start: 96, tick: 1_000, phase: 1, subframes: 2 }
 
-test "the first run's time is its position" { expect tick_after(rig, none, 101, 2) == 101 }
+fn place(previous: Run?, start: Int, phase: Int, subframes: Int = 5) -> Run? {
+  place_after(rig, previous, Run { start, tick: 0, phase, subframes })
+}
+
+test "the first run's time is its position" {
+  expect place(none, 101, 2)?.tick == 101 and tick_after(rig, none, 101, 2, 7, 16) == 101
+}
 
 test "a slip of less than half a frame doesn't shift the time after it" {
   for missed in 3..12 {
     for slip in -191..=191 {
-      expect tick_after(rig, before, 288 + 96 * missed + slip, (3 + missed) % 4)
-        == 1_192 + 96 * missed
+      expect place(before, 288 + 96 * missed + slip, (3 + missed) % 4)?.tick == 1_192 + 96 * missed
     }
   }
 }
 
 test "a larger loss can shift time by whole frames, but never back into the run before" {
-  expect tick_after(rig, before, 288 + 96 * 7 - 200, 2) == 1_192 + 96 * 3
-  expect tick_after(rig, before, 288 + 10, 2) == 1_192 + 96 * 3
+  expect place(before, 288 + 96 * 7 - 200, 2)?.tick == 1_192 + 96 * 3
+
+  // This is taken for a repeat of one subframe.
+  expect place(before, 288 + 10, 2) == Run { start: 394, tick: 1_192, phase: 3, subframes: 4 }
+  expect place(before, 288 + 10, 2, 1) is none
 }
 
 // Returns how many subframes' time passes in a gap, with a cycle of 16 frames. The run before it

@@ -6,6 +6,7 @@ import ./layout { Layout, Name }
 import ./progress { Progress }
 import ./rejection { Rejection }
 import ./runs { Run }
+import ./timekeeper { Timekeeper }
 import ./tracker { Tracker }
 import ./window { ByteCount, Window }
 
@@ -15,8 +16,13 @@ const page_size = 4_096
 
 data LayoutText { text: Text }
 
-// It has an auditor if its layout has a counter.
-pub data Recording { layout: Name, tracker: Tracker, auditor: Auditor? = none }
+// It has an auditor if its layout has a counter. If not, it gets a timekeeper when it's next fed.
+pub data Recording {
+  layout: Name,
+  tracker: Tracker,
+  auditor: Auditor? = none,
+  timekeeper: Timekeeper? = none,
+}
 
 // A recording's bytes are kept as they arrived. Each page but its last is full.
 data Page { bytes: List<u8> }
@@ -95,8 +101,8 @@ pub fn State.recording(self, name: Name) -> Recording fails Rejection {
 }
 
 pub fn Recording.progress(self) -> Progress {
-  auditor = @auditor else return Progress.by_markers(@tracker)
-  Progress.by_counter(@tracker, auditor)
+  if @auditor is some(auditor) { return Progress.by_counter(@tracker, auditor) }
+  Progress.by_markers(@tracker, @timekeeper else Timekeeper(@tracker))
 }
 
 // Whether a layout's measurements can be taken from the recording's runs. Those were timed,
@@ -141,6 +147,7 @@ pub fn State.close(edit self, name: Name) fails Rejection {
   var recording = @recording(name)
   recording.tracker.close()
   if edit recording.auditor is some(auditor) { auditor.catch_up(recording.tracker) }
+  if edit recording.timekeeper is some(timekeeper) { timekeeper.catch_up(recording.tracker) }
   @recordings.put(name, recording)
 }
 
@@ -168,8 +175,16 @@ pub fn State.append(edit self, name: Name, offset: Int, bytes: [u8]) fails Rejec
 
 // Returns the runs that began or grew.
 fn Recording.receive(edit self, window: Window) -> List<Run> {
+  if edit @auditor is some(auditor) {
+    marked = @tracker.receive(window)
+    return auditor.receive(@tracker, marked, window)
+  }
+
+  var timekeeper = @timekeeper else Timekeeper(@tracker)
   marked = @tracker.receive(window)
-  if edit @auditor is some(auditor) { auditor.receive(@tracker, marked, window) } else { marked }
+  changed = timekeeper.receive(@tracker, marked)
+  @timekeeper = timekeeper
+  changed
 }
 
 fn State.add_to_pages(edit self, name: Name, offset: ByteCount, bytes: [u8]) {

@@ -1,5 +1,8 @@
 // Follows one stream: it searches for the rhythm, confirms it, and regains it after a slip. Bits
 // are settled in order, each as framed or skipped, and that is never taken back.
+//
+// It goes by the markers alone, and its runs' ticks are just their positions. A timekeeper or an
+// auditor gives them their times, and decides which of their subframes are read.
 import bytes { Bytes }
 import ./rhythm { Rhythm }
 import ./runs { Run }
@@ -300,8 +303,7 @@ fn Tracker.frame_next(edit self, window: Window) -> Run? {
   claim if result is some(run) {
     (run.subframes == 1
         and run.start > old @settled()
-        and (old self).may_lock(window, run.start - size)
-        and run.tick == runs.tick_after(@rhythm, old @last_run, run.start, run.phase))
+        and (old self).may_lock(window, run.start - size))
       or (old @last_run == Run { ..run, subframes: run.subframes - 1 } and @skipped == old @skipped)
   }
 
@@ -398,9 +400,8 @@ fn Tracker.begin_run(edit self, lock_phase: Phase) -> Run {
 
   @skip(@rhythm.subframe_bits())
   phase = (lock_phase + 1) % @rhythm.markers.size
-  tick = runs.tick_after(@rhythm, @last_run, @settled(), phase)
   follows_ambiguity = replace(edit @has_seen_ambiguity, false)
-  @frame(Run { start: @settled(), tick, phase, subframes: 1, follows_ambiguity })
+  @frame(Run { start: @settled(), tick: @settled(), phase, subframes: 1, follows_ambiguity })
 }
 
 // Frames the next subframe, which is the last of `run`.

@@ -1,17 +1,18 @@
 import random
 import ./bench { bits_of, flip, pack, rig, slip, stream }
+import ./timekeeper { Timekeeper }
 
 data Outcome { tracker: Tracker, runs: List<Run> }
 
-// Feeds the bits in chunks, with no more of the earlier ones than the tracker asks for.
+// Feeds the bits in chunks, with no more of the earlier ones than the tracker asks for. The runs
+// are given their times.
 fn track(rhythm: Rhythm, bits: [Bool], chunk_size: Int = 1 << 20) -> Outcome {
   bytes = pack(bits)
-  var tracker = Tracker(rhythm), found = Map<Int, Run>()
+  var tracker = Tracker(rhythm), timekeeper = Timekeeper(tracker), found = Map<Int, Run>()
   for from in 0..bytes.size by chunk_size {
     (first_byte, end) = (tracker.first_needed_byte(), min(from + chunk_size, bytes.size))
-    for run in tracker.receive(Window { first_byte, bytes: bytes[first_byte..end] }) {
-      found[run.start] = run
-    }
+    marked = tracker.receive(Window { first_byte, bytes: bytes[first_byte..end] })
+    for run in timekeeper.receive(tracker, marked) { found[run.start] = run }
 
     expect tracker.framed + tracker.skipped + tracker.pending == 8 * end
     expect tracker.framed == found.values().sum(run => run.bits(rhythm))
@@ -81,6 +82,19 @@ test "a slip costs its own subframe and the one on each side, and time carries o
     Run { start: 96, tick: 96, phase: 1, subframes: 7 },
     Run { start: 11 * 96 - 3, tick: 11 * 96, phase: 3, subframes: 7 },
   ]
+}
+
+test "a run keeps the time that an earlier build's tracker gave it, and later runs go on from there" {
+  var bits = stream(rig, 30, (_, _) => 0), tracker = track(rig, bits[..10 * 96]).tracker
+  tracker.last_run = Run { start: 96, tick: 96 + 384, phase: 1, subframes: 7 }
+  var timekeeper = Timekeeper(tracker)
+  bits.remove_range(19 * 96 + 40, 19 * 96 + 48)
+  marked = tracker.receive(bench.window_of(bits))
+  expect timekeeper.receive(tracker, marked) == [
+    Run { start: 96, tick: 96 + 384, phase: 1, subframes: 17 },
+    Run { start: 21 * 96 - 8, tick: 21 * 96 + 384, phase: 1, subframes: 7 },
+  ]
+  expect timekeeper.framed == 24 * 96
 }
 
 test "a flipped bit breaks the lock if it's in a marker, and only then" {

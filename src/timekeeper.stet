@@ -1,0 +1,130 @@
+// Gives the tracker's runs their times, in a layout with no counter. It frames all of their
+// subframes, apart from those that the bench has sent before.
+import bytes { Bytes }
+import ./rhythm { Rhythm }
+import ./runs { Run }
+import ./tracker { Tracker }
+
+pub type Timekeeper {
+  pub readonly rhythm: Rhythm,
+  pub readonly seen: Size,  // the bits that the tracker has settled
+  pub readonly framed: Size,
+  pub readonly last_run: Run?,
+  pub readonly has_seen_ambiguity: Bool = false,  // from the last run to the tracker's last
+}
+  claim @framed <= @seen
+  claim if @last_run is some(run) {
+    run.start + run.subframes * (@rhythm.word_bits * @rhythm.subframe_words) <= @seen
+  }
+
+pub Timekeeper is Bytes
+
+// Carries on from a tracker that's new, or that an earlier build saved. In those builds the tracker
+// gave its runs their times, and they were all framed.
+pub fn Timekeeper.new(tracker: Tracker) -> Timekeeper {
+  claim result.framed == tracker.framed and result.skipped() == tracker.skipped
+  claim result.last_run == tracker.last_run
+
+  Timekeeper {
+    rhythm: tracker.rhythm,
+    seen: tracker.settled(),
+    framed: tracker.framed,
+    last_run: tracker.last_run,
+  }
+}
+
+pub fn Timekeeper.skipped(self) -> Size { @seen - @framed }
+
+// Whether the last run reaches as far as the tracker has got.
+pub fn Timekeeper.is_framing(self) -> Bool { @last_run?.end(@rhythm) == @seen }
+
+spec fn bits_from(rhythm: Rhythm, run: Run, from: Int) -> Int {
+  run.start + run.subframes * rhythm.subframe_bits() - max(run.start, from)
+}
+
+// Takes in the runs that the tracker has just found, and returns its own runs that began or grew.
+pub fn Timekeeper.receive(edit self, tracker: Tracker, marked: [Run]) -> List<Run> {
+  require every i in 1..marked.size { marked[i - 1].end(@rhythm) < marked[i].start }
+
+  // **Only what the markers vouch for is framed.**
+  claim every run in result {
+    any each in marked { run.is_end_of(@rhythm, each) }
+  }
+
+  claim result.sum(run => bits_from(@rhythm, run, old @seen)) == @framed - old @framed
+  claim @framed >= old @framed and @skipped() >= (old self).skipped()
+
+  var changed = List<Run>()
+  for done, each in marked {
+    invariant @seen == if done == 0 { old @seen } else { marked[done - 1].end(@rhythm) }
+    invariant @seen >= old @seen
+
+    if @follow(each) is some(run) { changed.push(run) }
+  }
+
+  @catch_up(tracker)
+  changed
+}
+
+pub fn Timekeeper.catch_up(edit self, tracker: Tracker) {
+  require tracker.settled() >= @seen
+
+  @seen = tracker.settled()
+}
+
+// Takes in the part of the tracker's run that's new.
+fn Timekeeper.follow(edit self, marked: Run) -> Run? {
+  require marked.end(@rhythm) >= @seen
+
+  claim @seen == marked.end(@rhythm)
+  claim if result is some(run) {
+    @last_run == run
+      and run.is_end_of(@rhythm, marked)
+      and @framed == old @framed + bits_from(@rhythm, run, old @seen)
+  } else {
+    @last_run == old @last_run and @framed == old @framed
+  }
+
+  // **A run's time comes from the last run and the markers,** and stays as it is while it grows.
+  claim if old @last_run is some(last) and marked.start <= last.start {
+    result is some(run) and run == Run { ..last, subframes: run.subframes }
+  } else {
+    spec placed = runs.place_after(@rhythm, old @last_run, marked)
+    result?.start == placed?.start and result?.tick == placed?.tick
+  }
+
+  if @last_run is some(last) and marked.start <= last.start { return @extend_run(last, marked) }
+
+  if marked.follows_ambiguity { @has_seen_ambiguity = true }
+  run = runs.place_after(@rhythm, @last_run, marked) else {
+    @seen = marked.end(@rhythm)
+    return none
+  }
+
+  @begin_run(run)
+}
+
+fn Timekeeper.extend_run(edit self, last: Run, marked: Run) -> Run {
+  require @seen == last.end(@rhythm), @seen <= marked.end(@rhythm)
+  require last.is_end_of(@rhythm, Run {
+    ..marked,
+    subframes: (@seen - marked.start) / @rhythm.subframe_bits(),
+  })
+
+  added = (marked.end(@rhythm) - @seen) / @rhythm.subframe_bits()
+  run = Run { ..last, subframes: last.subframes + added }
+  @framed += added * @rhythm.subframe_bits()
+  @seen = run.end(@rhythm)
+  @last_run = run
+  run
+}
+
+fn Timekeeper.begin_run(edit self, placed: Run) -> Run {
+  require placed.start >= @seen
+
+  run = Run { ..placed, follows_ambiguity: replace(edit @has_seen_ambiguity, false) }
+  @framed += run.bits(@rhythm)
+  @seen = run.end(@rhythm)
+  @last_run = run
+  run
+}
