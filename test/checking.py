@@ -4,9 +4,10 @@
 Work takes no time in a scene, so only a real build can show this.
 """
 import concurrent.futures
+import os
 import time
 
-from sizes import ARINC_MARKERS, ask, expect, header, start
+from sizes import ARINC_MARKERS, MANY_MARKERS, ask, expect, header, start
 
 PLAIN = header(12, 8, ARINC_MARKERS, 96) + "measure second s\nsample * from 2\nEND\n"
 STREAM = b"".join((ARINC_MARKERS[i % 4] << 84 | i << 72).to_bytes(12, "big") for i in range(80))
@@ -40,12 +41,32 @@ def one_slow_layout(pool):
     expect(sorted(reply.result() for reply in replies), [["ERR exists"], ["OK"]])
 
 
+def more_slow_layouts_than_cores(pool, server):
+    """Every kind of request goes on beside them, and so does a shutdown."""
+    largest = header(32, 8192, MANY_MARKERS) + "counter 64 from 8192[15:0]\n"
+    largest += "".join(f"measure m{i} u\nsample 1,2,3,4 in 0 of 64 from 2\n" for i in range(20_000)) + "END\n"
+    replies = [pool.submit(save, f"slow{i}", SLOW) for i in range(min(3 * os.cpu_count(), 60))]
+    for turn in range(10):
+        time.sleep(0.2)
+        name = f"among{turn}"
+        expect_prompt_replies(name)
+        expect_promptly(f"LAYOUT {name}-largest", largest.encode(), "OK")
+        expect_promptly(f"READ {name} *", b"", "OK 77")
+        expect_promptly(f"REREAD {name} plain *", b"", "OK 77")
+        expect_promptly(f"GAPS {name}", b"", "OK 2")
+
+    assert not any(reply.done() for reply in replies), "this needs a layout that takes longer to check"
+    server.terminate()
+    expect(server.wait(30), 0)
+
+
 def main():
     server = start()
+    pool = concurrent.futures.ThreadPoolExecutor(60)
     try:
         expect(ask("LAYOUT plain", PLAIN.encode()), ["OK"])
-        with concurrent.futures.ThreadPoolExecutor(100) as pool:
-            one_slow_layout(pool)
+        one_slow_layout(pool)
+        more_slow_layouts_than_cores(pool, server)
     finally:
         server.kill()
 
