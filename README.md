@@ -113,6 +113,7 @@ There are also these costs:
 - A slip costs about three subframes, or about twenty if data makes its two sides overlap as two rhythms. Every recording loses its first subframe and its last two, or a few more if its last bits could be the start of a second rhythm.
 - With a counter, a slip costs everything from the counter before those subframes to the one after, with both of theirs. That's one or two frames and a subframe, or up to three frames with two markers. A damaged counter costs two frames and a subframe, and each end of a recording loses up to a frame more. Nothing is read from a stretch with fewer than three counters, and a value may stay pending for up to two frames longer.
 - A recording's time can't pass 2^56 bits' worth, and a feed that would take it there ends with no `OK`. That takes hundreds of gigabytes in which a 16-bit counter keeps going back.
+- Checking a counter whose bits can imitate the markers in many ways may take a minute or more, and its `LAYOUT` waits for that. Such checks take short turns on the spare cores, so other connections' requests and feeds go on.
 - A `READ` or `REREAD` of the largest layouts takes about 25 MB. If memory is short, its connection is reset before the `OK`.
 
 ## What's proved
@@ -160,6 +161,7 @@ The proofs go from a recording's bytes to the runs, values and gaps that are mad
 - Which values a `READ` or `REREAD` lists: its names and range of time, what's held back, the order of ties, and that none comes twice.
 - That a `REREAD` checks the layout that it reads with, the order of its errors, and that it equals `READ` with the recording's own layout.
 - The map's times and causes.
+- That checking a layout holds up no other connection, which test/checking.py tries on the built program.
 - Saving and fetching bits and runs, and surviving crashes.
 
 After each chunk of a feed, the tests compare the replies to `STATUS`, `GAPS`, `READ` and `REREAD` with a plain model's, on random layouts with slips, repeats, flipped bits and imitated markers, and with damaged counters and lost or repeated frames. test/sizes.py runs the built program on long streams, a counted day and the largest layouts.

@@ -4,6 +4,7 @@
 import ./counter { Counter }
 import ./rhythm { Rhythm }
 import ./tracker
+import ./turns
 
 // A bit of the counter has this value, so many frames after the one in which an imitation begins.
 data Digit { frames_later: Int, power: Int, bit: Int }
@@ -14,7 +15,13 @@ data Imitation { phase: Int, digits: List<Digit>, steady: Map<Int, Int> }
 
 // Returns whether a flawless stream might never lock, though all but its counter is steady. The
 // markers mustn't be ones that can be read out of step with no counter.
+//
+// This may take minutes, so it takes turns with other work.
 pub fn can_stop_every_lock(rhythm: Rhythm, counter: Counter) -> Bool {
+  can_fill_the_cycle(rhythm, counter, turns.run(() => find_imitations(rhythm, counter)))
+}
+
+fn find_imitations(rhythm: Rhythm, counter: Counter) -> List<Imitation> {
   var found = List<Imitation>()
   for offset in 1..rhythm.subframe_bits() {
     if not touches_counter(rhythm, counter, offset) { continue }
@@ -26,7 +33,7 @@ pub fn can_stop_every_lock(rhythm: Rhythm, counter: Counter) -> Bool {
     }
   }
 
-  can_fill_the_cycle(rhythm, counter, found)
+  found
 }
 
 // Whether the word that begins `offset` bits into a subframe has the place of a counter's bit.
@@ -65,7 +72,7 @@ fn imitation_at(
 
 // Whether some of these imitations, which agree about the steady data, leave no room for a lock.
 fn can_fill_the_cycle(rhythm: Rhythm, counter: Counter, imitations: [Imitation]) -> Bool {
-  if leave_room_for_a_lock(rhythm, counter, imitations) { return false }
+  if turns.run(() => leave_room_for_a_lock(rhythm, counter, imitations)) { return false }
   place = find_disagreement(imitations) else return true
   [0, 1].any(bit => {
     // allow(may-not-terminate): each call has fewer imitations, and settles another place

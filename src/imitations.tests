@@ -4,6 +4,9 @@ import ./layout
 import ./measurements { Piece }
 import ./search
 import ./tracker { Tracker }
+import ./turns { Turns }
+
+with Turns = turns.new()
 
 // A flawless stream from subframe 1 of frame `first`. Each data word is `steady`, apart from the
 // counter's bits.
@@ -25,9 +28,12 @@ fn counted_stream(
   bits
 }
 
-fn parse_with(markers: Str, counter: Str, origin: layout.Origin = :new) -> layout.Layout {
-  header = "word_bits 16\nsubframe_words 3\nbits_per_second 1\n"
-  layout.parse("{header}markers {markers}\ncounter {counter}", origin)
+fn text_with(markers: Str, counter: Str) -> Text {
+  "word_bits 16\nsubframe_words 3\nbits_per_second 1\nmarkers {markers}\ncounter {counter}"
+}
+
+fn parse_with(markers: Str, counter: Str) -> layout.Layout {
+  layout.parse(text_with(markers, counter))
 }
 
 test "a counter is refused if a flawless stream of steady data would never lock" {
@@ -40,7 +46,7 @@ test "a counter is refused if a flawless stream of steady data would never lock"
     reason: "this counter can imitate the markers, so steady data could stop every lock",
   }
 
-  layout.Layout { rhythm, counter, .. } = parse_with(markers, counter_text, :saved)
+  layout.Layout { rhythm, counter, .. } = layout.parse_saved(text_with(markers, counter_text))
   bits = counted_stream(rhythm, counter else panic("it has one"), steady, first, 400)
   var tracker = Tracker(rhythm)
   expect tracker.receive(window_of(bits)) == [] and tracker.has_seen_ambiguity

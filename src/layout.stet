@@ -25,19 +25,43 @@ pub data Mistake { line: Int, reason: Text }
 
 // A saved layout can't be replaced, so it's spared the checks that were added after the first ones
 // were saved.
-pub type Origin = new | saved
+type Origin = new | saved
 
 // A line that isn't blank, without its comment.
 data Line { number: Int, words: List<Str> }
 
 fn Line.mistake(self, reason: Str) -> Mistake { Mistake { line: @number, reason } }
 
-pub fn parse(text: Str, origin: Origin = :new) -> Layout fails Mistake {
+// Reads a new layout. This waits while its counter is checked, so no change to the store can call
+// it.
+pub fn parse(text: Str) -> Layout {
   // **A flawless stream of a new layout locks,** whatever its steady data is.
-  claim if succeeds and origin is :new { search.locks_on_steady_data(result.rhythm) }
+  claim if succeeds { search.locks_on_steady_data(result.rhythm) }
 
   lines = split_lines(text)
-  [first, second, third, fourth, ..] = lines[..] else fail Mistake {
+  (frame, frame_counter) = parse_framing(text, lines, :new)
+  if frame_counter is some(found) and imitations.can_stop_every_lock(frame, found) {
+    fail lines[4].mistake(
+      "this counter can imitate the markers, so steady data could stop every lock"
+    )
+  }
+
+  measurements = parse_measurements(frame, frame_counter, lines, :new)
+  Layout { rhythm: frame, counter: frame_counter, measurements }
+}
+
+pub fn parse_saved(text: Str) -> Layout fails Mistake {
+  lines = split_lines(text)
+  (frame, frame_counter) = parse_framing(text, lines, :saved)
+  measurements = parse_measurements(frame, frame_counter, lines, :saved)
+  Layout { rhythm: frame, counter: frame_counter, measurements }
+}
+
+// Reads the first four lines, and the fifth if it's a counter.
+fn parse_framing(text: Str, lines: [Line], origin: Origin) -> (Rhythm, Counter?) {
+  claim if succeeds and origin is :new { search.locks_on_steady_data(result.0) }
+
+  [first, second, third, fourth, ..] = lines else fail Mistake {
     line: text.lines().size + 1,
     reason: "a layout begins with word_bits, subframe_words, bits_per_second and markers",
   }
@@ -60,17 +84,11 @@ pub fn parse(text: Str, origin: Origin = :new) -> Layout fails Mistake {
     search.steady_data_locks(frame)
   }
 
-  var rest = lines[4..], frame_counter: Counter? = none
-  if rest is [fifth, ..] and fifth.words[0] == "counter" {
-    frame_counter = parse_counter(frame, fifth, origin)
-    rest = rest[1..]
+  if lines.get(4) is some(fifth) and fifth.words[0] == "counter" {
+    return (frame, parse_counter(frame, fifth))
   }
 
-  Layout {
-    rhythm: frame,
-    counter: frame_counter,
-    measurements: parse_measurements(frame, frame_counter, rest, origin),
-  }
+  (frame, none)
 }
 
 fn split_lines(text: Str) -> List<Line> {
@@ -116,7 +134,7 @@ fn parse_markers(line: Line, word_bits: WordBits) -> List<Int> {
 }
 
 // counter SUBFRAME from PIECE...
-fn parse_counter(frame: Rhythm, line: Line, origin: Origin) -> Counter {
+fn parse_counter(frame: Rhythm, line: Line) -> Counter {
   [_, subframe, "from", _, ..] =
     line.words[..] else fail line.mistake("expected counter SUBFRAME from PIECES")
   phases = parse_phases(frame, subframe) else []
@@ -133,24 +151,22 @@ fn parse_counter(frame: Rhythm, line: Line, origin: Origin) -> Counter {
     fail line.mistake("the counter uses a bit twice")
   }
 
-  found = Counter { phase, pieces, width }
-  if origin is :new and imitations.can_stop_every_lock(frame, found) {
-    fail line.mistake("this counter can imitate the markers, so steady data could stop every lock")
-  }
-
-  found
+  Counter { phase, pieces, width }
 }
 
 // ## Measurements
 
-// Each measurement is a `measure` line, and the `sample` lines after it.
+// They follow the markers and any counter. Each is a `measure` line, and the `sample` lines after
+// it.
 fn parse_measurements(
   frame: Rhythm,
   frame_counter: Counter?,
   lines: [Line],
   origin: Origin,
 ) -> Map<Text, Measurement> {
-  var found = Map<Text, Measurement>(), at = 0, piece_count = 0
+  var found = Map<Text, Measurement>()
+  var at = if frame_counter is none { 4 } else { 5 }
+  var piece_count = 0
   while at < lines.size {
     heading = lines[at]
     if heading.words[0] == "counter" {

@@ -1,11 +1,14 @@
 import random
 import ./bench { bits_of, stream, window_of }
 import ./tracker { Tracker }
+import ./turns { Turns }
+
+with Turns = turns.new()
 
 const header = "word_bits 12\nsubframe_words 8\nbits_per_second 96\n"
 
 fn mistake_in(text: Str) -> Text {
-  _ = parse(text) catch e { return "{e.line}: {e.reason}" }
+  _ = parse(text) catch Mistake(e) { return "{e.line}: {e.reason}" }
   "none"
 }
 

@@ -11,6 +11,7 @@ import server/saved_state
 import server/saved_state_disk
 import ./state { database }
 import ./talk
+import ./turns { Turns }
 
 data Options is cli.Cli {
   listen: net.Address,  // where benches and readers connect
@@ -35,7 +36,7 @@ fn main() {
   system.private_file_modes()  // so that this machine's other users can't read what it saves
   options = cli.read<Options>("collector")
   data: Path = options.data?.path() else "data"
-  with saved_state.Store = saved_state_disk.open_in(database, data) {
+  with saved_state.Store = saved_state_disk.open_in(database, data), Turns = turns.new() {
     database.upkeep().run(() => run_listener(options.listen))
   }
 }

@@ -41,6 +41,15 @@ test "a layout is kept under its name, and never replaced" {
   })
 }
 
+test "of different texts that are checked under one name at once, only one is saved" {
+  texts = List.filled_by(3, i => "LAYOUT rig\n{counted_layout}\n# text {i}\nEND")
+  with_server(() => {
+    replies = simulate(only: [], () => tasks.map_index(3, i => send("engineer-{i}", texts[i])))
+    expect replies.sorted() == ["ERR exists", "ERR exists", "OK"]
+    expect texts.map(text => send("later", text)) == replies
+  })
+}
+
 test "a rejected layout gets one reply, and the connection carries on" {
   with_server(() => {
     expect send("ann", "LAYOUT a/b\n{layout_text}\nEND") == "ERR args"

@@ -79,10 +79,11 @@ pub State is saved_state.Stored {
 
 // ## Layouts
 
-// Adding the same layout again does nothing, so a client may retry.
+pub fn State.has_layout(self, name: Name) -> Bool { @layouts.has(name) }
+
+// The text has to have been checked. Adding the same layout again does nothing, so a client may
+// retry.
 pub fn State.add_layout(edit self, name: Name, text: Str) fails Rejection {
-  origin: layout.Origin = if @layouts.has(name) { :saved } else { :new }
-  _ = layout.parse(text, origin) catch mistake { fail Rejection.layout(mistake) }
   match @layouts.get(name) {
     none => @layouts.insert(name, LayoutText { text })
     some(saved) => if saved.text != text { fail Rejection.exists }
@@ -91,7 +92,7 @@ pub fn State.add_layout(edit self, name: Name, text: Str) fails Rejection {
 
 pub fn State.layout(self, name: Name) -> Layout fails Rejection {
   saved = @layouts.get(name) else fail Rejection.missing("layout")
-  layout.parse(saved.text, :saved) catch _ { panic("a layout is checked before it's saved") }
+  layout.parse_saved(saved.text) catch _ { panic("a layout is checked before it's saved") }
 }
 
 // ## Recordings

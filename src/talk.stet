@@ -1,8 +1,10 @@
 // Handles one connection. A write gets its reply only once it's on disk.
 import error
 import net
+import tasks
 import server/listener { Connection, EndReason }
 import server/rules
+import server/store
 import ./amounts { Amount }
 import ./layout { Name }
 import ./rejection { Rejection }
@@ -81,8 +83,21 @@ fn add_layout(edit connection: Connection, args: [Str]) {
 
   [word] = args else fail Rejection.args
   name = parse_name(word)
+  check_layout(name, text)
   database.change(rules.no_caller(), (state, _) => state.add_layout(name, text))
   connection.send("OK\n")
+}
+
+// Every write waits for a change, so this comes before it. A name that's taken stays taken, and the
+// change finds out if another connection has taken this one meanwhile.
+fn check_layout(name: Name, text: Str) {
+  is_taken = store.read_state(database.state(), state => state.has_layout(name))
+  _ = (if is_taken { layout.parse_saved(text) } else { layout.parse(text) }) catch e {
+    match e {
+      layout.Mistake(mistake) => fail Rejection.layout(mistake)
+      tasks.CancelReason(_) => fail EndReason.aborted
+    }
+  }
 }
 
 fn open(edit connection: Connection, name: Name, layout_name: Name) {
