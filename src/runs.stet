@@ -163,7 +163,6 @@ fn missed_subframes(gap_bits: Int, turn: Size, subframe_bits: Size, places: Size
       nearest * places + turn == sent
     }
   } by {
-    prove sent == sent.floor_div(places) * places + sent.floor_mod(places)
     rounds_to_whole_cycles(gap_bits - turn * subframe_bits, cycle_bits, sent.floor_div(places))
   }
 
