@@ -40,7 +40,7 @@ Rules 1 to 8 hold with a counter too. Rules 1, 2, 4, 9 and 13 hold within the li
 - Whether a `REREAD` gets `ERR mismatch` depends only on the two layouts, and never on the names, the bits or the range of time.
 - A listing describes the recording as it was when the request arrived.
 - A layout can't be replaced. Repeating a `LAYOUT`, `OPEN` or `CLOSE` exactly is harmless.
-- A layout takes its name when its check ends, so of two different texts under one name, the later to finish gets `ERR exists`. A check goes on if its sender disconnects, but a shutdown drops it with no reply, and nothing is saved.
+- A layout takes its name when its check ends, so of two different texts under one name, the later to finish gets `ERR exists`. A check goes on if its sender disconnects, but one that outlasts a shutdown's few seconds gets no reply, and nothing is saved.
 - A recording stays open when its bench disconnects. If two benches feed it at once, the one that falls behind gets `ERR offset`.
 - The connection is closed after any `FEED`, after a line that isn't a command, and after five minutes of silence. It's also closed after `ERR long` (a line over 4,096 bytes or a layout over 1 MiB), `ERR busy` (too many connections), `ERR full` (no room) and `ERR down` (the disk failed, and a write may or may not have been saved).
 - The server holds up to 10,000 layouts of 100,000 pieces a frame, and 100,000 recordings of 1 TiB. Toward the pieces, a slow sample's line counts once for each frame that it lists. A scale is at most 1,000,000,000, and numbers have up to 18 digits on each side of the point.

@@ -113,7 +113,7 @@ There are also these costs:
 - A slip costs about three subframes, or about twenty if data makes its two sides overlap as two rhythms. Every recording loses its first subframe and its last two, or a few more if its last bits could be the start of a second rhythm.
 - With a counter, a slip costs everything from the counter before those subframes to the one after, with both of theirs. That's one or two frames and a subframe, or up to three frames with two markers. A damaged counter costs two frames and a subframe, and each end of a recording loses up to a frame more. Nothing is read from a stretch with fewer than three counters, and a value may stay pending for up to two frames longer.
 - A recording's time can't pass 2^56 bits' worth, and a feed that would take it there ends with no `OK`. That takes hundreds of gigabytes in which a 16-bit counter keeps going back.
-- Checking a counter whose bits can imitate the markers in many ways may take a minute or more, and its `LAYOUT` waits for that. Such checks take short turns on the spare cores, so other connections' requests and feeds go on.
+- Checking a counter whose bits can imitate the markers in many ways has no time limit, and its `LAYOUT` waits for that. The slowest that's known takes about 16 seconds. Such checks take short turns on the spare cores, so other connections' requests and feeds go on.
 - A `READ` or `REREAD` of the largest layouts takes about 25 MB. If memory is short, its connection is reset before the `OK`.
 
 ## What's proved

@@ -16,7 +16,7 @@ data Imitation { phase: Int, digits: List<Digit>, steady: Map<Int, Int> }
 // Returns whether a flawless stream might never lock, though all but its counter is steady. The
 // markers mustn't be ones that can be read out of step with no counter.
 //
-// This may take minutes, so it takes turns with other work.
+// This may take many seconds, so it takes turns with other work.
 pub fn can_stop_every_lock(rhythm: Rhythm, counter: Counter) -> Bool {
   can_fill_the_cycle(rhythm, counter, turns.run(() => find_imitations(rhythm, counter)))
 }
