@@ -12,6 +12,13 @@ pub const rig: Rhythm = Rhythm {
   markers: [0x247, 0x5b8, 0xa47, 0xdb8],
 }
 
+// The four lines that a layout of this rhythm begins with.
+pub fn header(rhythm: Rhythm) -> Text {
+  markers = rhythm.markers.map(marker => "0x{marker.hex(1)}").join(" ")
+  "word_bits {rhythm.word_bits}\nsubframe_words {rhythm.subframe_words}\n"
+    + "bits_per_second {rhythm.bits_per_second}\nmarkers {markers}\n"
+}
+
 pub fn bits_of(number: Int, width: Int) -> List<Bool> {
   List.filled_by(width, i => (number >> (width - 1 - i)) % 2 == 1)
 }

@@ -1,8 +1,8 @@
+import ./bench { header, rig }
 import ./layout
 
 fn counter_of(text: Str) -> Counter {
-  header = "word_bits 12\nsubframe_words 8\nbits_per_second 96\nmarkers 0x247 0x5b8 0xa47 0xdb8"
-  layout.parse_saved("{header}\ncounter {text}").counter else panic("the layout has a counter")
+  layout.parse_saved("{header(rig)}counter {text}").counter else panic("the layout has a counter")
 }
 
 test "a counter ends with another just when that has its lowest bits, in the same order" {

@@ -1,11 +1,14 @@
 import random
-import ./bench { bits_of, stream, window_of }
+import ./bench { bits_of, header, rig, stream, window_of }
 import ./tracker { Tracker }
 import ./turns { Turns }
 
 with Turns = turns.new()
 
-const header = "word_bits 12\nsubframe_words 8\nbits_per_second 96\n"
+// The rig's first three lines, for tests that write their own markers.
+fn settings(word_bits: Int = 12) -> Text {
+  header(Rhythm { ..rig, word_bits }).cut_text("markers").0
+}
 
 fn mistake_in(text: Str) -> Text {
   _ = parse(text) catch Mistake(e) { return "{e.line}: {e.reason}" }
@@ -13,7 +16,7 @@ fn mistake_in(text: Str) -> Text {
 }
 
 test "a layout gives its rhythm, whatever its comments and spacing" {
-  layout = parse("# A bench.\r\n{header}\n  markers 0x247\t1464  # two subframes\n")
+  layout = parse("# A bench.\r\n{settings()}\n  markers 0x247\t1464  # two subframes\n")
   expect layout.rhythm
     == Rhythm { word_bits: 12, subframe_words: 8, bits_per_second: 96, markers: [0x247, 0x5b8] }
 }
@@ -41,7 +44,7 @@ test "markers that couldn't keep a lock honest are refused" {
     ("0x247 -1", "a marker has to be a number"),
     ("0x247 0xaaa", "marker 0xaaa repeats itself, so it could hide a small slip"),
   ] {
-    expect mistake_in("{header}markers {markers}") == "4: {reason}"
+    expect mistake_in("{settings()}markers {markers}") == "4: {reason}"
   }
 }
 
@@ -125,10 +128,7 @@ test "markers are refused just when steady data could hold a second rhythm, and 
   for _ in 0..10 {
     drawn = random_shifted_markers(edit rng)
     (width, markers) = (drawn.word_bits, drawn.markers)
-    mistake = mistake_in(
-      "word_bits {width}\nsubframe_words {drawn.subframe_words}\nbits_per_second 1\n"
-        + "markers {markers.map(marker => "{marker}").join(" ")}"
-    )
+    mistake = mistake_in(header(drawn))
 
     if Set.of(markers).size < markers.size
         or markers.any(marker => rhythm.hides_small_slips(marker, width)) {
@@ -168,8 +168,8 @@ test "any number of the recommended markers is accepted, and no data that counts
 ) {
   var rng = random.new(seed)
   for count in 2..=64 {
-    markers = bench.recommended_markers(count).map(marker => "{marker}").join(" ")
-    rhythm = parse("{header.replace("12", "16")}markers {markers}").rhythm
+    markers = bench.recommended_markers(count)
+    rhythm = parse(header(Rhythm { ..rig, word_bits: 16, markers })).rhythm
     ramps = List.filled_by(9, _ => random_ramp(edit rng))
     var tracker = Tracker(rhythm)
     _ = tracker.receive(
@@ -187,13 +187,13 @@ test "the other mistakes on a markers line come first, and those on later lines 
     (" {many}", "4: give 2 to 64 markers"),
     ("\nmeasure a", out_of_step),
   ] {
-    expect mistake_in("{header.replace("12", "16")}markers 1 2 4 8 16{rest}") == mistake
+    expect mistake_in("{settings(16)}markers 1 2 4 8 16{rest}") == mistake
   }
 }
 
-const frame = "{header}markers 0x247 0x5b8 0xa47 0xdb8\n"
-
-fn measurement_in(text: Str) -> Measurement { parse("{frame}{text}").measurements.values()[0] }
+fn measurement_in(text: Str) -> Measurement {
+  parse("{header(rig)}{text}").measurements.values()[0]
+}
 
 test "a sample's pieces can lie in any order, and in later subframes" {
   measurement = measurement_in("measure height ft\n sample 2,4 from +1:2[3:0] 8 3[11]")
@@ -266,7 +266,7 @@ fn odd_characters() -> List<Char> {
 }
 
 test "wherever an odd character is pasted into a layout, it's refused or means what it did" {
-  text = "{frame}counter 1 from 7\nmeasure a deg signed scale 0.5 offset 1 # b\nsample 1 in 0 of 2 from 2"
+  text = "{header(rig)}counter 1 from 7\nmeasure a deg signed scale 0.5 offset 1 # b\nsample 1 in 0 of 2 from 2"
   meant = parse(text)
   for odd in odd_characters() {
     for at in 0..=text.size {
@@ -291,7 +291,7 @@ test "the other mistakes on a measure line come before an odd unit, and a later 
     ("measure a m\n{good}measure a m\u{a0}\n{good}", "7: that name is taken"),
     ("measure a m\u{a0}\n{good}measure b", "5: {odd_unit}"),
   ] {
-    expect mistake_in("{frame}{text}") == mistake
+    expect mistake_in("{header(rig)}{text}") == mistake
   }
 }
 
@@ -299,7 +299,7 @@ test "a unit may have any other character that can be printed" {
   odd = Set.of(odd_characters())
   for code in 0x80..0x1_1000 {
     character = Char.of(u32(code)) else continue
-    expect mistake_in("{frame}measure a m{character}\nsample 1 from 2")
+    expect mistake_in("{header(rig)}measure a m{character}\nsample 1 from 2")
       == if character.is_unsafe_to_print() {
         "5: a unit is at most 64 bytes that can be printed"
       } else if odd.has(character) {
@@ -340,22 +340,22 @@ test "a mistake in a measurement is reported with its line" {
     ("measure a m\nsample 1,4 from 2 +1:2", "5: its samples use a bit twice"),
     ("measure a m\nsample 1 from 2\nmeasure a m\nsample 1 from 3", "7: that name is taken"),
   ] {
-    expect mistake_in("{frame}{text}") == mistake
+    expect mistake_in("{header(rig)}{text}") == mistake
   }
 }
 
 test "a piece has to lie in a data word, less than a frame on" {
   piece = each("1", "9", "2[12]", "2[0:1]", "2[3", "2[]", "+4:2", "+1", "-1:2", "x")
-  expect mistake_in("{frame}measure a m\nsample 1 from 3 {piece}")
+  expect mistake_in("{header(rig)}measure a m\nsample 1 from 3 {piece}")
     == "6: piece 2 isn't some bits of a data word"
 }
 
 test "a counter has one subframe and some pieces, which measurements may share" {
-  layout = parse("{frame}counter 3 from 7[3:0] 2\nmeasure number frames\nsample 3 from 7")
+  layout = parse("{header(rig)}counter 3 from 7[3:0] 2\nmeasure number frames\nsample 3 from 7")
   pieces: List<Piece> = [Piece { start: 80, width: 4 }, Piece { start: 12, width: 12 }]
   expect layout.counter == Counter { phase: 2, pieces, width: 16 }
-  expect parse("{frame}counter 1 from 7[1:0]").counter?.cycle() == 4
-  expect parse(frame).counter is none
+  expect parse("{header(rig)}counter 1 from 7[1:0]").counter?.cycle() == 4
+  expect parse(header(rig)).counter is none
 }
 
 test "a mistake in a counter is reported with its line" {
@@ -377,11 +377,12 @@ test "a mistake in a counter is reported with its line" {
       "7: a layout may have one counter, right after markers",
     ),
   ] {
-    expect mistake_in("{frame}{text}") == mistake
+    expect mistake_in("{header(rig)}{text}") == mistake
   }
 }
 
-const counted = "{frame}counter 1 from 7[3:0]\nmeasure clock s\nsample 3 from 2\nmeasure fuel kg\n"
+const counted =
+  "{header(rig)}counter 1 from 7[3:0]\nmeasure clock s\nsample 3 from 2\nmeasure fuel kg\n"
 
 test "a mistake in a slow sample is reported with its line" {
   bad_frames = "the frames are a list such as 0,1, all different and less than 4"
@@ -435,7 +436,7 @@ test "toward the limit on pieces, a line counts once for each frame that it list
   frames = List.filled_by(50, i => "{i}").join(",")
   pieces = List.filled_by(20, i => "{2 + i / 10}[{i % 10}]").join(" ")
   measures = List.filled_by(25, i => "measure m{i} u\nsample * in {frames} of 64 from {pieces}\n")
-  full = "{frame}counter 1 from 7\n{measures.join("")}"
+  full = "{header(rig)}counter 1 from 7\n{measures.join("")}"
   expect mistake_in(full) == "none"
   expect mistake_in("{full}measure last u\nsample 1 in 0 of 2 from 2")
     == "57: a frame has at most 100000 pieces"

@@ -2,17 +2,13 @@
 import random
 import tasks
 import server/scenarios { close, power_loss, send_sigterm, set_disk_fault, start, write_bytes }
-import ./bench { flip, pack, rig, stream }
+import ./bench { flip, header, pack, rig, stream }
 import ./model
 import ./rhythm { Rhythm }
 
 with scenarios
 
-const layout_text = """
-  word_bits 12
-  subframe_words 8
-  bits_per_second 96
-  markers 0x247 0x5b8 0xa47 0xdb8
+const layout_text = header(rig) + """
   measure height ft scale 0.5 offset -10
     sample 2,4 from 8[3:0] +1:2[3:0]
   measure pitch deg signed
@@ -59,13 +55,7 @@ test "a rejected layout gets one reply, and the connection carries on" {
   })
 }
 
-fn header(word_bits: Int, markers: Str) -> Text {
-  "word_bits {word_bits}\nsubframe_words 8\nbits_per_second 96\nmarkers {markers}\n"
-}
-
-fn climb_with(measure: Str) -> Text {
-  "{header(12, "0x247 0x5b8 0xa47 0xdb8")}measure {measure}\nsample 1 from 2\n"
-}
+fn climb_with(measure: Str) -> Text { "{header(rig)}measure {measure}\nsample 1 from 2\n" }
 
 test "a measurement whose unit was forgotten is refused, and its layout isn't saved" {
   with_server(() => {
@@ -79,7 +69,7 @@ test "a measurement whose unit was forgotten is refused, and its layout isn't sa
 
 // Sends a layout that needn't be UTF-8, with this after the word `measure`.
 fn send_pasted(name: Str, measure: [u8]) -> Text {
-  start = "LAYOUT {name}\n{header(12, "0x247 0x5b8 0xa47 0xdb8")}measure "
+  start = "LAYOUT {name}\n{header(rig)}measure "
   pour("ann", concat([start, measure, "\nsample 1 from 2\nEND\n"]))
 }
 
@@ -112,12 +102,12 @@ test "a unit in UTF-8 is read back as it was sent, and a comment may hold anythi
 test "markers that steady data could make a second rhythm of are refused" {
   with_server(() => {
     for (word_bits, markers) in [
-      (16, "1 2 4 8 16"),
-      (16, "1 4 16 2 8"),
-      (16, "0xfffe 0xfffd 0xfffb 0xfff7 0xffef"),
-      (32, "0x12345678 0x2345678a 0x345678aa 0x45678aaa 0x5678aaaa"),
+      (16, [1, 2, 4, 8, 16]),
+      (16, [1, 4, 16, 2, 8]),
+      (16, [0xfffe, 0xfffd, 0xfffb, 0xfff7, 0xffef]),
+      (32, [0x1234_5678, 0x2345_678a, 0x3456_78aa, 0x4567_8aaa, 0x5678_aaaa]),
     ] {
-      expect send("ann", "LAYOUT rig\n{header(word_bits, markers)}END")
+      expect send("ann", "LAYOUT rig\n{header(Rhythm { ..rig, word_bits, markers })}END")
         == "ERR layout line 4: these markers can be read out of step, so steady data could stop a lock"
     }
   })
@@ -406,7 +396,7 @@ test "shifted markers that are too few for a second rhythm are accepted, and loc
   )
 
   with_server(() => {
-    text = header(rhythm.word_bits, rhythm.markers.map(marker => "{marker}").join(" "))
+    text = header(rhythm)
     expect send("engineer", "LAYOUT own\n{text}END\nOPEN flight own") == "OK\nOK"
     expect feed("bench", 0, pack(stream(rhythm, 100, (_, _) => 0))) == ""
     status = send("reader", "STATUS flight")
@@ -416,7 +406,8 @@ test "shifted markers that are too few for a second rhythm are accepted, and loc
 
 test "the recommended markers frame a flawless hour of data that counts" {
   markers = bench.recommended_markers(each(2, 4, 16, 64))
-  bits = stream(Rhythm { ..rig, word_bits: 16, markers }, 3_600, (subframe, word) => match word {
+  rhythm = Rhythm { ..rig, word_bits: 16, bits_per_second: 128, markers }
+  bits = stream(rhythm, 3_600, (subframe, word) => match word {
     2 => subframe % 60
     3 => subframe % markers.size + 1
     4 => subframe
@@ -424,8 +415,7 @@ test "the recommended markers frame a flawless hour of data that counts" {
   })
 
   with_server(() => {
-    text =
-      header(16, markers.map(marker => "{marker}").join(" ")).replace("second 96", "second 128")
+    text = header(rhythm)
     expect send("engineer", "LAYOUT own\n{text}END\nOPEN flight own") == "OK\nOK"
     expect feed("bench", 0, pack(bits)) == ""
     expect send("engineer", "CLOSE flight")
@@ -455,8 +445,7 @@ test "so is one whose slip is followed by data that passes for the next two mark
 
   bits.remove_range(15 * 64 + 24, 15 * 64 + 29)
   with_server(() => {
-    text = "word_bits 8\nsubframe_words 8\nbits_per_second 64\nmarkers 0xa5 0x5a\n"
-      + "measure depth m\nsample * from 3 6"
+    text = "{header(rhythm)}measure depth m\nsample * from 3 6"
     expect send("engineer", "LAYOUT own\n{text}\nEND\nOPEN flight own") == "OK\nOK"
     expect feed("bench", 0, pack(bits)) == ""
     expect send("reader", "READ flight depth 13") == "13.25 depth 257 m\nOK 1"
@@ -599,7 +588,7 @@ fn clock_stream(rhythm: Rhythm, seconds: Int) -> List<Bool> {
 
 fn with_clock(rhythm: Rhythm, scenario: fn()) {
   with_server(() => {
-    text = "{model.Design { rhythm, signals: [] }.text()}measure clock s\nsample * from 2\n"
+    text = "{header(rhythm)}measure clock s\nsample * from 2\n"
     expect send("engineer", "LAYOUT own\n{text}END\nOPEN flight own") == "OK\nOK"
     scenario()
   })
@@ -703,11 +692,7 @@ test "wherever a bench jumps by less than half a frame, each sample is listed on
 
 // ## Layouts with a counter
 
-const counted_layout = """
-  word_bits 12
-  subframe_words 8
-  bits_per_second 96
-  markers 0x247 0x5b8 0xa47 0xdb8
+const counted_layout = header(rig) + """
   counter 1 from 7[3:0]
   measure clock s
     sample 3 from 2
@@ -935,11 +920,7 @@ test "a gap is ambiguous even if a run of markers with too few counters came aft
 
 // ## Reading with another layout
 
-const fixed_layout = """
-  word_bits 12
-  subframe_words 8
-  bits_per_second 96
-  markers 0x247 0x5b8 0xa47 0xdb8
+const fixed_layout = header(rig) + """
   counter 1 from 7[3:0]
   measure clock ms scale 1000
     sample 3 from 2
@@ -949,11 +930,7 @@ const fixed_layout = """
     sample 4 from 2 +1:2
   """
 
-const plain_layout = """
-  word_bits 12
-  subframe_words 8
-  bits_per_second 96
-  markers 0x247 0x5b8 0xa47 0xdb8
+const plain_layout = header(rig) + """
   measure second s
     sample * from 2
   """
@@ -1002,7 +979,7 @@ test "nor does one span a slip in a recording with no counter" {
   var bits = counted_stream()
   bits.remove_range(69 * 48, 69 * 48 + 8)
   with_counted(bits, plain_layout, () => {
-    save_layout("pairs", "{plain_layout.cut_text("measure").0}measure pair n\nsample 4 from 2 +1:2")
+    save_layout("pairs", "{header(rig)}measure pair n\nsample 4 from 2 +1:2")
     expect_pairs("pairs", every_fourth(3, 31) + every_fourth(39, 75))
   })
 }

@@ -1,12 +1,8 @@
-import ./bench { stream, window_of }
+import ./bench { header, rig, stream, window_of }
 import ./layout
 
 // Speed's low half comes first, and height straddles two subframes, once across the end of a frame.
-const layout_text = """
-  word_bits 12
-  subframe_words 8
-  bits_per_second 96
-  markers 0x247 0x5b8 0xa47 0xdb8
+const layout_text = header(rig) + """
   measure height ft
     sample 2,4 from 8 +1:2
   measure speed kt
@@ -22,7 +18,7 @@ fn plan_for_all() -> Plan {
 
 // Word 6 of subframe 3 holds 0x036, and so on.
 fn numbered_window() -> Window {
-  window_of(stream(bench.rig, 8, (subframe, word) => 16 * subframe + word))
+  window_of(stream(rig, 8, (subframe, word) => 16 * subframe + word))
 }
 
 test "values that are split, interleaved and sampled at different rates each get their own time" {

@@ -1,14 +1,13 @@
 import server/rules
 import server/saved_state_disk
 import server/scenarios { write_bytes }
-import ./bench { pack, rig, stream }
+import ./bench { header, pack, rig, stream }
 import ./main
-
-const layout_text = "word_bits 12\nsubframe_words 8\nbits_per_second 96\nmarkers 583 1464 2631 3512"
+import ./rhythm { Rhythm }
 
 fn with_recording(bytes: [u8]) -> State {
   var state = State {}
-  state.add_layout("rig", layout_text)
+  state.add_layout("rig", header(rig))
   state.open("flight", "rig")
   state.append("flight", 0, bytes)
   state
@@ -81,22 +80,22 @@ const odd_unit = "the unit has an odd space, a hidden character or bytes that ar
 const old_layouts: List<OldLayout> = [
   OldLayout {
     name: "old",
-    text: concat(["{layout_text}\nmeasure pitch signed scale 0.5\nsample 1 from 2\n"]),
+    text: concat(["{header(rig)}measure pitch signed scale 0.5\nsample 1 from 2\n"]),
     refusal: "ERR layout line 5: expected a name and a unit",
   },
   OldLayout {
     name: "onehot",
-    text: concat(["word_bits 16\nsubframe_words 8\nbits_per_second 96\nmarkers 1 2 4 8 16\n"]),
+    text: concat([header(Rhythm { ..rig, word_bits: 16, markers: [1, 2, 4, 8, 16] })]),
     refusal: "ERR layout line 4: these markers can be read out of step, so steady data could stop a lock",
   },
   OldLayout {
     name: "pasted",
-    text: concat(["{layout_text}\nmeasure pitch deg\u{a0}signed scale 0.5\nsample 1 from 2\n"]),
+    text: concat(["{header(rig)}measure pitch deg\u{a0}signed scale 0.5\nsample 1 from 2\n"]),
     refusal: "ERR layout line 5: {odd_unit}",
   },
   OldLayout {
     name: "windows",
-    text: concat(["{layout_text}\nmeasure lag ", [0xb5], "s\nsample 1 from 2\n"]),
+    text: concat(["{header(rig)}measure lag ", [0xb5], "s\nsample 1 from 2\n"]),
     refusal: "ERR layout line 5: {odd_unit}",
   },
 ]
