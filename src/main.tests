@@ -8,7 +8,7 @@ import ./rhythm { Rhythm }
 
 with scenarios
 
-const layout_text = header(rig) + """
+const flight_layout = header(rig) + """
   measure height ft scale 0.5 offset -10
     sample 2,4 from 8[3:0] +1:2[3:0]
   measure pitch deg signed
@@ -29,11 +29,11 @@ fn send(connection: Str, request: Str) -> Text {
 
 test "a layout is kept under its name, and never replaced" {
   with_server(() => {
-    expect send("ann", "LAYOUT rig\n{layout_text}\nEND") == "OK"
+    expect send("ann", "LAYOUT rig\n{flight_layout}\nEND") == "OK"
     power_loss()
     start([])
-    expect send("bo", "LAYOUT rig\n{layout_text.replace("96", "97")}\nEND") == "ERR exists"
-    expect send("bo", "LAYOUT rig\n{layout_text}\nEND") == "OK"
+    expect send("bo", "LAYOUT rig\n{flight_layout.replace("96", "97")}\nEND") == "ERR exists"
+    expect send("bo", "LAYOUT rig\n{flight_layout}\nEND") == "OK"
   })
 }
 
@@ -48,10 +48,10 @@ test "of different texts that are checked under one name at once, only one is sa
 
 test "a rejected layout gets one reply, and the connection carries on" {
   with_server(() => {
-    expect send("ann", "LAYOUT a/b\n{layout_text}\nEND") == "ERR args"
-    expect send("ann", "LAYOUT rig\n{layout_text.replace("12", "40")}\nEND")
+    expect send("ann", "LAYOUT a/b\n{flight_layout}\nEND") == "ERR args"
+    expect send("ann", "LAYOUT rig\n{flight_layout.replace("12", "40")}\nEND")
       == "ERR layout line 1: a word has 8 to 32 bits"
-    expect send("ann", "LAYOUT rig\n{layout_text}\nEND") == "OK"
+    expect send("ann", "LAYOUT rig\n{flight_layout}\nEND") == "OK"
   })
 }
 
@@ -115,17 +115,17 @@ test "markers that steady data could make a second rhythm of are refused" {
 
 test "a line that isn't a command closes the connection, and the lines after it aren't run" {
   with_server(() => {
-    reply = write_bytes("stranger", "HELLO\nLAYOUT rig\n{layout_text}\nEND\n", 1s)
+    reply = write_bytes("stranger", "HELLO\nLAYOUT rig\n{flight_layout}\nEND\n", 1s)
     expect reply.bytes() == "ERR unknown\n"
     expect reply.is_closed()
     expect send("rambler", "x".repeat(5_000)) == "ERR long"
   })
 }
 
-// Starts the server with the recording "flight" open.
-fn with_flight(scenario: fn()) {
+// Starts the server with the recording "flight" open. Its layout is saved as "own".
+fn with_recording(layout: Str, scenario: fn()) {
   with_server(() => {
-    expect send("engineer", "LAYOUT rig\n{layout_text}\nEND\nOPEN flight rig") == "OK\nOK"
+    expect send("engineer", "LAYOUT own\n{layout}\nEND\nOPEN flight own") == "OK\nOK"
     scenario()
   })
 }
@@ -144,26 +144,26 @@ fn clean_bytes(subframes: Int) -> List<u8> {
   pack(stream(rig, subframes, (subframe, _) => subframe))
 }
 
-const ten_subframes = "OK locked layout=rig bytes=120 framed=672 skipped=96 pending=192"
+const ten_subframes = "OK locked layout=own bytes=120 framed=672 skipped=96 pending=192"
 
 test "a recording searches, locks and closes, and its counts add up" {
-  with_flight(() => {
+  with_recording(flight_layout, () => {
     bytes = clean_bytes(10)
     expect feed("bench", 0, bytes[..61]) == ""
     expect send("reader", "STATUS flight")
-      == "OK searching layout=rig bytes=61 framed=0 skipped=0 pending=488"
+      == "OK searching layout=own bytes=61 framed=0 skipped=0 pending=488"
     expect pour("bench", bytes[61..]) == ""
     expect send("reader", "STATUS flight") == ten_subframes
     expect send("engineer", "CLOSE flight")
-      == "OK closed layout=rig bytes=120 framed=672 skipped=288 pending=0"
+      == "OK closed layout=own bytes=120 framed=672 skipped=288 pending=0"
     expect pour("bench", [0]) == "ERR closed"
   })
 }
 
 test "a request about a recording is told what's wrong with it" {
-  with_flight(() => {
+  with_recording(flight_layout, () => {
     for (request, reply) in [
-      ("OPEN flight rig", "OK"),
+      ("OPEN flight own", "OK"),
       ("OPEN flight other", "ERR exists"),
       ("OPEN second other", "ERR missing layout"),
       ("OPEN second", "ERR args"),
@@ -176,7 +176,7 @@ test "a request about a recording is told what's wrong with it" {
 }
 
 test "the bits after a refused FEED aren't run as commands" {
-  with_flight(() => {
+  with_recording(flight_layout, () => {
     for (request, reply) in [
       ("FEED flight", "ERR args"),
       ("FEED flight -1", "ERR args"),
@@ -191,7 +191,7 @@ test "the bits after a refused FEED aren't run as commands" {
 }
 
 test "a bench carries on where it left off, after a lost connection, a shutdown or a power failure" {
-  with_flight(() => {
+  with_recording(flight_layout, () => {
     bytes = clean_bytes(10)
     expect feed("first", 0, bytes[..30]) == ""
     close("first")
@@ -208,7 +208,7 @@ test "a bench carries on where it left off, after a lost connection, a shutdown 
 }
 
 test "of several benches that feed one recording at once, only one is recorded" {
-  with_flight(() => {
+  with_recording(flight_layout, () => {
     replies =
       simulate(only: [], () => tasks.map_index(3, i => feed("bench-{i}", 0, clean_bytes(10))))
     expect replies.sorted() == ["", "ERR offset 120", "ERR offset 120"]
@@ -217,7 +217,7 @@ test "of several benches that feed one recording at once, only one is recorded" 
 }
 
 test "bits that can't be saved aren't counted, and the bench is told" {
-  with_flight(() => {
+  with_recording(flight_layout, () => {
     set_disk_fault(:full)
     expect feed("bench", 0, clean_bytes(10)) == "ERR full"
     expect send("reader", "STATUS flight").contains(" bytes=0 ")
@@ -228,7 +228,7 @@ test "bits that can't be saved aren't counted, and the bench is told" {
 }
 
 test "the map has the start, each slip with its size, and what's left at the end" {
-  with_flight(() => {
+  with_recording(flight_layout, () => {
     expect send("reader", "GAPS flight") == "OK 0"
 
     var bits = stream(rig, 30, (_, _) => 0)
@@ -248,7 +248,7 @@ test "the map has the start, each slip with its size, and what's left at the end
 }
 
 test "a damaged marker is mapped as a slip of no bits, and nothing is read around it" {
-  with_flight(() => {
+  with_recording(flight_layout, () => {
     var bits = stream(rig, 20, (subframe, _) => subframe % 8)
     flip(edit bits, 963)
     expect feed("bench", 0, pack(bits)) == ""
@@ -260,7 +260,7 @@ test "a damaged marker is mapped as a slip of no bits, and nothing is read aroun
 }
 
 test "the map says when data that imitates the markers is what prevents a lock" {
-  with_flight(() => {
+  with_recording(flight_layout, () => {
     bytes = pack(stream(rig, 35, (subframe, word) => {
       if word == 4 and subframe < 10 { rig.markers[subframe % 4] } else { 0 }
     }))
@@ -284,7 +284,7 @@ test "a lock stops waiting with the byte that completes one second rhythm, thoug
     else => 0
   }))
 
-  with_flight(() => {
+  with_recording(flight_layout, () => {
     expect feed("bench", 0, []) == ""
     for byte in bytes[..74] { expect pour("bench", [byte]) == "" }
     expect send("reader", "STATUS flight").ends_with(" framed=0 skipped=0 pending=592")
@@ -307,7 +307,7 @@ test "a damaged marker or a slip doesn't hand the lock to data that imitates the
     bits = bits[..1055] + List.filled(36, false) + bits[1055..]
   }
 
-  with_flight(() => {
+  with_recording(flight_layout, () => {
     expect feed("bench", 0, pack(bits)) == ""
     expect send("engineer", "CLOSE flight").contains(" framed=0 ")
     expect send("reader", "READ flight *") == "OK 0"
@@ -316,7 +316,7 @@ test "a damaged marker or a slip doesn't hand the lock to data that imitates the
 }
 
 test "a map that takes several batches has every gap once" {
-  with_flight(() => {
+  with_recording(flight_layout, () => {
     // Each stretch of eight subframes is followed by a byte too many.
     stretch = clean_bytes(8) + [0]
     expect feed("bench", 0, List.filled(600, stretch).flat_map(bytes => bytes)) == ""
@@ -328,7 +328,7 @@ test "a map that takes several batches has every gap once" {
 test "a listing that takes several batches has every value once" {
   // The first has 300 runs of five subframes, and the second has one run of 2,397.
   (stretches, length) = each((300, 8), (1, 2_400))
-  with_flight(() => {
+  with_recording(flight_layout, () => {
     stretch = pack(stream(rig, length, (subframe, _) => subframe % 8)) + [0]
     expect feed("bench", 0, List.filled(stretches, stretch).flat_map(bytes => bytes)) == ""
 
@@ -346,7 +346,7 @@ test "a listing that takes several batches has every value once" {
 }
 
 test "a reader chooses measurements and times" {
-  with_flight(() => {
+  with_recording(flight_layout, () => {
     expect send("reader", "READ flight *") == "OK 0"
     expect feed("bench", 0, clean_bytes(12)) == ""
     expect send("reader", "READ flight * 6 8.4") == """
@@ -378,9 +378,7 @@ fn pitch_bytes() -> List<u8> {
 }
 
 test "a signed measurement that has its unit reads as negative" {
-  with_server(() => {
-    text = climb_with("pitch deg signed scale 0.5")
-    expect send("engineer", "LAYOUT climb\n{text}END\nOPEN flight climb") == "OK\nOK"
+  with_recording(climb_with("pitch deg signed scale 0.5"), () => {
     expect feed("bench", 0, pitch_bytes()) == ""
     expect send("reader", "READ flight *") == "4.125 pitch -1.5 deg\n8.125 pitch -1.5 deg\nOK 2"
     expect send("engineer", "LAYOUT gauge\n{climb_with("offset mm signed")}END") == "OK"
@@ -395,9 +393,7 @@ test "shifted markers that are too few for a second rhythm are accepted, and loc
     Rhythm { ..rig, word_bits: 8, markers: [1, 2, 4, 8, 16] },
   )
 
-  with_server(() => {
-    text = header(rhythm)
-    expect send("engineer", "LAYOUT own\n{text}END\nOPEN flight own") == "OK\nOK"
+  with_recording(header(rhythm), () => {
     expect feed("bench", 0, pack(stream(rhythm, 100, (_, _) => 0))) == ""
     status = send("reader", "STATUS flight")
     expect status.starts_with("OK locked") and status.contains(" skipped={8 * rhythm.word_bits} ")
@@ -414,9 +410,7 @@ test "the recommended markers frame a flawless hour of data that counts" {
     else => 0
   })
 
-  with_server(() => {
-    text = header(rhythm)
-    expect send("engineer", "LAYOUT own\n{text}END\nOPEN flight own") == "OK\nOK"
+  with_recording(header(rhythm), () => {
     expect feed("bench", 0, pack(bits)) == ""
     expect send("engineer", "CLOSE flight")
       == "OK closed layout=own bytes=57600 framed=460416 skipped=384 pending=0"
@@ -424,7 +418,7 @@ test "the recommended markers frame a flawless hour of data that counts" {
 }
 
 test "a value whose pieces lie on both sides of a slip is left out" {
-  with_flight(() => {
+  with_recording(flight_layout, () => {
     var bits = stream(rig, 18, (subframe, _) => subframe % 16)
     bits.remove_range(9 * 96 + 40, 9 * 96 + 43)
     expect feed("bench", 0, pack(bits)) == ""
@@ -444,9 +438,7 @@ test "so is one whose slip is followed by data that passes for the next two mark
   })
 
   bits.remove_range(15 * 64 + 24, 15 * 64 + 29)
-  with_server(() => {
-    text = "{header(rhythm)}measure depth m\nsample * from 3 6"
-    expect send("engineer", "LAYOUT own\n{text}\nEND\nOPEN flight own") == "OK\nOK"
+  with_recording("{header(rhythm)}measure depth m\nsample * from 3 6", () => {
     expect feed("bench", 0, pack(bits)) == ""
     expect send("reader", "READ flight depth 13") == "13.25 depth 257 m\nOK 1"
   })
@@ -473,8 +465,7 @@ fn expect_to_agree_as_it_is_fed(design: model.Design, edit rng: random.Rng) {
   bits = design.random_stream(edit rng)
   whole = design.analyze(bits).closed()
   correction = design.random_correction(edit rng)
-  with_server(() => {
-    expect send("engineer", "LAYOUT own\n{design.text()}END\nOPEN flight own") == "OK\nOK"
+  with_recording(design.text(), () => {
     save_layout("other", correction.text())
     expect feed("bench", 0, []) == ""
     var fed = 0
@@ -512,8 +503,8 @@ fn expect_rereads_to_agree(analysis: model.Analysis, other: model.Design, edit r
 }
 
 test "readers during a feed each get the start of what's read in the end" {
-  request = each("READ flight *", "REREAD flight rig *")
-  with_flight(() => {
+  request = each("READ flight *", "REREAD flight own *")
+  with_recording(flight_layout, () => {
     bytes = clean_bytes(16)
     expect feed("bench", 0, bytes[..100]) == ""
     replies = simulate(only: [], () => tasks.map_index(3, i => {
@@ -530,7 +521,7 @@ test "readers during a feed each get the start of what's read in the end" {
 
 // This runs many times, each with a different fault inside `simulate`.
 test "whatever fails during a feed, a bench that resumes loses no bit and repeats none" {
-  with_flight(() => {
+  with_recording(flight_layout, () => {
     var bits = stream(rig, 18, (subframe, _) => subframe % 16)
     bits.remove_range(9 * 96 + 40, 9 * 96 + 48)
     bytes = pack(bits)
@@ -586,13 +577,7 @@ fn clock_stream(rhythm: Rhythm, seconds: Int) -> List<Bool> {
   stream(rhythm, seconds, (second, word) => if word == 2 { second } else { 0 })
 }
 
-fn with_clock(rhythm: Rhythm, scenario: fn()) {
-  with_server(() => {
-    text = "{header(rhythm)}measure clock s\nsample * from 2\n"
-    expect send("engineer", "LAYOUT own\n{text}END\nOPEN flight own") == "OK\nOK"
-    scenario()
-  })
-}
+fn clock_layout(rhythm: Rhythm) -> Text { "{header(rhythm)}measure clock s\nsample * from 2\n" }
 
 // The bench sends 40 subframes, and then goes on from this bit to the end of the 80th.
 fn going_on_from(bit: Int) -> List<u8> {
@@ -600,19 +585,17 @@ fn going_on_from(bit: Int) -> List<u8> {
   pack(sent[..40 * 64] + sent[bit..])
 }
 
-fn clock_listing(seconds: [Int]) -> Text {
-  "{seconds.map(second => "{second}.25 clock {second} s\n").join("")}OK {seconds.size}"
-}
+const quarter_clock = Series { name: "clock", unit: "s", fraction: ".25" }
 
 fn expect_each_second_once() {
-  expect send("reader", "READ flight *") == clock_listing(List.filled_by(77, i => i + 1))
+  expect send("reader", "READ flight *") == quarter_clock.listing(List.filled_by(77, i => i + 1))
 }
 
 test "four subframes that are sent again are mapped as a gain, however the bytes arrive" {
   set_time_limit(120s)
   bytes = going_on_from(36 * 64)
   (chunk_size, restarts) = each((bytes.size, false), (1, false), (1, true))
-  with_clock(clocked(16), () => {
+  with_recording(clock_layout(clocked(16)), () => {
     for offset in 0..bytes.size by chunk_size {
       expect feed("bench", offset, bytes[offset..offset + chunk_size]) == ""
       close("bench")
@@ -637,7 +620,7 @@ test "so is any repeat of less than half a frame, and a tie is taken for a loss"
     (48 * 64, "38 49 2432 2624 slip=-512"),
   )
 
-  with_clock(clocked(16), () => {
+  with_recording(clock_layout(clocked(16)), () => {
     expect feed("bench", 0, going_on_from(bit)) == ""
     expect send("engineer", "CLOSE flight").starts_with("OK closed")
     expect send("reader", "GAPS flight").lines()[1] == gap
@@ -647,12 +630,12 @@ test "so is any repeat of less than half a frame, and a tie is taken for a loss"
 
 test "a lock is held through a repeat, so the first new subframe needs no more markers than usual" {
   bytes = going_on_from(33 * 64)
-  with_clock(clocked(16), () => {
+  with_recording(clock_layout(clocked(16)), () => {
     expect feed("bench", 0, bytes[..8 * 47]) == ""
     expect send("reader", "STATUS flight")
       == "OK locked layout=own bytes=376 framed=2368 skipped=512 pending=128"
     expect pour("bench", bytes[8 * 47..8 * 48]) == ""
-    expect send("reader", "READ flight * 37") == clock_listing([37, 38])
+    expect send("reader", "READ flight * 37") == quarter_clock.listing([37, 38])
   })
 }
 
@@ -677,7 +660,7 @@ test "wherever a bench jumps by less than half a frame, each sample is listed on
     }
   }
 
-  with_clock(rhythm, () => {
+  with_recording(clock_layout(rhythm), () => {
     expect feed("bench", 0, []) == ""
     for chunk in pack(bits + sent[from..]).chunks(rng.between(30, 300)) {
       expect pour("bench", chunk) == ""
@@ -686,7 +669,7 @@ test "wherever a bench jumps by less than half a frame, each sample is listed on
     listing = send("reader", "READ flight *")
     seconds = List.filled_by(400, i => i).filter(i => listing.contains(" clock {i} s"))
     expect seconds.size > 200 and whole_seconds.all(second => seconds.has(second))
-    expect listing == clock_listing(seconds)
+    expect listing == quarter_clock.listing(seconds)
   })
 }
 
@@ -715,38 +698,52 @@ fn counted_stream(seconds: Int = 80, counter_subframe: Int = 1) -> List<Bool> {
 fn losing(bits: [Bool], from: Int, to: Int) -> List<Bool> { bits[..48 * from] + bits[48 * to..] }
 
 // Starts the server with the recording "flight" fed and closed.
-fn with_counted(bits: [Bool], layout: Str, scenario: fn()) {
-  with_server(() => {
-    expect send("engineer", "LAYOUT counted\n{layout}\nEND\nOPEN flight counted") == "OK\nOK"
+fn with_closed_recording(layout: Str, bits: [Bool], scenario: fn()) {
+  with_recording(layout, () => {
     expect feed("bench", 0, pack(bits)) == ""
     expect send("engineer", "CLOSE flight").starts_with("OK closed")
     scenario()
   })
 }
 
-// Expects just these values from word 2, each at its right time.
-fn expect_seconds(name: Str, unit: Str, seconds: [Int]) {
-  lines = seconds.map(second => "{second}.125 {name} {second} {unit}\n")
-  expect send("reader", "READ flight {name}") == "{lines.join("")}OK {seconds.size}"
+// A measurement of a stream in which word 2 holds the second at which its subframe begins.
+data Series {
+  name: Text,
+  unit: Text,
+  fraction: Text = ".125",  // how far into that second it's sampled
+  value_at: fn(Int) -> Int = scaled(_, 1),
 }
 
-// Expects just these weights. Each is word 2 of its own second, and then of the fifth after.
-fn expect_weights(seconds: [Int]) {
-  lines = seconds.map(second => "{second}.125 weight {4_096 * second + second + 5} kg\n")
-  expect send("reader", "READ flight weight") == "{lines.join("")}OK {seconds.size}"
+fn scaled(second: Int, scale: Int) -> Int { scale * second }
+
+// The 12-bit word 2 of this second, and then of a later one.
+fn paired(second: Int, later: Int) -> Int { 4_096 * second + second + later }
+
+// The reply that has just one value in each of these seconds.
+fn Series.listing(self, seconds: [Int]) -> Text {
+  lines = seconds.map(second => "{second}{@fraction} {@name} {@value_at(second)} {@unit}\n")
+  "{lines.join("")}OK {seconds.size}"
 }
+
+fn expect_read(series: Series, seconds: [Int]) {
+  expect send("reader", "READ flight {series.name}") == series.listing(seconds)
+}
+
+const clock = Series { name: "clock", unit: "s" }
+const fuel = Series { name: "fuel", unit: "kg" }
+const weight = Series { name: "weight", unit: "kg", value_at: paired(_, 5) }
 
 fn every_fourth(first: Int, last: Int) -> List<Int> {
   List.filled_by((last - first) / 4 + 1, i => first + 4 * i)
 }
 
 test "with a counter, only what lies between the first counter and the last is framed" {
-  with_counted(counted_stream(), counted_layout, () => {
+  with_closed_recording(counted_layout, counted_stream(), () => {
     expect send("engineer", "CLOSE flight")
-      == "OK closed layout=counted bytes=960 framed=6816 skipped=864 pending=0"
+      == "OK closed layout=own bytes=960 framed=6816 skipped=864 pending=0"
     expect send("reader", "GAPS flight") == "0 5 0 480 start\n76 80 7296 7680 end\nOK 2"
-    expect_seconds("clock", "s", every_fourth(6, 74))
-    expect_seconds("fuel", "kg", [5, 21, 37, 53, 69])
+    expect_read(clock, every_fourth(6, 74))
+    expect_read(fuel, [5, 21, 37, 53, 69])
     expect send("reader", "READ flight weight") == """
       19.125 weight 77848 kg
       35.125 weight 143400 kg
@@ -759,9 +756,7 @@ test "with a counter, only what lies between the first counter and the last is f
 
 test "subframes stay pending until a counter vouches for them, across restarts" {
   bytes = pack(counted_stream())
-  with_server(() => {
-    expect send("engineer", "LAYOUT counted\n{counted_layout}\nEND\nOPEN flight counted")
-      == "OK\nOK"
+  with_recording(counted_layout, () => {
     for (from, to, counts) in [
       (0, 168, "framed=0 skipped=480 pending=864"),
       (168, 180, "framed=672 skipped=480 pending=288"),
@@ -770,7 +765,7 @@ test "subframes stay pending until a counter vouches for them, across restarts" 
       expect feed("bench-{from}", from, bytes[from..to]) == ""
       power_loss()
       start([])
-      expect send("reader-{to}", "STATUS flight") == "OK locked layout=counted bytes={to} {counts}"
+      expect send("reader-{to}", "STATUS flight") == "OK locked layout=own bytes={to} {counts}"
     }
 
     expect send("reader", "GAPS flight") == "0 5 0 480 start\n24 30 2304 2880 pending\nOK 2"
@@ -787,37 +782,37 @@ test "subframes stay pending until a counter vouches for them, across restarts" 
 
 // These are all that's read if nothing is framed from 32 seconds to 41.
 fn expect_values_around_frame_9() {
-  expect_seconds("clock", "s", every_fourth(6, 30) + every_fourth(42, 74))
-  expect_seconds("fuel", "kg", [5, 21, 53, 69])
-  expect_weights([19, 51, 67])
+  expect_read(clock, every_fourth(6, 30) + every_fourth(42, 74))
+  expect_read(fuel, [5, 21, 53, 69])
+  expect_read(weight, [19, 51, 67])
 }
 
 test "a dropout of more than half a frame doesn't shift the times after it" {
-  with_counted(losing(counted_stream(), 69, 74), counted_layout, () => {
+  with_closed_recording(counted_layout, losing(counted_stream(), 69, 74), () => {
     expect send("reader", "GAPS flight").lines()[1] == "32 41 3072 3696 slip=-240"
     expect_values_around_frame_9()
   })
 }
 
 test "nor does one of ten frames" {
-  with_counted(losing(counted_stream(120), 69, 154), counted_layout, () => {
+  with_closed_recording(counted_layout, losing(counted_stream(120), 69, 154), () => {
     expect send("reader", "GAPS flight").lines()[1] == "32 81 3072 3696 slip=-4080"
-    expect_seconds("clock", "s", every_fourth(6, 30) + every_fourth(82, 114))
-    expect_seconds("fuel", "kg", [5, 21, 85, 101])
+    expect_read(clock, every_fourth(6, 30) + every_fourth(82, 114))
+    expect_read(fuel, [5, 21, 85, 101])
   })
 }
 
 test "the loss of exactly one frame is mapped as a miscount, and is only seen with a counter" {
   bits = losing(counted_stream(), 69, 77)
   if each(true, false) {
-    with_counted(bits, counted_layout, () => {
+    with_closed_recording(counted_layout, bits, () => {
       expect send("reader", "GAPS flight")
         == "0 5 0 480 start\n32 41 3072 3552 slip=-384 miscounted\n76 80 6912 7296 end\nOK 3"
       expect_values_around_frame_9()
     })
   } else {
     plain = counted_layout.replace("counter 1 from 7[3:0]", "").cut_text("measure fuel").0
-    with_counted(bits, plain, () => {
+    with_closed_recording(plain, bits, () => {
       expect send("reader", "GAPS flight") == "0 1 0 96 start\n74 76 7104 7296 end\nOK 2"
       expect send("reader", "READ flight clock 38 39") == "38.125 clock 42 s\nOK 1"
     })
@@ -832,7 +827,7 @@ fn with_damaged_counters(frames: [Int]) -> List<Bool> {
 }
 
 test "a damaged counter is mapped as a miscount, and shifts no time" {
-  with_counted(with_damaged_counters([9]), counted_layout, () => {
+  with_closed_recording(counted_layout, with_damaged_counters([9]), () => {
     expect send("reader", "GAPS flight").lines()[1] == "32 41 3072 3936 slip=0 miscounted"
     expect_values_around_frame_9()
   })
@@ -840,9 +835,7 @@ test "a damaged counter is mapped as a miscount, and shifts no time" {
 
 test "a miscount frees the values that were held back, though the lock is kept" {
   bytes = pack(with_damaged_counters([7]))
-  with_server(() => {
-    expect send("engineer", "LAYOUT counted\n{counted_layout}\nEND\nOPEN flight counted")
-      == "OK\nOK"
+  with_recording(counted_layout, () => {
     expect feed("bench", 0, bytes[..360]) == ""
     expect send("reader", "READ flight * 18") == "18.125 clock 18 s\nOK 1"
     expect pour("bench", bytes[360..372]) == ""
@@ -853,11 +846,11 @@ test "a miscount frees the values that were held back, though the lock is kept" 
 }
 
 test "two damaged counters vouch for nothing, though one is one up on the other" {
-  with_counted(with_damaged_counters([9, 10]), counted_layout, () => {
+  with_closed_recording(counted_layout, with_damaged_counters([9, 10]), () => {
     expect send("reader", "GAPS flight").lines()[1] == "32 45 3072 4320 slip=0 miscounted"
-    expect_seconds("clock", "s", every_fourth(6, 30) + every_fourth(46, 74))
-    expect_seconds("fuel", "kg", [5, 21, 53, 69])
-    expect_weights([19, 51, 67])
+    expect_read(clock, every_fourth(6, 30) + every_fourth(46, 74))
+    expect_read(fuel, [5, 21, 53, 69])
+    expect_read(weight, [19, 51, 67])
   })
 }
 
@@ -869,7 +862,7 @@ test "nothing is read if the counter doesn't count, and a miscount is mapped aft
     else => 0
   })
 
-  with_counted(bits, counted_layout, () => {
+  with_closed_recording(counted_layout, bits, () => {
     expect send("reader", "READ flight *") == "OK 0"
     expect send("reader", "GAPS flight") == "0 80 0 7680 start {notes}\nOK 1"
   })
@@ -877,27 +870,31 @@ test "nothing is read if the counter doesn't count, and a miscount is mapped aft
 
 test "a frame that's sent twice is mapped as a gain" {
   sent = counted_stream()
-  with_counted(sent[..40 * 96] + sent[36 * 96..], counted_layout, () => {
+  with_closed_recording(counted_layout, sent[..40 * 96] + sent[36 * 96..], () => {
     expect send("reader", "GAPS flight").lines()[1] == "36 37 3456 3936 slip=384 miscounted"
-    expect_seconds("clock", "s", every_fourth(6, 74))
-    expect_seconds("fuel", "kg", [5, 21, 37, 53, 69])
-    expect_weights([19, 51, 67])
+    expect_read(clock, every_fourth(6, 74))
+    expect_read(fuel, [5, 21, 37, 53, 69])
+    expect_read(weight, [19, 51, 67])
   })
 }
 
 test "two frames that are sent twice look like a dropout, since a counter never goes back" {
   sent = counted_stream()
-  with_counted(sent[..40 * 96] + sent[32 * 96..], fixed_layout, () => {
+  with_closed_recording(fixed_layout, sent[..40 * 96] + sent[32 * 96..], () => {
     expect send("reader", "GAPS flight").lines()[1] == "36 97 3456 3936 slip=-5376 miscounted"
   })
 }
 
 test "a counter in a later subframe numbers its whole frame" {
-  with_counted(counted_stream(80, 3), counted_layout.replace("counter 1", "counter 3"), () => {
-    expect send("reader", "GAPS flight") == "0 3 0 288 start\n74 80 7104 7680 end\nOK 2"
-    expect_seconds("fuel", "kg", [5, 21, 37, 53, 69])
-    expect send("reader", "READ flight weight").starts_with("3.125 weight 12296 kg\n")
-  })
+  with_closed_recording(
+    counted_layout.replace("counter 1", "counter 3"),
+    counted_stream(80, 3),
+    () => {
+      expect send("reader", "GAPS flight") == "0 3 0 288 start\n74 80 7104 7680 end\nOK 2"
+      expect_read(fuel, [5, 21, 37, 53, 69])
+      expect send("reader", "READ flight weight").starts_with("3.125 weight 12296 kg\n")
+    },
+  )
 }
 
 test "a gap is ambiguous even if a run of markers with too few counters came after the imitation" {
@@ -913,7 +910,7 @@ test "a gap is ambiguous even if a run of markers with too few counters came aft
     (60, "0 41 0 3936 start ambiguous\n56 60 5376 5760 end\nOK 2"),
   )
 
-  with_counted(bits[..96 * seconds], counted_layout, () => {
+  with_closed_recording(counted_layout, bits[..96 * seconds], () => {
     expect send("reader", "GAPS flight") == map
   })
 }
@@ -939,57 +936,52 @@ fn save_layout(name: Str, text: Str) {
   expect send("engineer", "LAYOUT {name}\n{text}\nEND") == "OK"
 }
 
-// Expects just one value in each of these seconds.
-fn expect_reread(layout: Str, name: Str, unit: Str, seconds: [Int], value_at: fn(Int) -> Int) {
-  lines = seconds.map(second => "{second}.125 {name} {value_at(second)} {unit}\n")
-  expect send("reader", "REREAD flight {layout} {name}") == "{lines.join("")}OK {seconds.size}"
+fn expect_reread(layout: Str, series: Series, seconds: [Int]) {
+  expect send("reader", "REREAD flight {layout} {series.name}") == series.listing(seconds)
 }
 
-fn expect_pairs(layout: Str, seconds: [Int]) {
-  expect_reread(layout, "pair", "n", seconds, second => 4_096 * second + second + 1)
-}
+const clock_in_ms = Series { name: "clock", unit: "ms", value_at: scaled(_, 1_000) }
+const pair = Series { name: "pair", unit: "n", value_at: paired(_, 1) }
 
 test "a recording is read again with a corrected layout, and keeps its own" {
   markers = each("0x247 0x5b8 0xa47 0xdb8", "583 1464 2631 3512")
-  with_counted(counted_stream(), counted_layout, () => {
+  with_closed_recording(counted_layout, counted_stream(), () => {
     save_layout("fixed", fixed_layout.replace("0x247 0x5b8 0xa47 0xdb8", markers))
     save_layout("plain", plain_layout)
-    expect_reread("fixed", "clock", "ms", every_fourth(6, 74), second => 1_000 * second)
-    expect_reread("fixed", "fuel", "kg", [9, 25, 41, 57, 73], second => second)
-    expect_pairs("fixed", every_fourth(7, 71))
+    expect_reread("fixed", clock_in_ms, every_fourth(6, 74))
+    expect_reread("fixed", fuel, [9, 25, 41, 57, 73])
+    expect_reread("fixed", pair, every_fourth(7, 71))
     expect send("reader", "REREAD flight fixed * 7.125 11.125")
       == "7.125 pair 28680 n\n9.125 fuel 9 kg\n10.125 clock 10000 ms\nOK 3"
-    expect_reread("plain", "second", "s", List.filled_by(71, i => 5 + i), second => second)
+    expect_reread("plain", Series { name: "second", unit: "s" }, List.filled_by(71, i => 5 + i))
 
-    expect_seconds("fuel", "kg", [5, 21, 37, 53, 69])
+    expect_read(fuel, [5, 21, 37, 53, 69])
     expect send("reader", "STATUS flight")
-      == "OK closed layout=counted bytes=960 framed=6816 skipped=864 pending=0"
-    expect send("reader", "REREAD flight counted *") == send("reader", "READ flight *")
+      == "OK closed layout=own bytes=960 framed=6816 skipped=864 pending=0"
+    expect send("reader", "REREAD flight own *") == send("reader", "READ flight *")
   })
 }
 
 test "no value of another layout spans a dropout" {
-  with_counted(losing(counted_stream(), 69, 74), counted_layout, () => {
+  with_closed_recording(counted_layout, losing(counted_stream(), 69, 74), () => {
     save_layout("fixed", fixed_layout)
-    expect_pairs("fixed", every_fourth(7, 27) + every_fourth(43, 71))
+    expect_reread("fixed", pair, every_fourth(7, 27) + every_fourth(43, 71))
   })
 }
 
 test "nor does one span a slip in a recording with no counter" {
   var bits = counted_stream()
   bits.remove_range(69 * 48, 69 * 48 + 8)
-  with_counted(bits, plain_layout, () => {
+  with_closed_recording(plain_layout, bits, () => {
     save_layout("pairs", "{header(rig)}measure pair n\nsample 4 from 2 +1:2")
-    expect_pairs("pairs", every_fourth(3, 31) + every_fourth(39, 75))
+    expect_reread("pairs", pair, every_fourth(3, 31) + every_fourth(39, 75))
   })
 }
 
 test "an open recording's values are held back by the named layout, across a restart" {
   bytes = pack(counted_stream())
-  with_server(() => {
-    save_layout("counted", counted_layout)
+  with_recording(counted_layout, () => {
     save_layout("fixed", fixed_layout)
-    expect send("engineer", "OPEN flight counted") == "OK"
     expect feed("bench", 0, bytes[..360]) == ""
     first = send("reader", "REREAD flight fixed *")
     expect first.ends_with("\n22.125 clock 22000 ms\nOK 10")
@@ -1011,7 +1003,7 @@ test "a layout of another stream is a mismatch, whatever is asked for" {
     ("0xdb8", "0xdb8 0x123"),
   )
 
-  with_counted(counted_stream(), counted_layout, () => {
+  with_closed_recording(counted_layout, counted_stream(), () => {
     save_layout("other", fixed_layout.replace(right, wrong))
     for selection in ["*", "clock", "weight"] {
       expect send("reader", "REREAD flight other {selection}") == "ERR mismatch"
@@ -1020,7 +1012,7 @@ test "a layout of another stream is a mismatch, whatever is asked for" {
 }
 
 test "a REREAD is told the first of its mistakes, and the connection carries on" {
-  with_counted(counted_stream(), counted_layout, () => {
+  with_closed_recording(counted_layout, counted_stream(), () => {
     save_layout("fixed", fixed_layout)
     for (request, reason) in [
       ("flight fixed", "args"),
@@ -1046,7 +1038,7 @@ test "a counter in another word is a mismatch, though both words count" {
   })
 
   own = each(plain_layout, counted_layout)
-  with_counted(bits, own.replace("7[3:0]", "6[3:0]"), () => {
+  with_closed_recording(own.replace("7[3:0]", "6[3:0]"), bits, () => {
     save_layout("fixed", fixed_layout)
     for query in ["fuel", "*", "pair,fuel", "no,fuel", "fuel 0 0", "no,pair", "pair"] {
       expect send("reader", "REREAD flight fixed {query}\nREAD flight * 0 0")
@@ -1056,7 +1048,7 @@ test "a counter in another word is a mismatch, though both words count" {
 }
 
 test "a wider counter is a mismatch, even for periods that the recording's counter covers" {
-  with_counted(counted_stream(), counted_layout, () => {
+  with_closed_recording(counted_layout, counted_stream(), () => {
     rare = "measure rare n\nsample 1 from 3\nsample 2 in 17 of 32 from 2"
     save_layout("wider", "{fixed_layout.replace("7[3:0]", "7")}\n{rare}")
     expect send("reader", "REREAD flight wider fuel") == "ERR mismatch"
@@ -1073,7 +1065,7 @@ test "a layout whose counter the recording wasn't framed by is a mismatch, whate
     (fixed_with("1 from 6[3:0]"), counted_stream()),
   )
 
-  with_counted(bits, own, () => {
+  with_closed_recording(own, bits, () => {
     save_layout("fixed", fixed_layout)
     for query in ["clock", "pair", "fuel", "*", "no", "clock 0 0"] {
       expect send("reader", "REREAD flight fixed {query}\nREAD flight * 0 0")
@@ -1083,7 +1075,7 @@ test "a layout whose counter the recording wasn't framed by is a mismatch, whate
 }
 
 test "a layout may have the recording's counter, its lowest bits or none, and no other" {
-  with_counted(counted_stream(), fixed_layout, () => {
+  with_closed_recording(fixed_layout, counted_stream(), () => {
     values = send("reader", "READ flight *")
     expect values.ends_with("\nOK 40")
     for index, counter in ["1 from 7[3:2] 7[1:0]", "1 from 7[1:0]"] {
