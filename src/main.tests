@@ -1028,53 +1028,9 @@ test "a REREAD is told the first of its mistakes, and the connection carries on"
   })
 }
 
-test "a counter in another word is a mismatch, though both words count" {
-  // Word 7 has the frame's number from 1, and word 6 counts too, but from 0.
-  bits = stream(rig, 80, (second, word) => match word {
-    2 => second
-    6 => second / 4
-    7 => second / 4 + 1
-    else => 0
-  })
-
-  own = each(plain_layout, counted_layout)
-  with_closed_recording(own.replace("7[3:0]", "6[3:0]"), bits, () => {
-    save_layout("fixed", fixed_layout)
-    for query in ["fuel", "*", "pair,fuel", "no,fuel", "fuel 0 0", "no,pair", "pair"] {
-      expect send("reader", "REREAD flight fixed {query}\nREAD flight * 0 0")
-        == "ERR mismatch\nOK 0"
-    }
-  })
-}
-
-test "a wider counter is a mismatch, even for periods that the recording's counter covers" {
-  with_closed_recording(counted_layout, counted_stream(), () => {
-    rare = "measure rare n\nsample 1 from 3\nsample 2 in 17 of 32 from 2"
-    save_layout("wider", "{fixed_layout.replace("7[3:0]", "7")}\n{rare}")
-    expect send("reader", "REREAD flight wider fuel") == "ERR mismatch"
-    expect send("reader", "REREAD flight wider rare") == "ERR mismatch"
-  })
-}
-
 fn fixed_with(counter: Str) -> Text { fixed_layout.replace("1 from 7[3:0]", counter) }
 
-test "a layout whose counter the recording wasn't framed by is a mismatch, whatever is asked for" {
-  (own, bits) = each(
-    (copy plain_layout, losing(counted_stream(), 72, 88)),
-    (fixed_with("1 from 7[1:0]"), counted_stream()),
-    (fixed_with("1 from 6[3:0]"), counted_stream()),
-  )
-
-  with_closed_recording(own, bits, () => {
-    save_layout("fixed", fixed_layout)
-    for query in ["clock", "pair", "fuel", "*", "no", "clock 0 0"] {
-      expect send("reader", "REREAD flight fixed {query}\nREAD flight * 0 0")
-        == "ERR mismatch\nOK 0"
-    }
-  })
-}
-
-test "a layout may have the recording's counter, its lowest bits or none, and no other" {
+test "a layout may have the recording's counter, its lowest bits or no counter" {
   with_closed_recording(fixed_layout, counted_stream(), () => {
     values = send("reader", "READ flight *")
     expect values.ends_with("\nOK 40")
@@ -1085,14 +1041,41 @@ test "a layout may have the recording's counter, its lowest bits or none, and no
 
     save_layout("plain", plain_layout)
     expect send("reader", "REREAD flight plain *").ends_with("\nOK 71")
-    for index, counter in [
-      "1 from 7[7:0]",
-      "1 from 7[3:1]",
-      "2 from 7[3:0]",
-      "1 from 7[1:0] 7[3:2]",
-    ] {
-      save_layout("other-{index}", fixed_with(counter))
-      expect send("reader", "REREAD flight other-{index} clock") == "ERR mismatch"
+  })
+}
+
+// Word 7 has the frame's number from 1, and word 6 counts too, but from 0.
+fn twice_counted_stream() -> List<Bool> {
+  stream(rig, 80, (second, word) => match word {
+    2 => second
+    6 => second / 4
+    7 => second / 4 + 1
+    else => 0
+  })
+}
+
+test "a counter that isn't the recording's or its lowest bits is a mismatch, whatever is asked for" {
+  // The recording's own counter covers the period of `fuel`, but not that of `rare`.
+  wider = "{fixed_with("1 from 7")}\nmeasure rare n\nsample 1 from 3\nsample 2 in 17 of 32 from 2"
+  (own, bits, other) = each(
+    (plain_layout, twice_counted_stream(), fixed_layout),
+    (plain_layout, losing(counted_stream(), 72, 88), fixed_layout),
+    (counted_layout.replace("7[3:0]", "6[3:0]"), twice_counted_stream(), fixed_layout),
+    (fixed_with("1 from 6[3:0]"), counted_stream(), fixed_layout),
+    (fixed_with("1 from 7[1:0]"), counted_stream(), fixed_layout),
+    (counted_layout, counted_stream(), wider),
+    (fixed_layout, counted_stream(), fixed_with("1 from 7[7:0]")),
+    (fixed_layout, counted_stream(), fixed_with("1 from 7[3:1]")),
+    (fixed_layout, counted_stream(), fixed_with("2 from 7[3:0]")),
+    (fixed_layout, counted_stream(), fixed_with("1 from 7[1:0] 7[3:2]")),
+  )
+
+  names = ["*", "clock", "fuel", "pair", "rare", "pair,fuel", "no", "no,fuel", "no,pair"]
+  with_closed_recording(own, bits, () => {
+    save_layout("other", other)
+    for query in names[..] + ["clock 0 0", "fuel 0 0"] {
+      expect send("reader", "REREAD flight other {query}\nREAD flight * 0 0")
+        == "ERR mismatch\nOK 0"
     }
   })
 }
