@@ -45,7 +45,7 @@ test "a dropout of less than half a cycle, at any bit of a frame, leaves every r
   }
 }
 
-test "so does any damage to any one counter, which costs no more than three frames" {
+test "any damage to any one counter leaves every run true, and costs no more than three frames" {
   phase = each(0..4)
   sent = counted_stream(phase, 60)
   whole = audit(phase, sent)[0]

@@ -427,7 +427,7 @@ test "a value whose pieces lie on both sides of a slip is left out" {
   })
 }
 
-test "so is one whose slip is followed by data that passes for the next two markers" {
+test "a value that spans a slip is left out, though data then passes for the next two markers" {
   // Five bits late, each of these markers reads as itself if the right five bits follow it.
   rhythm = Rhythm { ..rig, word_bits: 8, bits_per_second: 64, markers: [0xa5, 0x5a] }
   var bits = stream(rhythm, 24, (subframe, word) => match (subframe, word) {
@@ -451,12 +451,16 @@ test "the server agrees with a plain model, and a reader who polls sees values o
   expect_to_agree_as_it_is_fed(model.random_design(edit rng), edit rng)
 }
 
-test "so it does with a counter and slow measurements" (seed: u32) {
+test "the server agrees with the model on layouts with a counter and slow measurements" (
+  seed: u32,
+) {
   var rng = random.new(seed)
   expect_to_agree_as_it_is_fed(model.random_counted_design(edit rng), edit rng)
 }
 
-test "so it does with long frames, and subframes that are sent again" (seed: u32) {
+test "the server agrees with the model on long frames, and subframes that are sent again" (
+  seed: u32,
+) {
   var rng = random.new(seed)
   expect_to_agree_as_it_is_fed(model.random_long_design(edit rng), edit rng)
 }
@@ -612,7 +616,7 @@ test "four subframes that are sent again are mapped as a gain, however the bytes
   })
 }
 
-test "so is any repeat of less than half a frame, and a tie is taken for a loss" {
+test "any repeat of less than half a frame is mapped as a gain, and a tie is taken for a loss" {
   (bit, gap) = each(
     (33 * 64, "38 38 2432 2880 slip=448"),
     (40 * 64 - 296, "38 38 2432 2728 slip=296"),
@@ -787,14 +791,14 @@ fn expect_values_around_frame_9() {
   expect_read(weight, [19, 51, 67])
 }
 
-test "a dropout of more than half a frame doesn't shift the times after it" {
+test "with a counter, a dropout of more than half a frame doesn't shift the times after it" {
   with_closed_recording(counted_layout, losing(counted_stream(), 69, 74), () => {
     expect send("reader", "GAPS flight").lines()[1] == "32 41 3072 3696 slip=-240"
     expect_values_around_frame_9()
   })
 }
 
-test "nor does one of ten frames" {
+test "with a counter, a dropout of ten frames doesn't shift the times after it" {
   with_closed_recording(counted_layout, losing(counted_stream(120), 69, 154), () => {
     expect send("reader", "GAPS flight").lines()[1] == "32 81 3072 3696 slip=-4080"
     expect_read(clock, every_fourth(6, 30) + every_fourth(82, 114))
@@ -969,7 +973,7 @@ test "no value of another layout spans a dropout" {
   })
 }
 
-test "nor does one span a slip in a recording with no counter" {
+test "no value of another layout spans a slip in a recording with no counter" {
   var bits = counted_stream()
   bits.remove_range(69 * 48, 69 * 48 + 8)
   with_closed_recording(plain_layout, bits, () => {

@@ -189,7 +189,7 @@ test "while data imitates the markers, no one damaged marker lets either have th
   }
 }
 
-test "nor does a slip, even one that puts the real markers in step with the false ones" {
+test "while data imitates the markers, no slip gives a lock, even one that puts the two in step" {
   for rhythm in rigs {
     for subframe in 0..22 {
       for (word, words) in [(7, 3), (7, -3), (2, 5), (5, -5), (1, 1), (6, -1)] {
@@ -283,7 +283,7 @@ test "once two rhythms have been seen, no damage to 16 markers in a row gives ei
   }
 }
 
-test "nor does damage during an imitation that began while a lock was held" {
+test "damaged markers give no lock during an imitation that began while a lock was held" {
   var bits = imitated_until(60, 60)
   first = each(12, 20)
   bit = each(0, 3)  // Flipping bit 0 turns one of the rig's markers into another.
