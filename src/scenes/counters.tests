@@ -1,10 +1,11 @@
 // Layouts with a counter.
 import server/scenarios { power_loss, start }
-import ../bench { flip, pack, rig, stream }
+import ../bench { flip, header, pack, rig, stream }
+import ../rhythm { Rhythm }
 import ./client { feed, pour, send, with_closed_recording, with_recording }
 import ./samples {
-  clock, counted_layout, counted_stream, every_fourth, expect_read, fixed_layout, fuel, losing,
-  weight,
+  clock, clocked, counted_layout, counted_stream, every_fourth, expect_read, fixed_layout, fuel,
+  losing, weight,
 }
 
 with scenarios
@@ -184,5 +185,19 @@ test "a gap is ambiguous even if a run of markers with too few counters came aft
 
   with_closed_recording(counted_layout, bits[..96 * seconds], () => {
     expect send("reader", "GAPS flight") == map
+  })
+}
+
+test "an accepted counter can still cost most of a flawless recording" {
+  rhythm = Rhythm { ..clocked(2), markers: [1, 2] }
+  bits = stream(rhythm, 640, (subframe, word) => match (subframe % 2, word) {
+    (0, 3) => subframe / 2 % 32
+    (1, 3) => 8
+    else => 0
+  })
+
+  with_closed_recording("{header(rhythm)}counter 1 from 3[4:0]", bits, () => {
+    expect send("reader", "STATUS flight")
+      == "OK closed layout=own bytes=5120 framed=1728 skipped=39232 pending=0"
   })
 }

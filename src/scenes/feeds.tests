@@ -3,7 +3,7 @@ import tasks
 import server/scenarios { close, power_loss, send_sigterm, set_disk_fault, start, write_bytes }
 import ../bench { pack, rig, stream }
 import ./client { feed, pour, send, with_recording, with_server }
-import ./samples { clean_bytes, flight_layout }
+import ./samples { clean_bytes, counted_layout, flight_layout, long_layout }
 
 with scenarios
 
@@ -20,6 +20,16 @@ test "a recording searches, locks and closes, and its counts add up" {
     expect send("engineer", "CLOSE flight")
       == "OK closed layout=own bytes=120 framed=672 skipped=288 pending=0"
     expect pour("bench", [0]) == "ERR closed"
+  })
+}
+
+test "a recording that's closed with no feed has nothing in it, and takes no bits" {
+  with_recording(each(long_layout, counted_layout), () => {
+    expect send("engineer", "CLOSE flight")
+      == "OK closed layout=own bytes=0 framed=0 skipped=0 pending=0"
+    expect send("reader", "GAPS flight") == "OK 0"
+    expect send("reader", "READ flight *") == "OK 0"
+    expect feed("bench", 0, []) == "ERR closed"
   })
 }
 

@@ -1,10 +1,10 @@
 // Saving layouts, and which are refused.
 import tasks
-import server/scenarios { power_loss, start }
+import server/scenarios { close, power_loss, start }
 import ../bench { header, pack, rig, stream }
 import ../rhythm { Rhythm }
-import ./client { feed, pour, send, with_recording, with_server }
-import ./samples { counted_layout, flight_layout }
+import ./client { feed, pour, save_layout, send, with_recording, with_server }
+import ./samples { clocked, counted_layout, flight_layout, long_layout }
 
 with scenarios
 
@@ -33,6 +33,34 @@ test "a rejected layout gets one reply, and the connection carries on" {
     expect send("ann", "LAYOUT rig\n{flight_layout.replace("12", "40")}\nEND")
       == "ERR layout line 1: a word has 8 to 32 bits"
     expect send("ann", "LAYOUT rig\n{flight_layout}\nEND") == "OK"
+  })
+}
+
+test "a layout ends at a line with just END on it, and only once that has its newline" {
+  with_server(() => {
+    expect send("ann", "LAYOUT spaced\n{long_layout}\n  END \r") == "OK"
+    expect send("ann", "LAYOUT commented\n{long_layout}\nEND # done\nEND")
+      == "ERR layout line 9: expected measure"
+
+    expect pour("bo", "LAYOUT unfinished\n{long_layout}\nEND") == ""
+    close("bo")
+    expect send("ann", "OPEN flight unfinished") == "ERR missing layout"
+  })
+}
+
+test "a new layout is told its first mistake, and a taken name is spared the checks for new ones" {
+  text = header(Rhythm { ..clocked(2), markers: [1, 2] })
+    + "counter 1 from 3[3:0]\nmeasure pitch signed\nsample 1 from 2\nEND"
+  with_server(() => {
+    expect send("ann", "LAYOUT new\n{text}")
+      == "ERR layout line 5: this counter can imitate the markers, so steady data could stop every lock"
+    expect send("ann", "LAYOUT new\n{text.replace("3[3:0]", "3[4:0]")}")
+      == "ERR layout line 6: expected a name and a unit"
+
+    save_layout("long", long_layout)
+    expect send("ann", "LAYOUT long\n{text}") == "ERR exists"
+    expect send("ann", "LAYOUT long\n{text.replace("word_bits 16", "word_bits 40")}")
+      == "ERR layout line 1: a word has 8 to 32 bits"
   })
 }
 

@@ -1,34 +1,14 @@
 // Subframes that are sent again, in a layout with no counter.
 import random
 import server/scenarios { close, power_loss, start }
-import ../bench { header, pack, stream }
+import ../bench { header, pack }
 import ../rhythm { Rhythm }
 import ./client { feed, pour, send, with_recording }
-import ./samples { Series }
+import ./samples { Series, clock_stream, clocked, going_on_from, long_layout }
 
 with scenarios
 
-// A subframe has 64 bits and lasts a second.
-fn clocked(markers: Int) -> Rhythm {
-  Rhythm {
-    word_bits: 16,
-    subframe_words: 4,
-    bits_per_second: 64,
-    markers: List.filled_by(markers, i => 0x8001 + i),
-  }
-}
-
 fn clock_layout(rhythm: Rhythm) -> Text { "{header(rhythm)}measure clock s\nsample * from 2\n" }
-
-fn clock_stream(rhythm: Rhythm, seconds: Int) -> List<Bool> {
-  stream(rhythm, seconds, (second, word) => if word == 2 { second } else { 0 })
-}
-
-// The bench sends 40 subframes, and then goes on from this bit to the end of the 80th.
-fn going_on_from(bit: Int) -> List<u8> {
-  sent = clock_stream(clocked(16), 80)
-  pack(sent[..40 * 64] + sent[bit..])
-}
 
 const quarter_clock = Series { name: "clock", unit: "s", fraction: ".25" }
 
@@ -81,6 +61,26 @@ test "a lock is held through a repeat, so the first new subframe needs no more m
       == "OK locked layout=own bytes=376 framed=2368 skipped=512 pending=128"
     expect pour("bench", bytes[8 * 47..8 * 48]) == ""
     expect send("reader", "READ flight * 37") == quarter_clock.listing([37, 38])
+  })
+}
+
+test "while a repeat is skipped, no value is held back, and the gap is mapped as the end" {
+  bytes = going_on_from(33 * 64)
+  with_recording(long_layout, () => {
+    // The pair at 35 seconds waits for a piece.
+    expect feed("bench", 0, bytes[..320]) == ""
+    expect send("reader", "READ flight * 34") == quarter_clock.listing([34])
+
+    expect pour("bench", bytes[320..376]) == ""
+    expect send("reader", "STATUS flight")
+      == "OK locked layout=own bytes=376 framed=2368 skipped=512 pending=128"
+    expect send("reader", "READ flight * 34") == quarter_clock.listing([34, 35, 36, 37])
+    expect send("reader", "GAPS flight")
+      == "0 1 0 64 start\n38 45 2432 2880 end\n45 47 2880 3008 pending\nOK 3"
+
+    expect send("engineer", "CLOSE flight")
+      == "OK closed layout=own bytes=376 framed=2368 skipped=640 pending=0"
+    expect send("reader", "GAPS flight") == "0 1 0 64 start\n38 47 2432 3008 end\nOK 2"
   })
 }
 

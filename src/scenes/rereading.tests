@@ -21,7 +21,6 @@ fn expect_reread(layout: Str, series: Series, seconds: [Int]) {
 }
 
 const clock_in_ms = Series { name: "clock", unit: "ms", value_at: scaled(_, 1_000) }
-
 const pair = Series { name: "pair", unit: "n", value_at: paired(_, 1) }
 
 test "a recording is read again with a corrected layout, and keeps its own" {

@@ -1,5 +1,6 @@
 // The layouts and streams that several scenes use, and the listings that they should give.
 import ../bench { header, pack, rig, stream }
+import ../rhythm { Rhythm }
 import ./client { send }
 
 pub const flight_layout = header(rig) + """
@@ -50,6 +51,33 @@ pub fn losing(bits: [Bool], from: Int, to: Int) -> List<Bool> {
   bits[..48 * from] + bits[48 * to..]
 }
 
+// A subframe has 64 bits and lasts a second.
+pub fn clocked(markers: Int) -> Rhythm {
+  Rhythm {
+    word_bits: 16,
+    subframe_words: 4,
+    bits_per_second: 64,
+    markers: List.filled_by(markers, i => 0x8001 + i),
+  }
+}
+
+pub fn clock_stream(rhythm: Rhythm, seconds: Int) -> List<Bool> {
+  stream(rhythm, seconds, (second, word) => if word == 2 { second } else { 0 })
+}
+
+// The bench sends 40 subframes, and then goes on from this bit to the end of the 80th.
+pub fn going_on_from(bit: Int) -> List<u8> {
+  sent = clock_stream(clocked(16), 80)
+  pack(sent[..40 * 64] + sent[bit..])
+}
+
+pub const long_layout = header(clocked(16)) + """
+  measure clock s
+    sample * from 2
+  measure pair n
+    sample 4 from 2 +5:2
+  """
+
 // A measurement of a stream in which word 2 holds the second at which its subframe begins.
 pub data Series {
   name: Text,
@@ -74,9 +102,7 @@ pub fn expect_read(series: Series, seconds: [Int]) {
 }
 
 pub const clock = Series { name: "clock", unit: "s" }
-
 pub const fuel = Series { name: "fuel", unit: "kg" }
-
 pub const weight = Series { name: "weight", unit: "kg", value_at: paired(_, 5) }
 
 pub fn every_fourth(first: Int, last: Int) -> List<Int> {
