@@ -7,7 +7,7 @@ import concurrent.futures
 import os
 import time
 
-from sizes import ARINC_MARKERS, MANY_MARKERS, ask, expect, header, start
+from harness import ARINC_MARKERS, MANY_MARKERS, ask, expect, header, start
 
 PLAIN = header(12, 8, ARINC_MARKERS, 96) + "measure second s\nsample * from 2\nEND\n"
 STREAM = b"".join((ARINC_MARKERS[i % 4] << 84 | i << 72).to_bytes(12, "big") for i in range(80))

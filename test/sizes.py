@@ -4,36 +4,11 @@ import concurrent.futures
 import os
 import random
 import socket
-import subprocess
 import time
 
-ADDRESS = ("127.0.0.1", int(os.environ["PORT"]))
+from harness import ADDRESS, ARINC_MARKERS, MANY_MARKERS, ask, expect, header, start
+
 MEGABYTES = int(os.environ.get("MEGABYTES", 16))
-ARINC_MARKERS = [0x247, 0x5B8, 0xA47, 0xDB8]
-MANY_MARKERS = [0x8000_0000 + 2 * i for i in range(64)]
-
-
-def start():
-    command = [os.environ["PROGRAM"], "--listen", "%s:%d" % ADDRESS, "--data", "bits"]
-    server = subprocess.Popen(command, stdout=subprocess.PIPE)
-    assert server.stdout.readline().startswith(b"listening")
-    return server
-
-
-def ask(line, body=b""):
-    with socket.create_connection(ADDRESS, timeout=300) as connection:
-        connection.sendall(line.encode() + b"\n" + body)
-        connection.shutdown(socket.SHUT_WR)
-        return connection.makefile().read().splitlines()
-
-
-def expect(got, wanted):
-    assert got == wanted, f"{str(got)[:300]} isn't {str(wanted)[:300]}"
-
-
-def header(word_bits, words, markers, rate=1):
-    return (f"word_bits {word_bits}\nsubframe_words {words}\nbits_per_second {rate}\n"
-            f"markers {' '.join(map(str, markers))}\n")
 
 
 def record(name, layout, data):
@@ -144,7 +119,7 @@ def largest_counted_layout():
     expect(ask("LAYOUT slower", too_many.encode()), ["ERR layout line 7: a frame has at most 100000 pieces"])
 
 
-def hardest_counter_to_check():
+def scattered_counter():
     """Twelve of its bits can each imitate a marker in two ways, but no steady data stops every lock."""
     pieces = " ".join(f"{word}[0]" for word in range(3, 27, 2))
     layout = header(32, 8192, [0x0001_0000, 0x8001_0000]) + f"counter 1 from {pieces} 30[3:0]\nEND\n"
@@ -204,7 +179,7 @@ def main():
     server = start()
     try:
         for check in (long_stream, noise, largest_layout, counted_day, largest_counted_layout,
-                      hardest_counter_to_check, shortest_runs, many_clients, bench_that_never_reads, slow_bench):
+                      scattered_counter, shortest_runs, many_clients, bench_that_never_reads, slow_bench):
             began = time.monotonic()
             check()
             print(f"{check.__name__}: {time.monotonic() - began:.1f} s")
