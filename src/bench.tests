@@ -56,6 +56,26 @@ pub fn slip(edit bits: List<Bool>, at: Int, count: Int, edit rng: random.Rng) {
 
 pub fn flip(edit bits: List<Bool>, at: Int) { bits[at] = not bits[at] }
 
+// Returns what arrives of at least 50 of the rig's subframes, with slips of up to eight bits.
+pub fn with_many_slips(sent: [Bool], edit rng: random.Rng) -> List<Bool> {
+  var received = copy sent
+  for pair in reverse 4..25 {
+    // No two slips fall between the same markers, where they could cancel out.
+    if rng.chance(0.25) {
+      slip(edit received, 192 * pair + rng.below(96), rng.between(-8, 8), edit rng)
+    }
+  }
+
+  received
+}
+
+// From subframe 10 up to `end`, word 4 repeats the marker.
+pub fn imitated_until(end: Int, subframes: Int) -> List<Bool> {
+  stream(rig, subframes, (subframe, word) => {
+    if word == 4 and 10 <= subframe < end { rig.markers[subframe % 4] } else { 0 }
+  })
+}
+
 const readme: Str = embed "../README.md"
 
 // The 16-bit markers that README.md recommends, from the list there.

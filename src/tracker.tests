@@ -1,18 +1,16 @@
 import random
-import ./bench { bits_of, flip, pack, rig, slip, stream }
-import ./timekeeper { Timekeeper }
+import ./bench { bits_of, flip, imitated_until, pack, rig, slip, stream, with_many_slips }
 
 data Outcome { tracker: Tracker, runs: List<Run> }
 
-// Feeds the bits in chunks, with no more of the earlier ones than the tracker asks for. The runs
-// are given their times.
+// Feeds the bits in chunks, with no more of the earlier ones than the tracker asks for.
 fn track(rhythm: Rhythm, bits: [Bool], chunk_size: Int = 1 << 20) -> Outcome {
   bytes = pack(bits)
-  var tracker = Tracker(rhythm), timekeeper = Timekeeper(tracker), found = Map<Int, Run>()
+  var tracker = Tracker(rhythm), found = Map<Int, Run>()
   for from in 0..bytes.size by chunk_size {
     (first_byte, end) = (tracker.first_needed_byte(), min(from + chunk_size, bytes.size))
     marked = tracker.receive(Window { first_byte, bytes: bytes[first_byte..end] })
-    for run in timekeeper.receive(tracker, marked) { found[run.start] = run }
+    for run in marked { found[run.start] = run }
 
     expect tracker.framed + tracker.skipped + tracker.pending == 8 * end
     expect tracker.framed == found.values().sum(run => run.bits(rhythm))
@@ -21,11 +19,15 @@ fn track(rhythm: Rhythm, bits: [Bool], chunk_size: Int = 1 << 20) -> Outcome {
   Outcome { tracker, runs: found.values() }
 }
 
-// Whether each run holds just what the bench sent at that time, in the phase that it was sent in.
+// Whether each run holds just some whole subframes of the bench's, in the phase that they were sent
+// in. Which ones they are is for a timekeeper to say.
 fn is_faithful(found: [Run], received: [Bool], sent: [Bool]) -> Bool {
   found.all(run => {
-    received[run.start..run.end(rig)] == sent[run.tick..run.end_tick(rig)]
-      and run.tick % 384 == 96 * run.phase
+    for from in 96 * run.phase..=sent.size - run.bits(rig) by 384 {
+      if sent[from..][..run.bits(rig)] == received[run.start..run.end(rig)] { return true }
+    }
+
+    false
   })
 }
 
@@ -75,26 +77,13 @@ test "with up to four markers, a clean stream of steady data is always framed" (
   }
 }
 
-test "a slip costs its own subframe and the one on each side, and time carries on" {
+test "a slip costs its own subframe and the one on each side" {
   var bits = stream(rig, 20, (_, _) => 0)
   bits.remove_range(9 * 96 + 40, 9 * 96 + 43)
   expect track(rig, bits).runs == [
     Run { start: 96, tick: 96, phase: 1, subframes: 7 },
-    Run { start: 11 * 96 - 3, tick: 11 * 96, phase: 3, subframes: 7 },
+    Run { start: 11 * 96 - 3, tick: 11 * 96 - 3, phase: 3, subframes: 7 },
   ]
-}
-
-test "a run keeps the time that an earlier build's tracker gave it, and later runs go on from there" {
-  var bits = stream(rig, 30, (_, _) => 0), tracker = track(rig, bits[..10 * 96]).tracker
-  tracker.last_run = Run { start: 96, tick: 96 + 384, phase: 1, subframes: 7 }
-  var timekeeper = Timekeeper(tracker)
-  bits.remove_range(19 * 96 + 40, 19 * 96 + 48)
-  marked = tracker.receive(bench.window_of(bits))
-  expect timekeeper.receive(tracker, marked) == [
-    Run { start: 96, tick: 96 + 384, phase: 1, subframes: 17 },
-    Run { start: 21 * 96 - 8, tick: 21 * 96 + 384, phase: 1, subframes: 7 },
-  ]
-  expect timekeeper.framed == 24 * 96
 }
 
 test "a flipped bit breaks the lock if it's in a marker, and only then" {
@@ -104,7 +93,6 @@ test "a flipped bit breaks the lock if it's in a marker, and only then" {
     var received = copy sent
     flip(edit received, at)
     found = track(rig, received).runs
-    expect found.all(run => run.tick == run.start)
 
     damaged = at / 96
     spans = found.map(run => (run.start / 96, run.end(rig) / 96))
@@ -116,14 +104,14 @@ test "data that takes a marker's place after a slip doesn't hide the slip" {
   // Subframe 9 gains a word, so its last word lands where subframe 10's marker was due.
   sent = stream(rig, 20, (subframe, word) => if (subframe, word) == (9, 8) { 0xa47 } else { word })
   found = track(rig, sent[..9 * 96 + 36] + bits_of(0, 12) + sent[9 * 96 + 36..]).runs
-  expect found.map(run => (run.tick / 96, run.subframes)) == [(1, 8), (11, 7)]
+  expect found.map(run => (run.start, run.subframes)) == [(96, 8), (11 * 96 + 12, 7)]
 }
 
 test "data that looks like the first marker of the new rhythm doesn't hide the slip" {
   // Subframe 9 gains a word, so its second word lies one subframe before subframe 10's marker.
   sent = stream(rig, 20, (subframe, word) => if (subframe, word) == (9, 2) { 0x5b8 } else { word })
   found = track(rig, sent[..9 * 96 + 36] + bits_of(0, 12) + sent[9 * 96 + 36..]).runs
-  expect found.map(run => (run.tick / 96, run.subframes)) == [(1, 7), (10, 8)]
+  expect found.map(run => (run.start, run.subframes)) == [(96, 7), (10 * 96 + 12, 8)]
 }
 
 test "a slip at any bit of a subframe is noticed, and recovered from" {
@@ -142,14 +130,7 @@ test "a slip at any bit of a subframe is noticed, and recovered from" {
 test "with many slips, no run holds one, however the bytes arrive" (seed: u32) {
   var rng = random.new(seed)
   sent = stream(rig, 60, (_, _) => rng.below(4096))
-  var received = copy sent
-  for pair in reverse 4..25 {
-    // No two slips fall between the same markers, where they could cancel out.
-    if rng.chance(0.25) {
-      slip(edit received, 192 * pair + rng.below(96), rng.between(-8, 8), edit rng)
-    }
-  }
-
+  received = with_many_slips(sent, edit rng)
   whole = track(rig, received)
   expect is_faithful(whole.runs, received, sent)
   expect whole.tracker.mode is :locked
@@ -201,13 +182,6 @@ test "while data imitates the markers, no slip gives a lock, even one that puts 
       }
     }
   }
-}
-
-// From subframe 10 up to `end`, word 4 repeats the marker.
-fn imitated_until(end: Int, subframes: Int) -> List<Bool> {
-  stream(rig, subframes, (subframe, word) => {
-    if word == 4 and 10 <= subframe < end { rig.markers[subframe % 4] } else { 0 }
-  })
 }
 
 const before_imitation: Run = Run { start: 96, tick: 96, phase: 1, subframes: 8 }
