@@ -209,7 +209,7 @@ fn Auditor.count(edit self, at: Size, number: Size) -> Run? {
     if (old self).can_grow() {
       old @last_run is some(last) and run == Run { ..last, subframes: run.subframes }
     } else {
-      run.tick == runs.tick_after(
+      run.tick == runs.tick_by_counter(
         @rhythm,
         old @last_run,
         run.start,
@@ -259,7 +259,7 @@ fn Auditor.empty_run_after(self, row: Row) -> Run {
   start = row.start + @rhythm.subframe_bits()
   phase = (@counter.phase + 1) % @rhythm.markers.size
   frame = (row.first + (@counter.phase + 1) / @rhythm.markers.size) % @counter.cycle()
-  tick = runs.tick_after(@rhythm, @last_run, start, phase, frame, @counter.cycle())
+  tick = runs.tick_by_counter(@rhythm, @last_run, start, phase, frame, @counter.cycle())
   Run {
     start,
     tick,

@@ -46,7 +46,7 @@ pub fn Run.is_end_of(self, rhythm: Rhythm, other: Run) -> Bool {
 // Gives a run of markers its time, with no counter. Subframes whose time would come before the end
 // of the previous run are left out, which may be all of them. Before the first run, there's no
 // rhythm to go by, so each bit counts as a tick.
-pub fn place_after(rhythm: Rhythm, previous: Run?, marked: Run) -> Run? {
+pub fn timed_by_markers(rhythm: Rhythm, previous: Run?, marked: Run) -> Run? {
   require marked.subframes >= 1, marked.phase < rhythm.markers.size
   claim if result is some(run) { run.subframes >= 1 and run.is_end_of(rhythm, marked) }
 
@@ -92,7 +92,7 @@ pub fn place_after(rhythm: Rhythm, previous: Run?, marked: Run) -> Run? {
 
 // Returns the tick of a subframe that's found at `start`, with a counter. Its frame has this
 // number, in a cycle of that many. Before the first run, each bit counts as a tick here too.
-pub fn tick_after(
+pub fn tick_by_counter(
   rhythm: Rhythm,
   previous: Run?,
   start: Size,

@@ -4,11 +4,11 @@ import ./bench { rig }
 const before: Run = Run { start: 96, tick: 1_000, phase: 1, subframes: 2 }
 
 fn place(previous: Run?, start: Int, phase: Int, subframes: Int = 5) -> Run? {
-  place_after(rig, previous, Run { start, tick: 0, phase, subframes })
+  timed_by_markers(rig, previous, Run { start, tick: 0, phase, subframes })
 }
 
 test "the first run's time is its position" {
-  expect place(none, 101, 2)?.tick == 101 and tick_after(rig, none, 101, 2, 7, 16) == 101
+  expect place(none, 101, 2)?.tick == 101 and tick_by_counter(rig, none, 101, 2, 7, 16) == 101
 }
 
 test "a slip of less than half a frame doesn't shift the time after it" {
@@ -31,7 +31,7 @@ test "a larger loss can shift time by whole frames, but never back into the run 
 // would go on with phase 3 of frame 14, and the bench sends `sent` subframes in the gap.
 fn counted_subframes(sent: Int, gap_bits: Int) -> Int {
   place = (14 * 4 + 3 + sent) % 64
-  tick = tick_after(rig, Run { ..before, frame: 14 }, 288 + gap_bits, place % 4, place / 4, 16)
+  tick = tick_by_counter(rig, Run { ..before, frame: 14 }, 288 + gap_bits, place % 4, place / 4, 16)
   expect (tick - 1_192) % 96 == 0
   (tick - 1_192) / 96
 }

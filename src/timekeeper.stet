@@ -89,14 +89,14 @@ fn Timekeeper.follow(edit self, marked: Run) -> Run? {
   claim if old @last_run is some(last) and marked.start <= last.start {
     result is some(run) and run == Run { ..last, subframes: run.subframes }
   } else {
-    spec placed = runs.place_after(@rhythm, old @last_run, marked)
+    spec placed = runs.timed_by_markers(@rhythm, old @last_run, marked)
     result?.start == placed?.start and result?.tick == placed?.tick
   }
 
   if @last_run is some(last) and marked.start <= last.start { return @extend_run(last, marked) }
 
   if marked.follows_ambiguity { @has_seen_ambiguity = true }
-  run = runs.place_after(@rhythm, @last_run, marked) else {
+  run = runs.timed_by_markers(@rhythm, @last_run, marked) else {
     @seen = marked.end(@rhythm)
     return none
   }
