@@ -6,7 +6,7 @@ import ./tracker { Tracker }
 
 // A recording with a slip in subframe 9, and its two runs.
 fn with_a_slip() -> (Progress, List<Run>) {
-  var bits = stream(rig, 20, (_, _) => 0), tracker = Tracker(rig), timekeeper = Timekeeper(tracker)
+  var bits = stream(rig, 20, (_, _) => 0), tracker = Tracker(rig), timekeeper = Timekeeper(rig)
   bits.remove_range(9 * 96 + 40, 9 * 96 + 48)
   marked = tracker.receive(window_of(bits))
   runs = timekeeper.receive(tracker, marked)

@@ -1,14 +1,15 @@
 // The stored data, and the rules that every change to it has to follow.
 import server/saved_state
 import server/store
-import ./auditor { Auditor }
+import ./framer { Framer }
 import ./layout { Layout, Name }
 import ./progress { Progress }
 import ./rejection { Rejection }
 import ./runs { Run }
-import ./timekeeper { Timekeeper }
 import ./tracker { Tracker }
 import ./window { ByteCount, Window }
+
+part upgrades/recording
 
 const max_layouts = 10_000
 const max_recordings = 100_000
@@ -16,13 +17,7 @@ const page_size = 4_096
 
 data LayoutText { text: Text }
 
-// It has an auditor if its layout has a counter. If not, it gets a timekeeper when it's next fed.
-pub data Recording {
-  layout: Name,
-  tracker: Tracker,
-  auditor: Auditor? = none,
-  timekeeper: Timekeeper? = none,
-}
+pub data Recording { layout: Name, tracker: Tracker, framer: Framer }
 
 // A recording's bytes are kept as they arrived. Each page but its last is full.
 data Page { bytes: List<u8> }
@@ -101,10 +96,7 @@ pub fn State.recording(self, name: Name) -> Recording fails Rejection {
   @recordings.get(name) else fail Rejection.missing("recording")
 }
 
-pub fn Recording.progress(self) -> Progress {
-  if @auditor is some(auditor) { return Progress.by_counter(@tracker, auditor) }
-  Progress.by_markers(@tracker, @timekeeper else Timekeeper(@tracker))
-}
+pub fn Recording.progress(self) -> Progress { @framer.progress(@tracker) }
 
 // Whether a layout's measurements can be taken from the recording's runs. Those were timed,
 // numbered and vouched for by the recording's own counter, so the layout's mustn't tell any more
@@ -115,21 +107,21 @@ pub fn Recording.can_be_read_with(self, layout: Layout) -> Bool {
   // **The layout's counter can't show a dropout that the recording missed, or pick other frames.**
   // Whatever is sent, the two leave the same remainder by its cycle, and by any shorter period.
   claim if result and layout.counter is some(theirs) {
-    @auditor is some(own)
+    @framer is :by_counter(own)
       and theirs.width <= own.counter.width
       and every bits in 0..=theirs.width { own.counter.picks_the_same_frames(theirs, 1 << bits) }
   }
 
   // A layout of the same stream will do if it has the same counter, or none.
   claim if layout.rhythm == @tracker.rhythm {
-    if layout.counter is none or (@auditor is some(own) and layout.counter == own.counter) {
+    if layout.counter is none or (@framer is :by_counter(own) and layout.counter == own.counter) {
       result
     }
   }
 
   if layout.rhythm != @tracker.rhythm { return false }
   theirs = layout.counter else return true
-  @auditor is some(own) and own.counter.ends_with(theirs)
+  @framer.counter() is some(own) and own.ends_with(theirs)
 }
 
 // Opening a recording again with the same layout does nothing, so a client may retry.
@@ -137,8 +129,8 @@ pub fn State.open(edit self, name: Name, layout_name: Name) fails Rejection {
   match @recordings.get(name) {
     none => {
       Layout { rhythm, counter, .. } = @layout(layout_name)
-      auditor = counter.map(each => Auditor(rhythm, each))
-      @recordings.insert(name, Recording { layout: layout_name, tracker: Tracker(rhythm), auditor })
+      (tracker, framer) = (Tracker(rhythm), Framer(rhythm, counter))
+      @recordings.insert(name, Recording { layout: layout_name, tracker, framer })
     }
     some(recording) => if recording.layout != layout_name { fail Rejection.exists }
   }
@@ -147,8 +139,7 @@ pub fn State.open(edit self, name: Name, layout_name: Name) fails Rejection {
 pub fn State.close(edit self, name: Name) fails Rejection {
   var recording = @recording(name)
   recording.tracker.close()
-  if edit recording.auditor is some(auditor) { auditor.catch_up(recording.tracker) }
-  if edit recording.timekeeper is some(timekeeper) { timekeeper.catch_up(recording.tracker) }
+  recording.framer.catch_up(recording.tracker)
   @recordings.put(name, recording)
 }
 
@@ -176,16 +167,8 @@ pub fn State.append(edit self, name: Name, offset: Int, bytes: [u8]) fails Rejec
 
 // Returns the runs that began or grew.
 fn Recording.receive(edit self, window: Window) -> List<Run> {
-  if edit @auditor is some(auditor) {
-    marked = @tracker.receive(window)
-    return auditor.receive(@tracker, marked, window)
-  }
-
-  var timekeeper = @timekeeper else Timekeeper(@tracker)
   marked = @tracker.receive(window)
-  changed = timekeeper.receive(@tracker, marked)
-  @timekeeper = timekeeper
-  changed
+  @framer.receive(@tracker, marked, window)
 }
 
 fn State.add_to_pages(edit self, name: Name, offset: ByteCount, bytes: [u8]) {

@@ -5,6 +5,8 @@ import ./rhythm { Rhythm }
 import ./runs { Run }
 import ./tracker { Tracker }
 
+part upgrades/timekeeper
+
 pub type Timekeeper {
   pub readonly rhythm: Rhythm,
   pub readonly seen: Size,  // the bits that the tracker has settled
@@ -19,18 +21,10 @@ pub type Timekeeper {
 
 pub Timekeeper is Bytes
 
-// Carries on from a tracker that's new, or that an earlier build saved. In those builds the tracker
-// gave its runs their times, and they were all framed.
-pub fn Timekeeper.new(tracker: Tracker) -> Timekeeper {
-  claim result.framed == tracker.framed and result.skipped() == tracker.skipped
-  claim result.last_run == tracker.last_run
+pub fn Timekeeper.new(rhythm: Rhythm) -> Timekeeper {
+  claim result.seen == 0 and result.framed == 0 and result.last_run is none
 
-  Timekeeper {
-    rhythm: tracker.rhythm,
-    seen: tracker.settled(),
-    framed: tracker.framed,
-    last_run: tracker.last_run,
-  }
+  Timekeeper { rhythm, seen: 0, framed: 0, last_run: none }
 }
 
 pub fn Timekeeper.skipped(self) -> Size { @seen - @framed }

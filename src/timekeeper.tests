@@ -6,7 +6,7 @@ import ./window { Window }
 // here has a repeat, so it has to frame all that the tracker does.
 fn timed(bits: [Bool], chunk_size: Int = 1 << 20) -> List<Run> {
   bytes = pack(bits)
-  var tracker = Tracker(rig), timekeeper = Timekeeper(tracker), found = Map<Int, Run>()
+  var tracker = Tracker(rig), timekeeper = Timekeeper(rig), found = Map<Int, Run>()
   for from in 0..bytes.size by chunk_size {
     (first_byte, end) = (tracker.first_needed_byte(), min(from + chunk_size, bytes.size))
     marked = tracker.receive(Window { first_byte, bytes: bytes[first_byte..end] })
@@ -39,7 +39,7 @@ test "the first run's time is its position, and time carries on across a slip" {
 test "a run that has been given a late time keeps it, and later runs go on from there" {
   var bits = stream(rig, 30, (_, _) => 0), tracker = Tracker(rig)
   _ = tracker.receive(bench.window_of(bits[..10 * 96]))
-  var timekeeper = Timekeeper(tracker)
+  var timekeeper = Timekeeper.taking_over_from(tracker)
   timekeeper.last_run = Run { start: 96, tick: 96 + 384, phase: 1, subframes: 7 }
   bits.remove_range(19 * 96 + 40, 19 * 96 + 48)
   marked = tracker.receive(bench.window_of(bits))

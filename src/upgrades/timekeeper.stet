@@ -1,0 +1,14 @@
+part of timekeeper
+
+// Before there were timekeepers, the tracker gave its runs their times, and they were all framed.
+pub fn Timekeeper.taking_over_from(tracker: Tracker) -> Timekeeper {
+  claim result.framed == tracker.framed and result.skipped() == tracker.skipped
+  claim result.last_run == tracker.last_run
+
+  Timekeeper {
+    rhythm: tracker.rhythm,
+    seen: tracker.settled(),
+    framed: tracker.framed,
+    last_run: tracker.last_run,
+  }
+}
