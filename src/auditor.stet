@@ -30,35 +30,27 @@ pub type Auditor {
   pub readonly has_seen_miscount: Bool = false,   // since the last run
   row: Row? = none,                               // that the next counter may add to
 }
-  claim @framed <= end_of(@rhythm, @last_run) <= @seen
+  claim @framed <= (@last_run?.exact_end(@rhythm) else 0) <= @seen
   claim if @row is some(row) {
     row.counters >= 1
-      and place_of(@rhythm, row, row.counters - 1) + @rhythm.subframe_bits() <= @seen
-      and @seen <= place_of(@rhythm, row, row.counters)
+      and row.counter_position(@rhythm, row.counters - 1) + @rhythm.subframe_bits() <= @seen
+      and @seen <= row.counter_position(@rhythm, row.counters)
       and if row.counters < counters_to_vouch {
-        end_of(@rhythm, @last_run) <= row.start
+        (@last_run?.exact_end(@rhythm) else 0) <= row.start
       } else {
         @last_run is some(run) and is_run_of(@rhythm, @counter, row, run)
       }
   }
 
-spec fn end_of(rhythm: Rhythm, last: Run?) -> Int {
-  if last is some(run) {
-    run.start + run.subframes * (rhythm.word_bits * rhythm.subframe_words)
-  } else {
-    0
-  }
-}
-
 // The position of the subframe that has, or would have, the row's counter with this index.
-spec fn place_of(rhythm: Rhythm, row: Row, index: Int) -> Int {
-  row.start + index * (rhythm.markers.size * (rhythm.word_bits * rhythm.subframe_words))
+spec fn Row.counter_position(self, rhythm: Rhythm, index: Int) -> Int {
+  @start + index * (rhythm.markers.size * rhythm.subframe_bits())
 }
 
 // The run is all that's strictly between the row's first counter and its last, and goes on from the
 // first one's place in the cycle.
 spec fn is_run_of(rhythm: Rhythm, counter: Counter, row: Row, run: Run) -> Bool {
-  run.start == row.start + rhythm.word_bits * rhythm.subframe_words
+  run.start == row.start + rhythm.subframe_bits()
     and run.subframes == (row.counters - 1) * rhythm.markers.size - 1
     and run.phase == (counter.phase + 1) % rhythm.markers.size
     and run.frame == (row.first + (counter.phase + 1) / rhythm.markers.size) % (1 << counter.width)
@@ -68,8 +60,8 @@ pub Auditor is Bytes
 
 pub fn Auditor.new(rhythm: Rhythm, counter: Counter) -> Auditor { Auditor { rhythm, counter } }
 
-// Whether the next counter may add to the last run.
-pub fn Auditor.can_grow(self) -> Bool { @row is some(row) and row.counters >= counters_to_vouch }
+// Whether its row is long enough to vouch, so that the next counter may add to the last run.
+pub fn Auditor.is_vouching(self) -> Bool { @row is some(row) and row.counters >= counters_to_vouch }
 
 // The position of the first pending bit. Later counters could vouch for the subframes from here on.
 pub fn Auditor.settled(self) -> Size {
@@ -101,7 +93,7 @@ pub fn Auditor.receive(edit self, tracker: Tracker, marked: [Run], window: Windo
 
   var changed = List<Run>()
   for done, run in marked {
-    invariant @seen == if done == 0 { old @seen } else { end_of(@rhythm, marked[done - 1]) }
+    invariant @seen == if done == 0 { old @seen } else { marked[done - 1].exact_end(@rhythm) }
 
     changed += @follow(run, window, proof_only(old @seen))
   }
@@ -134,7 +126,7 @@ fn Auditor.follow(edit self, marked: Run, window: Window, from: ProofOnly<Int>) 
   claim every run in result { is_vouched_for(@rhythm, @counter, window, marked, run, from) }
 
   claim @framed >= old @framed and @skipped() >= (old self).skipped()
-  claim @seen == end_of(@rhythm, marked)
+  claim @seen == marked.exact_end(@rhythm)
 
   if marked.start > @seen {
     @skip_to(marked.start)
@@ -145,7 +137,7 @@ fn Auditor.follow(edit self, marked: Run, window: Window, from: ProofOnly<Int>) 
 
   var changed = List<Run>()
   while @next_counter(marked) < marked.end(@rhythm) {
-    invariant old @seen <= @seen <= end_of(@rhythm, marked)
+    invariant old @seen <= @seen <= marked.exact_end(@rhythm)
     invariant if @row is some(row) { has_counter(@rhythm, @counter, marked, row.start) }
     invariant if @row is some(row) { counts_up(@rhythm, @counter, window, row, from) }
     invariant every run in changed { is_vouched_for(@rhythm, @counter, window, marked, run, from) }
@@ -206,7 +198,7 @@ fn Auditor.count(edit self, at: Size, number: Size) -> Run? {
 
   // **A run's time comes from the last run and the counter,** and stays as it is while it grows.
   claim if result is some(run) {
-    if (old self).can_grow() {
+    if (old self).is_vouching() {
       old @last_run is some(last) and run == Run { ..last, subframes: run.subframes }
     } else {
       run.tick == runs.tick_by_counter(

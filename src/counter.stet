@@ -59,7 +59,7 @@ pub fn Counter.ends_with(self, other: Counter) -> Bool {
   for power in 0..other.width {
     invariant share_low_bits(@pieces, other.pieces, power)
 
-    if place_of(@pieces, power) != place_of(other.pieces, power) { return false }
+    if place_of_bit(@pieces, power) != place_of_bit(other.pieces, power) { return false }
   }
 
   prove every bits in 0..=other.width { @picks_the_same_frames(other, 1 << bits) } by {
@@ -70,7 +70,7 @@ pub fn Counter.ends_with(self, other: Counter) -> Bool {
 }
 
 // Returns the place in the subframe of one of a number's bits, where the lowest is 0.
-fn place_of(pieces: [Piece], power: Size) -> Int? {
+fn place_of_bit(pieces: [Piece], power: Size) -> Int? {
   claim terminates
   claim result == bit_place(pieces, power)
 
@@ -78,5 +78,5 @@ fn place_of(pieces: [Piece], power: Size) -> Int? {
   if power < last.width { return last.start + last.width - 1 - power }
 
   // allow(deep-input): A counter has at most 16 pieces.
-  place_of(pieces[..pieces.size - 1], power - last.width)
+  place_of_bit(pieces[..pieces.size - 1], power - last.width)
 }

@@ -25,7 +25,7 @@ spec fn gaps_with(gaps: [Gap], bit: Int) -> Int {
 }
 
 spec fn runs_with(rhythm: Rhythm, runs: [Run], bit: Int) -> Int {
-  runs.count(run => run.start <= bit < run.start + run.subframes * rhythm.subframe_bits())
+  runs.count(run => run.start <= bit < run.exact_end(rhythm))
 }
 
 // Makes the map from a recording's runs, which it's given in order.
@@ -37,8 +37,7 @@ pub type Survey {
   runs: ProofOnly<List<Run>> = proof_only([]),
   gaps: ProofOnly<List<Gap>> = proof_only([]),
 }
-  claim @end
-    == if @last_run is some(run) { run.start + run.subframes * @rhythm.subframe_bits() } else { 0 }
+  claim @end == if @last_run is some(run) { run.exact_end(@rhythm) } else { 0 }
   claim @gaps.sum(gap => gap.bits) == @end - @framed
   claim every gap in @gaps { gap.cause is not :pending }
   claim every bit: Int {
@@ -52,7 +51,7 @@ pub fn Survey.new(rhythm: Rhythm) -> Survey {
 }
 
 // The next run doesn't begin before this tick.
-pub fn Survey.next_tick(self) -> Int { end_of(@rhythm, @last_run).1 }
+pub fn Survey.next_tick(self) -> Int { start_of_gap(@rhythm, @last_run).1 }
 
 // Returns the gap before the next run.
 pub fn Survey.add(edit self, run: Run) -> Gap {
@@ -87,7 +86,7 @@ pub fn Survey.finish(self, progress: Progress) -> List<Gap> {
 }
 
 fn before_run(rhythm: Rhythm, previous: Run?, run: Run) -> Gap {
-  (start, tick) = end_of(rhythm, previous)
+  (start, tick) = start_of_gap(rhythm, previous)
   (bits, ticks) = (run.start - start, run.tick - tick)
   cause: Cause = if previous is none { :start } else { :slip(bits - ticks) }
   Gap {
@@ -103,7 +102,7 @@ fn before_run(rhythm: Rhythm, previous: Run?, run: Run) -> Gap {
 
 // There's no later marker to measure a slip by, so these gaps' times take each bit as a tick.
 fn after_last_run(progress: Progress) -> List<Gap> {
-  (start, tick) = end_of(progress.rhythm, progress.last_run)
+  (start, tick) = start_of_gap(progress.rhythm, progress.last_run)
   bits = progress.framed + progress.skipped - start
   cause: Cause = if progress.last_run is none { :start } else { :end }
   skipped = Gap {
@@ -130,7 +129,7 @@ fn after_last_run(progress: Progress) -> List<Gap> {
 }
 
 // The position and the tick at which a gap after this run begins.
-fn end_of(rhythm: Rhythm, previous: Run?) -> (Int, Int) {
+fn start_of_gap(rhythm: Rhythm, previous: Run?) -> (Int, Int) {
   if previous is some(run) { (run.end(rhythm), run.end_tick(rhythm)) } else { (0, 0) }
 }
 

@@ -20,9 +20,7 @@ pub type Progress {
 }
   // **Every bit is counted.**
   claim @framed + @skipped + @pending == 8 * @received_bytes
-  claim if @last_run is some(run) {
-    run.start + run.subframes * @rhythm.subframe_bits() <= @framed + @skipped
-  }
+  claim if @last_run is some(run) { run.exact_end(@rhythm) <= @framed + @skipped }
 
 pub fn Progress.by_markers(tracker: Tracker, timekeeper: Timekeeper) -> Progress {
   require timekeeper.seen == tracker.settled()
@@ -54,7 +52,7 @@ pub fn Progress.by_counter(tracker: Tracker, auditor: Auditor) -> Progress {
     skipped: auditor.skipped(),
     pending: tracker.pending + auditor.seen - auditor.settled(),
     last_run: auditor.last_run,
-    can_grow: auditor.can_grow(),
+    can_grow: auditor.is_vouching(),
     has_seen_ambiguity: auditor.has_seen_ambiguity or tracker.has_seen_ambiguity,
     has_seen_miscount: auditor.has_seen_miscount,
   }

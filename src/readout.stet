@@ -158,9 +158,7 @@ spec fn Plan.begins_in_own_subframes(self) -> Bool {
 // hold those, and as many of the run's next ones as the plan reaches.
 pub fn Plan.values(self, run: Run, window: Window, first: Size, end: Size) -> List<Value> {
   // **No value spans a slip.** Every bit that's read lies in this one run.
-  claim before Window.get(_, at, width) {
-    run.start <= at and at + width <= run.start + run.subframes * @rhythm.subframe_bits()
-  }
+  claim before Window.get(_, at, width) { run.start <= at and at + width <= run.exact_end(@rhythm) }
 
   // **Each value is made of the right bits, and has its own time.**
   claim every value in result { @is_value_from(value, run, window, first, end) }

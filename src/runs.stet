@@ -25,6 +25,17 @@ pub fn Run.end(self, rhythm: Rhythm) -> Int { @start + @bits(rhythm) }
 
 pub fn Run.end_tick(self, rhythm: Rhythm) -> Int { @tick + @bits(rhythm) }
 
+// Where claims say that it ends. This calls nothing, not even `subframe_bits`, so it can't share a
+// slip with the code. That checks `subframe_bits` too, and other claims may call it.
+pub spec fn Run.exact_end(self, rhythm: Rhythm) -> Int {
+  @start + @subframes * (rhythm.word_bits * rhythm.subframe_words)
+}
+
+// How many of its bits lie at or after this position, which isn't past its end.
+pub spec fn Run.bits_from(self, rhythm: Rhythm, from: Int) -> Int {
+  @exact_end(rhythm) - max(@start, from)
+}
+
 // The phase of the subframe that's `index` after its first.
 pub fn Run.phase_at(self, rhythm: Rhythm, index: Size) -> Phase {
   (@phase + index) % rhythm.markers.size

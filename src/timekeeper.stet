@@ -15,9 +15,7 @@ pub type Timekeeper {
   pub readonly has_seen_ambiguity: Bool = false,  // from the last run to the tracker's last
 }
   claim @framed <= @seen
-  claim if @last_run is some(run) {
-    run.start + run.subframes * (@rhythm.word_bits * @rhythm.subframe_words) <= @seen
-  }
+  claim if @last_run is some(run) { run.exact_end(@rhythm) <= @seen }
 
 pub Timekeeper is Bytes
 
@@ -32,10 +30,6 @@ pub fn Timekeeper.skipped(self) -> Size { @seen - @framed }
 // Whether the last run reaches as far as the tracker has got.
 pub fn Timekeeper.is_framing(self) -> Bool { @last_run?.end(@rhythm) == @seen }
 
-spec fn bits_from(rhythm: Rhythm, run: Run, from: Int) -> Int {
-  run.start + run.subframes * rhythm.subframe_bits() - max(run.start, from)
-}
-
 // Takes in the runs that the tracker has just found, and returns its own runs that began or grew.
 pub fn Timekeeper.receive(edit self, tracker: Tracker, marked: [Run]) -> List<Run> {
   require every i in 1..marked.size { marked[i - 1].end(@rhythm) < marked[i].start }
@@ -45,7 +39,7 @@ pub fn Timekeeper.receive(edit self, tracker: Tracker, marked: [Run]) -> List<Ru
     any each in marked { run.is_end_of(@rhythm, each) }
   }
 
-  claim result.sum(run => bits_from(@rhythm, run, old @seen)) == @framed - old @framed
+  claim result.sum(run => run.bits_from(@rhythm, old @seen)) == @framed - old @framed
   claim @framed >= old @framed and @skipped() >= (old self).skipped()
 
   var changed = List<Run>()
@@ -74,7 +68,7 @@ fn Timekeeper.follow(edit self, marked: Run) -> Run? {
   claim if result is some(run) {
     @last_run == run
       and run.is_end_of(@rhythm, marked)
-      and @framed == old @framed + bits_from(@rhythm, run, old @seen)
+      and @framed == old @framed + run.bits_from(@rhythm, old @seen)
   } else {
     @last_run == old @last_run and @framed == old @framed
   }

@@ -25,14 +25,10 @@ pub type Tracker {
 }
   // **Every bit is counted.**
   claim @framed + @skipped + @pending == 8 * @received_bytes
-  claim if @last_run is some(run) { end_of(@rhythm, run) <= @framed + @skipped }
+  claim if @last_run is some(run) { run.exact_end(@rhythm) <= @framed + @skipped }
   claim if @mode is :locked {
-    @last_run is some(run) and end_of(@rhythm, run) == @framed + @skipped
+    @last_run is some(run) and run.exact_end(@rhythm) == @framed + @skipped
   }
-
-spec fn end_of(rhythm: Rhythm, run: Run) -> Int {
-  run.start + run.subframes * (rhythm.word_bits * rhythm.subframe_words)
-}
 
 pub Tracker is Bytes
 
@@ -103,19 +99,15 @@ spec fn is_trusted_from(rhythm: Rhythm, window: Window, run: Run, from: Int) -> 
   }
 }
 
-spec fn bits_from(rhythm: Rhythm, run: Run, from: Int) -> Int {
-  end_of(rhythm, run) - max(run.start, from)
-}
-
 // The subframe after the run is trusted.
-spec fn can_grow(rhythm: Rhythm, window: Window, run: Run) -> Bool {
+spec fn is_next_trusted(rhythm: Rhythm, window: Window, run: Run) -> Bool {
   opaque
-  is_trusted(rhythm, window, end_of(rhythm, run), run.phase + run.subframes)
+  is_trusted(rhythm, window, run.exact_end(rhythm), run.phase + run.subframes)
 }
 
 // The last of its markers hasn't all arrived, or a challenger's may not have.
 spec fn is_waiting(rhythm: Rhythm, window: Window, run: Run) -> Bool {
-  spec at = end_of(rhythm, run)
+  spec at = run.exact_end(rhythm)
   at + 2 * rhythm.subframe_bits() + rhythm.word_bits > window.end()
     or (at + (rhythm.markers_to_lock() + 1) * rhythm.subframe_bits() + rhythm.word_bits
         > window.end()
@@ -185,27 +177,29 @@ pub fn Tracker.receive(edit self, window: Window) -> List<Run> {
 
   // The runs are in order, and their new bits are those that are counted as framed.
   claim @last_run == if result.is_empty() { old @last_run } else { result.last() }
-  claim every i in 1..result.size { end_of(@rhythm, result[i - 1]) < result[i].start }
-  claim result.sum(run => bits_from(@rhythm, run, old @settled())) == @framed - old @framed
+  claim every i in 1..result.size { result[i - 1].exact_end(@rhythm) < result[i].start }
+  claim result.sum(run => run.bits_from(@rhythm, old @settled())) == @framed - old @framed
 
   claim @doubt_end >= old @doubt_end
   claim @remembers_doubt(
     window,
-    if result.last() is some(run) { end_of(@rhythm, run) } else { old @settled() },
+    if result.last() is some(run) { run.exact_end(@rhythm) } else { old @settled() },
   )
 
   // **A lock is taken when there is one,** unless one is held there already.
   claim every at in old @settled()..@settled() {
     if (old self).may_lock(window, at) {
       any run in result {
-        run.start - @rhythm.subframe_bits() <= at < end_of(@rhythm, run)
+        run.start - @rhythm.subframe_bits() <= at < run.exact_end(@rhythm)
       }
     }
   }
 
   // **A lock is kept while its subframes are trusted,** and while that's still to be seen.
-  claim every run in result { not can_grow(@rhythm, window, run) }
-  claim if old @mode is :locked and old @last_run is some(run) and can_grow(@rhythm, window, run) {
+  claim every run in result { not is_next_trusted(@rhythm, window, run) }
+  claim if old @mode is :locked
+      and old @last_run is some(run)
+      and is_next_trusted(@rhythm, window, run) {
     not result.is_empty() and result[0].start == run.start
   }
 
@@ -230,7 +224,7 @@ pub fn Tracker.receive(edit self, window: Window) -> List<Run> {
 
     invariant if old @mode is :locked
         and old @last_run is some(held)
-        and can_grow(@rhythm, window, held) {
+        and is_next_trusted(@rhythm, window, held) {
       changed.is_empty() or changed[0].start == held.start
     }
 
@@ -238,10 +232,10 @@ pub fn Tracker.receive(edit self, window: Window) -> List<Run> {
     invariant @settled() >= old @settled() and @only_doubts_since(old self, window)
 
     // This step makes the proof much quicker.
-    prove bits_from(@rhythm, run, old @settled())
+    prove run.bits_from(@rhythm, old @settled())
       == @rhythm.subframe_bits()
         + if changed.last() is some(last) and last.start == run.start {
-          bits_from(@rhythm, last, old @settled())
+          last.bits_from(@rhythm, old @settled())
         } else {
           0
         }
@@ -309,7 +303,7 @@ fn Tracker.frame_next(edit self, window: Window) -> Run? {
 
   // A held lock frames the next subframe whenever it's trusted, and is only dropped if it isn't.
   claim if old @mode is :locked and old @last_run is some(held) {
-    can_grow(@rhythm, window, held) == (result is some(run) and run.start == held.start)
+    is_next_trusted(@rhythm, window, held) == (result is some(run) and run.start == held.start)
       and (result is none and @mode is :locked) == is_waiting(@rhythm, window, held)
   }
 

@@ -3,7 +3,7 @@ part of auditor
 // Each of the row's counters is one up on the last, apart from any that begin before `from`.
 spec fn counts_up(rhythm: Rhythm, counter: Counter, window: Window, row: Row, from: Int) -> Bool {
   every index in 0..row.counters {
-    spec at = place_of(rhythm, row, index)
+    spec at = row.counter_position(rhythm, index)
     at < from or joined(window, at, counter.pieces) == (row.first + index) % (1 << counter.width)
   }
 }
@@ -33,7 +33,7 @@ spec fn is_vouched_for(
       and is_run_of(rhythm, counter, row, run)
       and counts_up(rhythm, counter, window, row, from)
       and has_counter(rhythm, counter, marked, row.start)
-      and place_of(rhythm, row, row.counters - 1) < end_of(rhythm, marked)
+      and row.counter_position(rhythm, row.counters - 1) < marked.exact_end(rhythm)
   }
 }
 
@@ -53,7 +53,8 @@ pub proof fn one_damaged_counter_misleads_no_row(
   require row.counters >= counters_to_vouch, counts_up(rhythm, counter, window, row, 0)
   require every index in 0..row.counters {
     index == damaged
-      or joined(window, place_of(rhythm, row, index), counter.pieces) == (first + index) % cycle
+      or joined(window, row.counter_position(rhythm, index), counter.pieces)
+        == (first + index) % cycle
   }
 
   claim row.first % cycle == first % cycle
@@ -73,8 +74,8 @@ pub proof fn no_row_spans_a_dropout(
   spec cycle = 1 << counter.width
 
   require counts_up(rhythm, counter, window, row, 0), index + 1 < row.counters, lost < cycle
-  require joined(window, place_of(rhythm, row, index), counter.pieces) == frame % cycle
-  require joined(window, place_of(rhythm, row, index + 1), counter.pieces)
+  require joined(window, row.counter_position(rhythm, index), counter.pieces) == frame % cycle
+  require joined(window, row.counter_position(rhythm, index + 1), counter.pieces)
     == (frame + 1 + lost) % cycle
 
   claim lost == 0
@@ -82,7 +83,7 @@ pub proof fn no_row_spans_a_dropout(
 
 proof fn comes_each_frame(rhythm: Rhythm, counter: Counter, marked: Run, row: Row) {
   require has_counter(rhythm, counter, marked, row.start)
-  claim has_counter(rhythm, counter, marked, place_of(rhythm, row, row.counters))
+  claim has_counter(rhythm, counter, marked, row.counter_position(rhythm, row.counters))
 
   spec size = rhythm.subframe_bits()
   spec index = (row.start - marked.start) / size
@@ -95,6 +96,6 @@ proof fn has_counter_at(rhythm: Rhythm, counter: Counter, marked: Run, index: In
 }
 
 proof fn lies_wholly_in_the_run(rhythm: Rhythm, counter: Counter, marked: Run, at: Int) {
-  require has_counter(rhythm, counter, marked, at), at < end_of(rhythm, marked)
-  claim at + rhythm.subframe_bits() <= end_of(rhythm, marked)
+  require has_counter(rhythm, counter, marked, at), at < marked.exact_end(rhythm)
+  claim at + rhythm.subframe_bits() <= marked.exact_end(rhythm)
 }
