@@ -4,7 +4,7 @@ import bytes { Bytes }
 import ./counter { Counter }
 import ./measurements { joined }
 import ./rhythm { Rhythm }
-import ./runs { Run }
+import ./runs { MarkedRun, Run }
 import ./tracker { Tracker }
 import ./window { Window }
 
@@ -79,7 +79,12 @@ pub fn Auditor.skipped(self) -> Size { @settled() - @framed }
 
 // Takes in the runs that the tracker has just found in `window`, and returns its own runs that
 // began or grew.
-pub fn Auditor.receive(edit self, tracker: Tracker, marked: [Run], window: Window) -> List<Run> {
+pub fn Auditor.receive(
+  edit self,
+  tracker: Tracker,
+  marked: [MarkedRun],
+  window: Window,
+) -> List<Run> {
   require every i in 1..marked.size { marked[i - 1].end(@rhythm) < marked[i].start }
 
   // **Only what the counters vouch for is framed.**
@@ -118,7 +123,7 @@ fn Auditor.skip_to(edit self, position: Size) {
 }
 
 // Reads the counters in the part of the tracker's run that's new.
-fn Auditor.follow(edit self, marked: Run, window: Window, from: ProofOnly<Int>) -> List<Run> {
+fn Auditor.follow(edit self, marked: MarkedRun, window: Window, from: ProofOnly<Int>) -> List<Run> {
   require marked.end(@rhythm) >= @seen
   require if marked.start <= @seen and @row is some(row) { @is_counter_at(marked, row.start) }
   proved require marked.start > @seen or from == @seen
@@ -160,7 +165,7 @@ fn Auditor.follow(edit self, marked: Run, window: Window, from: ProofOnly<Int>) 
   changed
 }
 
-fn Auditor.is_counter_at(self, marked: Run, at: Size) -> Bool {
+fn Auditor.is_counter_at(self, marked: MarkedRun, at: Size) -> Bool {
   claim result == has_counter(@rhythm, @counter, marked, at)
 
   (bits, size) = (at - marked.start, @rhythm.subframe_bits())
@@ -170,7 +175,7 @@ fn Auditor.is_counter_at(self, marked: Run, at: Size) -> Bool {
 }
 
 // The position of the next subframe with a counter. With no row, that's the first in the run.
-fn Auditor.next_counter(self, marked: Run) -> Size {
+fn Auditor.next_counter(self, marked: MarkedRun) -> Size {
   if @row is some(row) { return row.start + row.counters * @rhythm.frame_bits() }
   marked.start
     + (@counter.phase - marked.phase).floor_mod(@rhythm.markers.size) * @rhythm.subframe_bits()

@@ -6,7 +6,7 @@ import ./auditor { Auditor }
 import ./counter { Counter }
 import ./progress { Progress }
 import ./rhythm { Rhythm }
-import ./runs { Run }
+import ./runs { MarkedRun, Run }
 import ./timekeeper { Timekeeper }
 import ./tracker { Tracker }
 import ./window { Window }
@@ -32,7 +32,12 @@ pub fn Framer.counter(self) -> read Counter? {
 
 // Takes in the runs that the tracker has just found in `window`, and returns its own runs that
 // began or grew.
-pub fn Framer.receive(edit self, tracker: Tracker, marked: [Run], window: Window) -> List<Run> {
+pub fn Framer.receive(
+  edit self,
+  tracker: Tracker,
+  marked: [MarkedRun],
+  window: Window,
+) -> List<Run> {
   match edit self {
     :by_markers(timekeeper) => timekeeper.receive(tracker, marked)
     :by_counter(auditor) => auditor.receive(tracker, marked, window)

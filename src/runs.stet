@@ -6,7 +6,30 @@ import bytes { Bytes }
 import ./rhythm { Rhythm }
 import ./search { Phase }
 
-// Subframes that follow each other with no slip in them or between them.
+// Subframes that the markers show to have no slip in them or between them. They have no time yet.
+pub data MarkedRun {
+  start: Size,   // the position of its first bit
+  phase: Phase,  // of its first subframe
+  subframes: Size,
+  follows_ambiguity: Bool = false,  // whether two rhythms fitted in the gap before it
+}
+
+pub MarkedRun is Bytes
+
+pub fn MarkedRun.end(self, rhythm: Rhythm) -> Int { @start + @subframes * rhythm.subframe_bits() }
+
+// Where claims say that it ends. This calls nothing, not even `subframe_bits`, so it can't share a
+// slip with the code. That checks `subframe_bits` too, and other claims may call it.
+pub spec fn MarkedRun.exact_end(self, rhythm: Rhythm) -> Int {
+  @start + @subframes * (rhythm.word_bits * rhythm.subframe_words)
+}
+
+// How many of its bits lie at or after this position, which isn't past its end.
+pub spec fn MarkedRun.bits_from(self, rhythm: Rhythm, from: Int) -> Int {
+  @exact_end(rhythm) - max(@start, from)
+}
+
+// The part of a marked run that's framed, with its time. Values are read from these.
 pub data Run {
   start: Size,   // the position of its first bit
   tick: Size,    // when that bit was sent
@@ -25,15 +48,10 @@ pub fn Run.end(self, rhythm: Rhythm) -> Int { @start + @bits(rhythm) }
 
 pub fn Run.end_tick(self, rhythm: Rhythm) -> Int { @tick + @bits(rhythm) }
 
-// Where claims say that it ends. This calls nothing, not even `subframe_bits`, so it can't share a
-// slip with the code. That checks `subframe_bits` too, and other claims may call it.
-pub spec fn Run.exact_end(self, rhythm: Rhythm) -> Int {
-  @start + @subframes * (rhythm.word_bits * rhythm.subframe_words)
-}
+pub spec fn Run.exact_end(self, rhythm: Rhythm) -> Int { @untimed().exact_end(rhythm) }
 
-// How many of its bits lie at or after this position, which isn't past its end.
-pub spec fn Run.bits_from(self, rhythm: Rhythm, from: Int) -> Int {
-  @exact_end(rhythm) - max(@start, from)
+pub spec fn Run.untimed(self) -> MarkedRun {
+  MarkedRun { start: @start, phase: @phase, subframes: @subframes }
 }
 
 // The phase of the subframe that's `index` after its first.
@@ -46,18 +64,18 @@ pub fn Run.frame_at(self, rhythm: Rhythm, index: Size) -> Int {
   @frame + (@phase + index) / rhythm.markers.size
 }
 
-// Whether it's the other run, or all of that but some subframes at its start.
-pub fn Run.is_end_of(self, rhythm: Rhythm, other: Run) -> Bool {
-  left_out = other.subframes - @subframes
+// Whether it's the marked run, or all of that but some subframes at its start.
+pub fn Run.is_end_of(self, rhythm: Rhythm, marked: MarkedRun) -> Bool {
+  left_out = marked.subframes - @subframes
   left_out >= 0
-    and @start == other.start + left_out * rhythm.subframe_bits()
-    and @phase == (other.phase + left_out) % rhythm.markers.size
+    and @start == marked.start + left_out * rhythm.subframe_bits()
+    and @phase == (marked.phase + left_out) % rhythm.markers.size
 }
 
 // Gives a run of markers its time, with no counter. Subframes whose time would come before the end
 // of the previous run are left out, which may be all of them. Before the first run, there's no
 // rhythm to go by, so each bit counts as a tick.
-pub fn timed_by_markers(rhythm: Rhythm, previous: Run?, marked: Run) -> Run? {
+pub fn timed_by_markers(rhythm: Rhythm, previous: Run?, marked: MarkedRun) -> Run? {
   require marked.subframes >= 1, marked.phase < rhythm.markers.size
   claim if result is some(run) { run.subframes >= 1 and run.is_end_of(rhythm, marked) }
 
@@ -65,7 +83,13 @@ pub fn timed_by_markers(rhythm: Rhythm, previous: Run?, marked: Run) -> Run? {
   claim if previous is some(last) {
     if result is some(run) { run.tick >= last.end_tick(rhythm) }
   } else {
-    result == Run { ..marked, tick: marked.start }
+    result == Run {
+      start: marked.start,
+      tick: marked.start,
+      phase: marked.phase,
+      subframes: marked.subframes,
+      follows_ambiguity: marked.follows_ambiguity,
+    }
   }
 
   // **Slips don't shift time.** Say that the bench went on by `sent` subframes in the gap, or back
@@ -86,18 +110,23 @@ pub fn timed_by_markers(rhythm: Rhythm, previous: Run?, marked: Run) -> Run? {
     }
   }
 
-  last = previous else return Run { ..marked, tick: marked.start }
+  last = previous else return marked.without_first(rhythm, 0, marked.start)
   (size, phases) = (rhythm.subframe_bits(), rhythm.markers.size)
   turn = (marked.phase - last.phase - last.subframes).floor_mod(phases)
   missed = missed_subframes(marked.start - last.end(rhythm), turn, size, phases)
   repeated = max(-missed, 0)
   if repeated >= marked.subframes { return none }
+  marked.without_first(rhythm, repeated, last.end_tick(rhythm) + (missed + repeated) * size)
+}
+
+// The run that's left without so many subframes at its start, and which then begins at `tick`.
+fn MarkedRun.without_first(self, rhythm: Rhythm, subframes: Size, tick: Size) -> Run {
   Run {
-    ..marked,
-    start: marked.start + repeated * size,
-    tick: last.end_tick(rhythm) + (missed + repeated) * size,
-    phase: marked.phase_at(rhythm, repeated),
-    subframes: marked.subframes - repeated,
+    start: @start + subframes * rhythm.subframe_bits(),
+    tick,
+    phase: (@phase + subframes) % rhythm.markers.size,
+    subframes: @subframes - subframes,
+    follows_ambiguity: @follows_ambiguity,
   }
 }
 

@@ -4,7 +4,7 @@ import ./bench { rig }
 const before: Run = Run { start: 96, tick: 1_000, phase: 1, subframes: 2 }
 
 fn place(previous: Run?, start: Int, phase: Int, subframes: Int = 5) -> Run? {
-  timed_by_markers(rig, previous, Run { start, tick: 0, phase, subframes })
+  timed_by_markers(rig, previous, MarkedRun { start, phase, subframes })
 }
 
 test "the first run's time is its position" {

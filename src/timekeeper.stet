@@ -2,7 +2,7 @@
 // subframes, apart from those that the bench has sent before.
 import bytes { Bytes }
 import ./rhythm { Rhythm }
-import ./runs { Run }
+import ./runs { MarkedRun, Run }
 import ./tracker { Tracker }
 
 part upgrades/timekeeper
@@ -31,7 +31,7 @@ pub fn Timekeeper.skipped(self) -> Size { @seen - @framed }
 pub fn Timekeeper.is_framing(self) -> Bool { @last_run?.end(@rhythm) == @seen }
 
 // Takes in the runs that the tracker has just found, and returns its own runs that began or grew.
-pub fn Timekeeper.receive(edit self, tracker: Tracker, marked: [Run]) -> List<Run> {
+pub fn Timekeeper.receive(edit self, tracker: Tracker, marked: [MarkedRun]) -> List<Run> {
   require every i in 1..marked.size { marked[i - 1].end(@rhythm) < marked[i].start }
 
   // **Only what the markers vouch for is framed.**
@@ -39,7 +39,7 @@ pub fn Timekeeper.receive(edit self, tracker: Tracker, marked: [Run]) -> List<Ru
     any each in marked { run.is_end_of(@rhythm, each) }
   }
 
-  claim result.sum(run => run.bits_from(@rhythm, old @seen)) == @framed - old @framed
+  claim result.sum(run => run.untimed().bits_from(@rhythm, old @seen)) == @framed - old @framed
   claim @framed >= old @framed and @skipped() >= (old self).skipped()
 
   var changed = List<Run>()
@@ -61,14 +61,14 @@ pub fn Timekeeper.catch_up(edit self, tracker: Tracker) {
 }
 
 // Takes in the part of the tracker's run that's new.
-fn Timekeeper.follow(edit self, marked: Run) -> Run? {
+fn Timekeeper.follow(edit self, marked: MarkedRun) -> Run? {
   require marked.end(@rhythm) >= @seen
 
   claim @seen == marked.end(@rhythm)
   claim if result is some(run) {
     @last_run == run
       and run.is_end_of(@rhythm, marked)
-      and @framed == old @framed + run.bits_from(@rhythm, old @seen)
+      and @framed == old @framed + run.untimed().bits_from(@rhythm, old @seen)
   } else {
     @last_run == old @last_run and @framed == old @framed
   }
@@ -92,9 +92,9 @@ fn Timekeeper.follow(edit self, marked: Run) -> Run? {
   @begin_run(run)
 }
 
-fn Timekeeper.extend_run(edit self, last: Run, marked: Run) -> Run {
+fn Timekeeper.extend_run(edit self, last: Run, marked: MarkedRun) -> Run {
   require @seen == last.end(@rhythm), @seen <= marked.end(@rhythm)
-  require last.is_end_of(@rhythm, Run {
+  require last.is_end_of(@rhythm, MarkedRun {
     ..marked,
     subframes: (@seen - marked.start) / @rhythm.subframe_bits(),
   })

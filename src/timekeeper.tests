@@ -37,9 +37,9 @@ test "the first run's time is its position, and time carries on across a slip" {
 }
 
 test "a run that has been given a late time keeps it, and later runs go on from there" {
-  var bits = stream(rig, 30, (_, _) => 0), tracker = Tracker(rig)
-  _ = tracker.receive(bench.window_of(bits[..10 * 96]))
-  var timekeeper = Timekeeper.taking_over_from(tracker)
+  var bits = stream(rig, 30, (_, _) => 0), tracker = Tracker(rig), timekeeper = Timekeeper(rig)
+  first = tracker.receive(bench.window_of(bits[..10 * 96]))
+  _ = timekeeper.receive(tracker, first)
   timekeeper.last_run = Run { start: 96, tick: 96 + 384, phase: 1, subframes: 7 }
   bits.remove_range(19 * 96 + 40, 19 * 96 + 48)
   marked = tracker.receive(bench.window_of(bits))

@@ -1,13 +1,15 @@
 // Follows one stream: it searches for the rhythm, confirms it, and regains it after a slip. Bits
 // are settled in order, each as framed or skipped, and that is never taken back.
 //
-// It goes by the markers alone, and its runs' ticks are just their positions. A timekeeper or an
-// auditor gives them their times, and decides which of their subframes are read.
+// It goes by the markers alone. The framer that follows it decides which of its runs' subframes are
+// read, and gives them their times.
 import bytes { Bytes }
 import ./rhythm { Rhythm }
-import ./runs { Run }
+import ./runs { MarkedRun }
 import ./search { Phase, in_rhythm }
 import ./window { ByteCount, Window }
+
+part upgrades/tracker
 
 pub type Mode = searching | locked | closed
 
@@ -18,7 +20,7 @@ pub type Tracker {
   pub readonly framed: Size = 0,
   pub readonly skipped: Size = 0,
   pub readonly pending: Size = 0,
-  pub readonly last_run: Run? = none,
+  pub readonly last_run: MarkedRun? = none,
   pub readonly has_seen_ambiguity: Bool = false,  // since the last run
   pub readonly doubt_end: Size = 0,  // No lock is taken before this position.
   awaited: Int? = none,  // where a second rhythm may be beginning, while the tracker waits for it
@@ -92,7 +94,7 @@ spec fn is_trusted(rhythm: Rhythm, window: Window, at: Int, phase: Int) -> Bool 
 }
 
 // Each of the run's subframes is trusted, apart from any that begin before `from`.
-spec fn is_trusted_from(rhythm: Rhythm, window: Window, run: Run, from: Int) -> Bool {
+spec fn is_trusted_from(rhythm: Rhythm, window: Window, run: MarkedRun, from: Int) -> Bool {
   every index in 0..run.subframes {
     spec at = run.start + index * rhythm.subframe_bits()
     at < from or is_trusted(rhythm, window, at, run.phase + index)
@@ -100,13 +102,13 @@ spec fn is_trusted_from(rhythm: Rhythm, window: Window, run: Run, from: Int) -> 
 }
 
 // The subframe after the run is trusted.
-spec fn is_next_trusted(rhythm: Rhythm, window: Window, run: Run) -> Bool {
+spec fn is_next_trusted(rhythm: Rhythm, window: Window, run: MarkedRun) -> Bool {
   opaque
   is_trusted(rhythm, window, run.exact_end(rhythm), run.phase + run.subframes)
 }
 
 // The last of its markers hasn't all arrived, or a challenger's may not have.
-spec fn is_waiting(rhythm: Rhythm, window: Window, run: Run) -> Bool {
+spec fn is_waiting(rhythm: Rhythm, window: Window, run: MarkedRun) -> Bool {
   spec at = run.exact_end(rhythm)
   at + 2 * rhythm.subframe_bits() + rhythm.word_bits > window.end()
     or (at + (rhythm.markers_to_lock() + 1) * rhythm.subframe_bits() + rhythm.word_bits
@@ -155,7 +157,7 @@ pub proof fn leaves_what_the_next_call_needs(
 }
 
 // Takes in the bits at the end of `window`, and returns the runs that began or grew.
-pub fn Tracker.receive(edit self, window: Window) -> List<Run> {
+pub fn Tracker.receive(edit self, window: Window) -> List<MarkedRun> {
   require @mode is not :closed
   require window.first_byte <= @first_needed_byte(), window.end() >= 8 * @received_bytes
   claim 8 * @received_bytes == window.end()
@@ -213,7 +215,7 @@ pub fn Tracker.receive(edit self, window: Window) -> List<Run> {
   if @is_still_waiting(window, old_end) { return [] }
 
   @awaited = none
-  var changed = List<Run>()
+  var changed = List<MarkedRun>()
   while @frame_next(window) is some(run) {
     invariant if @last_run is some(last) { is_trusted_from(@rhythm, window, last, old @settled()) }
     invariant if changed.last() is some(last) {
@@ -275,7 +277,7 @@ fn Tracker.is_still_waiting(self, window: Window, old_end: Int) -> Bool {
 }
 
 // Frames one more subframe if it can, and returns the run that now ends with it.
-fn Tracker.frame_next(edit self, window: Window) -> Run? {
+fn Tracker.frame_next(edit self, window: Window) -> MarkedRun? {
   require @mode is not :closed, window.end() == 8 * @received_bytes
   proved require @awaited is none
   spec size = (old @rhythm).subframe_bits()
@@ -298,7 +300,8 @@ fn Tracker.frame_next(edit self, window: Window) -> Run? {
     (run.subframes == 1
         and run.start > old @settled()
         and (old self).may_lock(window, run.start - size))
-      or (old @last_run == Run { ..run, subframes: run.subframes - 1 } and @skipped == old @skipped)
+      or (old @last_run == MarkedRun { ..run, subframes: run.subframes - 1 }
+        and @skipped == old @skipped)
   }
 
   // A held lock frames the next subframe whenever it's trusted, and is only dropped if it isn't.
@@ -381,25 +384,25 @@ fn Tracker.next_has_its_markers(self, window: Window) -> Bool {
   search.is_in_rhythm(@rhythm, window, before, run.phase + run.subframes - 1, markers_to_trust)
 }
 
-fn Tracker.extend_run(edit self) -> Run {
+fn Tracker.extend_run(edit self) -> MarkedRun {
   require @mode is :locked, @pending >= @rhythm.subframe_bits()
 
   run = @last_run else panic("a lock has a run")
-  @frame(Run { ..run, subframes: run.subframes + 1 })
+  @frame(MarkedRun { ..run, subframes: run.subframes + 1 })
 }
 
 // The subframe at the lock's first marker has no marker before it, so the run begins with the next.
-fn Tracker.begin_run(edit self, lock_phase: Phase) -> Run {
+fn Tracker.begin_run(edit self, lock_phase: Phase) -> MarkedRun {
   require @mode is :searching, @pending >= 2 * @rhythm.subframe_bits()
 
   @skip(@rhythm.subframe_bits())
   phase = (lock_phase + 1) % @rhythm.markers.size
   follows_ambiguity = replace(edit @has_seen_ambiguity, false)
-  @frame(Run { start: @settled(), tick: @settled(), phase, subframes: 1, follows_ambiguity })
+  @frame(MarkedRun { start: @settled(), phase, subframes: 1, follows_ambiguity })
 }
 
 // Frames the next subframe, which is the last of `run`.
-fn Tracker.frame(edit self, run: Run) -> Run {
+fn Tracker.frame(edit self, run: MarkedRun) -> MarkedRun {
   require @pending >= @rhythm.subframe_bits()
   require run.end(@rhythm) == @settled() + @rhythm.subframe_bits()
 

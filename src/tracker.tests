@@ -1,19 +1,19 @@
 import random
 import ./bench { bits_of, flip, imitated_until, pack, rig, slip, stream, with_many_slips }
 
-data Outcome { tracker: Tracker, runs: List<Run> }
+data Outcome { tracker: Tracker, runs: List<MarkedRun> }
 
 // Feeds the bits in chunks, with no more of the earlier ones than the tracker asks for.
 fn track(rhythm: Rhythm, bits: [Bool], chunk_size: Int = 1 << 20) -> Outcome {
   bytes = pack(bits)
-  var tracker = Tracker(rhythm), found = Map<Int, Run>()
+  var tracker = Tracker(rhythm), found = Map<Int, MarkedRun>()
   for from in 0..bytes.size by chunk_size {
     (first_byte, end) = (tracker.first_needed_byte(), min(from + chunk_size, bytes.size))
     marked = tracker.receive(Window { first_byte, bytes: bytes[first_byte..end] })
     for run in marked { found[run.start] = run }
 
     expect tracker.framed + tracker.skipped + tracker.pending == 8 * end
-    expect tracker.framed == found.values().sum(run => run.bits(rhythm))
+    expect tracker.framed == found.values().sum(run => run.end(rhythm) - run.start)
   }
 
   Outcome { tracker, runs: found.values() }
@@ -21,10 +21,11 @@ fn track(rhythm: Rhythm, bits: [Bool], chunk_size: Int = 1 << 20) -> Outcome {
 
 // Whether each run holds just some whole subframes of the bench's, in the phase that they were sent
 // in. Which ones they are is for a timekeeper to say.
-fn is_faithful(found: [Run], received: [Bool], sent: [Bool]) -> Bool {
+fn is_faithful(found: [MarkedRun], received: [Bool], sent: [Bool]) -> Bool {
   found.all(run => {
-    for from in 96 * run.phase..=sent.size - run.bits(rig) by 384 {
-      if sent[from..][..run.bits(rig)] == received[run.start..run.end(rig)] { return true }
+    bits = received[run.start..run.end(rig)]
+    for from in 96 * run.phase..=sent.size - bits.size by 384 {
+      if sent[from..][..bits.size] == bits { return true }
     }
 
     false
@@ -33,7 +34,7 @@ fn is_faithful(found: [Run], received: [Bool], sent: [Bool]) -> Bool {
 
 test "a clean stream is framed, apart from its first subframe and its last two" {
   var outcome = track(rig, stream(rig, 10, (_, _) => 0))
-  expect outcome.runs == [Run { start: 96, tick: 96, phase: 1, subframes: 7 }]
+  expect outcome.runs == [MarkedRun { start: 96, phase: 1, subframes: 7 }]
   expect (outcome.tracker.mode, outcome.tracker.skipped, outcome.tracker.pending)
     == (:locked, 96, 192)
 
@@ -46,7 +47,7 @@ test "markers that are numbered from 1 lock on a quiet stream" {
   // two more subframes than usual are pending.
   rhythm = Rhythm { ..rig, word_bits: 16, markers: [1, 2, 3, 4] }
   expect track(rhythm, stream(rhythm, 40, (_, _) => 0)).runs
-    == [Run { start: 128, tick: 128, phase: 1, subframes: 35 }]
+    == [MarkedRun { start: 128, phase: 1, subframes: 35 }]
 }
 
 // Small numbers, at either end of the word, often look like each other when they're shifted.
@@ -81,8 +82,8 @@ test "a slip costs its own subframe and the one on each side" {
   var bits = stream(rig, 20, (_, _) => 0)
   bits.remove_range(9 * 96 + 40, 9 * 96 + 43)
   expect track(rig, bits).runs == [
-    Run { start: 96, tick: 96, phase: 1, subframes: 7 },
-    Run { start: 11 * 96 - 3, tick: 11 * 96 - 3, phase: 3, subframes: 7 },
+    MarkedRun { start: 96, phase: 1, subframes: 7 },
+    MarkedRun { start: 11 * 96 - 3, phase: 3, subframes: 7 },
   ]
 }
 
@@ -184,10 +185,11 @@ test "while data imitates the markers, no slip gives a lock, even one that puts 
   }
 }
 
-const before_imitation: Run = Run { start: 96, tick: 96, phase: 1, subframes: 8 }
+const before_imitation: MarkedRun = MarkedRun { start: 96, phase: 1, subframes: 8 }
 
 test "a lock outlasts five imitated markers in a row, but not six, and isn't made again while they last" {
-  expect track(rig, imitated_until(15, 40), 5).runs == [Run { ..before_imitation, subframes: 37 }]
+  expect track(rig, imitated_until(15, 40), 5).runs
+    == [MarkedRun { ..before_imitation, subframes: 37 }]
   expect track(rig, imitated_until(16, 30), 5).runs == [before_imitation]
 
   var bits = imitated_until(40, 40)
@@ -270,7 +272,7 @@ test "the lock is regained 16 subframes after the last one with an imitation" {
   flip(edit bits, 20 * 96)
   expect track(rig, bits, 5).runs == [
     before_imitation,
-    Run { start: 46 * 96, tick: 46 * 96, phase: 2, subframes: 12, follows_ambiguity: true },
+    MarkedRun { start: 46 * 96, phase: 2, subframes: 12, follows_ambiguity: true },
   ]
 }
 

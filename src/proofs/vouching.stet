@@ -9,7 +9,7 @@ spec fn counts_up(rhythm: Rhythm, counter: Counter, window: Window, row: Row, fr
 }
 
 // A subframe with the counter's phase begins at this position, by the markers of the tracker's run.
-spec fn has_counter(rhythm: Rhythm, counter: Counter, marked: Run, at: Int) -> Bool {
+spec fn has_counter(rhythm: Rhythm, counter: Counter, marked: MarkedRun, at: Int) -> Bool {
   opaque
   spec size = rhythm.subframe_bits()
   at >= marked.start
@@ -23,7 +23,7 @@ spec fn is_vouched_for(
   rhythm: Rhythm,
   counter: Counter,
   window: Window,
-  marked: Run,
+  marked: MarkedRun,
   run: Run,
   from: Int,
 ) -> Bool {
@@ -81,7 +81,7 @@ pub proof fn no_row_spans_a_dropout(
   claim lost == 0
 }
 
-proof fn comes_each_frame(rhythm: Rhythm, counter: Counter, marked: Run, row: Row) {
+proof fn comes_each_frame(rhythm: Rhythm, counter: Counter, marked: MarkedRun, row: Row) {
   require has_counter(rhythm, counter, marked, row.start)
   claim has_counter(rhythm, counter, marked, row.counter_position(rhythm, row.counters))
 
@@ -90,12 +90,12 @@ proof fn comes_each_frame(rhythm: Rhythm, counter: Counter, marked: Run, row: Ro
   has_counter_at(rhythm, counter, marked, index + row.counters * rhythm.markers.size)
 }
 
-proof fn has_counter_at(rhythm: Rhythm, counter: Counter, marked: Run, index: Int) {
+proof fn has_counter_at(rhythm: Rhythm, counter: Counter, marked: MarkedRun, index: Int) {
   require index >= 0, (marked.phase + index - counter.phase).floor_mod(rhythm.markers.size) == 0
   claim has_counter(rhythm, counter, marked, marked.start + index * rhythm.subframe_bits())
 }
 
-proof fn lies_wholly_in_the_run(rhythm: Rhythm, counter: Counter, marked: Run, at: Int) {
+proof fn lies_wholly_in_the_run(rhythm: Rhythm, counter: Counter, marked: MarkedRun, at: Int) {
   require has_counter(rhythm, counter, marked, at), at < marked.exact_end(rhythm)
   claim at + rhythm.subframe_bits() <= marked.exact_end(rhythm)
 }

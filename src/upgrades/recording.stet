@@ -4,12 +4,13 @@ part of state
 
 import ../auditor { Auditor }
 import ../timekeeper { Timekeeper }
+import ../tracker { TrackerV1 }
 
 // It has an auditor if its layout has a counter. If not, it has a timekeeper only if it was fed by
 // a build that had them.
 data RecordingV1 {
   layout: Name,
-  tracker: Tracker,
+  tracker: TrackerV1,
   auditor: Auditor? = none,
   timekeeper: Timekeeper? = none,
 }
@@ -26,6 +27,6 @@ pub Recording is store.Row {
       (none, none) => :by_markers(Timekeeper.taking_over_from(old.tracker))
     }
 
-    Recording { layout: old.layout, tracker: old.tracker, framer }
+    Recording { layout: old.layout, tracker: old.tracker.upgraded(), framer }
   }
 }
