@@ -3,7 +3,7 @@ import ./amounts
 import ./counter { Counter, CounterBits }
 import ./imitations
 import ./measurements { Measurement, Period, Piece, Sample, Scale }
-import ./rhythm { BitRate, Rhythm, SubframeWords, WordBits }
+import ./rhythm { BitRate, Rhythm, SubframeWords, WordBits, hides_small_slips, max_markers }
 import ./search { Phase }
 import ./window { Width }
 
@@ -39,22 +39,22 @@ pub fn parse(text: Str) -> Layout {
   claim if succeeds { search.locks_on_steady_data(result.rhythm) }
 
   lines = split_lines(text)
-  (frame, frame_counter) = parse_framing(text, lines, :new)
-  if frame_counter is some(found) and imitations.can_stop_every_lock(frame, found) {
+  (rhythm, counter) = parse_framing(text, lines, :new)
+  if counter is some(found) and imitations.can_stop_every_lock(rhythm, found) {
     fail lines[4].mistake(
       "this counter can imitate the markers, so steady data could stop every lock"
     )
   }
 
-  measurements = parse_measurements(frame, frame_counter, lines, :new)
-  Layout { rhythm: frame, counter: frame_counter, measurements }
+  measurements = parse_measurements(rhythm, counter, lines, :new)
+  Layout { rhythm, counter, measurements }
 }
 
 pub fn parse_saved(text: Str) -> Layout fails Mistake {
   lines = split_lines(text)
-  (frame, frame_counter) = parse_framing(text, lines, :saved)
-  measurements = parse_measurements(frame, frame_counter, lines, :saved)
-  Layout { rhythm: frame, counter: frame_counter, measurements }
+  (rhythm, counter) = parse_framing(text, lines, :saved)
+  measurements = parse_measurements(rhythm, counter, lines, :saved)
+  Layout { rhythm, counter, measurements }
 }
 
 // Reads the first four lines, and the fifth if it's a counter.
@@ -73,22 +73,22 @@ fn parse_framing(text: Str, lines: [Line], origin: Origin) -> (Rhythm, Counter?)
   bits_per_second = BitRate.of(parse_setting(third, "bits_per_second"))
     else fail third.mistake("the rate is 1 to 1000000000 bits a second")
   markers = parse_markers(fourth, word_bits)
-  if not 2 <= markers.size <= rhythm.max_markers { fail fourth.mistake("give 2 to 64 markers") }
+  if not 2 <= markers.size <= max_markers { fail fourth.mistake("give 2 to 64 markers") }
 
-  frame = Rhythm { word_bits, subframe_words, bits_per_second, markers }
-  if origin is :new and frame.can_be_read_out_of_step() {
+  rhythm = Rhythm { word_bits, subframe_words, bits_per_second, markers }
+  if origin is :new and rhythm.can_be_read_out_of_step() {
     fail fourth.mistake("these markers can be read out of step, so steady data could stop a lock")
   }
 
-  prove if origin is :new { search.locks_on_steady_data(frame) } by {
-    search.steady_data_locks(frame)
+  prove if origin is :new { search.locks_on_steady_data(rhythm) } by {
+    search.steady_data_locks(rhythm)
   }
 
   if lines.get(4) is some(fifth) and fifth.words[0] == "counter" {
-    return (frame, parse_counter(frame, fifth))
+    return (rhythm, parse_counter(rhythm, fifth))
   }
 
-  (frame, none)
+  (rhythm, none)
 }
 
 fn split_lines(text: Str) -> List<Line> {
@@ -123,7 +123,7 @@ fn parse_markers(line: Line, word_bits: WordBits) -> List<Int> {
   for word in line.words[1..] {
     marker = parse_number(word) else fail line.mistake("a marker has to be a number")
     if marker >= 1 << word_bits { fail line.mistake("marker {marker} doesn't fit in a word") }
-    if rhythm.hides_small_slips(marker, word_bits) {
+    if hides_small_slips(marker, word_bits) {
       fail line.mistake("marker 0x{marker.hex(1)} repeats itself, so it could hide a small slip")
     }
 
@@ -134,20 +134,20 @@ fn parse_markers(line: Line, word_bits: WordBits) -> List<Int> {
 }
 
 // counter SUBFRAME from PIECE...
-fn parse_counter(frame: Rhythm, line: Line) -> Counter {
+fn parse_counter(rhythm: Rhythm, line: Line) -> Counter {
   [_, subframe, "from", _, ..] =
     line.words[..] else fail line.mistake("expected counter SUBFRAME from PIECES")
-  phases = parse_phases(frame, subframe) else []
+  phases = parse_phases(rhythm, subframe) else []
   [phase] = phases[..]
-    else fail line.mistake("a counter is in one subframe, from 1 to {frame.markers.size}")
+    else fail line.mistake("a counter is in one subframe, from 1 to {rhythm.markers.size}")
   if line.words[3..].any(word => word.starts_with("+")) {
     fail line.mistake("a counter's pieces are all in its own subframe, with no +")
   }
 
-  pieces = parse_pieces(frame, line, line.words[3..], 0)
+  pieces = all_pieces(line, line.words[3..].map(word => parse_piece(rhythm, word, 0)))
   width = CounterBits.of(pieces.sum(piece => piece.width))
     else fail line.mistake("a counter has 2 to 16 bits")
-  if reuses_a_bit(frame, [Sample { phase, pieces }]) {
+  if reuses_a_bit(rhythm, [Sample { phase, pieces }]) {
     fail line.mistake("the counter uses a bit twice")
   }
 
@@ -159,13 +159,13 @@ fn parse_counter(frame: Rhythm, line: Line) -> Counter {
 // They follow the markers and any counter. Each is a `measure` line, and the `sample` lines after
 // it.
 fn parse_measurements(
-  frame: Rhythm,
-  frame_counter: Counter?,
+  rhythm: Rhythm,
+  counter: Counter?,
   lines: [Line],
   origin: Origin,
 ) -> Map<Text, Measurement> {
   var found = Map<Text, Measurement>()
-  var at = if frame_counter is none { 4 } else { 5 }
+  var at = if counter is none { 4 } else { 5 }
   var piece_count = 0
   while at < lines.size {
     heading = lines[at]
@@ -178,13 +178,13 @@ fn parse_measurements(
 
     var samples = List<Sample>()
     while lines.get(at) is some(line) and line.words[0] == "sample" {
-      more = parse_samples(frame, frame_counter, line, max_pieces - piece_count)
+      more = parse_samples(rhythm, counter, line, max_pieces - piece_count)
       piece_count += more.sum(sample => sample.pieces.size)
       samples += more
       at += 1
     }
 
-    if reuses_a_bit(frame, samples) { fail heading.mistake("its samples use a bit twice") }
+    if reuses_a_bit(rhythm, samples) { fail heading.mistake("its samples use a bit twice") }
     measurement = parse_measurement(heading, samples, origin)
     if found.has(measurement.name) { fail heading.mistake("that name is taken") }
     if origin is :new and measurement.unit.char_list().any(c => is_odd(c)) {
@@ -257,15 +257,15 @@ fn common_width(line: Line, samples: [Sample]) -> Width {
 data Span { start: Int, width: Int, period: Period, frame: Int }
 
 // Ruling this out also gives each of a measurement's samples a time of its own.
-fn reuses_a_bit(frame: Rhythm, samples: [Sample]) -> Bool {
+fn reuses_a_bit(rhythm: Rhythm, samples: [Sample]) -> Bool {
   spans = samples
     .flat_map(sample => sample.pieces.map(piece => {
-      start = sample.phase * frame.subframe_bits() + piece.start
+      start = sample.phase * rhythm.subframe_bits() + piece.start
       Span {
-        start: start % frame.frame_bits(),
+        start: start % rhythm.frame_bits(),
         width: piece.width,
         period: sample.period,
-        frame: (sample.frame + start / frame.frame_bits()) % sample.period,
+        frame: (sample.frame + start / rhythm.frame_bits()) % sample.period,
       }
     }))
     .sorted_by(span => span.start)
@@ -287,29 +287,30 @@ fn reuses_a_bit(frame: Rhythm, samples: [Sample]) -> Bool {
 // sample SUBFRAMES [in FRAMES of PERIOD] from PIECE...
 //
 // One line can stand for millions of pieces, so they're counted against `room` before they're made.
-fn parse_samples(frame: Rhythm, frame_counter: Counter?, line: Line, room: Int) -> List<Sample> {
+fn parse_samples(rhythm: Rhythm, counter: Counter?, line: Line, room: Int) -> List<Sample> {
   (schedule, words) = match line.words[..] {
     [_, _, "from", _, ..] => (Schedule { period: 1, frames: [0] }, line.words[3..])
     [_, _, "in", frames, "of", period, "from", _, ..] =>
-      (parse_schedule(frame_counter, line, frames, period), line.words[7..])
-    [_, _, "in", ..] if frame_counter is not none =>
+      (parse_schedule(counter, line, frames, period), line.words[7..])
+    [_, _, "in", ..] if counter is not none =>
       fail line.mistake("expected sample SUBFRAMES in FRAMES of PERIOD from PIECES")
     else => fail line.mistake("expected sample SUBFRAMES from PIECES")
   }
 
-  phases = parse_phases(frame, line.words[1]) else fail line.mistake(
-    "the subframes are * or a list such as 1,3, each at most {frame.markers.size}"
+  phases = parse_phases(rhythm, line.words[1]) else fail line.mistake(
+    "the subframes are * or a list such as 1,3, each at most {rhythm.markers.size}"
   )
 
+  reach = min(schedule.period * rhythm.markers.size - 1, max_reach)
+  parsed = words.map(word => parse_piece(rhythm, word, reach))
+
   // With no counter, such a piece gets the same reason as any other that's out of place.
-  reach = min(schedule.period * frame.markers.size - 1, max_reach)
-  if frame_counter is not none
-      and words.find_where(word => reaches_past(word, reach)) is some(index) {
+  if counter is not none and parsed.find(:out_of_reach) is some(index) {
     fail line.mistake("piece {index + 1} is more than {reach} subframes on")
   }
 
-  pieces = parse_pieces(frame, line, words, reach)
-  if pieces.all(piece => piece.start >= frame.subframe_bits()) {
+  pieces = all_pieces(line, parsed)
+  if pieces.all(piece => piece.start >= rhythm.subframe_bits()) {
     fail line.mistake("a sample needs a piece in its own subframe")
   }
 
@@ -325,13 +326,8 @@ fn parse_samples(frame: Rhythm, frame_counter: Counter?, line: Line, room: Int) 
 // The frames of each period in which a line takes its samples.
 data Schedule { period: Period, frames: List<Int> }
 
-fn parse_schedule(
-  frame_counter: Counter?,
-  line: Line,
-  frames_text: Str,
-  period_text: Str,
-) -> Schedule {
-  cycle = frame_counter?.cycle() else fail line.mistake("a period needs a counter")
+fn parse_schedule(counter: Counter?, line: Line, frames_text: Str, period_text: Str) -> Schedule {
+  cycle = counter?.cycle() else fail line.mistake("a period needs a counter")
   period = match period_text.parse_digits(10) {
     some(number) if number is 2 | 4 | 8 | 16 | 32 | 64 => number
     else => fail line.mistake("a period is 2, 4, 8, 16, 32 or 64")
@@ -347,12 +343,12 @@ fn parse_schedule(
   Schedule { period, frames }
 }
 
-fn parse_phases(frame: Rhythm, text: Str) -> List<Phase>? {
+fn parse_phases(rhythm: Rhythm, text: Str) -> List<Phase>? {
   if text == "*" {
-    return List.filled_by(frame.markers.size, phase => Phase(phase))
+    return List.filled_by(rhythm.markers.size, phase => Phase(phase))
   }
 
-  (try parse_list(text, 1, frame.markers.size)).map(number => Phase(number - 1))
+  (try parse_list(text, 1, rhythm.markers.size)).map(number => Phase(number - 1))
 }
 
 // Reads different numbers from `low` to `high`, with commas between them.
@@ -367,46 +363,47 @@ fn parse_list(text: Str, low: Int, high: Int) -> List<Int>? {
   numbers
 }
 
-fn reaches_past(piece: Str, reach: Int) -> Bool {
-  piece.strip_prefix("+") is some(rest)
-    and rest.cut(':').0.parse_digits(10) is some(later)
-    and later > reach
-}
+// ## Pieces
 
-fn parse_pieces(frame: Rhythm, line: Line, words: [Str], reach: Int) -> List<Piece> {
+type ParsedPiece = piece(Piece) | out_of_reach | malformed
+
+fn all_pieces(line: Line, parsed: [ParsedPiece]) -> List<Piece> {
   var pieces = List<Piece>()
-  for word in words {
-    pieces.push(
-      parse_piece(frame, word, reach)
-        else fail line.mistake("piece {pieces.size + 1} isn't some bits of a data word")
-    )
+  for index, each in parsed {
+    :piece(piece) = each else fail line.mistake("piece {index + 1} isn't some bits of a data word")
+    pieces.push(piece)
   }
 
   pieces
 }
 
-// [+LATER:]WORD[[HIGH[:LOW]]], as in 4, 4[0], 4[11:8] or +1:4[11:8]
-fn parse_piece(frame: Rhythm, text: Str, reach: Int) -> Piece? {
-  (place, bit_range) = text.cut('[')
-  var later = 0, word_text = place
-  if place.strip_prefix("+") is some(rest) {
+// [+LATER:]BITS, as in 4[11:8] or +1:4[11:8]
+fn parse_piece(rhythm: Rhythm, text: Str, reach: Int) -> ParsedPiece {
+  var later = 0, bits = text
+  if text.strip_prefix("+") is some(rest) {
     (later_text, after) = rest.cut(':')
-    later = try later_text.parse_digits(10)
-    word_text = try after
+    later = later_text.parse_digits(10) else return :malformed
+    if later > reach { return :out_of_reach }
+    bits = after else return :malformed
   }
 
+  :piece(parse_bits(rhythm, bits, later) else return :malformed)
+}
+
+// WORD[[HIGH[:LOW]]], as in 4, 4[0] or 4[11:8], in the subframe that's `later` on
+fn parse_bits(rhythm: Rhythm, text: Str, later: Int) -> Piece? {
+  (word_text, bit_range) = text.cut('[')
   word = try word_text.parse_digits(10)
-  var high = frame.word_bits - 1, low = 0
+  var high = rhythm.word_bits - 1, low = 0
   if bit_range is some(range) {
     (high_text, low_text) = (try range.strip_suffix("]")).cut(':')
     high = try high_text.parse_digits(10)
     low = try (low_text else high_text).parse_digits(10)
   }
 
-  if later > reach or not 2 <= word <= frame.subframe_words { return none }
-  if not low <= high < frame.word_bits { return none }
+  if not 2 <= word <= rhythm.subframe_words or not low <= high < rhythm.word_bits { return none }
   Piece {
-    start: later * frame.subframe_bits() + word * frame.word_bits - 1 - high,
+    start: later * rhythm.subframe_bits() + word * rhythm.word_bits - 1 - high,
     width: high - low + 1,
   }
 }

@@ -131,7 +131,7 @@ test "markers are refused just when steady data could hold a second rhythm, and 
     mistake = mistake_in(header(drawn))
 
     if Set.of(markers).size < markers.size
-        or markers.any(marker => rhythm.hides_small_slips(marker, width)) {
+        or markers.any(marker => hides_small_slips(marker, width)) {
       expect mistake.ends_with("its own marker") or mistake.ends_with("hide a small slip")
     } else if can_hold_second_rhythm(drawn) {
       expect mistake == out_of_step
@@ -396,6 +396,8 @@ test "a mistake in a slow sample is reported with its line" {
     ("2 in 1 of 32 from 2", "the period is longer than the counter's cycle of 16 frames"),
     ("2 in 1 of 4 from 2 +16:3", "piece 2 is more than 15 subframes on"),
     ("2 from 2 +4:3", "piece 2 is more than 3 subframes on"),
+    ("2 from x +4", "piece 2 is more than 3 subframes on"),
+    ("2 from 2 +4[0]", "piece 2 isn't some bits of a data word"),
     ("2 in 1 of 4 from 2 +1:9", "piece 2 isn't some bits of a data word"),
     ("2 in 1 of 4 from +4:2", "a sample needs a piece in its own subframe"),
     ("2 in 1 from 2", "expected sample SUBFRAMES in FRAMES of PERIOD from PIECES"),
