@@ -23,14 +23,19 @@ pub data Layout { rhythm: Rhythm, counter: Counter?, measurements: Map<Text, Mea
 // What's wrong with a layout. Lines count from 1.
 pub data Mistake { line: Int, reason: Text }
 
-// A saved layout can't be replaced, so it's spared the checks that were added after the first ones
-// were saved.
-type Origin = new | saved
-
 // A line that isn't blank, without its comment.
 data Line { number: Int, words: List<Str> }
 
 fn Line.mistake(self, reason: Str) -> Mistake { Mistake { line: @number, reason } }
+
+// ## New layouts and saved ones
+
+// A part of a layout that has just been read with no mistake.
+type Finding =
+  | markers(read Rhythm)
+  | counter(read Rhythm, read Counter)
+  | unit(Str)  // before the rest of its `measure` line
+  | measurement(read Measurement)
 
 // Reads a new layout. This waits while its counter is checked, so no change to the store can call
 // it.
@@ -38,57 +43,62 @@ pub fn parse(text: Str) -> Layout {
   // **A flawless stream of a new layout locks,** whatever its steady data is.
   claim if succeeds { search.locks_on_steady_data(result.rhythm) }
 
-  lines = split_lines(text)
-  (rhythm, counter) = parse_framing(text, lines, :new)
-  if counter is some(found) and imitations.can_stop_every_lock(rhythm, found) {
-    fail lines[4].mistake(
-      "this counter can imitate the markers, so steady data could stop every lock"
-    )
-  }
+  layout = parse_with(text, (line, finding) => {
+    if refusal_if_new(finding) is some(reason) { fail line.mistake(reason) }
+  })
 
-  measurements = parse_measurements(rhythm, counter, lines, :new)
-  Layout { rhythm, counter, measurements }
+  proof search.steady_data_locks(layout.rhythm)
+  layout
 }
 
+// A saved layout can't be replaced, so it's spared the refusals that were added after the first
+// ones were saved.
 pub fn parse_saved(text: Str) -> Layout fails Mistake {
-  lines = split_lines(text)
-  (rhythm, counter) = parse_framing(text, lines, :saved)
-  measurements = parse_measurements(rhythm, counter, lines, :saved)
-  Layout { rhythm, counter, measurements }
+  parse_with(text, (_, _) => {})
 }
 
-// Reads the first four lines, and the fifth if it's a counter.
-fn parse_framing(text: Str, lines: [Line], origin: Origin) -> (Rhythm, Counter?) {
-  claim if succeeds and origin is :new { search.locks_on_steady_data(result.0) }
+// These are all of those refusals.
+fn refusal_if_new(finding: Finding) -> Str? {
+  match finding {
+    :markers(rhythm) if rhythm.can_be_read_out_of_step() =>
+      "these markers can be read out of step, so steady data could stop a lock"
+    :counter(rhythm, counter) if imitations.can_stop_every_lock(rhythm, counter) =>
+      "this counter can imitate the markers, so steady data could stop every lock"
+    :unit("signed" | "scale" | "offset") => "expected a name and a unit"
+    :measurement(measurement) if measurement.unit.char_list().any(c => is_odd(c)) =>
+      "the unit has an odd space, a hidden character or bytes that aren't UTF-8"
+    else => none
+  }
+}
 
+// These look like a space or like nothing, so the words beside one would be taken into the unit.
+// U+FFFD is what has become of any bytes that weren't UTF-8.
+fn is_odd(character: Char) -> Bool {
+  Int(character) is 0xa0 | 0xad | 0x1680 | 0x180e | 0x2000..=0x200f | 0x2028..=0x202f
+    | 0x205f..=0x206f | 0x3000 | 0xfeff | 0xfffd
+}
+
+// Each finding goes to `review` as it's made, so a refusal comes before any later mistake.
+fn parse_with<E>(text: Str, review: fn(Line, Finding) fails E) -> Layout {
+  lines = split_lines(text)
   [first, second, third, fourth, ..] = lines else fail Mistake {
     line: text.lines().size + 1,
     reason: "a layout begins with word_bits, subframe_words, bits_per_second and markers",
   }
 
-  word_bits = WordBits.of(parse_setting(first, "word_bits"))
-    else fail first.mistake("a word has 8 to 32 bits")
-  subframe_words = SubframeWords.of(parse_setting(second, "subframe_words"))
-    else fail second.mistake("a subframe has 2 to 8192 words")
-  bits_per_second = BitRate.of(parse_setting(third, "bits_per_second"))
-    else fail third.mistake("the rate is 1 to 1000000000 bits a second")
-  markers = parse_markers(fourth, word_bits)
-  if not 2 <= markers.size <= max_markers { fail fourth.mistake("give 2 to 64 markers") }
+  rhythm = parse_rhythm(first, second, third, fourth)
+  review(fourth, :markers(rhythm))
 
-  rhythm = Rhythm { word_bits, subframe_words, bits_per_second, markers }
-  if origin is :new and rhythm.can_be_read_out_of_step() {
-    fail fourth.mistake("these markers can be read out of step, so steady data could stop a lock")
+  var rest = lines[4..], counter: Counter? = none
+  if rest is [line, ..] and line.words[0] == "counter" {
+    found = parse_counter(rhythm, line)
+    review(line, :counter(rhythm, found))
+    counter = found
+    rest = rest[1..]
   }
 
-  prove if origin is :new { search.locks_on_steady_data(rhythm) } by {
-    search.steady_data_locks(rhythm)
-  }
-
-  if lines.get(4) is some(fifth) and fifth.words[0] == "counter" {
-    return (rhythm, parse_counter(rhythm, fifth))
-  }
-
-  (rhythm, none)
+  measurements = parse_measurements(rhythm, counter, rest, review)
+  Layout { rhythm, counter, measurements }
 }
 
 fn split_lines(text: Str) -> List<Line> {
@@ -99,6 +109,21 @@ fn split_lines(text: Str) -> List<Line> {
   }
 
   lines
+}
+
+// ## The rhythm and the counter
+
+fn parse_rhythm(first: Line, second: Line, third: Line, fourth: Line) -> Rhythm {
+  word_bits = WordBits.of(parse_setting(first, "word_bits"))
+    else fail first.mistake("a word has 8 to 32 bits")
+  subframe_words = SubframeWords.of(parse_setting(second, "subframe_words"))
+    else fail second.mistake("a subframe has 2 to 8192 words")
+  bits_per_second = BitRate.of(parse_setting(third, "bits_per_second"))
+    else fail third.mistake("the rate is 1 to 1000000000 bits a second")
+  markers = parse_markers(fourth, word_bits)
+  if not 2 <= markers.size <= max_markers { fail fourth.mistake("give 2 to 64 markers") }
+
+  Rhythm { word_bits, subframe_words, bits_per_second, markers }
 }
 
 fn parse_setting(line: Line, name: Str) -> Int {
@@ -156,17 +181,15 @@ fn parse_counter(rhythm: Rhythm, line: Line) -> Counter {
 
 // ## Measurements
 
-// They follow the markers and any counter. Each is a `measure` line, and the `sample` lines after
-// it.
-fn parse_measurements(
+// Each is a `measure` line, and the `sample` lines after it.
+fn parse_measurements<E>(
   rhythm: Rhythm,
   counter: Counter?,
   lines: [Line],
-  origin: Origin,
+  review: fn(Line, Finding) fails E,
 ) -> Map<Text, Measurement> {
   var found = Map<Text, Measurement>()
-  var at = if counter is none { 4 } else { 5 }
-  var piece_count = 0
+  var at = 0, piece_count = 0
   while at < lines.size {
     heading = lines[at]
     if heading.words[0] == "counter" {
@@ -185,33 +208,23 @@ fn parse_measurements(
     }
 
     if reuses_a_bit(rhythm, samples) { fail heading.mistake("its samples use a bit twice") }
-    measurement = parse_measurement(heading, samples, origin)
+    measurement = parse_measurement(heading, samples, review)
     if found.has(measurement.name) { fail heading.mistake("that name is taken") }
-    if origin is :new and measurement.unit.char_list().any(c => is_odd(c)) {
-      fail heading.mistake(
-        "the unit has an odd space, a hidden character or bytes that aren't UTF-8"
-      )
-    }
-
+    review(heading, :measurement(measurement))
     found[measurement.name] = measurement
   }
 
   found
 }
 
-// These look like a space or like nothing, so the words beside one would be taken into the unit.
-// U+FFFD is what has become of any bytes that weren't UTF-8.
-fn is_odd(character: Char) -> Bool {
-  Int(character) is 0xa0 | 0xad | 0x1680 | 0x180e | 0x2000..=0x200f | 0x2028..=0x202f
-    | 0x205f..=0x206f | 0x3000 | 0xfeff | 0xfffd
-}
-
 // measure NAME UNIT [signed] [scale NUMBER] [offset NUMBER]
-fn parse_measurement(line: Line, take samples: List<Sample>, origin: Origin) -> Measurement {
+fn parse_measurement<E>(
+  line: Line,
+  take samples: List<Sample>,
+  review: fn(Line, Finding) fails E,
+) -> Measurement {
   [_, word, unit, ..] = line.words[..] else fail line.mistake("expected a name and a unit")
-  if origin is :new and unit is "signed" | "scale" | "offset" {
-    fail line.mistake("expected a name and a unit")
-  }
+  review(line, :unit(unit))
 
   name = Name.of(word) else fail line.mistake("a name is 1 to 64 letters, digits, _ and -")
   if unit.size > 64 or unit.char_list().any(c => c.is_unsafe_to_print()) {
