@@ -46,9 +46,9 @@ test "a counter is refused if a flawless stream of steady data would never lock"
     reason: "this counter can imitate the markers, so steady data could stop every lock",
   }
 
-  layout.Layout { rhythm, counter, .. } = layout.parse_saved(text_with(markers, counter_text))
-  bits = counted_stream(rhythm, counter else panic("it has one"), steady, first, 400)
-  var tracker = Tracker(rhythm)
+  saved = layout.parse_saved(text_with(markers, counter_text))
+  bits = counted_stream(saved.rhythm, saved.counter else panic("it has one"), steady, first, 400)
+  var tracker = Tracker(saved.rhythm)
   expect tracker.receive(window_of(bits)) == [] and tracker.has_seen_ambiguity
 }
 

@@ -18,7 +18,20 @@ fn is_name(text: Str) -> Bool {
   1 <= text.size <= 64 and text.bytes.all(c => c is 'a'..='z' | 'A'..='Z' | '0'..='9' | '_' | '-')
 }
 
-pub data Layout { rhythm: Rhythm, counter: Counter?, measurements: Map<Text, Measurement> }
+pub type Layout {
+  pub readonly rhythm: Rhythm,
+  pub readonly counter: Counter?,
+  pub readonly measurements: Map<Text, Measurement>,
+}
+  claim every _, measurement in @measurements {
+    every sample in measurement.samples { fits_the_cycle(@counter, sample.period) }
+  }
+
+// A slow sample has a counter to go by, whose cycle is a whole number of its periods.
+pub spec fn fits_the_cycle(counter: Counter?, period: Int) -> Bool {
+  period == 1
+    or (counter is some(own) and period is 2 | 4 | 8 | 16 | 32 | 64 and period <= 1 << own.width)
+}
 
 // What's wrong with a layout. Lines count from 1.
 pub data Mistake { line: Int, reason: Text }
@@ -188,9 +201,19 @@ fn parse_measurements<E>(
   lines: [Line],
   review: fn(Line, Finding) fails E,
 ) -> Map<Text, Measurement> {
+  claim if succeeds {
+    every _, measurement in result {
+      every sample in measurement.samples { fits_the_cycle(counter, sample.period) }
+    }
+  }
+
   var found = Map<Text, Measurement>()
   var at = 0, piece_count = 0
   while at < lines.size {
+    invariant every _, measurement in found {
+      every sample in measurement.samples { fits_the_cycle(counter, sample.period) }
+    }
+
     heading = lines[at]
     if heading.words[0] == "counter" {
       fail heading.mistake("a layout may have one counter, right after markers")
@@ -201,6 +224,8 @@ fn parse_measurements<E>(
 
     var samples = List<Sample>()
     while lines.get(at) is some(line) and line.words[0] == "sample" {
+      invariant every sample in samples { fits_the_cycle(counter, sample.period) }
+
       more = parse_samples(rhythm, counter, line, max_pieces - piece_count)
       piece_count += more.sum(sample => sample.pieces.size)
       samples += more
@@ -223,6 +248,8 @@ fn parse_measurement<E>(
   take samples: List<Sample>,
   review: fn(Line, Finding) fails E,
 ) -> Measurement {
+  claim if succeeds { identical(result.samples, old samples) }
+
   [_, word, unit, ..] = line.words[..] else fail line.mistake("expected a name and a unit")
   review(line, :unit(unit))
 
@@ -301,6 +328,10 @@ fn reuses_a_bit(rhythm: Rhythm, samples: [Sample]) -> Bool {
 //
 // One line can stand for millions of pieces, so they're counted against `room` before they're made.
 fn parse_samples(rhythm: Rhythm, counter: Counter?, line: Line, room: Int) -> List<Sample> {
+  claim if succeeds {
+    every sample in result { fits_the_cycle(counter, sample.period) }
+  }
+
   (schedule, words) = match line.words[..] {
     [_, _, "from", _, ..] => (Schedule { period: 1, frames: [0] }, line.words[3..])
     [_, _, "in", frames, "of", period, "from", _, ..] =>

@@ -83,6 +83,13 @@ pub fn send_values(
 
 // Values with the same time are sent in the layout's order.
 fn select(layout: Layout, selection: Str) -> List<Measurement> fails Rejection {
+  // What has been checked of the layout's measurements holds of these.
+  claim if succeeds {
+    every each in result {
+      any _, measurement in layout.measurements { identical(each, measurement) }
+    }
+  }
+
   var chosen = layout.measurements.values()
   if selection == "*" { return chosen }
 

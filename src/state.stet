@@ -112,6 +112,19 @@ pub fn Recording.can_be_read_with(self, layout: Layout) -> Bool {
       and every bits in 0..=theirs.width { own.counter.picks_the_same_frames(theirs, 1 << bits) }
   }
 
+  // **No slow value comes from the wrong frame** because the layout has another counter.
+  claim if result {
+    every _, measurement in layout.measurements {
+      every sample in measurement.samples {
+        if sample.period != 1 {
+          @framer is :by_counter(own)
+            and layout.counter is some(theirs)
+            and own.counter.picks_the_same_frames(theirs, sample.period)
+        }
+      }
+    }
+  }
+
   // A layout of the same stream will do if it has the same counter, or none.
   claim if layout.rhythm == @tracker.rhythm {
     if layout.counter is none or (@framer is :by_counter(own) and layout.counter == own.counter) {
@@ -128,8 +141,8 @@ pub fn Recording.can_be_read_with(self, layout: Layout) -> Bool {
 pub fn State.open(edit self, name: Name, layout_name: Name) fails Rejection {
   match @recordings.get(name) {
     none => {
-      Layout { rhythm, counter, .. } = @layout(layout_name)
-      (tracker, framer) = (Tracker(rhythm), Framer(rhythm, counter))
+      layout = @layout(layout_name)
+      (tracker, framer) = (Tracker(layout.rhythm), Framer(layout.rhythm, layout.counter))
       @recordings.insert(name, Recording { layout: layout_name, tracker, framer })
     }
     some(recording) => if recording.layout != layout_name { fail Rejection.exists }
