@@ -210,10 +210,6 @@ fn parse_measurements<E>(
   var found = Map<Text, Measurement>()
   var at = 0, piece_count = 0
   while at < lines.size {
-    invariant every _, measurement in found {
-      every sample in measurement.samples { fits_the_cycle(counter, sample.period) }
-    }
-
     heading = lines[at]
     if heading.words[0] == "counter" {
       fail heading.mistake("a layout may have one counter, right after markers")

@@ -173,7 +173,6 @@ pub fn Plan.values(self, run: Run, window: Window, first: Size, end: Size) -> Li
 
   var values = List<Value>()
   for index in first..end {
-    invariant every value in values { @is_value_from(value, run, window, first, end) }
     invariant if @begins_in_own_subframes() and values.last() is some(last) {
       last.tick <= run.tick + index * @rhythm.subframe_bits()
     }

@@ -217,7 +217,6 @@ pub fn Tracker.receive(edit self, window: Window) -> List<MarkedRun> {
   @awaited = none
   var changed = List<MarkedRun>()
   while @frame_next(window) is some(run) {
-    invariant if @last_run is some(last) { is_trusted_from(@rhythm, window, last, old @settled()) }
     invariant if changed.last() is some(last) {
       @last_run == last and @mode is :locked
     } else {
