@@ -1,26 +1,70 @@
 # Finding the Recorder's Rhythm
 
-A TCP collector for flight recorder benches. It finds the repeating frames in a raw bit stream, confirms the lock and regains it after dropped or added bits. If the frames are numbered, it also keeps time across long dropouts. Readers get each measurement in real units with its own sampling time, and a map of the stretches that couldn't be trusted. An old recording can be read again with a corrected layout. Everything is kept on disk, and nothing is ever deleted. There's no sign-in, so listen only where you trust every caller.
+This server collects the raw bits that a flight recorder's test bench sends over TCP, and turns them into measurements. You describe the stream in a *layout*. The server finds the repeating frames, and finds them again after a *slip*, where the bench drops or adds bits. You can then read each value in real units with its own sampling time, and see which stretches couldn't be trusted.
+
+## A first recording
+Build the server and start it. It keeps everything in the folder `data`, and never deletes anything.
 
     stet build
     tmp/main --listen 127.0.0.1:9000 --data data
 
-In another terminal, `python3 demo/bench.py 127.0.0.1 9000` plays a bench that slips twice, and then a reader. This is part of what it prints:
+In another terminal, in the same folder, save a layout and open a recording. A stream is made of *subframes*, and each begins with a *marker* word. One subframe for each marker makes a *frame*. Here a subframe is just a marker and an altitude, and it lasts a second.
 
-    > STATUS flight1
-    OK locked layout=climb bytes=720 framed=4896 skipped=672 pending=192
-    > GAPS flight1
-    0 1 0 96 start
-    19 22 1824 2109 slip=-3
-    39 42 3741 4032 slip=3
-    58 60 5568 5760 pending
-    OK 4
-    > READ flight1 altitude 15 26
-    15.958333333 altitude 1100 ft
-    17.958333333 altitude 1180 ft
-    23.958333333 altitude 1420 ft
-    25.958333333 altitude 1500 ft
-    OK 4
+```sh
+send() { python3 demo/send.py 127.0.0.1 9000; }
+
+send <<EOF
+LAYOUT simple
+word_bits 16
+subframe_words 2
+bits_per_second 32
+markers 0x91b7 0x7311
+measure altitude ft scale 10
+  sample * from 2
+END
+OPEN flight simple
+EOF
+```
+```text
+OK
+OK
+```
+
+Make a file of bits, and feed it to the recording. This one has 16 subframes, and the ninth has lost a byte.
+
+```sh
+python3 -c 'import sys; sys.stdout.buffer.write(bytes.fromhex(sys.stdin.read()))' > tmp/flight.bits <<EOF
+91b7 0064  7311 0065  91b7 0066  7311 0067  91b7 0068  7311 0069  91b7 006a  7311 006b
+91b7 00    7311 006d  91b7 006e  7311 006f  91b7 0070  7311 0071  91b7 0072  7311 0073
+EOF
+
+{ echo 'FEED flight 0'; cat tmp/flight.bits; } | send
+```
+```text
+OK 63
+```
+
+Read the altitudes from five seconds on, and then the map of gaps. The values around the slip are left out, and the later ones still have their true times.
+
+```sh
+echo 'READ flight altitude 5' | send
+echo 'GAPS flight' | send
+```
+```text
+5.5 altitude 1050 ft
+6.5 altitude 1060 ft
+10.5 altitude 1100 ft
+11.5 altitude 1110 ft
+12.5 altitude 1120 ft
+13.5 altitude 1130 ft
+OK 6
+0 1 0 32 start
+7 10 224 312 slip=-8
+14 16 440 504 pending
+OK 3
+```
+
+For a larger example, `python3 demo/bench.py 127.0.0.1 9000` records a climb with demo/climb.layout.
 
 ## The protocol
 A request is a line of words. Its reply ends with a line that begins with `OK` or `ERR` (src/rejection.stet explains the reasons). A name is 1 to 64 letters, digits, `_` and `-`.
