@@ -12,7 +12,7 @@ Rules 1, 2 and 4 hold within the limits that README.md states.
    - It's so for one damaged counter with no other damage, and no value then comes from the wrong frame either.
 5. What I read depends only on the bits, and not on how the network cut them up or when I asked.
 6. Bits that the server has confirmed survive a crash, and none is recorded twice.
-7. A layout or a recording that I saved keeps its meaning and its times in every later build, even if such a layout would now be refused.
+7. Every layout and recording that I saved gives the same replies in a later build, even if such a layout would now be refused. A recording that is fed again goes on from the times that it has.
 8. If a new layout is accepted, a long enough flawless stream of it locks, if its data is steady apart from any counter.
 9. A `REREAD` changes nothing and never frames old bits again, so it refuses a counter that isn't the recording's, or its lowest bits. With the recording's own layout, it gives exactly what `READ` gives.
 10. Checking a layout never holds up other connections' requests or feeds.
