@@ -180,7 +180,7 @@ pub fn Analysis.random_query(self, edit rng: random.Rng) -> Query {
   Query { names: List.filled_by(rng.below(4), _ => @design.signals[rng.below(3)].name), times }
 }
 
-// Fifty subframes or so, or twice that with a counter, in whole bytes, with slips, flipped bits and
+// Fifty subframes or so, or more with a counter, in whole bytes, with slips, flipped bits and
 // data that looks like markers. With more than four markers, some of it is sent again.
 pub fn Design.random_stream(self, edit rng: random.Rng) -> List<Bool> {
   markers = @rhythm.markers
@@ -189,7 +189,10 @@ pub fn Design.random_stream(self, edit rng: random.Rng) -> List<Bool> {
   // For a while, word 3 may imitate the whole cycle.
   imitation_start = rng.below(40)
   imitation_end = imitation_start + [0, 0, 4, 12][rng.below(4)]
-  var bits = stream(@rhythm, if @counter is none { 50 } else { 108 }, (subframe, word) => {
+
+  // With a counter, six frames may be lost, and the rest of the damage needs over 50 subframes.
+  subframes = if @counter is none { 50 } else { max(108, 6 * markers.size + 52) }
+  var bits = stream(@rhythm, subframes, (subframe, word) => {
     if word == 3 and imitation_start <= subframe < imitation_end {
       markers[subframe % markers.size]
     } else if rng.chance(decoy_chance) {
